@@ -1,0 +1,56 @@
+// filing-desk --listen HOST:PORT --rulebook FILE [--data DIR]
+//
+// Receives campaign finance reports over TCP. README.md describes the protocol.
+import cli
+import net
+import settings
+import system
+import tasks
+import server/config
+import server/listener
+import server/rules
+import server/saved_state
+import ./rulebook { Rulebook }
+import ./state { database }
+import ./talk
+
+data Options is cli.Cli {
+  listen: net.Address,  // where treasurers connect
+  rulebook: cli.File,   // the election's rules, in JSON
+  data: cli.File?,      // the folder that holds the filings (data by default)
+}
+
+// The exit code is 2 for a bad setting, 3 if the data is in use, 4 if it's damaged, and 1 for any
+// other failure.
+fn main() {
+  system.private_file_modes()  // so that this machine's other users can't read what it saves
+  options = cli.read<Options>("filing-desk")
+
+  // allow(mass-assignment): the operator sets every field of the rulebook.
+  supplied = settings.json_file<Rulebook>(options.rulebook.path())
+  data: Path = options.data?.path() else "data"
+  with saved_state.Store = database.open_in(data) {
+    adopt(supplied)
+    database.upkeep().run(() => serve(options.listen))
+  }
+}
+
+fn adopt(supplied: Rulebook) {
+  // An ordinary restart writes nothing, so that filings can be read even if the disk is full.
+  if database.state().adopted == supplied { return }
+  if not database.change(rules.no_caller(), (state, _) => state.adopt(supplied)) {
+    fail config.exit_error(2, "the rulebook in use can only be changed by adding later periods")
+  }
+}
+
+fn serve(address: net.Address) {
+  has_listened = listener.serve(
+    address.host,
+    address.port,
+    talk.options,
+    port => Console.line("listening on {address.line_with_port(port)}"),
+    connection => talk.handle_connection(edit connection),
+    talk.send_goodbye,
+  )
+  if not has_listened { tasks.quit(1) }
+}

@@ -1,0 +1,59 @@
+// These tests run the real main on a simulated network, disk and clock.
+import server/scenarios { checkpoint, run_command, send_sigterm, start, write_bytes, write_file }
+import ./helpers { rulebook_json }
+
+with scenarios
+
+fn with_server(scenario: fn()) {
+  scenarios.run(
+    main,
+    settings: ["--listen", "127.0.0.1:8090", "--rulebook", "rules.json"],
+    files: [("rules.json", rulebook_json)],
+    scenario,
+  )
+}
+
+// Sends a request on the named connection, which stays open. Returns the reply, which is empty if
+// there wasn't one.
+fn send(connection: Str, request: Str) -> Text {
+  write_bytes(connection, "{request}\n", 10s).bytes().utf8_lossy().trim_end()
+}
+
+test "the rules come from the supplied rulebook" {
+  with_server(() => {
+    expect send("a", "RULES") == """
+      THRESHOLD 200.00
+      LIMIT 1000.00
+      PERIOD Q1 2026-01-01 2026-03-31
+      PERIOD Q2 2026-04-01 2026-06-30
+      PERIOD Q3 2026-07-01 2026-09-30
+      PERIOD Q4 2026-10-01 2026-12-31
+      OK Harbor County 2026
+      """
+  })
+}
+
+test "the rulebook can gain a period, but its rules can't change" {
+  with_server(() => {
+    send_sigterm()
+    write_file("rules.json", rulebook_json.replace("200.00", "50.00"))
+    refused = run_command("--listen 127.0.0.1:8090 --rulebook rules.json")
+    expect refused.exit_code == 2 and refused.stderr.contains("adding later periods")
+
+    runoff = `"2026-12-31" }, { "name": "runoff", "start": "2027-01-01", "end": "2027-01-31"`
+    write_file("rules.json", rulebook_json.replace(`"2026-12-31"`, runoff))
+    start([])
+    expect send("a", "RULES").contains("PERIOD runoff")
+  })
+}
+
+test "an idle client is told of a shutdown, which doesn't wait for it" {
+  with_server(() => {
+    _ = send("a", "RULES")
+    since = checkpoint()
+    send_sigterm()
+    expect since.exit_codes() == [0]
+    expect checkpoint().at - since.at < 1000
+    expect write_bytes("a", "", 1s).bytes() == "BYE the server is shutting down\n"
+  })
+}
