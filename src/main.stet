@@ -1,6 +1,7 @@
 // filing-desk --listen HOST:PORT --rulebook FILE [--data DIR]
 //
-// Receives campaign finance reports over TCP. README.md describes the protocol.
+// Receives campaign finance reports over TCP. README.md describes the protocol. The variable TOKENS
+// lists the committees, as in `name:token,name:token`.
 import cli
 import net
 import settings
@@ -25,13 +26,14 @@ data Options is cli.Cli {
 fn main() {
   system.private_file_modes()  // so that this machine's other users can't read what it saves
   options = cli.read<Options>("filing-desk")
+  tokens = config.tokens_from_env("TOKENS")
 
   // allow(mass-assignment): the operator sets every field of the rulebook.
   supplied = settings.json_file<Rulebook>(options.rulebook.path())
   data: Path = options.data?.path() else "data"
   with saved_state.Store = database.open_in(data) {
     adopt(supplied)
-    database.upkeep().run(() => serve(options.listen))
+    database.upkeep().run(() => serve(options.listen, tokens))
   }
 }
 
@@ -43,13 +45,13 @@ fn adopt(supplied: Rulebook) {
   }
 }
 
-fn serve(address: net.Address) {
+fn serve(address: net.Address, tokens: config.Tokens) {
   has_listened = listener.serve(
     address.host,
     address.port,
     talk.options,
     port => Console.line("listening on {address.line_with_port(port)}"),
-    connection => talk.handle_connection(edit connection),
+    connection => talk.handle_connection(edit connection, tokens),
     talk.send_goodbye,
   )
   if not has_listened { tasks.quit(1) }

@@ -4,10 +4,12 @@ import ./helpers { rulebook_json }
 
 with scenarios
 
+const tokens = "TOKENS=ames:token-for-tests-ames,boyd:token-for-tests-boyd"
+
 fn with_server(scenario: fn()) {
   scenarios.run(
     main,
-    settings: ["--listen", "127.0.0.1:8090", "--rulebook", "rules.json"],
+    settings: [tokens, "--listen", "127.0.0.1:8090", "--rulebook", "rules.json"],
     files: [("rules.json", rulebook_json)],
     scenario,
   )
@@ -19,8 +21,44 @@ fn send(connection: Str, request: Str) -> Text {
   write_bytes(connection, "{request}\n", 10s).bytes().utf8_lossy().trim_end()
 }
 
+fn log_in(connection: Str, committee: Str = "ames") {
+  expect send(connection, "LOGIN token-for-tests-{committee}") == "OK {committee}"
+}
+
+test "a client that doesn't log in is cut off, and its later lines aren't run" {
+  with_server(() => {
+    (line, answer) = each(
+      ("RULES", "BYE begin with LOGIN and your token\n"),
+      ("LOGIN token-for-tests-cole", "BYE wrong token\n"),
+      ("LOGIN", "BYE wrong token\n"),
+    )
+    reply = write_bytes("a", "{line}\nRULES\n", 1s)
+    expect reply.bytes() == answer and reply.is_closed()
+  })
+}
+
+test "a stranger may be silent for a minute, and a treasurer for longer" {
+  with_server(() => {
+    log_in("a")
+    expect write_bytes("stranger", "", 70s).is_closed()
+    expect send("a", "QUIT") == "OK goodbye, ames"
+  })
+}
+
+test "a slip doesn't end a session, but QUIT does" {
+  with_server(() => {
+    log_in("a")
+    expect send("a", "RULSE").starts_with("ERR unknown_command")
+    expect send("a", "RULES please").starts_with("ERR bad_arguments")
+    expect write_bytes("a", [0xff, '\n'], 1s).bytes().starts_with("ERR not_text")
+    reply = write_bytes("a", "quit\r\n", 1s)
+    expect reply.bytes() == "OK goodbye, ames\n" and reply.is_closed()
+  })
+}
+
 test "the rules come from the supplied rulebook" {
   with_server(() => {
+    log_in("a")
     expect send("a", "RULES") == """
       THRESHOLD 200.00
       LIMIT 1000.00
@@ -43,12 +81,14 @@ test "the rulebook can gain a period, but its rules can't change" {
     runoff = `"2026-12-31" }, { "name": "runoff", "start": "2027-01-01", "end": "2027-01-31"`
     write_file("rules.json", rulebook_json.replace(`"2026-12-31"`, runoff))
     start([])
+    log_in("a")
     expect send("a", "RULES").contains("PERIOD runoff")
   })
 }
 
 test "an idle client is told of a shutdown, which doesn't wait for it" {
   with_server(() => {
+    log_in("a")
     _ = send("a", "RULES")
     since = checkpoint()
     send_sigterm()

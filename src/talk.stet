@@ -1,19 +1,56 @@
 // Handles one connection: it reads each request, and sends the reply.
 import net
+import tasks
+import server/auth_throttle
+import server/config
 import server/listener
+import ./protocol
+import ./refusal { Refusal }
 import ./reply { Reply }
-import ./state { database }
+import ./session { Session }
 
 const max_line_size = 2_048
+const login_timeout = 60s
 
-pub const options: listener.Options = listener.Options { shutdown_timeout: 4s }
+pub const options: listener.Options = listener.Options {
+  idle_timeout: 30m,  // A treasurer may need a while to look into a warning.
+  read_timeout: 5m,
+  shutdown_timeout: 4s,
+}
 
-pub fn handle_connection(edit connection: listener.Connection) {
+pub fn handle_connection(edit connection: listener.Connection, tokens: config.Tokens) {
+  var session = log_in(edit connection, tokens) else return
   loop {
     connection.mark_idle()  // A shutdown doesn't wait for a connection that is between requests.
-    if connection.read_line(max_line_size) != "RULES" { return connection.send("ERR syntax\n") }
-    send(edit connection, reply.rules(database.state().rulebook()))
+    {
+      request = protocol.parse(connection.read_line(max_line_size))
+      send(edit connection, session.respond(request))
+      if request is :quit { return }
+    } catch Refusal(why) {
+      connection.send("ERR {why.name} {why.message}\n")
+    }
   }
+}
+
+// The first line has to be a good LOGIN, so a client of some other protocol gets no further.
+fn log_in(edit connection: listener.Connection, tokens: config.Tokens) -> Session? {
+  connection.mark_idle()
+  line = tasks.limit_waits(login_timeout, () => connection.read_line(max_line_size))
+  token = protocol.parse_login(line) else {
+    connection.send("BYE begin with LOGIN and your token\n")
+    return none
+  }
+
+  match auth_throttle.verify_token_text(connection.socket, token, tokens) {
+    :valid(committee) => {
+      connection.send("OK {committee}\n")
+      return Session(committee)
+    }
+    :invalid => connection.send("BYE wrong token\n")
+    :try_later => connection.send("BYE too many wrong tokens, so try later\n")
+  }
+
+  none
 }
 
 fn send(edit connection: listener.Connection, answer: Reply) {
