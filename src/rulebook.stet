@@ -2,6 +2,7 @@
 import json { Json }
 import time
 import ./money { Amount, Usd }
+import ./report { is_one_line }
 
 const max_periods = 120  // Monthly reports for ten years.
 
@@ -26,10 +27,6 @@ pub data Rulebook {
 pub Rulebook is Json
 
 fn is_word(text: Str) -> Bool { 1 <= text.size <= 32 and text.bytes.all(c => c is '!'..='~') }
-
-fn is_one_line(text: Str) -> Bool {
-  not text.is_blank() and text.char_list().all(c => not c.is_unsafe_to_print())
-}
 
 fn is_calendar(periods: [Period]) -> Bool {
   for at in 1..periods.size {

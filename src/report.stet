@@ -1,0 +1,62 @@
+// What a treasurer reports for one period.
+import time
+import unicode
+import ./money { Amount, Balance, Usd }
+
+// Ids are in lower case, so that a donor's total doesn't depend on how the id was typed.
+pub type DonorId = Text where is_donor_id(it)
+
+// A name, an address or a purpose.
+pub type Label = Text where it.size <= 200 and is_one_line(it)
+
+// A contribution from a donor, or a refund to one.
+pub data Transfer { date: time.Date, donor: DonorId, amount: Amount }
+
+pub data Payment { date: time.Date, payee: Label, amount: Amount, purpose: Label }
+
+// What has to be known of a donor who is over the threshold.
+pub data Disclosure { donor: DonorId, name: Label, address: Label, occupation: Label }
+
+pub type ScheduleKind = contributions | refunds | spending | disclosures
+
+pub type Schedule =
+  | contributions(List<Transfer>)
+  | refunds(List<Transfer>)
+  | spending(List<Payment>)
+  | disclosures(List<Disclosure>)
+
+pub data Report {
+  opening: Balance,
+  contributions: List<Transfer> = [],
+  refunds: List<Transfer> = [],
+  spending: List<Payment> = [],
+  disclosures: List<Disclosure> = [],
+}
+
+fn is_donor_id(text: Str) -> Bool {
+  1 <= text.size <= 64 and text.bytes.all(c => c is 'a'..='z' | '0'..='9' | '-')
+}
+
+pub fn is_one_line(text: Str) -> Bool {
+  not unicode.trim(text).is_empty() and text.char_list().all(c => not c.is_unsafe_to_print())
+}
+
+// A schedule replaces the one before it, so sending it twice counts nothing twice.
+pub fn Report.set_schedule(edit self, take schedule: Schedule) {
+  match take schedule {
+    :contributions(rows) => @contributions = rows
+    :refunds(rows) => @refunds = rows
+    :spending(rows) => @spending = rows
+    :disclosures(rows) => @disclosures = rows
+  }
+}
+
+pub fn Report.raised(self) -> Usd { @contributions.sum(gift => gift.amount) }
+
+pub fn Report.refunded(self) -> Usd { @refunds.sum(refund => refund.amount) }
+
+pub fn Report.spent(self) -> Usd { @spending.sum(payment => payment.amount) }
+
+pub fn Report.cash_flow(self) -> Usd { @raised() - @refunded() - @spent() }
+
+pub fn Report.closing(self) -> Usd { @opening + @cash_flow() }
