@@ -2,7 +2,7 @@
 import json
 import time
 import ./money { Amount }
-import ./report { DonorId, Payment, Transfer }
+import ./report { Disclosure, DonorId, Payment, Transfer }
 import ./rulebook { Rulebook }
 
 // Four quarters of 2026, with a threshold of 200.00 and a limit of 1000.00.
@@ -21,4 +21,8 @@ pub fn transfer(donor: DonorId, amount: Amount) -> Transfer {
 
 pub fn payment(amount: Amount) -> Payment {
   Payment { date: date("2026-02-01"), payee: "Dover Print", amount, purpose: "signs" }
+}
+
+pub fn disclosure(donor: DonorId) -> Disclosure {
+  Disclosure { donor, name: "A. Donor", address: "4 Elm St", occupation: "nurse" }
 }

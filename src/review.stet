@@ -1,0 +1,136 @@
+// Checks one report against the rulebook, and against the totals of the reports before it.
+import time
+import ./finding { Finding }
+import ./money { Usd }
+import ./report { DonorId, Report, ScheduleKind }
+import ./rulebook { Period, Rulebook }
+import ./totals { cents_of, Tally, Totals }
+
+spec fn is_over_threshold(donor: DonorId, book: Rulebook, earlier: Totals, next: Report) -> Bool {
+  earlier.given.of(donor).units + cents_of(donor, next.contributions)
+    > book.disclosure_threshold.units
+}
+
+spec fn flagged(found: Finding) -> DonorId? {
+  match found {
+    :crossed_threshold(donor, _) | :above_threshold(donor, _) => donor
+    else => none
+  }
+}
+
+pub fn findings(book: Rulebook, period: Period, earlier: Totals, next: Report) -> List<Finding> {
+  // Splitting a gift, within a report or across several, doesn't get a donor past the threshold.
+  claim every gift in next.contributions {
+    if is_over_threshold(gift.donor, book, earlier, next) {
+      any found in result { flagged(found) == gift.donor }
+    }
+  }
+
+  // Nobody who is at or under the threshold is flagged.
+  claim every found in result {
+    if flagged(found) is some(donor) { is_over_threshold(donor, book, earlier, next) }
+  }
+
+  // Cash can't appear or vanish between two reports without an error.
+  claim if earlier.cash is some(carried) and carried != next.opening {
+    any found in result { found.severity() is :error }
+  }
+
+  about_cash(earlier, next)
+    + misdated(period, :contributions, next.contributions.map(row => row.date))
+    + misdated(period, :refunds, next.refunds.map(row => row.date))
+    + misdated(period, :spending, next.spending.map(row => row.date))
+    + excess_refunds(earlier, next)
+    + about_givers(book, earlier, next)
+}
+
+fn about_cash(earlier: Totals, next: Report) -> List<Finding> {
+  var found = List<Finding>()
+  if earlier.cash is some(carried) and carried != next.opening {
+    found.push(:wrong_opening(next.opening, carried))
+  }
+
+  cash = earlier.cash_after(next)
+  if cash < 0 { found.push(:overdrawn(cash)) }
+  found
+}
+
+fn misdated(period: Period, schedule: ScheduleKind, dates: [time.Date]) -> List<Finding> {
+  claim every each in result { each is :outside_period(_, _, _) }
+
+  var found = List<Finding>()
+  for at, date in dates {
+    if date < period.start or date > period.end {
+      found.push(:outside_period(schedule, at + 1, date))
+    }
+  }
+
+  found
+}
+
+fn excess_refunds(earlier: Totals, next: Report) -> List<Finding> {
+  claim every each in result { each is :excess_refund(_, _) }
+
+  gifts = Tally(next.contributions)
+  refunds = Tally(next.refunds)
+  var found = List<Finding>()
+  for donor, refunded in refunds.sums {
+    excess = earlier.refunded.of(donor) + refunded - earlier.given.of(donor) - gifts.of(donor)
+    if excess > 0 { found.push(:excess_refund(donor, excess)) }
+  }
+
+  found
+}
+
+// Where a donor stands at the end of the report's period.
+data Standing { donor: DonorId, given_earlier: Usd, given: Usd, refunded: Usd, is_disclosed: Bool }
+
+// A report only answers for the donors who give in it.
+fn about_givers(book: Rulebook, earlier: Totals, next: Report) -> List<Finding> {
+  claim every gift in next.contributions {
+    if is_over_threshold(gift.donor, book, earlier, next) {
+      any each in result { flagged(each) == gift.donor }
+    }
+  }
+
+  claim every each in result {
+    if flagged(each) is some(donor) { is_over_threshold(donor, book, earlier, next) }
+  }
+
+  gifts = Tally(next.contributions)
+  refunds = Tally(next.refunds)
+  disclosed = Set.of(next.disclosures.map(row => row.donor))
+  var found = List<Finding>()
+  for donor, given in gifts.sums {
+    found += about_giver(book, Standing {
+      donor,
+      given_earlier: earlier.given.of(donor),
+      given: earlier.given.of(donor) + given,
+      refunded: earlier.refunded.of(donor) + refunds.of(donor),
+      is_disclosed: earlier.disclosed.has(donor) or disclosed.has(donor),
+    })
+  }
+
+  found
+}
+
+fn about_giver(book: Rulebook, standing: Standing) -> List<Finding> {
+  spec is_over = standing.given > book.disclosure_threshold
+  claim if is_over { result.size > 0 and flagged(result[0]) == standing.donor }
+  claim every each in result {
+    if flagged(each) is some(who) { who == standing.donor and is_over }
+  }
+
+  Standing { donor, given_earlier, given, refunded, is_disclosed } = standing
+  var found = List<Finding>()
+  if given > book.disclosure_threshold {
+    was_over = given_earlier > book.disclosure_threshold
+    found.push(
+      if was_over { :above_threshold(donor, given) } else { :crossed_threshold(donor, given) }
+    )
+    if not is_disclosed { found.push(:undisclosed(donor)) }
+  }
+
+  if given - refunded > book.contribution_limit { found.push(:over_limit(donor, given - refunded)) }
+  found
+}
