@@ -97,3 +97,69 @@ test "an idle client is told of a shutdown, which doesn't wait for it" {
     expect write_bytes("a", "", 1s).bytes() == "BYE the server is shutting down\n"
   })
 }
+
+// ## Drafts
+
+fn schedule(kind: Str, lines: [Str]) -> Text {
+  "SCHEDULE {kind}\n{lines.map(line => "{line}\n").join("")}END"
+}
+
+// Sends requests that all have to be accepted.
+fn enter(connection: Str, requests: [Str]) {
+  for request in requests {
+    expect send(connection, request).lines().last() is some(last) and last.starts_with("OK")
+  }
+}
+
+test "a report is entered schedule by schedule, and one that's sent again is replaced" {
+  with_server(() => {
+    log_in("a")
+    enter("a", [
+      "REPORT Q1 10",
+      schedule("contributions", ["2026-01-05,ann,999"]),
+      schedule("spending", ["2026-02-01,Dover Print,30,signs"]),
+      schedule("contributions", ["2026-01-05,ann,50", "2026-01-06,bo,5"]),
+      "OPENING 100",
+    ])
+    expect send("a", "DRAFT") == """
+      REPORT Q1 100.00
+      SCHEDULE contributions
+      2026-01-05,ann,50.00
+      2026-01-06,bo,5.00
+      END
+      SCHEDULE spending
+      2026-02-01,Dover Print,30.00,signs
+      END
+      OK opening=100.00 raised=55.00 refunded=0.00 spent=30.00 closing=125.00
+      """
+  })
+}
+
+test "a session has one draft at a time" {
+  with_server(() => {
+    log_in("a")
+    expect send("a", schedule("refunds", [])).starts_with("ERR no_draft")
+    expect send("a", "REPORT Q9 0").starts_with("ERR unknown_period")
+    expect send("a", "REPORT Q1").starts_with("ERR bad_balance")
+    enter("a", ["REPORT Q1 0"])
+    expect send("a", "REPORT Q1 5").starts_with("ERR draft_open")
+    enter("a", ["DISCARD", "REPORT Q1 5"])
+  })
+}
+
+test "a refused schedule gets one reply, changes nothing, and isn't run as commands" {
+  with_server(() => {
+    log_in("a")
+    enter("a", ["REPORT Q1 0", schedule("refunds", ["2026-01-05,ann,5"])])
+    before = send("a", "DRAFT")
+    (request, answer) = each(
+      (schedule("refunds", ["2026-01-05,bo,5", "DISCARD"]), "ERR bad_row row 2:"),
+      (schedule("refunds", ["x".repeat(2_049), "DISCARD"]), "ERR line_too_long row 1:"),
+      (schedule("refunds", ["x\n".repeat(20_000), "DISCARD"]), "ERR too_many_rows"),
+      (schedule("gifts", ["DISCARD"]), "ERR unknown_schedule"),
+    )
+    reply = send("a", request)
+    expect reply.starts_with(answer) and reply.lines().size == 1
+    expect send("a", "DRAFT") == before
+  })
+}

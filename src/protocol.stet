@@ -1,7 +1,17 @@
 // Parses the lines that a client sends.
+import ./money { Balance }
 import ./refusal { Refusal }
+import ./report { Schedule, ScheduleKind }
+import ./rows
 
-pub type Request = rules | quit
+pub type Request =
+  | rules
+  | report(period: Text, opening: Balance)
+  | opening(Balance)
+  | schedule(Schedule)
+  | draft
+  | discard
+  | quit
 
 // Returns the token, if the line is a LOGIN.
 pub fn parse_login(line: [u8]) -> Text? {
@@ -9,10 +19,26 @@ pub fn parse_login(line: [u8]) -> Text? {
   if verb.upper_ascii() == "LOGIN" { token } else { none }
 }
 
-pub fn parse(line: [u8]) -> Request {
+// Rows follow even a SCHEDULE line that's wrong, and mustn't be taken for commands.
+pub fn begins_rows(line: [u8]) -> Bool { line.trim().cut(' ').0.equals_no_case_ascii("SCHEDULE") }
+
+pub fn ends_rows(line: [u8]) -> Bool { line.trim().equals_no_case_ascii("END") }
+
+pub fn parse(line: [u8], row_lines: [List<u8>]) -> Request {
   (verb, rest) = first_word(line.utf8() else fail Refusal.not_text)
   match verb.upper_ascii() {
     "RULES" => alone(:rules, rest)
+    "REPORT" => {
+      (period, opening) = first_word(rest)
+      :report(period, balance(opening))
+    }
+    "OPENING" => :opening(balance(rest))
+    "SCHEDULE" => {
+      kind = ScheduleKind.from_name(rest.lower_ascii()) else fail Refusal.unknown_schedule
+      :schedule(rows.parse(kind, row_lines))
+    }
+    "DRAFT" => alone(:draft, rest)
+    "DISCARD" => alone(:discard, rest)
     "QUIT" => alone(:quit, rest)
     else => fail Refusal.unknown_command
   }
@@ -28,3 +54,5 @@ fn alone(request: Request, rest: Str) -> Request {
   if not rest.is_empty() { fail Refusal.bad_arguments }
   request
 }
+
+fn balance(text: Str) -> Balance { money.read_balance(text) else fail Refusal.bad_balance }

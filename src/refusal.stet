@@ -1,11 +1,18 @@
 // Why a request was refused. The client gets "ERR", the case's name and its message.
-pub table Refusal | message: Str {
-  unknown_command | "there's no such command"
-  bad_arguments   | "that command takes other arguments"
-  not_text        | "a line must be UTF-8"
-  bad_row         | "a row must be CSV, with just its schedule's columns"
-  bad_date        | "a date must be a real day, written as 2026-01-31"
-  bad_donor       | "a donor's id must be 1 to 64 letters, digits and hyphens"
-  bad_amount      | "an amount must be 0.01 to 1000000000.00, in whole cents"
-  bad_text        | "a name, address, occupation or purpose must be 1 to 200 bytes of printable text"
+pub table Refusal  | message: Str {
+  unknown_command  | "there's no such command"
+  bad_arguments    | "that command takes other arguments"
+  not_text         | "a line must be UTF-8"
+  line_too_long    | "a line can have at most 2048 bytes"
+  too_many_rows    | "a schedule can have at most 20000 rows"
+  bad_row          | "a row must be CSV, with just its schedule's columns"
+  bad_date         | "a date must be a real day, written as 2026-01-31"
+  bad_donor        | "a donor's id must be 1 to 64 letters, digits and hyphens"
+  bad_amount       | "an amount must be 0.01 to 1000000000.00, in whole cents"
+  bad_text         | "a name, address, occupation or purpose must be 1 to 200 bytes of printable text"
+  bad_balance      | "a balance is needed, in whole cents, such as 1250.00"
+  unknown_schedule | "the schedules are contributions, refunds, spending and disclosures"
+  unknown_period   | "the rulebook has no such period"
+  no_draft         | "no report is open"
+  draft_open       | "attest or discard the open report first"
 }

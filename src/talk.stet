@@ -7,9 +7,11 @@ import server/listener
 import ./protocol
 import ./refusal { Refusal }
 import ./reply { Reply }
+import ./rows { BadRow }
 import ./session { Session }
 
 const max_line_size = 2_048
+const max_rows = 20_000
 const login_timeout = 60s
 
 pub const options: listener.Options = listener.Options {
@@ -23,11 +25,16 @@ pub fn handle_connection(edit connection: listener.Connection, tokens: config.To
   loop {
     connection.mark_idle()  // A shutdown doesn't wait for a connection that is between requests.
     {
-      request = protocol.parse(connection.read_line(max_line_size))
+      request = read_request(edit connection)
+      is_last = request is :quit
       send(edit connection, session.respond(request))
-      if request is :quit { return }
-    } catch Refusal(why) {
-      connection.send("ERR {why.name} {why.message}\n")
+      if is_last { return }
+    } catch e {
+      match e {
+        Refusal(why) => connection.send("ERR {why.name} {why.message}\n")
+        BadRow(row) => connection.send("ERR {row.why.name} row {row.number}: {row.why.message}\n")
+        listener.EndReason(reason) => fail reason
+      }
     }
   }
 }
@@ -51,6 +58,44 @@ fn log_in(edit connection: listener.Connection, tokens: config.Tokens) -> Sessio
   }
 
   none
+}
+
+// A request is read to its end before it's refused, so that the next one starts in the right place.
+fn read_request(edit connection: listener.Connection) -> protocol.Request {
+  line = read_short_line(edit connection) else fail Refusal.line_too_long
+  protocol.parse(line, if protocol.begins_rows(line) { read_rows(edit connection) } else { [] })
+}
+
+fn read_rows(edit connection: listener.Connection) -> List<List<u8>> {
+  var lines = List<List<u8>>()
+  loop {
+    line = read_short_line(edit connection) else {
+      skip_rows(edit connection)
+      fail BadRow { number: lines.size + 1, why: :line_too_long }
+    }
+
+    if protocol.ends_rows(line) { return lines }
+    if lines.size == max_rows {
+      skip_rows(edit connection)
+      fail Refusal.too_many_rows
+    }
+
+    lines.push(line)
+  }
+}
+
+fn skip_rows(edit connection: listener.Connection) {
+  loop {
+    if read_short_line(edit connection) is some(line) and protocol.ends_rows(line) { return }
+  }
+}
+
+// Skips a line that's too long, and returns none. To end the connection would lose its draft.
+fn read_short_line(edit connection: listener.Connection) -> List<u8>? {
+  connection.read_line(max_line_size) catch :too_long {
+    connection.skip_line()
+    return none
+  }
 }
 
 fn send(edit connection: listener.Connection, answer: Reply) {
