@@ -1,7 +1,7 @@
 // What validation can find in a report.
 import time
 import ./money { Usd }
-import ./report { DonorId, ScheduleKind }
+import ./report { DonorId, is_one_line, ScheduleKind }
 
 pub type Severity =
   | error    // The report can't be true, and can't be filed.
@@ -25,4 +25,15 @@ pub fn Finding.severity(self) -> Severity {
     :overdrawn(_) | :over_limit(_, _) | :undisclosed(_) => :warning
     :crossed_threshold(_, _) | :above_threshold(_, _) => :flag
   }
+}
+
+pub type Explanation = Text where it.size <= 500 and is_one_line(it)
+
+// A finding, with the treasurer's answer if it's a warning that has one.
+pub data Remark { finding: Finding, explanation: Explanation? }
+
+pub fn Remark.is_error(self) -> Bool { @finding.severity() is :error }
+
+pub fn Remark.is_unexplained(self) -> Bool {
+  @finding.severity() is :warning and @explanation is none
 }

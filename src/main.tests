@@ -163,3 +163,47 @@ test "a refused schedule gets one reply, changes nothing, and isn't run as comma
     expect send("a", "DRAFT") == before
   })
 }
+
+// ## Validation
+
+test "validation separates errors, warnings and flags" {
+  with_server(() => {
+    log_in("a")
+    gifts = ["2026-01-05,ann,90", "2026-02-05,Ann,90", "2026-04-05,ANN,90"]
+    enter("a", ["REPORT Q1 0", schedule("contributions", gifts)])
+    expect send("a", "VALIDATE") == """
+      ERROR outside_period contributions row=3 date=2026-04-05
+      FLAG crossed_threshold ann given=270.00
+      WARNING 1 undisclosed ann
+      OK not_ready errors=1 unexplained=1 closing=270.00
+      """
+    for number in [0, 2, Int.min_value()] {
+      expect send("a", "EXPLAIN {number} why").starts_with("ERR unknown_warning")
+    }
+
+    expect send("a", "EXPLAIN 1").starts_with("ERR bad_explanation")
+  })
+}
+
+test "an explanation lasts as long as its warning stays the same" {
+  with_server(() => {
+    log_in("a")
+    enter("a", [
+      "REPORT Q1 0",
+      schedule("contributions", ["2026-01-05,ann,1001"]),
+      "VALIDATE",
+      "EXPLAIN 1 Asked twice.",
+      "EXPLAIN 2 Only a dollar.",
+      schedule("contributions", ["2026-01-04,bo,300", "2026-01-05,ann,5000"]),
+    ])
+    expect send("a", "VALIDATE") == """
+      FLAG crossed_threshold bo given=300.00
+      WARNING 1 undisclosed bo
+      FLAG crossed_threshold ann given=5000.00
+      WARNING 2 undisclosed ann
+      EXPLAINED 2 Asked twice.
+      WARNING 3 over_limit ann net=5000.00
+      OK not_ready errors=0 unexplained=2 closing=5300.00
+      """
+  })
+}

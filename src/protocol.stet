@@ -1,4 +1,5 @@
 // Parses the lines that a client sends.
+import ./finding { Explanation }
 import ./money { Balance }
 import ./refusal { Refusal }
 import ./report { Schedule, ScheduleKind }
@@ -9,6 +10,8 @@ pub type Request =
   | report(period: Text, opening: Balance)
   | opening(Balance)
   | schedule(Schedule)
+  | validate
+  | explain(warning: Int, explanation: Explanation)
   | draft
   | discard
   | quit
@@ -37,6 +40,11 @@ pub fn parse(line: [u8], row_lines: [List<u8>]) -> Request {
       kind = ScheduleKind.from_name(rest.lower_ascii()) else fail Refusal.unknown_schedule
       :schedule(rows.parse(kind, row_lines))
     }
+    "VALIDATE" => alone(:validate, rest)
+    "EXPLAIN" => {
+      (warning, text) = first_word(rest)
+      :explain(number(warning), Explanation.of(text) else fail Refusal.bad_explanation)
+    }
     "DRAFT" => alone(:draft, rest)
     "DISCARD" => alone(:discard, rest)
     "QUIT" => alone(:quit, rest)
@@ -56,3 +64,5 @@ fn alone(request: Request, rest: Str) -> Request {
 }
 
 fn balance(text: Str) -> Balance { money.read_balance(text) else fail Refusal.bad_balance }
+
+fn number(text: Str) -> Int { text.to_int() else fail Refusal.bad_arguments }

@@ -11,6 +11,8 @@ pub table Refusal  | message: Str {
   bad_amount       | "an amount must be 0.01 to 1000000000.00, in whole cents"
   bad_text         | "a name, address, occupation or purpose must be 1 to 200 bytes of printable text"
   bad_balance      | "a balance is needed, in whole cents, such as 1250.00"
+  bad_explanation  | "an explanation must be 1 to 500 bytes of printable text"
+  unknown_warning  | "the last validation had no warning with that number"
   unknown_schedule | "the schedules are contributions, refunds, spending and disclosures"
   unknown_period   | "the rulebook has no such period"
   no_draft         | "no report is open"

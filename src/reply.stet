@@ -1,4 +1,6 @@
 // The text of the server's replies.
+import ./draft { Validation }
+import ./finding { Finding, Remark }
 import ./report { Report, ScheduleKind }
 import ./rows
 import ./rulebook { Rulebook }
@@ -29,4 +31,45 @@ pub fn contents(book: Rulebook, period: Size, of: Report) -> Reply {
   }
 
   Reply { ..balances(of), lines }
+}
+
+pub fn validation(checked: Validation, of: Report) -> Reply {
+  errors = checked.remarks.count(remark => remark.is_error())
+  unexplained = checked.remarks.count(remark => remark.is_unexplained())
+  verdict = if errors + unexplained == 0 { "ready" } else { "not_ready" }
+  Reply {
+    lines: remark_lines(checked.remarks),
+    summary: "{verdict} errors={errors} unexplained={unexplained} closing={of.closing()}",
+  }
+}
+
+fn remark_lines(remarks: [Remark]) -> List<Text> {
+  var lines = List<Text>(), warnings = 0
+  for remark in remarks {
+    text = describe(remark.finding)
+    match remark.finding.severity() {
+      :error => lines.push("ERROR {text}")
+      :flag => lines.push("FLAG {text}")
+      :warning => {
+        warnings += 1
+        lines.push("WARNING {warnings} {text}")
+        if remark.explanation is some(given) { lines.push("EXPLAINED {warnings} {given}") }
+      }
+    }
+  }
+
+  lines
+}
+
+fn describe(found: Finding) -> Text {
+  match found {
+    :wrong_opening(stated, carried) => "wrong_opening stated={stated} carried={carried}"
+    :outside_period(schedule, row, date) => "outside_period {schedule.name} row={row} date={date}"
+    :excess_refund(donor, excess) => "excess_refund {donor} excess={excess}"
+    :overdrawn(cash) => "overdrawn cash={cash}"
+    :over_limit(donor, net) => "over_limit {donor} net={net}"
+    :undisclosed(donor) => "undisclosed {donor}"
+    :crossed_threshold(donor, given) => "crossed_threshold {donor} given={given}"
+    :above_threshold(donor, given) => "above_threshold {donor} given={given}"
+  }
 }

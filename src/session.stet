@@ -6,6 +6,7 @@ import ./refusal { Refusal }
 import ./reply { Reply }
 import ./rulebook { Rulebook }
 import ./state { database }
+import ./totals { Totals }
 
 // No request names a committee, so a session can only reach its own.
 pub type Session { committee: Text, book: Rulebook, open: Draft? = none }
@@ -25,6 +26,11 @@ pub fn Session.respond(edit self, take request: Request) -> Reply {
     :schedule(schedule) => {
       @draft().set_schedule(schedule)
       reply.balances(@draft().report)
+    }
+    :validate => reply.validation(@draft().validate(@book, Totals()), @draft().report)
+    :explain(warning, explanation) => {
+      @draft().explain(warning, explanation)
+      Reply { summary: "explained" }
     }
     :draft => reply.contents(@book, @draft().period, @draft().report)
     :discard => {
