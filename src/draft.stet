@@ -1,16 +1,20 @@
 // A report that a session is working on.
 import ./finding { Explanation, Finding, Remark }
+import ./history { History }
 import ./money { Balance }
 import ./refusal { Refusal }
 import ./report { Report, Schedule }
 import ./review
 import ./rulebook { Rulebook }
-import ./totals { Totals }
 
-pub data Validation { remarks: List<Remark> }
+pub data Validation {
+  revision: Size,  // Of the history that the draft was checked against.
+  remarks: List<Remark>,
+}
 
 pub type Draft {
-  pub readonly period: Size,  // Its position in the rulebook.
+  pub readonly period: Size,      // Its position in the rulebook.
+  pub readonly version: Int = 1,  // The version that it will be filed as.
   pub readonly report: Report,
 
   // A warning includes its amount, so an explanation doesn't carry over to a different one.
@@ -46,11 +50,40 @@ pub fn Draft.explain(edit self, number: Int, explanation: Explanation) {
   @validation = none
 }
 
-pub fn Draft.validate(edit self, book: Rulebook, earlier: Totals) -> Validation {
+pub fn Draft.validate(edit self, book: Rulebook, filed: History) -> Validation {
+  if filed.version_of(@period) != @version - 1 { fail Refusal.superseded }
+
+  earlier = filed.totals_before(@period)
   found = review.findings(book, book.periods[@period], earlier, @report)
   remarks = found.map(each => Remark { finding: each, explanation: @explanations.get(each) })
-  validation = Validation { remarks }
+  validation = Validation { revision: filed.revision, remarks }
   @warnings = found.filter(each => each.severity() is :warning)
   @validation = validation
   validation
+}
+
+// Returns the validation under which the draft may be filed, given the history's revision now. The
+// treasurer states the closing balance, so that a client that overlooked a refused schedule doesn't
+// file without that money.
+pub fn Draft.clearance(self, revision: Size, closing: Balance) -> Validation {
+  claim succeeds
+    == (@validation is some(last)
+      and last.revision == revision
+      and closing == @report.closing()
+      and every remark in last.remarks {
+        match remark.finding.severity() {
+          :error => false
+          :warning => remark.explanation is not none
+          :flag => true
+        }
+      })
+
+  claim if succeeds { @validation == result }
+
+  checked = @validation else fail Refusal.not_validated
+  if checked.revision != revision { fail Refusal.stale_validation }
+  if checked.remarks.any(remark => remark.is_error()) { fail Refusal.has_errors }
+  if checked.remarks.any(remark => remark.is_unexplained()) { fail Refusal.unexplained }
+  if closing != @report.closing() { fail Refusal.wrong_closing }
+  checked
 }

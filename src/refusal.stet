@@ -17,4 +17,10 @@ pub table Refusal  | message: Str {
   unknown_period   | "the rulebook has no such period"
   no_draft         | "no report is open"
   draft_open       | "attest or discard the open report first"
+  superseded       | "another session has filed for this period, so discard this draft"
+  not_validated    | "validate the report after its last edit"
+  stale_validation | "the committee has filed since the validation, so validate again"
+  has_errors       | "correct the errors first"
+  unexplained      | "explain each warning first"
+  wrong_closing    | "that isn't the report's closing balance"
 }

@@ -1,12 +1,12 @@
 // Carries out the requests of one treasurer who has logged in.
 import ./draft { Draft }
+import ./history { History }
 import ./money { Balance }
 import ./protocol { Request }
 import ./refusal { Refusal }
 import ./reply { Reply }
 import ./rulebook { Rulebook }
 import ./state { database }
-import ./totals { Totals }
 
 // No request names a committee, so a session can only reach its own.
 pub type Session { committee: Text, book: Rulebook, open: Draft? = none }
@@ -27,7 +27,7 @@ pub fn Session.respond(edit self, take request: Request) -> Reply {
       @draft().set_schedule(schedule)
       reply.balances(@draft().report)
     }
-    :validate => reply.validation(@draft().validate(@book, Totals()), @draft().report)
+    :validate => reply.validation(@draft().validate(@book, History {}), @draft().report)
     :explain(warning, explanation) => {
       @draft().explain(warning, explanation)
       Reply { summary: "explained" }

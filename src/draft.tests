@@ -1,0 +1,49 @@
+import ./helpers { disclosure, sample_rulebook, transfer }
+
+fn Draft.validate_first(edit self) { _ = @validate(sample_rulebook(), History {}) }
+
+// Its one warning, that Ann isn't disclosed, is explained.
+fn ready_draft() -> Draft {
+  var draft = Draft(0, 0)
+  draft.set_schedule(:contributions([transfer("ann", 300)]))
+  draft.validate_first()
+  draft.explain(1, "Asked twice.")
+  draft.validate_first()
+  draft
+}
+
+test "a draft that was never validated can't be attested" {
+  expect Draft(0, 0).clearance(0, 0) fails :not_validated
+}
+
+test "any edit needs another validation, even one that changes nothing" {
+  var draft = ready_draft()
+  match each(0..6) {
+    0 => draft.set_opening(0)
+    1 => draft.set_schedule(:contributions([transfer("ann", 300)]))
+    2 => draft.set_schedule(:refunds([]))
+    3 => draft.set_schedule(:spending([]))
+    4 => draft.set_schedule(:disclosures([disclosure("bo")]))
+    else => draft.explain(1, "Asked three times.")
+  }
+
+  expect draft.clearance(0, 300) fails :not_validated
+  draft.validate_first()
+  expect draft.clearance(0, 300).remarks.size == 2
+}
+
+test "an error or an unexplained warning stops a filing" {
+  var draft = ready_draft()
+  draft.set_schedule(:refunds([transfer("bo", 5)]))
+  draft.validate_first()
+  expect draft.clearance(0, 295) fails :has_errors
+
+  draft.set_schedule(:contributions([transfer("bo", 300)]))
+  draft.validate_first()
+  expect draft.clearance(0, 295) fails :unexplained
+}
+
+test "so does a filing since the validation, or the wrong closing balance" {
+  expect ready_draft().clearance(1, 300) fails :stale_validation
+  expect ready_draft().clearance(0, 300.01) fails :wrong_closing
+}

@@ -1,0 +1,34 @@
+// What one committee has on file.
+import ./finding { Remark }
+import ./report { DonorId, Label, Report }
+import ./totals { cents_of, Totals }
+
+// The period is a position in the rulebook. An original is version 1.
+pub data Receipt { id: Text, period: Size, version: Int, filed_at: Moment, signer: Label }
+
+// An attested report, with what its validation found. It never changes.
+pub data Filing { receipt: Receipt, report: Report, remarks: List<Remark> }
+
+pub data History {
+  revision: Size = 0,                  // How many filings the committee has made.
+  current: List<Frozen<Filing>> = [],  // The latest version for each period, from the first.
+}
+
+// Returns 0 if the period has no report yet.
+pub fn History.version_of(self, period: Size) -> Int {
+  @current.get(period)?.receipt.version else 0
+}
+
+pub fn History.totals_before(self, period: Size) -> Totals {
+  require period <= @current.size
+
+  // A donor's total is their gifts in the current reports, each counted once.
+  claim every donor: DonorId {
+    result.given.of(donor).units
+      == @current[..period].sum(filing => cents_of(donor, filing.report.contributions))
+  }
+
+  var sums = Totals()
+  for filing in @current[..period] { sums.add(filing.report) }
+  sums
+}
