@@ -41,7 +41,10 @@ fn adopt(supplied: Rulebook) {
   // An ordinary restart writes nothing, so that filings can be read even if the disk is full.
   if database.state().adopted == supplied { return }
   if not database.change(rules.no_caller(), (state, _) => state.adopt(supplied)) {
-    fail config.exit_error(2, "the rulebook in use can only be changed by adding later periods")
+    fail config.exit_error(
+      2,
+      "with reports on file, a rulebook changes only by adding later periods",
+    )
   }
 }
 

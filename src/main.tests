@@ -1,5 +1,8 @@
 // These tests run the real main on a simulated network, disk and clock.
-import server/scenarios { checkpoint, run_command, send_sigterm, start, write_bytes, write_file }
+import tasks
+import server/scenarios {
+  checkpoint, power_loss, run_command, send_sigterm, set_disk_fault, start, write_bytes, write_file,
+}
 import ./helpers { rulebook_json }
 
 with scenarios
@@ -71,8 +74,10 @@ test "the rules come from the supplied rulebook" {
   })
 }
 
-test "the rulebook can gain a period, but its rules can't change" {
+test "with a report on file, the rulebook can gain a period, but its rules can't change" {
   with_server(() => {
+    log_in("early")
+    enter("early", ["REPORT Q1 0", "VALIDATE", "ATTEST 0 Pat Quill"])
     send_sigterm()
     write_file("rules.json", rulebook_json.replace("200.00", "50.00"))
     refused = run_command("--listen 127.0.0.1:8090 --rulebook rules.json")
@@ -205,5 +210,99 @@ test "an explanation lasts as long as its warning stays the same" {
       WARNING 3 over_limit ann net=5000.00
       OK not_ready errors=0 unexplained=2 closing=5300.00
       """
+  })
+}
+
+// ## Filing
+
+// Leaves a report for Q1 ready to attest. It closes at 250.00, and Ann has given 150.00.
+fn prepare_first(connection: Str) {
+  log_in(connection)
+  gifts = ["2026-01-05,ann,75", "2026-02-05,ann,75"]
+  enter(connection, ["REPORT Q1 100", schedule("contributions", gifts), "VALIDATE"])
+}
+
+fn file_first(connection: Str) {
+  prepare_first(connection)
+  enter(connection, ["ATTEST 250 Pat Quill"])
+}
+
+test "attesting gives a receipt, after a validation that follows the last edit" {
+  with_server(() => {
+    prepare_first("a")
+    enter("a", ["OPENING 0"])
+    expect send("a", "ATTEST 150 Pat Quill").starts_with("ERR not_validated")
+    enter("a", ["VALIDATE"])
+    reply = send("a", "ATTEST 150 Pat Quill")
+    receipt = reply.lines()[0]
+    expect receipt.starts_with("RECEIPT Q1 version=1 id=") and receipt.ends_with("Z by=Pat Quill")
+    expect send("a", "ATTEST 150 Pat Quill").starts_with("ERR no_draft")
+    expect send("a", "RECEIPTS") == "{receipt}\nOK filings=1"
+  })
+}
+
+test "periods are filed in order, and each is checked against those before it" {
+  with_server(() => {
+    file_first("a")
+    expect send("a", "REPORT Q1 0").starts_with("ERR already_filed")
+    expect send("a", "REPORT Q3 250").starts_with("ERR earlier_missing")
+    enter("a", ["REPORT Q2 200", schedule("contributions", ["2026-04-05,ann,75"])])
+    expect send("a", "VALIDATE") == """
+      ERROR wrong_opening stated=200.00 carried=250.00
+      FLAG crossed_threshold ann given=225.00
+      WARNING 1 undisclosed ann
+      OK not_ready errors=1 unexplained=1 closing=275.00
+      """
+  })
+}
+
+test "a committee sees nothing of another's, and doesn't make its validation stale" {
+  with_server(() => {
+    log_in("b", "boyd")
+    enter("b", ["REPORT Q1 0", "VALIDATE"])
+    file_first("a")
+    expect send("b", "RECEIPTS") == "OK filings=0"
+    expect send("b", "SHOW Q1").starts_with("ERR not_filed")
+    enter("b", ["ATTEST 0 Lou Marsh"])
+  })
+}
+
+test "when several sessions attest one period at once, just one report is filed" {
+  with_server(() => {
+    for name in ["a", "b", "c"] { prepare_first(name) }
+    replies =
+      simulate(only: [], () => tasks.map(["a", "b", "c"], name => send(name, "ATTEST 250 {name}")))
+    expect replies.count(reply => reply.starts_with("RECEIPT")) == 1
+    expect replies.count(reply => reply.starts_with("ERR stale_validation")) == 2
+    expect ["a", "b", "c"].count(name => send(name, "VALIDATE").starts_with("ERR superseded")) == 2
+  })
+}
+
+test "a report that can't be saved stays open, and can be attested later" {
+  with_server(() => {
+    prepare_first("a")
+    set_disk_fault(:full)
+    expect send("a", "ATTEST 250 Pat Quill").starts_with("ERR not_saved")
+    expect send("a", "RECEIPTS") == "OK filings=0"
+    set_disk_fault(:ok)
+    enter("a", ["ATTEST 250 Pat Quill"])
+  })
+}
+
+test "whatever fails, a report is filed whole or not at all, and one with a receipt is kept" {
+  with_server(() => {
+    prepare_first("a")
+    drafted = send("a", "DRAFT")
+    reply = simulate(() => send("a", "ATTEST 250 Pat Quill"))
+    power_loss()
+    start([])
+
+    log_in("b")
+    shown = send("b", "SHOW Q1")
+    if reply.starts_with("RECEIPT") { expect shown.contains(reply.lines()[0]) }
+    if reply.starts_with("ERR not_saved") { expect shown.starts_with("ERR not_filed") }
+    if not shown.starts_with("ERR not_filed") {
+      expect shown.lines().filter(line => not line.starts_with("RECEIPT")) == drafted.lines()
+    }
   })
 }

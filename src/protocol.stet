@@ -2,8 +2,9 @@
 import ./finding { Explanation }
 import ./money { Balance }
 import ./refusal { Refusal }
-import ./report { Schedule, ScheduleKind }
+import ./report { Label, Schedule, ScheduleKind }
 import ./rows
+import ./state { Attestation }
 
 pub type Request =
   | rules
@@ -14,6 +15,9 @@ pub type Request =
   | explain(warning: Int, explanation: Explanation)
   | draft
   | discard
+  | attest(Attestation)
+  | receipts
+  | show(period: Text, version: Int?)
   | quit
 
 // Returns the token, if the line is a LOGIN.
@@ -47,6 +51,18 @@ pub fn parse(line: [u8], row_lines: [List<u8>]) -> Request {
     }
     "DRAFT" => alone(:draft, rest)
     "DISCARD" => alone(:discard, rest)
+    "ATTEST" => {
+      (closing, name) = first_word(rest)
+      :attest(Attestation {
+        closing: balance(closing),
+        signer: Label.of(name) else fail Refusal.bad_text,
+      })
+    }
+    "RECEIPTS" => alone(:receipts, rest)
+    "SHOW" => {
+      (period, version) = first_word(rest)
+      :show(period, if version.is_empty() { none } else { number(version) })
+    }
     "QUIT" => alone(:quit, rest)
     else => fail Refusal.unknown_command
   }

@@ -17,10 +17,15 @@ pub table Refusal  | message: Str {
   unknown_period   | "the rulebook has no such period"
   no_draft         | "no report is open"
   draft_open       | "attest or discard the open report first"
+  already_filed    | "that period has a report already"
+  earlier_missing  | "file the earlier periods first, even if they had no activity"
+  not_filed        | "there's no such filing"
   superseded       | "another session has filed for this period, so discard this draft"
   not_validated    | "validate the report after its last edit"
   stale_validation | "the committee has filed since the validation, so validate again"
   has_errors       | "correct the errors first"
   unexplained      | "explain each warning first"
   wrong_closing    | "that isn't the report's closing balance"
+  not_saved        | "the report couldn't be saved, so attest again later"
+  unconfirmed      | "the report may or may not have been saved, so check RECEIPTS later"
 }

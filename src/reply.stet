@@ -1,6 +1,7 @@
 // The text of the server's replies.
 import ./draft { Validation }
 import ./finding { Finding, Remark }
+import ./history { Filing, Receipt }
 import ./report { Report, ScheduleKind }
 import ./rows
 import ./rulebook { Rulebook }
@@ -41,6 +42,26 @@ pub fn validation(checked: Validation, of: Report) -> Reply {
     lines: remark_lines(checked.remarks),
     summary: "{verdict} errors={errors} unexplained={unexplained} closing={of.closing()}",
   }
+}
+
+pub fn attested(book: Rulebook, receipt: Receipt) -> Reply {
+  Reply { lines: [receipt_line(book, receipt)], summary: "filed" }
+}
+
+pub fn receipts(book: Rulebook, all: [Receipt]) -> Reply {
+  Reply { lines: all.map(receipt => receipt_line(book, receipt)), summary: "filings={all.size}" }
+}
+
+pub fn filing(book: Rulebook, filed: Filing) -> Reply {
+  var shown = contents(book, filed.receipt.period, filed.report)
+  shown.lines += remark_lines(filed.remarks)
+  shown.lines.push(receipt_line(book, filed.receipt))
+  shown
+}
+
+fn receipt_line(book: Rulebook, receipt: Receipt) -> Text {
+  Receipt { id, period, version, filed_at, signer } = receipt
+  "RECEIPT {book.periods[period].name} version={version} id={id} at={filed_at} by={signer}"
 }
 
 fn remark_lines(remarks: [Remark]) -> List<Text> {

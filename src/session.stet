@@ -1,4 +1,6 @@
 // Carries out the requests of one treasurer who has logged in.
+import error
+import server/rules
 import ./draft { Draft }
 import ./history { History }
 import ./money { Balance }
@@ -6,7 +8,7 @@ import ./protocol { Request }
 import ./refusal { Refusal }
 import ./reply { Reply }
 import ./rulebook { Rulebook }
-import ./state { database }
+import ./state { Attestation, database }
 
 // No request names a committee, so a session can only reach its own.
 pub type Session { committee: Text, book: Rulebook, open: Draft? = none }
@@ -27,7 +29,7 @@ pub fn Session.respond(edit self, take request: Request) -> Reply {
       @draft().set_schedule(schedule)
       reply.balances(@draft().report)
     }
-    :validate => reply.validation(@draft().validate(@book, History {}), @draft().report)
+    :validate => reply.validation(@draft().validate(@book, @history()), @draft().report)
     :explain(warning, explanation) => {
       @draft().explain(warning, explanation)
       Reply { summary: "explained" }
@@ -37,11 +39,20 @@ pub fn Session.respond(edit self, take request: Request) -> Reply {
       if @open.take() is none { fail Refusal.no_draft }
       Reply { summary: "discarded" }
     }
+    :attest(attestation) => @attest(attestation)
+    :receipts => reply.receipts(@book, database.state().receipts(@committee))
+    :show(period, version) => {
+      filing = database.state().filing(@committee, @period_named(period), version)
+        else fail Refusal.not_filed
+      reply.filing(@book, filing)
+    }
     :quit => Reply { summary: "goodbye, {@committee}" }
   }
 }
 
 fn Session.draft(self) -> edit Draft fails Refusal { @open else fail Refusal.no_draft }
+
+fn Session.history(self) -> History { database.state().history(@committee) }
 
 fn Session.period_named(self, name: Str) -> Size {
   @book.periods.find_where(period => period.name == name) else fail Refusal.unknown_period
@@ -49,6 +60,23 @@ fn Session.period_named(self, name: Str) -> Size {
 
 fn Session.begin_report(edit self, period: Size, opening: Balance) -> Reply {
   if @open is not none { fail Refusal.draft_open }
+  next_period = @history().current.size
+  if period < next_period { fail Refusal.already_filed }
+  if period > next_period { fail Refusal.earlier_missing }
   @open = Draft(period, opening)
   reply.balances(@draft().report)
+}
+
+// The receipt is returned only once the filing is on disk.
+fn Session.attest(edit self, attestation: Attestation) -> Reply {
+  ready = @draft()
+  receipt = database.change(rules.no_caller(), (state, tx) => {
+    state.file(@committee, ready, attestation, tx.new_id(), tx.now)
+  }) catch error.Error(failure) {
+    Log.line("can't save a filing: {failure}")
+    fail if failure.had_no_effect() { Refusal.not_saved } else { Refusal.unconfirmed }
+  }
+
+  @open = none
+  reply.attested(@book, receipt)
 }
