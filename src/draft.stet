@@ -1,6 +1,6 @@
 // A report that a session is working on.
 import ./finding { Explanation, Finding, Remark }
-import ./history { History }
+import ./history { Filing, History }
 import ./money { Balance }
 import ./refusal { Refusal }
 import ./report { Report, Schedule }
@@ -31,6 +31,21 @@ pub type Draft {
 
 pub fn Draft.new(period: Size, opening: Balance) -> Draft {
   Draft { period, report: Report { opening } }
+}
+
+// An amendment starts as a copy of the filing that it will replace.
+pub fn Draft.amending(filed: Filing) -> Draft {
+  var explanations = Map<Finding, Explanation>()
+  for remark in filed.remarks {
+    if remark.explanation is some(given) { explanations[remark.finding] = given }
+  }
+
+  Draft {
+    period: filed.receipt.period,
+    version: filed.receipt.version + 1,
+    report: filed.report,
+    explanations,
+  }
 }
 
 pub fn Draft.set_opening(edit self, opening: Balance) {

@@ -263,6 +263,7 @@ test "a committee sees nothing of another's, and doesn't make its validation sta
     file_first("a")
     expect send("b", "RECEIPTS") == "OK filings=0"
     expect send("b", "SHOW Q1").starts_with("ERR not_filed")
+    expect send("b", "TOTALS") == "OK donors=0"
     enter("b", ["ATTEST 0 Lou Marsh"])
   })
 }
@@ -304,5 +305,64 @@ test "whatever fails, a report is filed whole or not at all, and one with a rece
     if not shown.starts_with("ERR not_filed") {
       expect shown.lines().filter(line => not line.starts_with("RECEIPT")) == drafted.lines()
     }
+  })
+}
+
+// ## Amendments
+
+test "an amendment replaces the original in the totals, and the original can still be read" {
+  with_server(() => {
+    file_first("a")
+    original = send("a", "SHOW Q1")
+    enter("a", [
+      "AMEND Q1",
+      schedule("contributions", ["2026-01-05,bo,201"]),
+      "VALIDATE",
+      "EXPLAIN 1 Asked twice.",
+      "VALIDATE",
+    ])
+    expect send("a", "TOTALS") == "DONOR ann given=150.00 refunded=0.00\nOK donors=1 cash=250.00"
+    enter("a", ["ATTEST 301 Pat Quill"])
+
+    power_loss()
+    start([])
+    log_in("b")
+    expect send("b", "TOTALS")
+      == "DONOR bo given=201.00 refunded=0.00 flagged\nOK donors=1 cash=301.00"
+    expect send("b", "SHOW Q1 1") == original
+    expect send("b", "SHOW Q1") == send("b", "SHOW Q1 2")
+    expect send("b", "SHOW Q1").contains("WARNING 1 undisclosed bo\nEXPLAINED 1 Asked twice.\n")
+    for version in [-1, 0, 3] {
+      expect send("b", "SHOW Q1 {version}").starts_with("ERR not_filed")
+    }
+  })
+}
+
+test "an amendment keeps the original's explanations, but needs its own validation" {
+  with_server(() => {
+    log_in("a")
+    expect send("a", "AMEND Q1").starts_with("ERR not_filed")
+    enter("a", [
+      "REPORT Q1 -5",
+      "VALIDATE",
+      "EXPLAIN 1 A bank fee.",
+      "VALIDATE",
+      "ATTEST -5 Pat",
+      "AMEND Q1",
+    ])
+    expect send("a", "AMEND Q1").starts_with("ERR draft_open")
+    expect send("a", "ATTEST -5 Pat").starts_with("ERR not_validated")
+    expect send("a", "VALIDATE").contains("EXPLAINED 1 A bank fee.\nOK ready")
+  })
+}
+
+test "an amendment by another session makes a validation stale" {
+  with_server(() => {
+    file_first("a")
+    enter("a", ["REPORT Q2 250", "VALIDATE"])
+    log_in("b")
+    enter("b", ["AMEND Q1", "OPENING 0", "VALIDATE", "ATTEST 150 Pat Quill"])
+    expect send("a", "ATTEST 250 Pat Quill").starts_with("ERR stale_validation")
+    expect send("a", "VALIDATE").starts_with("ERROR wrong_opening stated=250.00 carried=150.00")
   })
 }

@@ -9,6 +9,7 @@ import ./state { Attestation }
 pub type Request =
   | rules
   | report(period: Text, opening: Balance)
+  | amend(period: Text)
   | opening(Balance)
   | schedule(Schedule)
   | validate
@@ -18,6 +19,7 @@ pub type Request =
   | attest(Attestation)
   | receipts
   | show(period: Text, version: Int?)
+  | totals
   | quit
 
 // Returns the token, if the line is a LOGIN.
@@ -39,6 +41,7 @@ pub fn parse(line: [u8], row_lines: [List<u8>]) -> Request {
       (period, opening) = first_word(rest)
       :report(period, balance(opening))
     }
+    "AMEND" => :amend(rest)
     "OPENING" => :opening(balance(rest))
     "SCHEDULE" => {
       kind = ScheduleKind.from_name(rest.lower_ascii()) else fail Refusal.unknown_schedule
@@ -63,6 +66,7 @@ pub fn parse(line: [u8], row_lines: [List<u8>]) -> Request {
       (period, version) = first_word(rest)
       :show(period, if version.is_empty() { none } else { number(version) })
     }
+    "TOTALS" => alone(:totals, rest)
     "QUIT" => alone(:quit, rest)
     else => fail Refusal.unknown_command
   }

@@ -17,7 +17,7 @@ pub table Refusal  | message: Str {
   unknown_period   | "the rulebook has no such period"
   no_draft         | "no report is open"
   draft_open       | "attest or discard the open report first"
-  already_filed    | "that period has a report already"
+  already_filed    | "that period has a report already, so amend it"
   earlier_missing  | "file the earlier periods first, even if they had no activity"
   not_filed        | "there's no such filing"
   superseded       | "another session has filed for this period, so discard this draft"

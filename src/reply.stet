@@ -5,6 +5,7 @@ import ./history { Filing, Receipt }
 import ./report { Report, ScheduleKind }
 import ./rows
 import ./rulebook { Rulebook }
+import ./totals { Totals }
 
 // A reply is sent as its lines, and then a last one of "OK" and the summary.
 pub data Reply { lines: List<Text> = [], summary: Text }
@@ -57,6 +58,21 @@ pub fn filing(book: Rulebook, filed: Filing) -> Reply {
   shown.lines += remark_lines(filed.remarks)
   shown.lines.push(receipt_line(book, filed.receipt))
   shown
+}
+
+// An amendment can leave a donor with a later refund and no gift, and they're listed too.
+pub fn election_totals(book: Rulebook, sums: Totals) -> Reply {
+  var donors = sums.given.sums.keys() + sums.refunded.sums.keys()
+  donors.sort()
+  donors.dedup()
+  lines = donors.map(donor => {
+    given = sums.given.of(donor)
+    flag = if book.is_over_threshold(given) { " flagged" } else { "" }
+    "DONOR {donor} given={given} refunded={sums.refunded.of(donor)}{flag}"
+  })
+
+  cash = if sums.cash is some(known) { " cash={known}" } else { "" }
+  Reply { lines, summary: "donors={donors.size}{cash}" }
 }
 
 fn receipt_line(book: Rulebook, receipt: Receipt) -> Text {

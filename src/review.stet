@@ -123,8 +123,8 @@ fn about_giver(book: Rulebook, standing: Standing) -> List<Finding> {
 
   Standing { donor, given_earlier, given, refunded, is_disclosed } = standing
   var found = List<Finding>()
-  if given > book.disclosure_threshold {
-    was_over = given_earlier > book.disclosure_threshold
+  if book.is_over_threshold(given) {
+    was_over = book.is_over_threshold(given_earlier)
     found.push(
       if was_over { :above_threshold(donor, given) } else { :crossed_threshold(donor, given) }
     )

@@ -37,6 +37,8 @@ fn is_calendar(periods: [Period]) -> Bool {
   1 <= periods.size <= max_periods
 }
 
+pub fn Rulebook.is_over_threshold(self, given: Usd) -> Bool { given > @disclosure_threshold }
+
 // Whether this differs from `earlier` by nothing but periods added at the end.
 pub fn Rulebook.extends(self, earlier: Rulebook) -> Bool {
   @periods.first_items(earlier.periods.size) == earlier.periods

@@ -21,6 +21,7 @@ pub fn Session.respond(edit self, take request: Request) -> Reply {
   match take request {
     :rules => reply.rules(@book)
     :report(period, opening) => @begin_report(@period_named(period), opening)
+    :amend(period) => @begin_amendment(@period_named(period))
     :opening(opening) => {
       @draft().set_opening(opening)
       reply.balances(@draft().report)
@@ -46,6 +47,10 @@ pub fn Session.respond(edit self, take request: Request) -> Reply {
         else fail Refusal.not_filed
       reply.filing(@book, filing)
     }
+    :totals => {
+      filed = @history()
+      reply.election_totals(@book, filed.totals_before(filed.current.size))
+    }
     :quit => Reply { summary: "goodbye, {@committee}" }
   }
 }
@@ -64,6 +69,13 @@ fn Session.begin_report(edit self, period: Size, opening: Balance) -> Reply {
   if period < next_period { fail Refusal.already_filed }
   if period > next_period { fail Refusal.earlier_missing }
   @open = Draft(period, opening)
+  reply.balances(@draft().report)
+}
+
+fn Session.begin_amendment(edit self, period: Size) -> Reply {
+  if @open is not none { fail Refusal.draft_open }
+  latest = database.state().filing(@committee, period, none) else fail Refusal.not_filed
+  @open = Draft.amending(latest)
   reply.balances(@draft().report)
 }
 
