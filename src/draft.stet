@@ -1,4 +1,5 @@
 // A report that a session is working on.
+import ./audit { Disagreement }
 import ./finding { Explanation, Finding, Remark }
 import ./history { Filing, History }
 import ./money { Balance }
@@ -10,6 +11,7 @@ import ./rulebook { Rulebook }
 pub data Validation {
   revision: Size,  // Of the history that the draft was checked against.
   remarks: List<Remark>,
+  later: List<Disagreement>,  // The later reports that won't agree once this one is filed.
 }
 
 pub type Draft {
@@ -68,10 +70,14 @@ pub fn Draft.explain(edit self, number: Int, explanation: Explanation) {
 pub fn Draft.validate(edit self, book: Rulebook, filed: History) -> Validation {
   if filed.version_of(@period) != @version - 1 { fail Refusal.superseded }
 
-  earlier = filed.totals_before(@period)
-  found = review.findings(book, book.periods[@period], earlier, @report)
+  var sums = filed.totals_before(@period)
+  found = review.findings(book, book.periods[@period], sums, @report)
   remarks = found.map(each => Remark { finding: each, explanation: @explanations.get(each) })
-  validation = Validation { revision: filed.revision, remarks }
+
+  sums.add(@report)
+  later = audit.disagreements(book, sums, filed.after(@period))
+
+  validation = Validation { revision: filed.revision, remarks, later }
   @warnings = found.filter(each => each.severity() is :warning)
   @validation = validation
   validation

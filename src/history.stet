@@ -19,6 +19,10 @@ pub fn History.version_of(self, period: Size) -> Int {
   @current.get(period)?.receipt.version else 0
 }
 
+pub fn History.after(self, period: Size) -> List<Frozen<Filing>> {
+  @current.filter(filing => filing.receipt.period > period)
+}
+
 pub fn History.totals_before(self, period: Size) -> Totals {
   require period <= @current.size
 

@@ -366,3 +366,84 @@ test "an amendment by another session makes a validation stale" {
     expect send("a", "VALIDATE").starts_with("ERROR wrong_opening stated=250.00 carried=150.00")
   })
 }
+
+// Ann's gift in Q3 takes her to 190.00.
+fn file_three_quarters(connection: Str) {
+  file_first(connection)
+  enter(connection, ["REPORT Q2 250", "VALIDATE", "ATTEST 250 Pat Quill"])
+  enter(connection, [
+    "REPORT Q3 250",
+    schedule("contributions", ["2026-07-05,ann,40"]),
+    "VALIDATE",
+    "ATTEST 290 Pat Quill",
+  ])
+}
+
+// Files the open draft, and returns what follows its receipt.
+fn effects_of_filing(connection: Str, closing: Str) -> Text {
+  enter(connection, ["VALIDATE"])
+  (receipt, rest) = send(connection, "ATTEST {closing} Pat Quill").cut('\n')
+  rest else panic("refused: {receipt}")
+}
+
+test "an amendment lists the later reports that disagree, until each is amended in turn" {
+  with_server(() => {
+    file_three_quarters("a")
+    enter("a", ["AMEND Q1", "OPENING 90"])
+    expect effects_of_filing("a", "240") == """
+      DISAGREES Q2 version=1
+      NOW Q2 wrong_opening stated=250.00 carried=240.00
+      DISAGREES Q3 version=1
+      NOW Q3 wrong_opening stated=250.00 carried=240.00
+      OK filed disagreeing=2
+      """
+
+    enter("a", ["AMEND Q2", "OPENING 240"])
+    expect effects_of_filing("a", "240").starts_with("DISAGREES Q3")
+    expect send("a", "AUDIT").starts_with("DISAGREES Q3")
+    enter("a", ["AMEND Q3", "OPENING 240"])
+    expect effects_of_filing("a", "280") == "OK filed disagreeing=0"
+    expect send("a", "AUDIT") == "OK disagreeing=0"
+  })
+}
+
+test "an amendment that leaves the cash alone can still take a donor over the threshold later" {
+  with_server(() => {
+    file_three_quarters("a")
+    enter("a", ["AMEND Q1", "OPENING 80", schedule("contributions", ["2026-01-05,ann,170"])])
+    expect effects_of_filing("a", "250") == """
+      DISAGREES Q3 version=1
+      NOW Q3 crossed_threshold ann given=210.00
+      NOW Q3 undisclosed ann
+      OK filed disagreeing=1
+      """
+
+    enter("a", ["AMEND Q3", schedule("disclosures", ["ann,Ann Lee,4 Elm St,nurse"])])
+    expect effects_of_filing("a", "290") == "OK filed disagreeing=0"
+    enter("a", ["AMEND Q1", schedule("contributions", ["2026-01-05,bo,170"])])
+    expect effects_of_filing("a", "250") == """
+      DISAGREES Q3 version=2
+      WAS Q3 crossed_threshold ann given=210.00
+      OK filed disagreeing=1
+      """
+  })
+}
+
+test "a report that's filed during an amendment is either refused or listed" {
+  with_server(() => {
+    file_first("a")
+    enter("a", ["REPORT Q2 250", "VALIDATE"])
+    log_in("b")
+    enter("b", ["AMEND Q1", "OPENING 0", "VALIDATE"])
+    (second, amended) = simulate(
+      only: [],
+      () => tasks.all(() => send("a", "ATTEST 250 Pat"), () => send("b", "ATTEST 150 Lou")),
+    )
+    if amended.starts_with("RECEIPT") {
+      expect second.starts_with("ERR stale_validation")
+    } else {
+      expect amended.starts_with("ERR stale_validation")
+      expect effects_of_filing("b", "150").starts_with("DISAGREES Q2")
+    }
+  })
+}

@@ -20,6 +20,7 @@ pub type Request =
   | receipts
   | show(period: Text, version: Int?)
   | totals
+  | audit
   | quit
 
 // Returns the token, if the line is a LOGIN.
@@ -67,6 +68,7 @@ pub fn parse(line: [u8], row_lines: [List<u8>]) -> Request {
       :show(period, if version.is_empty() { none } else { number(version) })
     }
     "TOTALS" => alone(:totals, rest)
+    "AUDIT" => alone(:audit, rest)
     "QUIT" => alone(:quit, rest)
     else => fail Refusal.unknown_command
   }

@@ -1,4 +1,5 @@
 // The text of the server's replies.
+import ./audit { Disagreement }
 import ./draft { Validation }
 import ./finding { Finding, Remark }
 import ./history { Filing, Receipt }
@@ -45,8 +46,23 @@ pub fn validation(checked: Validation, of: Report) -> Reply {
   }
 }
 
-pub fn attested(book: Rulebook, receipt: Receipt) -> Reply {
-  Reply { lines: [receipt_line(book, receipt)], summary: "filed" }
+pub fn attested(book: Rulebook, receipt: Receipt, later: [Disagreement]) -> Reply {
+  var listed = audited(book, later)
+  listed.lines.insert(0, receipt_line(book, receipt))
+  listed.summary = "filed {listed.summary}"
+  listed
+}
+
+pub fn audited(book: Rulebook, reports: [Disagreement]) -> Reply {
+  var lines = List<Text>()
+  for each in reports {
+    name = book.periods[each.period].name
+    lines.push("DISAGREES {name} version={each.version}")
+    for found in each.gone { lines.push("WAS {name} {describe(found)}") }
+    for found in each.added { lines.push("NOW {name} {describe(found)}") }
+  }
+
+  Reply { lines, summary: "disagreeing={reports.size}" }
 }
 
 pub fn receipts(book: Rulebook, all: [Receipt]) -> Reply {

@@ -1,6 +1,7 @@
 // Carries out the requests of one treasurer who has logged in.
 import error
 import server/rules
+import ./audit
 import ./draft { Draft }
 import ./history { History }
 import ./money { Balance }
@@ -9,6 +10,7 @@ import ./refusal { Refusal }
 import ./reply { Reply }
 import ./rulebook { Rulebook }
 import ./state { Attestation, database }
+import ./totals { Totals }
 
 // No request names a committee, so a session can only reach its own.
 pub type Session { committee: Text, book: Rulebook, open: Draft? = none }
@@ -51,6 +53,7 @@ pub fn Session.respond(edit self, take request: Request) -> Reply {
       filed = @history()
       reply.election_totals(@book, filed.totals_before(filed.current.size))
     }
+    :audit => reply.audited(@book, audit.disagreements(@book, Totals(), @history().current))
     :quit => Reply { summary: "goodbye, {@committee}" }
   }
 }
@@ -82,7 +85,7 @@ fn Session.begin_amendment(edit self, period: Size) -> Reply {
 // The receipt is returned only once the filing is on disk.
 fn Session.attest(edit self, attestation: Attestation) -> Reply {
   ready = @draft()
-  receipt = database.change(rules.no_caller(), (state, tx) => {
+  accepted = database.change(rules.no_caller(), (state, tx) => {
     state.file(@committee, ready, attestation, tx.new_id(), tx.now)
   }) catch error.Error(failure) {
     Log.line("can't save a filing: {failure}")
@@ -90,5 +93,5 @@ fn Session.attest(edit self, attestation: Attestation) -> Reply {
   }
 
   @open = none
-  reply.attested(@book, receipt)
+  reply.attested(@book, accepted.receipt, accepted.later)
 }

@@ -1,6 +1,7 @@
 // The stored data, and the rules that every change to it has to follow.
 import server/saved_state
 import server/store
+import ./audit { Disagreement }
 import ./draft { Draft }
 import ./history { Filing, History, Receipt }
 import ./money { Balance }
@@ -38,6 +39,7 @@ pub fn State.rulebook(self) -> Rulebook {
 }
 
 pub data Attestation { closing: Balance, signer: Label }
+pub data Acceptance { receipt: Receipt, later: List<Disagreement> }
 
 // This is the only way to add a filing. It checks the draft in the change that saves it, so two
 // sessions can't both file on the strength of the same history.
@@ -48,7 +50,7 @@ pub fn State.file(
   by: Attestation,
   id: Str,
   now: Moment,
-) -> Receipt {
+) -> Acceptance {
   validation = ready.clearance(@revision(committee), by.closing)
   receipt = Receipt {
     id,
@@ -60,7 +62,7 @@ pub fn State.file(
 
   filing = Filing { receipt, report: ready.report, remarks: validation.remarks }
   @filings.insert((committee, ready.period, ready.version), Frozen.of(filing))
-  receipt
+  Acceptance { receipt, later: validation.later }
 }
 
 fn State.revision(self, committee: Str) -> Size { @filings.count_under(committee) }
