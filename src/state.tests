@@ -1,0 +1,173 @@
+// Compares the desk with a slow model, over random runs of filings and amendments. The model keeps
+// only each quarter's latest papers, and works every figure out afresh in whole dollars.
+import time
+import ./finding { Finding }
+import ./helpers { disclosure, payment, sample_rulebook }
+import ./money { Usd }
+import ./report { Payment, Report, Transfer }
+
+// Few donors and round sums make totals land on the threshold and the limit.
+type Who = ann | bo
+
+table Sum | dollars: Int {
+  small   | 100
+  medium  | 200
+  large   | 900
+}
+
+type Item = gift(Who, Sum) | refund(Who) | spend(Sum) | disclose(Who)
+
+type Quarter = Int where 0 <= it < 4
+data Step { amends: Quarter?, items: List<Item>, misstates_opening: Bool }
+
+data Papers { opening: Int, items: List<Item> }
+
+const refund_dollars = 100
+
+fn Item.cash(self) -> Int {
+  match self {
+    :gift(_, sum) => sum.dollars
+    :refund(_) => -refund_dollars
+    :spend(sum) => -sum.dollars
+    :disclose(_) => 0
+  }
+}
+
+fn Item.given_by(self, who: Who) -> Int {
+  if self is :gift(giver, sum) and giver == who { sum.dollars } else { 0 }
+}
+
+fn model_cash(quarters: [Papers]) -> Int {
+  quarters[0].opening + quarters.sum(papers => papers.items.sum(item => item.cash()))
+}
+
+// What should be found in the last of these quarters.
+fn model_findings(quarters: [Papers]) -> Set<Finding> {
+  earlier = quarters[..quarters.size - 1]
+  last = quarters[quarters.size - 1]
+  items = quarters.flat_map(papers => papers.items)
+  var found = Set<Finding>()
+  if earlier.size > 0 and last.opening != model_cash(earlier) {
+    found.add(:wrong_opening(Usd(last.opening), Usd(model_cash(earlier))))
+  }
+
+  if model_cash(quarters) < 0 { found.add(:overdrawn(Usd(model_cash(quarters)))) }
+  for who in Who.all {
+    given = items.sum(item => item.given_by(who))
+    lately = last.items.sum(item => item.given_by(who))
+    net = given - refund_dollars * items.count(item => item == :refund(who))
+    if net < 0 and last.items.has(:refund(who)) { found.add(:excess_refund(who.name, Usd(-net))) }
+    if lately == 0 { continue }
+    if net > 1000 { found.add(:over_limit(who.name, Usd(net))) }
+    if given > 200 and not items.has(:disclose(who)) { found.add(:undisclosed(who.name)) }
+    if given - lately > 200 { found.add(:above_threshold(who.name, Usd(given))) }
+    if given - lately <= 200 < given { found.add(:crossed_threshold(who.name, Usd(given))) }
+  }
+
+  found
+}
+
+fn fill_in(edit open: Draft, papers: Papers, date: time.Date) {
+  var filled = Report { opening: Usd(papers.opening) }
+  for item in papers.items {
+    match item {
+      :gift(who, sum) =>
+        filled.contributions.push(Transfer { date, donor: who.name, amount: Usd(sum.dollars) })
+      :refund(who) =>
+        filled.refunds.push(Transfer { date, donor: who.name, amount: Usd(refund_dollars) })
+      :spend(sum) => filled.spending.push(Payment { ..payment(Usd(sum.dollars)), date })
+      :disclose(who) => filled.disclosures.push(disclosure(who.name))
+    }
+  }
+
+  open.set_opening(filled.opening)
+  open.set_schedule(:contributions(filled.contributions))
+  open.set_schedule(:refunds(filled.refunds))
+  open.set_schedule(:spending(filled.spending))
+  open.set_schedule(:disclosures(filled.disclosures))
+}
+
+// Files or amends a quarter, and explains every warning.
+fn submit(edit desk: State, quarter: Size, papers: Papers) -> Acceptance {
+  book = sample_rulebook()
+  var open =
+    desk.filing("ames", quarter, none).map(filed => Draft.amending(filed)) else Draft(quarter, 0)
+  fill_in(edit open, papers, book.periods[quarter].start)
+  remarks = open.validate(book, desk.history("ames")).remarks
+  for number in 1..=remarks.count(remark => remark.finding.severity() is :warning) {
+    open.explain(number, "Noted.")
+  }
+
+  _ = open.validate(book, desk.history("ames"))
+  desk.file(
+    "ames",
+    open,
+    Attestation { closing: open.report.closing(), signer: "Pat" },
+    "id",
+    Moment.epoch(),
+  )
+}
+
+test "findings, totals and disagreements match the model" (steps: List<Step>) {
+  var desk = State {}, model = List<Papers>(), attested = Map<Int, Set<Finding>>()
+  for step in steps {
+    quarter = min(step.amends else 3, model.size)
+    carried = if quarter == 0 { 0 } else { model_cash(model[..quarter]) }
+    papers = Papers {
+      opening: if step.misstates_opening { carried + 100 } else { carried },
+      items: step.items,
+    }
+
+    expected = model_findings(model[..quarter] + [papers])
+    if expected.any(found => found is :wrong_opening(_, _) | :excess_refund(_, _)) {
+      expect submit(edit desk, quarter, papers) fails :has_errors
+      continue
+    }
+
+    accepted = submit(edit desk, quarter, papers)
+    if quarter == model.size { model.push(papers) } else { model[quarter] = papers }
+    attested[quarter] = expected
+
+    filed = desk.history("ames")
+    expect Set.of(filed.current[quarter].remarks.map(remark => remark.finding)) == expected
+    sums = filed.totals_before(model.size)
+    expect sums.cash == Usd(model_cash(model))
+    for who in Who.all {
+      expect sums.given.of(who.name)
+        == Usd(model.sum(each => each.items.sum(item => item.given_by(who))))
+    }
+
+    var disagreeing = List<Size>()
+    for later in quarter + 1..model.size {
+      if model_findings(model[..later + 1]) != attested[later] { disagreeing.push(later) }
+    }
+
+    expect accepted.later.map(each => each.period) == disagreeing
+  }
+}
+
+test "the store refuses a change that alters or removes a filing" {
+  var before = State {}
+  _ = submit(edit before, 0, Papers { opening: 5, items: [] })
+
+  var after = copy before, tx = saved_state.fake_tx("", Moment.epoch())
+  if each(true, false) {
+    after.filings.remove(("ames", 0, 1))
+  } else {
+    _ = after.filings.update(("ames", 0, 1), filed => filed.edit_value(each => {
+      each.report.opening = 6
+    }))
+  }
+
+  saved_state.run_rules(before, after, edit tx)
+  expect tx.broken_rule is not none
+}
+
+test "a rulebook can be corrected until the first filing" {
+  var desk = State {}
+  stricter = Rulebook { ..sample_rulebook(), disclosure_threshold: 50 }
+  expect desk.adopt(stricter)
+  expect desk.adopt(sample_rulebook())
+  _ = submit(edit desk, 0, Papers { opening: 0, items: [] })
+  expect not desk.adopt(stricter)
+}
