@@ -1,4 +1,5 @@
 // A report that a session is working on.
+import cores
 import ./audit { Disagreement }
 import ./finding { Explanation, Finding, Remark }
 import ./history { Filing, History }
@@ -70,17 +71,22 @@ pub fn Draft.explain(edit self, number: Int, explanation: Explanation) {
 pub fn Draft.validate(edit self, book: Rulebook, filed: History) -> Validation {
   if filed.version_of(@period) != @version - 1 { fail Refusal.superseded }
 
+  // This reads the whole election, so other sessions mustn't have to wait for it.
+  validation = cores.compute(() => @assess(book, filed)) else fail Refusal.busy
+  @warnings =
+    validation.remarks.map(remark => remark.finding).filter(each => each.severity() is :warning)
+  @validation = validation
+  validation
+}
+
+fn Draft.assess(self, book: Rulebook, filed: History) -> Validation {
   var sums = filed.totals_before(@period)
   found = review.findings(book, book.periods[@period], sums, @report)
   remarks = found.map(each => Remark { finding: each, explanation: @explanations.get(each) })
 
   sums.add(@report)
   later = audit.disagreements(book, sums, filed.after(@period))
-
-  validation = Validation { revision: filed.revision, remarks, later }
-  @warnings = found.filter(each => each.severity() is :warning)
-  @validation = validation
-  validation
+  Validation { revision: filed.revision, remarks, later }
 }
 
 // Returns the validation under which the draft may be filed, given the history's revision now. The

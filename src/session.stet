@@ -1,4 +1,5 @@
 // Carries out the requests of one treasurer who has logged in.
+import cores
 import error
 import server/rules
 import ./audit
@@ -49,13 +50,19 @@ pub fn Session.respond(edit self, take request: Request) -> Reply {
         else fail Refusal.not_filed
       reply.filing(@book, filing)
     }
-    :totals => {
-      filed = @history()
-      reply.election_totals(@book, filed.totals_before(filed.current.size))
-    }
-    :audit => reply.audited(@book, audit.disagreements(@book, Totals(), @history().current))
+    :totals => survey(@book, @history(), (book, filed) => {
+      reply.election_totals(book, filed.totals_before(filed.current.size))
+    })
+    :audit => survey(@book, @history(), (book, filed) => {
+      reply.audited(book, audit.disagreements(book, Totals(), filed.current))
+    })
     :quit => Reply { summary: "goodbye, {@committee}" }
   }
+}
+
+// A reply that reads the whole election is built on a helper thread, so other sessions carry on.
+fn survey(book: Rulebook, filed: History, build: pure fn(Rulebook, History) -> Reply) -> Reply {
+  cores.compute(() => build(book, filed)) else fail Refusal.busy
 }
 
 fn Session.draft(self) -> edit Draft fails Refusal { @open else fail Refusal.no_draft }
