@@ -26,6 +26,7 @@ pub table Refusal  | message: Str {
   has_errors       | "correct the errors first"
   unexplained      | "explain each warning first"
   wrong_closing    | "that isn't the report's closing balance"
+  over_quota       | "the committee has used up its room for amendments"
   busy             | "the server is busy, so try again later"
   not_saved        | "the report couldn't be saved, so attest again later"
   unconfirmed      | "the report may or may not have been saved, so check RECEIPTS later"

@@ -51,6 +51,10 @@ pub fn Report.set_schedule(edit self, take schedule: Schedule) {
   }
 }
 
+pub fn Report.row_count(self) -> Int {
+  @contributions.size + @refunds.size + @spending.size + @disclosures.size
+}
+
 pub fn Report.raised(self) -> Usd { @contributions.sum(gift => gift.amount) }
 
 pub fn Report.refunded(self) -> Usd { @refunds.sum(refund => refund.amount) }

@@ -5,8 +5,13 @@ import ./audit { Disagreement }
 import ./draft { Draft }
 import ./history { Filing, History, Receipt }
 import ./money { Balance }
+import ./refusal { Refusal }
 import ./report { Label }
 import ./rulebook { Rulebook }
+
+// Nothing is ever removed, so without a quota one committee could fill the store by amending.
+const max_amended_lines = 2_000_000
+const min_lines_per_filing = 100
 
 // The committee, the period and the version.
 type FilingKey = (Text, Int, Int)
@@ -52,6 +57,10 @@ pub fn State.file(
   now: Moment,
 ) -> Acceptance {
   validation = ready.clearance(@revision(committee), by.closing)
+  if ready.version > 1 and @amended_lines(committee) >= max_amended_lines {
+    fail Refusal.over_quota
+  }
+
   receipt = Receipt {
     id,
     period: ready.period,
@@ -66,6 +75,11 @@ pub fn State.file(
 }
 
 fn State.revision(self, committee: Str) -> Size { @filings.count_under(committee) }
+
+fn State.amended_lines(self, committee: Str) -> Int {
+  amendments = @filings.all().under(committee).values().filter(filed => filed.receipt.version > 1)
+  amendments.sum(filed => max(filed.report.row_count() + filed.remarks.size, min_lines_per_filing))
+}
 
 // Every total starts here, so this is the one place that picks which version counts.
 pub fn State.history(self, committee: Str) -> History {

@@ -171,3 +171,18 @@ test "a rulebook can be corrected until the first filing" {
   _ = submit(edit desk, 0, Papers { opening: 0, items: [] })
   expect not desk.adopt(stricter)
 }
+
+test "a committee that has used up its room for amendments can still file its next report" {
+  var desk = State {}
+  nil = Papers { opening: 0, items: [] }
+  _ = submit(edit desk, 0, nil)
+  _ = submit(edit desk, 0, Papers { opening: 0, items: List.filled(20_000, Item.disclose(:ann)) })
+  large = desk.filing("ames", 0, 2) else panic("it was just filed")
+  for version in 3..=100 { desk.filings.insert(("ames", 0, version), large) }
+
+  // That's 99 amendments of 20,000 lines, which leaves room for one more.
+  _ = submit(edit desk, 1, nil)
+  _ = submit(edit desk, 1, Papers { opening: 0, items: List.filled(20_000, Item.disclose(:ann)) })
+  expect submit(edit desk, 1, nil) fails :over_quota
+  expect submit(edit desk, 2, nil).receipt.version == 1
+}
