@@ -69,6 +69,14 @@ pub fn Draft.explain(edit self, number: Int, explanation: Explanation) {
 }
 
 pub fn Draft.validate(edit self, book: Rulebook, filed: History) -> Validation {
+  // What's recorded is the whole review of this report, against this history.
+  claim if succeeds {
+    @validation == result
+      and result.revision == filed.revision
+      and result.remarks.map(remark => remark.finding)
+        == review.findings(book, book.periods[@period], filed.totals_before(@period), @report)
+  }
+
   if filed.version_of(@period) != @version - 1 { fail Refusal.superseded }
 
   // This reads the whole election, so other sessions mustn't have to wait for it.

@@ -11,6 +11,11 @@ spec fn is_over_threshold(donor: DonorId, book: Rulebook, earlier: Totals, next:
     > book.disclosure_threshold.units
 }
 
+spec fn is_overpaid(donor: DonorId, earlier: Totals, next: Report) -> Bool {
+  earlier.refunded.of(donor).units + cents_of(donor, next.refunds)
+    > earlier.given.of(donor).units + cents_of(donor, next.contributions)
+}
+
 spec fn flagged(found: Finding) -> DonorId? {
   match found {
     :crossed_threshold(donor, _) | :above_threshold(donor, _) => donor
@@ -34,6 +39,13 @@ pub fn findings(book: Rulebook, period: Period, earlier: Totals, next: Report) -
   // Cash can't appear or vanish between two reports without an error.
   claim if earlier.cash is some(carried) and carried != next.opening {
     any found in result { found.severity() is :error }
+  }
+
+  // Nor can a refund pay someone more than they gave.
+  claim every refund in next.refunds {
+    if is_overpaid(refund.donor, earlier, next) {
+      any found in result { found.severity() is :error }
+    }
   }
 
   about_cash(earlier, next)
@@ -70,11 +82,20 @@ fn misdated(period: Period, schedule: ScheduleKind, dates: [time.Date]) -> List<
 
 fn excess_refunds(earlier: Totals, next: Report) -> List<Finding> {
   claim every each in result { each is :excess_refund(_, _) }
+  claim every refund in next.refunds {
+    if is_overpaid(refund.donor, earlier, next) { result.size > 0 }
+  }
 
   gifts = Tally(next.contributions)
   refunds = Tally(next.refunds)
   var found = List<Finding>()
   for donor, refunded in refunds.sums {
+    invariant every done: DonorId {
+      if refunds.sums.has(done) and not _rest.has(done) and is_overpaid(done, earlier, next) {
+        found.size > 0
+      }
+    }
+
     excess = earlier.refunded.of(donor) + refunded - earlier.given.of(donor) - gifts.of(donor)
     if excess > 0 { found.push(:excess_refund(donor, excess)) }
   }

@@ -56,6 +56,8 @@ pub fn State.file(
   id: Str,
   now: Moment,
 ) -> Acceptance {
+  claim if succeeds { Draft.clearance(ready, _, _) returned _ }
+
   validation = ready.clearance(@revision(committee), by.closing)
   if ready.version > 1 and @amended_lines(committee) >= max_amended_lines {
     fail Refusal.over_quota
