@@ -1,0 +1,113 @@
+// Runs the built server on real sockets, with the demo's session and then the largest report that
+// the limits allow, which has to be readable after a restart.
+import exec
+import io
+import net
+import settings
+import server/listener
+
+const rulebook: Str = embed "../demo/rulebook.json"
+const demo: Str = embed "../demo/session.txt"
+const tokens = "ames:demo-token-not-a-secret,boyd:token-for-tests-boyd"
+const max_rows = 20_000
+
+fn main() {
+  io.save("rules.json", rulebook)
+  with_server(play_demo)
+
+  var shown = List<Text>()
+  with_server(desk => {
+    file_largest(edit desk)
+    shown = ask(edit desk, "SHOW Q1")
+  })
+
+  with_server(desk => {
+    for request in [
+      "LOGIN token-for-tests-boyd",
+      "AMEND Q1",
+      "DRAFT",
+      "VALIDATE",
+      "ATTEST 0 Lou",
+      "AUDIT",
+    ] {
+      _ = ask(edit desk, request)
+    }
+
+    if ask(edit desk, "SHOW Q1 1") != shown { panic("the original changed") }
+    if not ask(edit desk, "TOTALS").has("OK donors=20000 cash=0.00") { panic("wrong totals") }
+  })
+}
+
+fn with_server<E>(talk: fn(edit listener.Connection) fails E) {
+  program = Env.get("PROGRAM") else panic("PROGRAM isn't set")
+  port = settings.port("PORT") else panic("PORT isn't set")
+  command = exec.any_program("env", [
+    "TOKENS={tokens}",
+    copy Str(program),
+    "--listen",
+    "127.0.0.1:{port}",
+    "--rulebook",
+    "rules.json",
+  ])
+  :started(server) = exec.start(command, exec.Start { output: :pipe, error: :inherit })
+    else panic("the server didn't start")
+  if Exec.stream(server, :output)?.next() is none { panic("the server didn't start") }
+
+  socket = net.connect("127.0.0.1", port)
+  var desk = listener.wrap_outgoing(socket.id(), 60s)
+  talk(edit desk)
+  if exec.stop(server, :term, 30s) is not :exited(0) { panic("the server didn't stop cleanly") }
+}
+
+fn read_reply(edit desk: listener.Connection) -> List<Text> {
+  var lines = List<Text>()
+  loop {
+    line = desk.read_line(2_048).utf8_lossy()
+    lines.push(line)
+    if line.starts_with("OK ") or line.starts_with("ERR ") { return lines }
+  }
+}
+
+fn ask(edit desk: listener.Connection, request: Str) -> List<Text> {
+  desk.send("{request}\n")
+  lines = read_reply(edit desk)
+  if lines[0].starts_with("ERR ") { panic("{request.first_bytes(20)}: {lines[0]}") }
+  lines
+}
+
+fn play_demo(edit desk: listener.Connection) {
+  desk.send(demo)
+  var lines = List<Text>()
+  while not lines.has("OK goodbye, ames") { lines += read_reply(edit desk) }
+  for expected in [
+    "FLAG crossed_threshold ann-lee given=225.00",
+    "DISAGREES Q2 version=1",
+    "OK donors=1 cash=530.00",
+  ] {
+    if not lines.has(expected) { panic("the demo didn't print {expected}") }
+  }
+}
+
+// Every field is as long as it can be, and every donor has a flag and two warnings.
+fn file_largest(edit desk: listener.Connection) {
+  _ = ask(edit desk, "LOGIN token-for-tests-boyd")
+  _ = ask(edit desk, "REPORT Q1 0")
+
+  text = `"`.repeat(402)  // This is CSV for 200 quotation marks.
+  send_full(edit desk, "contributions", row => "2026-01-01,{row.zero_pad(64)},1000000000")
+  send_full(edit desk, "refunds", row => "2026-01-01,{row.zero_pad(64)},500000000")
+  send_full(edit desk, "spending", _ => "2026-01-01,{text},500000000,{text}")
+  send_full(edit desk, "disclosures", row => "x{row.zero_pad(63)},{text},{text},{text}")
+
+  _ = ask(edit desk, "VALIDATE")
+  for warning in 1..=2 * max_rows { _ = ask(edit desk, "EXPLAIN {warning} {`"`.repeat(500)}") }
+  _ = ask(edit desk, "VALIDATE")
+  _ = ask(edit desk, "ATTEST 0 Lou")
+}
+
+fn send_full(edit desk: listener.Connection, schedule: Str, row: fn(Int) -> Text) {
+  _ = ask(
+    edit desk,
+    "SCHEDULE {schedule}\n{List.filled_by(max_rows, at => row(at)).join("\n")}\nEND",
+  )
+}
