@@ -19,3 +19,17 @@ SPEC.md leaves these open. Each has the answer that the program gives today.
 5. When I amend, I'm told of every later report that no longer agrees, and of no other.
 6. Once I have a receipt, that report can be read just as I filed it, even after an amendment or a crash.
 7. No other committee can read my reports, or file in my name.
+
+## Other rules
+- A draft belongs to its connection, and is lost when that ends. `DRAFT` prints the lines that would enter its schedules again.
+- A connection ends after 30 minutes of silence, 5 in the middle of a request, or 1 without a login.
+- Periods are filed in order, so a period with no activity needs an empty report.
+- There are no due dates, and a period can be filed before it has ended.
+- A report that disagrees still counts in every total, and doesn't stop later periods from being filed.
+- Donors are judged at the end of a period, so a gift over the limit that's refunded in the same period gets no warning, and a refund may be dated before its gift.
+- A donor gets a flag or a warning only in a report in which they give, and `excess_refund` only in one in which they're refunded.
+- An explanation stays with its warning, even into an amendment, until the warning's amount changes.
+- Commands and schedule names ignore case, and period names don't.
+- Once anything is filed, the server won't start with a changed rulebook, unless it only adds later periods. Another election needs another data folder.
+- A line has at most 2,048 bytes, a schedule 20,000 rows, a donor's id 64 characters, a name, address, occupation or purpose 200 bytes, and an explanation 500. An amount is at most 1,000,000,000.00, and a rulebook has at most 120 periods.
+- A committee can't amend again once its amendments hold 2,000,000 rows and findings, with each amendment counting as at least 100. Originals don't count.
