@@ -9,6 +9,10 @@ pub data Receipt { id: Text, period: Size, version: Int, filed_at: Moment, signe
 // An attested report, with what its validation found. It never changes.
 pub data Filing { receipt: Receipt, report: Report, remarks: List<Remark> }
 
+pub spec fn reports_of(filings: [Frozen<Filing>]) -> [Report] {
+  filings.map(filing => filing.report)
+}
+
 pub data History {
   revision: Size = 0,                  // How many filings the committee has made.
   current: List<Frozen<Filing>> = [],  // The latest version for each period, from the first.
@@ -25,6 +29,9 @@ pub fn History.after(self, period: Size) -> List<Frozen<Filing>> {
 
 pub fn History.totals_before(self, period: Size) -> Totals {
   require period <= @current.size
+
+  // The totals count each earlier period's current report, once and in order, and nothing else.
+  claim result.counted == reports_of(@current[..period])
 
   // A donor's total is their gifts in the current reports, each counted once.
   claim every donor: DonorId {

@@ -63,4 +63,15 @@ pub fn Report.spent(self) -> Usd { @spending.sum(payment => payment.amount) }
 
 pub fn Report.cash_flow(self) -> Usd { @raised() - @refunded() - @spent() }
 
-pub fn Report.closing(self) -> Usd { @opening + @cash_flow() }
+pub fn Report.closing(self) -> Usd {
+  claim result.units == @opening.units + @cents_moved()
+
+  @opening + @cash_flow()
+}
+
+// What `cash_flow` has to come to. Claims use this, so that they don't share its mistakes.
+pub spec fn Report.cents_moved(self) -> Int {
+  @contributions.sum(gift => gift.amount.units)
+    - @refunds.sum(refund => refund.amount.units)
+    - @spending.sum(payment => payment.amount.units)
+}

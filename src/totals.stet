@@ -30,13 +30,38 @@ fn Tally.add(edit self, rows: [Transfer]) {
   for row in rows { @sums[row.donor] = @of(row.donor) + row.amount }
 }
 
+pub spec fn cents_given(donor: DonorId, reports: [Report]) -> Int {
+  reports.sum(each => cents_of(donor, each.contributions))
+}
+
+pub spec fn cents_refunded(donor: DonorId, reports: [Report]) -> Int {
+  reports.sum(each => cents_of(donor, each.refunds))
+}
+
+// The first report's opening balance, plus all the money in and out since.
+pub spec fn cents_on_hand(reports: [Report]) -> Int {
+  (reports.first()?.opening.units else 0) + reports.sum(each => each.cents_moved())
+}
+
+pub spec fn is_disclosed(donor: DonorId, reports: [Report]) -> Bool {
+  reports.any(each => each.disclosures.any(row => row.donor == donor))
+}
+
 pub type Totals {
+  pub readonly counted: ProofOnly<List<Report>> = proof_only([]),
+
   // This is none until a report says what the committee began with.
   pub readonly cash: Usd? = none,
   pub readonly given: Tally = Tally {},
   pub readonly refunded: Tally = Tally {},
   pub readonly disclosed: Set<DonorId> = Set(),
 }
+  // Every figure is just what the counted reports add up to.
+  claim every donor: DonorId { @given.of(donor).units == cents_given(donor, @counted) }
+  claim every donor: DonorId { @refunded.of(donor).units == cents_refunded(donor, @counted) }
+  claim every donor: DonorId { @disclosed.has(donor) == is_disclosed(donor, @counted) }
+  claim (@cash is none) == (@counted.size == 0)
+  claim if @cash is some(cash) { cash.units == cents_on_hand(@counted) }
 
 pub fn Totals.new() -> Totals { Totals {} }
 
@@ -46,6 +71,8 @@ pub fn Totals.cash_after(self, next: Report) -> Usd { (@cash else next.opening) 
 
 // Adds the report for the next period.
 pub fn Totals.add(edit self, next: Report) {
+  claim @counted == old @counted + [next]
+
   // Each gift and each refund counts once, and toward its own donor alone.
   claim every donor: DonorId {
     @given.of(donor).units == (old @given).of(donor).units + cents_of(donor, next.contributions)
@@ -66,5 +93,14 @@ pub fn Totals.add(edit self, next: Report) {
   @cash = @cash_after(next)
   @given.add(next.contributions)
   @refunded.add(next.refunds)
-  for row in next.disclosures { @disclosed.add(row.donor) }
+  for at, row in next.disclosures {
+    invariant every donor: DonorId {
+      @disclosed.has(donor)
+        == ((old @disclosed).has(donor) or next.disclosures[..at].any(done => done.donor == donor))
+    }
+
+    @disclosed.add(row.donor)
+  }
+
+  @counted = proof_only(@counted + [next])
 }
