@@ -1,5 +1,6 @@
 // Checks one report against the rulebook, and against the totals of the reports before it.
 import time
+import ./due
 import ./finding { Finding }
 import ./money { Usd }
 import ./report { DonorId, Report, ScheduleKind }
@@ -24,6 +25,11 @@ spec fn flagged(found: Finding) -> DonorId? {
 }
 
 pub fn findings(book: Rulebook, period: Period, earlier: Totals, next: Report) -> List<Finding> {
+  // It finds all that README.md says it should, with the right amounts, and nothing else.
+  claim every found: Finding {
+    result.has(found) == due.is_due(found, book, period, earlier.counted, next)
+  }
+
   // Splitting a gift, within a report or across several, doesn't get a donor past the threshold.
   claim every gift in next.contributions {
     if is_over_threshold(gift.donor, book, earlier, next) {
@@ -57,6 +63,10 @@ pub fn findings(book: Rulebook, period: Period, earlier: Totals, next: Report) -
 }
 
 fn about_cash(earlier: Totals, next: Report) -> List<Finding> {
+  claim every each: Finding {
+    result.has(each) == due.is_due_for_cash(each, earlier.counted, next)
+  }
+
   var found = List<Finding>()
   if earlier.cash is some(carried) and carried != next.opening {
     found.push(:wrong_opening(next.opening, carried))
@@ -68,7 +78,14 @@ fn about_cash(earlier: Totals, next: Report) -> List<Finding> {
 }
 
 fn misdated(period: Period, schedule: ScheduleKind, dates: [time.Date]) -> List<Finding> {
-  claim every each in result { each is :outside_period(_, _, _) }
+  claim every each: Finding {
+    result.has(each)
+      == (each is :outside_period(kind, row, date)
+        and kind == schedule
+        and 1 <= row <= dates.size
+        and dates[row - 1] == date
+        and not (period.start <= date <= period.end))
+  }
 
   var found = List<Finding>()
   for at, date in dates {
@@ -81,7 +98,10 @@ fn misdated(period: Period, schedule: ScheduleKind, dates: [time.Date]) -> List<
 }
 
 fn excess_refunds(earlier: Totals, next: Report) -> List<Finding> {
-  claim every each in result { each is :excess_refund(_, _) }
+  claim every each: Finding {
+    result.has(each) == due.is_due_for_refund(each, earlier.counted, next)
+  }
+
   claim every refund in next.refunds {
     if is_overpaid(refund.donor, earlier, next) { result.size > 0 }
   }
@@ -96,7 +116,17 @@ fn excess_refunds(earlier: Totals, next: Report) -> List<Finding> {
       }
     }
 
+    invariant every each: Finding {
+      found.has(each)
+        == (due.is_due_for_refund(each, earlier.counted, next)
+          and each is :excess_refund(done, _)
+          and not _rest.has(done))
+    }
+
+    prove refunds.of(donor) == refunded
+    prove due.appears_in(donor, next.refunds)
     excess = earlier.refunded.of(donor) + refunded - earlier.given.of(donor) - gifts.of(donor)
+    prove excess.units == -due.cents_kept(donor, earlier.counted + [next])
     if excess > 0 { found.push(:excess_refund(donor, excess)) }
   }
 
@@ -108,6 +138,10 @@ data Standing { donor: DonorId, given_earlier: Usd, given: Usd, refunded: Usd, i
 
 // A report only answers for the donors who give in it.
 fn about_givers(book: Rulebook, earlier: Totals, next: Report) -> List<Finding> {
+  claim every each: Finding {
+    result.has(each) == due.is_due_for_gift(each, book, earlier.counted, next)
+  }
+
   claim every gift in next.contributions {
     if is_over_threshold(gift.donor, book, earlier, next) {
       any each in result { flagged(each) == gift.donor }
@@ -123,16 +157,54 @@ fn about_givers(book: Rulebook, earlier: Totals, next: Report) -> List<Finding> 
   disclosed = Set.of(next.disclosures.map(row => row.donor))
   var found = List<Finding>()
   for donor, given in gifts.sums {
-    found += about_giver(book, Standing {
+    invariant every each: Finding {
+      found.has(each)
+        == (due.is_due_for_gift(each, book, earlier.counted, next)
+          and donor_of(each) is some(done)
+          and not _rest.has(done))
+    }
+
+    invariant every done: DonorId {
+      if gifts.sums.has(done)
+          and not _rest.has(done)
+          and is_over_threshold(done, book, earlier, next) {
+        any each in found { flagged(each) == done }
+      }
+    }
+
+    standing = Standing {
       donor,
       given_earlier: earlier.given.of(donor),
       given: earlier.given.of(donor) + given,
       refunded: earlier.refunded.of(donor) + refunds.of(donor),
       is_disclosed: earlier.disclosed.has(donor) or disclosed.has(donor),
-    })
+    }
+
+    spec so_far = earlier.counted + [next]
+    prove gifts.of(donor) == given
+    prove due.appears_in(donor, next.contributions)
+    prove standing.given_earlier.units == totals.cents_given(donor, earlier.counted)
+    prove standing.given.units == totals.cents_given(donor, so_far)
+    prove standing.refunded.units == totals.cents_refunded(donor, so_far)
+    prove disclosed.has(donor) == next.disclosures.any(row => row.donor == donor)
+    prove standing.is_disclosed == totals.is_disclosed(donor, so_far)
+    about = about_giver(book, standing)
+    prove every each: Finding {
+      about.has(each)
+        == (due.is_due_for_gift(each, book, earlier.counted, next) and donor_of(each) == donor)
+    }
+
+    found += about
   }
 
   found
+}
+
+spec fn donor_of(found: Finding) -> DonorId? {
+  match found {
+    :over_limit(donor, _) | :undisclosed(donor) => donor
+    else => flagged(found)
+  }
 }
 
 fn about_giver(book: Rulebook, standing: Standing) -> List<Finding> {
@@ -140,6 +212,20 @@ fn about_giver(book: Rulebook, standing: Standing) -> List<Finding> {
   claim if is_over { result.size > 0 and flagged(result[0]) == standing.donor }
   claim every each in result {
     if flagged(each) is some(who) { who == standing.donor and is_over }
+  }
+
+  claim every each: Finding {
+    result.has(each)
+      == (donor_of(each) == standing.donor and match each {
+        :over_limit(_, net) => net.units == standing.given.units - standing.refunded.units
+          and net > book.contribution_limit
+        :undisclosed(_) => is_over and not standing.is_disclosed
+        :crossed_threshold(_, sum) =>
+          is_over and sum == standing.given and standing.given_earlier <= book.disclosure_threshold
+        :above_threshold(_, sum) =>
+          is_over and sum == standing.given and standing.given_earlier > book.disclosure_threshold
+        else => false
+      })
   }
 
   Standing { donor, given_earlier, given, refunded, is_disclosed } = standing

@@ -11,7 +11,9 @@ pub spec fn cents_of(donor: DonorId, rows: [Transfer]) -> Int {
 
 pub fn Tally.new(rows: [Transfer]) -> Tally {
   claim every donor: DonorId { result.of(donor).units == cents_of(donor, rows) }
-  claim every row in rows { result.sums.has(row.donor) }
+  claim every donor: DonorId {
+    result.sums.has(donor) == rows.any(row => row.donor == donor)
+  }
 
   var tally = Tally {}
   tally.add(rows)
@@ -25,7 +27,9 @@ fn Tally.add(edit self, rows: [Transfer]) {
     @of(donor).units == (old self).of(donor).units + cents_of(donor, rows)
   }
 
-  claim every row in rows { @sums.has(row.donor) }
+  claim every donor: DonorId {
+    @sums.has(donor) == ((old @sums).has(donor) or rows.any(row => row.donor == donor))
+  }
 
   for row in rows { @sums[row.donor] = @of(row.donor) + row.amount }
 }
