@@ -1,7 +1,7 @@
 // A report that a session is working on.
 import cores
 import ./audit { Disagreement }
-import ./finding { Explanation, Finding, Remark }
+import ./finding { are_settled, Explanation, Finding, Remark }
 import ./history { Filing, History }
 import ./money { Balance }
 import ./refusal { Refusal }
@@ -104,14 +104,8 @@ pub fn Draft.clearance(self, revision: Size, closing: Balance) -> Validation {
   claim succeeds
     == (@validation is some(last)
       and last.revision == revision
-      and closing == @report.closing()
-      and every remark in last.remarks {
-        match remark.finding.severity() {
-          :error => false
-          :warning => remark.explanation is not none
-          :flag => true
-        }
-      })
+      and closing.units == @report.opening.units + @report.cents_moved()
+      and are_settled(last.remarks))
 
   claim if succeeds { @validation == result }
 

@@ -19,7 +19,20 @@ pub type Finding =
   | crossed_threshold(donor: DonorId, given: Usd)
   | above_threshold(donor: DonorId, given: Usd)
 
+// Claims use these two in place of `severity`, so that a slip there can't change them too.
+pub spec fn Finding.must_be_corrected(self) -> Bool {
+  self is :wrong_opening(_, _) | :outside_period(_, _, _) | :excess_refund(_, _)
+}
+
+// A kind of finding that's added later has to be explained, unless it's listed here or above.
+pub spec fn Finding.must_be_explained(self) -> Bool {
+  not @must_be_corrected() and self is not :crossed_threshold(_, _) | :above_threshold(_, _)
+}
+
 pub fn Finding.severity(self) -> Severity {
+  claim (result is :error) == @must_be_corrected()
+  claim (result is :warning) == @must_be_explained()
+
   match self {
     :wrong_opening(_, _) | :outside_period(_, _, _) | :excess_refund(_, _) => :error
     :overdrawn(_) | :over_limit(_, _) | :undisclosed(_) => :warning
@@ -31,6 +44,14 @@ pub type Explanation = Text where it.size <= 500 and is_one_line(it)
 
 // A finding, with the treasurer's answer if it's a warning that has one.
 pub data Remark { finding: Finding, explanation: Explanation? }
+
+// Whether a report with these remarks has no error, and no warning without an explanation.
+pub spec fn are_settled(remarks: [Remark]) -> Bool {
+  every remark in remarks {
+    not remark.finding.must_be_corrected()
+      and (remark.explanation is not none or not remark.finding.must_be_explained())
+  }
+}
 
 pub fn Remark.is_error(self) -> Bool { @finding.severity() is :error }
 

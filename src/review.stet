@@ -17,6 +17,27 @@ spec fn is_overpaid(donor: DonorId, earlier: Totals, next: Report) -> Bool {
     > earlier.given.of(donor).units + cents_of(donor, next.contributions)
 }
 
+spec fn is_over_limit(donor: DonorId, book: Rulebook, earlier: Totals, next: Report) -> Bool {
+  earlier.given.of(donor).units
+      + cents_of(donor, next.contributions)
+      - earlier.refunded.of(donor).units
+      - cents_of(donor, next.refunds)
+    > book.contribution_limit.units
+}
+
+spec fn is_dated_in(period: Period, next: Report) -> Bool {
+  every row in next.contributions { period.start <= row.date <= period.end }
+    and every row in next.refunds { period.start <= row.date <= period.end }
+    and every row in next.spending { period.start <= row.date <= period.end }
+}
+
+// Whether nothing shows the report to be untrue.
+spec fn is_sound(period: Period, earlier: Totals, next: Report) -> Bool {
+  (earlier.cash is none or earlier.cash == next.opening)
+    and is_dated_in(period, next)
+    and every row in next.refunds { not is_overpaid(row.donor, earlier, next) }
+}
+
 spec fn flagged(found: Finding) -> DonorId? {
   match found {
     :crossed_threshold(donor, _) | :above_threshold(donor, _) => donor
@@ -44,13 +65,34 @@ pub fn findings(book: Rulebook, period: Period, earlier: Totals, next: Report) -
 
   // Cash can't appear or vanish between two reports without an error.
   claim if earlier.cash is some(carried) and carried != next.opening {
-    any found in result { found.severity() is :error }
+    any found in result { found.must_be_corrected() }
   }
 
   // Nor can a refund pay someone more than they gave.
   claim every refund in next.refunds {
     if is_overpaid(refund.donor, earlier, next) {
-      any found in result { found.severity() is :error }
+      any found in result { found.must_be_corrected() }
+    }
+  }
+
+  // Nor can a row belong to another period.
+  claim if not is_dated_in(period, next) {
+    any found in result { found.must_be_corrected() }
+  }
+
+  // Nothing else is an error, so an honest report can always be filed.
+  claim if is_sound(period, earlier, next) {
+    every found in result { not found.must_be_corrected() }
+  }
+
+  // A committee can't be overdrawn, or keep more than the limit from a giver, without saying why.
+  claim if totals.cents_on_hand(earlier.counted + [next]) < 0 {
+    any found in result { found.must_be_explained() }
+  }
+
+  claim every gift in next.contributions {
+    if is_over_limit(gift.donor, book, earlier, next) {
+      any found in result { found.must_be_explained() }
     }
   }
 
@@ -87,6 +129,9 @@ fn misdated(period: Period, schedule: ScheduleKind, dates: [time.Date]) -> List<
         and not (period.start <= date <= period.end))
   }
 
+  claim every each in result { each is :outside_period(_, _, _) }
+  claim result.is_empty() == every date in dates { period.start <= date <= period.end }
+
   var found = List<Finding>()
   for at, date in dates {
     if date < period.start or date > period.end {
@@ -104,6 +149,11 @@ fn excess_refunds(earlier: Totals, next: Report) -> List<Finding> {
 
   claim every refund in next.refunds {
     if is_overpaid(refund.donor, earlier, next) { result.size > 0 }
+  }
+
+  claim every each in result { each is :excess_refund(_, _) }
+  claim if result.size > 0 {
+    any refund in next.refunds { is_overpaid(refund.donor, earlier, next) }
   }
 
   gifts = Tally(next.contributions)
@@ -152,6 +202,13 @@ fn about_givers(book: Rulebook, earlier: Totals, next: Report) -> List<Finding> 
     if flagged(each) is some(donor) { is_over_threshold(donor, book, earlier, next) }
   }
 
+  claim every each in result { not each.must_be_corrected() }
+  claim every gift in next.contributions {
+    if is_over_limit(gift.donor, book, earlier, next) {
+      any each in result { each.must_be_explained() }
+    }
+  }
+
   gifts = Tally(next.contributions)
   refunds = Tally(next.refunds)
   disclosed = Set.of(next.disclosures.map(row => row.donor))
@@ -169,6 +226,12 @@ fn about_givers(book: Rulebook, earlier: Totals, next: Report) -> List<Finding> 
           and not _rest.has(done)
           and is_over_threshold(done, book, earlier, next) {
         any each in found { flagged(each) == done }
+      }
+    }
+
+    invariant every done: DonorId {
+      if gifts.sums.has(done) and not _rest.has(done) and is_over_limit(done, book, earlier, next) {
+        any each in found { each.must_be_explained() }
       }
     }
 
@@ -209,6 +272,10 @@ spec fn donor_of(found: Finding) -> DonorId? {
 
 fn about_giver(book: Rulebook, standing: Standing) -> List<Finding> {
   spec is_over = standing.given > book.disclosure_threshold
+  claim if standing.given.units - standing.refunded.units > book.contribution_limit.units {
+    any each in result { each.must_be_explained() }
+  }
+
   claim if is_over { result.size > 0 and flagged(result[0]) == standing.donor }
   claim every each in result {
     if flagged(each) is some(who) { who == standing.donor and is_over }
