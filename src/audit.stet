@@ -1,6 +1,8 @@
 // Finds the filed reports that an amendment has left out of step.
-import ./finding { Finding }
-import ./history { Filing }
+import ./due
+import ./finding { Finding, has_finding }
+import ./history { Filing, reports_of }
+import ./report { Report }
 import ./review
 import ./rulebook { Rulebook }
 import ./totals { Totals }
@@ -8,19 +10,74 @@ import ./totals { Totals }
 // A report agrees if validating it now would find just what was found when it was attested.
 pub data Disagreement { period: Size, version: Int, added: List<Finding>, gone: List<Finding> }
 
+// Whether a filed report should get this finding, now that it follows the `earlier` reports.
+spec fn is_due_now(found: Finding, book: Rulebook, earlier: [Report], filed: Filing) -> Bool {
+  book.periods.get(filed.receipt.period) is some(period)
+    and due.is_due(found, book, period, earlier, filed.report)
+}
+
+spec fn agrees(book: Rulebook, earlier: [Report], filed: Filing) -> Bool {
+  every found: Finding {
+    is_due_now(found, book, earlier, filed) == has_finding(filed.remarks, found)
+  }
+}
+
+spec fn Disagreement.describes(self, book: Rulebook, earlier: [Report], filed: Filing) -> Bool {
+  @period == filed.receipt.period and @version == filed.receipt.version and every found: Finding {
+    is_due = is_due_now(found, book, earlier, filed)
+    was_attested = has_finding(filed.remarks, found)
+    @added.has(found) == (is_due and not was_attested)
+      and @gone.has(found) == (was_attested and not is_due)
+  }
+}
+
+// Whether `listed` describes each of the `later` filings that doesn't agree, once and in order, and
+// has nothing else.
+pub spec fn is_audit(
+  listed: [Disagreement],
+  book: Rulebook,
+  earlier: [Report],
+  later: [Frozen<Filing>],
+) -> Bool {
+  filed = later.last() else return listed.is_empty()
+  between = later[..later.size - 1]
+  if agrees(book, earlier + reports_of(between), filed) {
+    return is_audit(listed, book, earlier, between)
+  }
+
+  listed.last() is some(entry)
+    and entry.describes(book, earlier + reports_of(between), filed)
+    and is_audit(listed[..listed.size - 1], book, earlier, between)
+}
+
 // `sums` covers the periods before the first of `later`.
 pub fn disagreements(
   book: Rulebook,
   take sums: Totals,
   later: [Frozen<Filing>],
 ) -> List<Disagreement> {
+  claim is_audit(result, book, old sums.counted, later)
+
   var found = List<Disagreement>()
-  for filing in later {
+  for at, filing in later {
+    invariant sums.counted == old sums.counted + reports_of(later[..at])
+    invariant is_audit(found, book, old sums.counted, later[..at])
+
     period = filing.receipt.period
     now = review.findings(book, book.periods[period], sums, filing.report)
     attested = filing.remarks.map(remark => remark.finding)
     added = without(now, attested)
     gone = without(attested, now)
+    prove every each: Finding {
+      now.has(each) == is_due_now(each, book, sums.counted, filing)
+    }
+
+    prove every each: Finding { attested.has(each) == has_finding(filing.remarks, each) }
+    prove agrees(book, sums.counted, filing) == (added.is_empty() and gone.is_empty())
+    prove Disagreement { period, version: filing.receipt.version, added, gone }.describes(
+      book, sums.counted, filing,
+    )
+    prove later[..at + 1][..at] == later[..at]
     if not added.is_empty() or not gone.is_empty() {
       found.push(Disagreement { period, version: filing.receipt.version, added, gone })
     }
@@ -32,6 +89,10 @@ pub fn disagreements(
 }
 
 fn without(findings: [Finding], unwanted: [Finding]) -> List<Finding> {
+  claim every each: Finding {
+    result.has(each) == (findings.has(each) and not unwanted.has(each))
+  }
+
   excluded = Set.of(unwanted)
   findings.filter(each => not excluded.has(each))
 }

@@ -45,6 +45,10 @@ pub type Explanation = Text where it.size <= 500 and is_one_line(it)
 // A finding, with the treasurer's answer if it's a warning that has one.
 pub data Remark { finding: Finding, explanation: Explanation? }
 
+pub spec fn has_finding(remarks: [Remark], found: Finding) -> Bool {
+  remarks.map(remark => remark.finding).has(found)
+}
+
 // Whether a report with these remarks has no error, and no warning without an explanation.
 pub spec fn are_settled(remarks: [Remark]) -> Bool {
   every remark in remarks {
