@@ -1,8 +1,9 @@
 // A report that a session is working on.
 import cores
 import ./audit { Disagreement }
-import ./finding { are_settled, Explanation, Finding, Remark }
-import ./history { Filing, History }
+import ./due
+import ./finding { are_settled, Explanation, Finding, has_finding, Remark }
+import ./history { Filing, History, reports_of }
 import ./money { Balance }
 import ./refusal { Refusal }
 import ./report { Report, Schedule }
@@ -13,6 +14,24 @@ pub data Validation {
   revision: Size,  // Of the history that the draft was checked against.
   remarks: List<Remark>,
   later: List<Disagreement>,  // The later reports that won't agree once this one is filed.
+
+  // What the draft was checked against, which only proofs keep.
+  book: ProofOnly<Rulebook>,
+  filed: ProofOnly<History>,
+}
+
+// Whether this is all that there is to say about filing `next` for that period.
+pub spec fn Validation.is_true_of(self, period: Size, next: Report) -> Bool {
+  current = @filed.current
+  if @revision != @filed.revision or period > current.size or period >= @book.periods.size {
+    return false
+  }
+
+  earlier = reports_of(current[..period])
+  following = current[min(period + 1, current.size)..]
+  audit.is_audit(@later, @book, earlier + [next], following) and every found: Finding {
+    has_finding(@remarks, found) == due.is_due(found, @book, @book.periods[period], earlier, next)
+  }
 }
 
 pub type Draft {
@@ -27,6 +46,13 @@ pub type Draft {
   warnings: List<Finding> = [],
   validation: Validation? = none,
 }
+  // A validation is always of the report as it stands, with the explanations that were given for
+  // it.
+  claim if @validation is some(last) {
+    last.is_true_of(@period, @report)
+      and @version == last.filed.version_of(@period) + 1
+      and every remark in last.remarks { remark.explanation == @explanations.get(remark.finding) }
+  }
   // Any edit undoes the validation. This also binds methods that are added later.
   claim every method {
     @validation is none or (@report == old @report and identical(@explanations, old @explanations))
@@ -77,6 +103,8 @@ pub fn Draft.validate(edit self, book: Rulebook, filed: History) -> Validation {
         == review.findings(book, book.periods[@period], filed.totals_before(@period), @report)
   }
 
+  claim if succeeds { result.book == book and identical(result.filed, filed) }
+
   if filed.version_of(@period) != @version - 1 { fail Refusal.superseded }
 
   // This reads the whole election, so other sessions mustn't have to wait for it.
@@ -88,13 +116,21 @@ pub fn Draft.validate(edit self, book: Rulebook, filed: History) -> Validation {
 }
 
 fn Draft.assess(self, book: Rulebook, filed: History) -> Validation {
+  claim result.is_true_of(@period, @report)
+
   var sums = filed.totals_before(@period)
   found = review.findings(book, book.periods[@period], sums, @report)
   remarks = found.map(each => Remark { finding: each, explanation: @explanations.get(each) })
 
   sums.add(@report)
   later = audit.disagreements(book, sums, filed.after(@period))
-  Validation { revision: filed.revision, remarks, later }
+  Validation {
+    revision: filed.revision,
+    remarks,
+    later,
+    book: proof_only(book),
+    filed: proof_only(filed),
+  }
 }
 
 // Returns the validation under which the draft may be filed, given the history's revision now. The

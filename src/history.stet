@@ -16,7 +16,7 @@ pub spec fn reports_of(filings: [Frozen<Filing>]) -> [Report] {
 pub data History {
   revision: Size = 0,                  // How many filings the committee has made.
   current: List<Frozen<Filing>> = [],  // The latest version for each period, from the first.
-}
+} where every at in 0..current.size { current[at].receipt.period == at }
 
 // Returns 0 if the period has no report yet.
 pub fn History.version_of(self, period: Size) -> Int {
@@ -24,7 +24,7 @@ pub fn History.version_of(self, period: Size) -> Int {
 }
 
 pub fn History.after(self, period: Size) -> List<Frozen<Filing>> {
-  @current.filter(filing => filing.receipt.period > period)
+  copy @current[min(period + 1, @current.size)..]
 }
 
 pub fn History.totals_before(self, period: Size) -> Totals {
