@@ -28,9 +28,30 @@ pub const database = saved_state.Database<State>.new()
 pub State is saved_state.Stored {
   fn rules(before: State, after: State, edit tx: saved_state.Tx) {
     filings_are_fixed = after.filings.all_old_rows(before.filings, _ => false)
-    tx.guard_rule("a filing is never changed or removed", filings_are_fixed)
+    kept_filings = tx.keeps_rule("a filing is never changed or removed", filings_are_fixed)
+    proved require kept_filings
+
+    if not tx.skips_proof {
+      proved require if before.is_in_order() { after.is_in_order() }
+    }
   }
 }
+
+// Each committee's periods and each period's versions have no gaps, and match their receipts.
+spec fn State.is_in_order(self) -> Bool {
+  every committee: Text, period: Int, version: Int {
+    if @filings.row((committee, period, version)) is some(filed) {
+      filed.receipt.period == period
+        and filed.receipt.version == version
+        and 1 <= version <= @filings.count_in(:under((committee, period)))
+        and every earlier in 0..period { @filings.row((committee, earlier, 1)) is not none }
+    } else {
+      not (1 <= version <= @filings.count_in(:under((committee, period))))
+    }
+  }
+}
+
+pub proof fn new_state_is_in_order() { claim State {}.is_in_order() }
 
 // Returns false if the rulebook would change the rules that reports have been filed under.
 pub fn State.adopt(edit self, rules: Rulebook) -> Bool {
@@ -59,6 +80,11 @@ pub fn State.file(
   claim if succeeds { Draft.clearance(ready, _, _) returned _ }
 
   validation = ready.clearance(@revision(committee), by.closing)
+  if ready.version != @versions(committee, ready.period) + 1 { fail Refusal.superseded }
+  if ready.period > 0 and @versions(committee, ready.period - 1) == 0 {
+    fail Refusal.earlier_missing
+  }
+
   if ready.version > 1 and @amended_lines(committee) >= max_amended_lines {
     fail Refusal.over_quota
   }
@@ -78,21 +104,58 @@ pub fn State.file(
 
 fn State.revision(self, committee: Str) -> Size { @filings.count_under(committee) }
 
+fn State.versions(self, committee: Str, period: Int) -> Int {
+  @filings.count_under((committee, period))
+}
+
 fn State.amended_lines(self, committee: Str) -> Int {
   amendments = @filings.all().under(committee).values().filter(filed => filed.receipt.version > 1)
   amendments.sum(filed => max(filed.report.row_count() + filed.remarks.size, min_lines_per_filing))
 }
 
+// Whether this is the committee's filing for that period, and no amendment has replaced it.
+spec fn State.is_latest(self, committee: Str, period: Int, filed: Frozen<Filing>) -> Bool {
+  @filings.row((committee, period, filed.receipt.version)) == filed and every version: Int {
+    version <= filed.receipt.version or @filings.row((committee, period, version)) is none
+  }
+}
+
+// Whether `filed` has the latest version for every period that the committee has reported on.
+spec fn State.has_latest(self, committee: Str, filed: History) -> Bool {
+  every period, each in filed.current { @is_latest(committee, period, each) }
+    and every period: Int, version: Int {
+      0 <= period < filed.current.size or @filings.row((committee, period, version)) is none
+    }
+}
+
 // Every total starts here, so this is the one place that picks which version counts.
 pub fn State.history(self, committee: Str) -> History {
+  claim result.revision == @filings.count_in(:under(committee))
+  claim if @is_in_order() { @has_latest(committee, result) }
+
   var current = List<Frozen<Filing>>()
-  while @filing(committee, current.size, none) is some(latest) { current.push(latest) }
+  while @filing(committee, current.size, none) is some(latest) {
+    invariant if @is_in_order() {
+      every period, filed in current { @is_latest(committee, period, filed) }
+    }
+
+    current.push(latest)
+  }
+
   History { revision: @revision(committee), current }
 }
 
 // With no version, it returns the latest.
 pub fn State.filing(self, committee: Str, period: Size, version: Int?) -> Frozen<Filing>? {
-  @filings.get((committee, period, version else @filings.count_under((committee, period))))
+  claim if version is some(asked) { result == @filings.row((committee, period, asked)) }
+  claim if version is none and @is_in_order() {
+    match result {
+      some(filed) => @is_latest(committee, period, filed)
+      none => every each: Int { @filings.row((committee, period, each)) is none }
+    }
+  }
+
+  @filings.get((committee, period, version else @versions(committee, period)))
 }
 
 // They're in order of period, and then of version.

@@ -186,3 +186,24 @@ test "a committee that has used up its room for amendments can still file its ne
   expect submit(edit desk, 1, nil) fails :over_quota
   expect submit(edit desk, 2, nil).receipt.version == 1
 }
+
+test "a draft can't leave a gap in the periods or the versions, whatever it was checked against" {
+  var desk = State {}, other = State {}
+  nil = Papers { opening: 0, items: [] }
+  for _ in 0..2 { _ = submit(edit other, 0, nil) }
+  _ = submit(edit desk, 0, nil)
+  _ = submit(edit desk, 1, nil)
+  _ = submit(edit other, 1, nil)
+
+  // Each draft is cleared, since it's given the revision that `desk` has.
+  first = other.filing("ames", 0, none) else panic("it was just filed")
+  elsewhere = other.history("ames")
+  by = Attestation { closing: 0, signer: "Pat" }
+  var third_version = Draft.amending(first)
+  _ = third_version.validate(sample_rulebook(), History { ..elsewhere, revision: 2 })
+  expect desk.file("ames", third_version, by, "id", Moment.epoch()) fails :superseded
+
+  var third_period = Draft(2, 0)
+  _ = third_period.validate(sample_rulebook(), History { ..elsewhere, revision: 0 })
+  expect desk.file("boyd", third_period, by, "id", Moment.epoch()) fails :earlier_missing
+}
