@@ -44,7 +44,7 @@ pub type Draft {
 
   // The last validation's warnings. They outlast it, so that several can be explained in a row.
   warnings: List<Finding> = [],
-  validation: Validation? = none,
+  pub readonly validation: Validation? = none,
 }
   // A validation is always of the report as it stands, with the explanations that were given for
   // it.

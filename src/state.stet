@@ -3,6 +3,7 @@ import server/saved_state
 import server/store
 import ./audit { Disagreement }
 import ./draft { Draft }
+import ./finding { are_settled }
 import ./history { Filing, History, Receipt }
 import ./money { Balance }
 import ./refusal { Refusal }
@@ -33,6 +34,12 @@ pub State is saved_state.Stored {
 
     if not tx.skips_proof {
       proved require if before.is_in_order() { after.is_in_order() }
+
+      // So the history that a draft was validated against is current as long as its revision is.
+      proved require every committee: Text {
+        before.filings.count_in(:under(committee)) < after.filings.count_in(:under(committee))
+          or after.has_same_filings(before, committee)
+      }
     }
   }
 }
@@ -49,6 +56,13 @@ spec fn State.is_in_order(self) -> Bool {
       not (1 <= version <= @filings.count_in(:under((committee, period))))
     }
   }
+}
+
+spec fn State.has_same_filings(self, other: State, committee: Str) -> Bool {
+  @filings.count_in(:under(committee)) == other.filings.count_in(:under(committee))
+    and every period: Int, version: Int {
+      @filings.row((committee, period, version)) == other.filings.row((committee, period, version))
+    }
 }
 
 pub proof fn new_state_is_in_order() { claim State {}.is_in_order() }
@@ -77,7 +91,58 @@ pub fn State.file(
   id: Str,
   now: Moment,
 ) -> Acceptance {
-  claim if succeeds { Draft.clearance(ready, _, _) returned _ }
+  spec key = (committee, ready.period, ready.version)
+
+  // A draft is only filed if it has a validation, and the committee has filed nothing since.
+  claim if succeeds {
+    ready.validation is some(last)
+      and last.revision == (old self).filings.count_in(:under(committee))
+      and by.closing.units == ready.report.opening.units + ready.report.cents_moved()
+  }
+
+  // What's stored is the validated report, with its remarks and the receipt that's returned.
+  claim if succeeds {
+    ready.validation is some(last)
+      and @filings.row(key) is some(stored)
+      and stored.report == ready.report
+      and stored.remarks == last.remarks
+      and stored.receipt == result.receipt
+      and result.later == last.later
+  }
+
+  claim if succeeds {
+    result.receipt == Receipt {
+      id,
+      period: ready.period,
+      version: ready.version,
+      filed_at: now,
+      signer: by.signer,
+    }
+  }
+
+  // No report is stored with an error, or with a warning that isn't explained.
+  claim if succeeds {
+    @filings.row(key) is some(stored) and are_settled(stored.remarks)
+  }
+
+  // It adds one filing, which makes the committee's other validations stale, and changes no other.
+  claim if succeeds {
+    (old self).filings.row(key) is none
+      and @filings.differs_only_at(old @filings, key)
+      and @filings.count_in(:under(committee)) == (old self).filings.count_in(:under(committee)) + 1
+      and @adopted == old @adopted
+  }
+
+  claim if fails { identical(self, old self) }
+
+  // A cleared draft that's next in line is accepted, unless it's an amendment over the quota.
+  claim if ready.clearance((old self).revision(committee), by.closing) succeeds
+      and (old self).is_next(committee, ready.period, ready.version) {
+    succeeds
+      or (ready.version > 1
+        and fails :over_quota
+        and (old self).amended_lines(committee) >= max_amended_lines)
+  }
 
   validation = ready.clearance(@revision(committee), by.closing)
   if ready.version != @versions(committee, ready.period) + 1 { fail Refusal.superseded }
@@ -100,6 +165,11 @@ pub fn State.file(
   filing = Filing { receipt, report: ready.report, remarks: validation.remarks }
   @filings.insert((committee, ready.period, ready.version), Frozen.of(filing))
   Acceptance { receipt, later: validation.later }
+}
+
+spec fn State.is_next(self, committee: Str, period: Int, version: Int) -> Bool {
+  version == @filings.count_in(:under((committee, period))) + 1
+    and (period == 0 or @filings.count_in(:under((committee, period - 1))) > 0)
 }
 
 fn State.revision(self, committee: Str) -> Size { @filings.count_under(committee) }
