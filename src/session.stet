@@ -2,25 +2,48 @@
 import cores
 import error
 import server/rules
+import server/saved_state
 import ./audit
 import ./draft { Draft }
-import ./history { History }
+import ./history { History, reports_of }
 import ./money { Balance }
 import ./protocol { Request }
 import ./refusal { Refusal }
 import ./reply { Reply }
 import ./rulebook { Rulebook }
-import ./state { Attestation, database }
+import ./state { Acceptance, Attestation, database, State }
 import ./totals { Totals }
 
 // No request names a committee, so a session can only reach its own.
 pub type Session { committee: Text, book: Rulebook, open: Draft? = none }
+  claim every method except [draft] { @committee == old @committee and @book == old @book }
 
 pub fn Session.new(committee: Str) -> Session {
   Session { committee, book: database.state().rulebook() }
 }
 
 pub fn Session.respond(edit self, take request: Request) -> Reply {
+  spec own = old @committee
+  spec book_in_force = old @book
+
+  // Whatever the request, it reads and files under the session's own committee.
+  claim before State.history(_, committee) { committee == own }
+  claim before State.filing(_, committee, _, _) { committee == own }
+  claim before State.receipts(_, committee) { committee == own }
+  claim before State.file(_, committee, _, _, _, _) { committee == own }
+
+  // A draft is validated against the history that has just been read.
+  claim before Draft.validate(_, book, filed) {
+    book == book_in_force and last State.history returned stored and identical(filed, stored)
+  }
+
+  // A receipt is given only for a change that was saved, along with all the reports that it upsets.
+  claim before reply.attested(_, receipt, later) {
+    last saved_state.Database<State>.change<Acceptance>(_, _) returned saved
+      and receipt == saved.receipt
+      and later == saved.later
+  }
+
   match take request {
     :rules => reply.rules(@book)
     :report(period, opening) => @begin_report(@period_named(period), opening)
@@ -50,12 +73,8 @@ pub fn Session.respond(edit self, take request: Request) -> Reply {
         else fail Refusal.not_filed
       reply.filing(@book, filing)
     }
-    :totals => survey(@book, @history(), (book, filed) => {
-      reply.election_totals(book, filed.totals_before(filed.current.size))
-    })
-    :audit => survey(@book, @history(), (book, filed) => {
-      reply.audited(book, audit.disagreements(book, Totals(), filed.current))
-    })
+    :totals => survey(@book, @history(), totals_reply)
+    :audit => survey(@book, @history(), audit_reply)
     :quit => Reply { summary: "goodbye, {@committee}" }
   }
 }
@@ -63,6 +82,18 @@ pub fn Session.respond(edit self, take request: Request) -> Reply {
 // A reply that reads the whole election is built on a helper thread, so other sessions carry on.
 fn survey(book: Rulebook, filed: History, build: pure fn(Rulebook, History) -> Reply) -> Reply {
   cores.compute(() => build(book, filed)) else fail Refusal.busy
+}
+
+fn totals_reply(book: Rulebook, filed: History) -> Reply {
+  claim before reply.election_totals(_, sums) { sums.counted == reports_of(filed.current) }
+
+  reply.election_totals(book, filed.totals_before(filed.current.size))
+}
+
+fn audit_reply(book: Rulebook, filed: History) -> Reply {
+  claim before reply.audited(_, listed) { audit.is_audit(listed, book, [], filed.current) }
+
+  reply.audited(book, audit.disagreements(book, Totals(), filed.current))
 }
 
 fn Session.draft(self) -> edit Draft fails Refusal { @open else fail Refusal.no_draft }

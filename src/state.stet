@@ -230,5 +230,14 @@ pub fn State.filing(self, committee: Str, period: Size, version: Int?) -> Frozen
 
 // They're in order of period, and then of version.
 pub fn State.receipts(self, committee: Str) -> List<Receipt> {
-  @filings.all().under(committee).map(row => row.value().receipt)
+  // They're all of the committee's own, and none of anyone else's.
+  claim every receipt in result {
+    any row in @filings.entries() { row.0.0 == committee and row.1.receipt == receipt }
+  }
+
+  claim every period: Int, version: Int {
+    if @filings.row((committee, period, version)) is some(filed) { result.has(filed.receipt) }
+  }
+
+  @filings.all().under(committee).values().map(filed => filed.receipt)
 }

@@ -21,6 +21,11 @@ pub const options: listener.Options = listener.Options {
 }
 
 pub fn handle_connection(edit connection: listener.Connection, tokens: config.Tokens) {
+  // A session is always that of the committee whose token was accepted on this connection.
+  claim before Session.new(committee) {
+    last auth_throttle.verify_token_text returned :valid(owner) and owner == committee
+  }
+
   var session = log_in(edit connection, tokens) else return
   loop {
     connection.mark_idle()  // A shutdown doesn't wait for a connection that is between requests.
