@@ -1,10 +1,12 @@
 // Compares the desk with a slow model, over random runs of filings and amendments. The model keeps
 // only each quarter's latest papers, and works every figure out afresh in whole dollars.
 import time
+import ./audit
 import ./finding { Finding }
 import ./helpers { disclosure, payment, sample_rulebook }
 import ./money { Usd }
 import ./report { Payment, Report, Transfer }
+import ./totals { Totals }
 
 // Few donors and round sums make totals land on the threshold and the limit.
 type Who = ann | bo
@@ -108,8 +110,44 @@ fn submit(edit desk: State, quarter: Size, papers: Papers) -> Acceptance {
   )
 }
 
-test "findings, totals and disagreements match the model" (steps: List<Step>) {
-  var desk = State {}, model = List<Papers>(), attested = Map<Int, Set<Finding>>()
+// What was found in a quarter's latest version when it was attested.
+data Attested { version: Int, findings: Set<Finding> }
+
+// A disagreement whose findings are in no order.
+data Change { period: Int, version: Int, added: Set<Finding>, gone: Set<Finding> }
+
+fn model_changes(quarters: [Papers], attested: [Attested]) -> List<Change> {
+  var changes = List<Change>()
+  for period, Attested { version, findings } in attested {
+    now = model_findings(quarters[..period + 1])
+    if now == findings { continue }
+    changes.push(Change {
+      period,
+      version,
+      added: now.difference(findings),
+      gone: findings.difference(now),
+    })
+  }
+
+  changes
+}
+
+fn as_set(findings: [Finding]) -> Set<Finding> {
+  expect Set.of(findings).size == findings.size  // None is listed twice.
+  Set.of(findings)
+}
+
+fn as_changes(listed: [Disagreement]) -> List<Change> {
+  listed.map(each => Change {
+    period: each.period,
+    version: each.version,
+    added: as_set(each.added),
+    gone: as_set(each.gone),
+  })
+}
+
+fn compare_with_model(steps: [Step]) {
+  var desk = State {}, model = List<Papers>(), attested = List<Attested>()
   for step in steps {
     quarter = min(step.amends else 3, model.size)
     carried = if quarter == 0 { 0 } else { model_cash(model[..quarter]) }
@@ -125,25 +163,48 @@ test "findings, totals and disagreements match the model" (steps: List<Step>) {
     }
 
     accepted = submit(edit desk, quarter, papers)
-    if quarter == model.size { model.push(papers) } else { model[quarter] = papers }
-    attested[quarter] = expected
+    if quarter == model.size {
+      model.push(papers)
+      attested.push(Attested { version: 1, findings: expected })
+    } else {
+      model[quarter] = papers
+      attested[quarter] = Attested { version: attested[quarter].version + 1, findings: expected }
+    }
 
     filed = desk.history("ames")
-    expect Set.of(filed.current[quarter].remarks.map(remark => remark.finding)) == expected
+    expect filed.current.map(each => each.receipt.version) == attested.map(each => each.version)
+    expect as_set(filed.current[quarter].remarks.map(remark => remark.finding)) == expected
     sums = filed.totals_before(model.size)
     expect sums.cash == Usd(model_cash(model))
+    items = model.flat_map(each => each.items)
     for who in Who.all {
-      expect sums.given.of(who.name)
-        == Usd(model.sum(each => each.items.sum(item => item.given_by(who))))
+      expect sums.given.of(who.name) == Usd(items.sum(item => item.given_by(who)))
+      expect sums.refunded.of(who.name)
+        == Usd(refund_dollars * items.count(item => item == :refund(who)))
     }
 
-    var disagreeing = List<Size>()
-    for later in quarter + 1..model.size {
-      if model_findings(model[..later + 1]) != attested[later] { disagreeing.push(later) }
-    }
-
-    expect accepted.later.map(each => each.period) == disagreeing
+    // ATTEST lists the later reports that disagree, and AUDIT lists them all.
+    changes = model_changes(model, attested)
+    expect as_changes(accepted.later) == changes.filter(change => change.period > quarter)
+    expect as_changes(audit.disagreements(sample_rulebook(), Totals(), filed.current)) == changes
   }
+}
+
+test "findings, totals and disagreements match the model" (steps: List<Step>) {
+  compare_with_model(steps)
+}
+
+// A random run is often refused before it has later reports to upset, so this starts with a year's.
+test "so they do when a whole year is amended" (steps: List<Step>) {
+  year: List<List<Item>> = [
+    [:gift(:ann, :medium), :gift(:bo, :large), :disclose(:bo)],
+    [:gift(:ann, :small), :gift(:bo, :medium)],
+    [:refund(:ann), :spend(:large), :spend(:large)],
+    [:gift(:ann, :large), :gift(:bo, :small), :refund(:bo)],
+  ]
+  compare_with_model(
+    year.map(items => Step { amends: none, items, misstates_opening: false }) + steps
+  )
 }
 
 test "the store refuses a change that alters or removes a filing" {
