@@ -1,7 +1,8 @@
 // These tests run the real main on a simulated network, disk and clock.
 import tasks
 import server/scenarios {
-  checkpoint, power_loss, run_command, send_sigterm, set_disk_fault, start, write_bytes, write_file,
+  checkpoint, power_loss, run_command, send_sigterm, set_disk_fault, start, wait, write_bytes,
+  write_file,
 }
 import ./helpers { rulebook_json }
 
@@ -445,5 +446,99 @@ test "a report that's filed during an amendment is either refused or listed" {
       expect amended.starts_with("ERR stale_validation")
       expect effects_of_filing("b", "150").starts_with("DISAGREES Q2")
     }
+  })
+}
+
+// Leaves an amendment of Q1 ready to attest, which moves Ann's gifts to Bo and closes at 301.00.
+fn prepare_amendment(connection: Str) {
+  enter(connection, [
+    "AMEND Q1",
+    schedule("contributions", ["2026-01-05,bo,201"]),
+    "VALIDATE",
+    "EXPLAIN 1 Asked twice.",
+    "VALIDATE",
+  ])
+}
+
+// All that a committee can read of a history that has the first two quarters.
+fn read_back(connection: Str) -> List<Text> {
+  ["SHOW Q1", "TOTALS", "AUDIT", "RECEIPTS"].map(request => send(connection, request))
+}
+
+test "whatever fails, an amendment counts wholly or not at all, and the original is kept" {
+  with_server(() => {
+    file_first("a")
+    enter("a", ["REPORT Q2 250", "VALIDATE", "ATTEST 250 Pat Quill"])
+    (original, second) = (send("a", "SHOW Q1"), send("a", "SHOW Q2"))
+    unamended = read_back("a")
+    prepare_amendment("a")
+    reply = simulate(() => send("a", "ATTEST 301 Pat Quill"))
+    power_loss()
+    start([])
+
+    log_in("b")
+    expect send("b", "SHOW Q1 1") == original and send("b", "SHOW Q2") == second
+    shown = send("b", "SHOW Q1 2")
+    if shown.starts_with("ERR not_filed") {
+      expect not reply.starts_with("RECEIPT")
+      expect read_back("b") == unamended
+      return
+    }
+
+    expect not reply.starts_with("ERR not_saved")
+    receipt = send("b", "RECEIPTS").lines()[1]
+    expect receipt.starts_with("RECEIPT Q1 version=2 ")
+    expect shown == """
+      REPORT Q1 100.00
+      SCHEDULE contributions
+      2026-01-05,bo,201.00
+      END
+      FLAG crossed_threshold bo given=201.00
+      WARNING 1 undisclosed bo
+      EXPLAINED 1 Asked twice.
+      {receipt}
+      OK opening=100.00 raised=201.00 refunded=0.00 spent=0.00 closing=301.00
+      """
+    expect send("b", "SHOW Q1") == shown
+    expect send("b", "TOTALS")
+      == "DONOR bo given=201.00 refunded=0.00 flagged\nOK donors=1 cash=301.00"
+
+    // A treasurer who lost the reply can still learn which reports it would have listed.
+    upset = "DISAGREES Q2 version=1\nNOW Q2 wrong_opening stated=250.00 carried=301.00"
+    expect send("b", "AUDIT") == "{upset}\nOK disagreeing=1"
+    if reply.starts_with("RECEIPT") { expect reply == "{receipt}\n{upset}\nOK filed disagreeing=1" }
+  })
+}
+
+test "an amendment that's attested again after a failure is filed once, and then kept" {
+  with_server(() => {
+    file_first("a")
+    prepare_amendment("a")
+    is_full = each(true, false)
+    set_disk_fault(if is_full { :full } else { :error })
+    expect send("a", "ATTEST 301 Pat Quill")
+      .starts_with(if is_full { "ERR not_saved" } else { "ERR unconfirmed" })
+    set_disk_fault(:ok)
+    wait(1m)
+    retried = send("a", "ATTEST 301 Pat Quill")
+    expect retried.starts_with("RECEIPT Q1 version=2 ")
+    power_loss()
+    start([])
+
+    log_in("b")
+    expect send("b", "RECEIPTS").lines()[1..] == [retried.lines()[0], "OK filings=2"]
+  })
+}
+
+test "when several sessions amend one period at once, just one amendment is filed" {
+  with_server(() => {
+    file_first("a")
+    for name in ["b", "c"] { log_in(name) }
+    for name in ["a", "b", "c"] { prepare_amendment(name) }
+    replies =
+      simulate(only: [], () => tasks.map(["a", "b", "c"], name => send(name, "ATTEST 301 {name}")))
+    [filed] = replies.filter(reply => reply.starts_with("RECEIPT")) else panic("got {replies}")
+    expect replies.count(reply => reply.starts_with("ERR stale_validation")) == 2
+    expect send("a", "RECEIPTS").lines()[1..] == [filed.lines()[0], "OK filings=2"]
   })
 }
