@@ -8,7 +8,9 @@ import ./helpers { rulebook_json }
 
 with scenarios
 
-const tokens = "TOKENS=ames:token-for-tests-ames,boyd:token-for-tests-boyd"
+// Some names, and so some tokens, begin with others.
+const committees: List<Text> = ["ames", "boyd", "am", "ames-2"]
+const tokens: Text = "TOKENS={committees.map(name => "{name}:token-for-tests-{name}").join(",")}"
 
 fn with_server(scenario: fn()) {
   scenarios.run(
@@ -34,6 +36,8 @@ test "a client that doesn't log in is cut off, and its later lines aren't run" {
     (line, answer) = each(
       ("RULES", "BYE begin with LOGIN and your token\n"),
       ("LOGIN token-for-tests-cole", "BYE wrong token\n"),
+      ("LOGIN token-for-tests-ame", "BYE wrong token\n"),
+      ("LOGIN ames", "BYE wrong token\n"),
       ("LOGIN", "BYE wrong token\n"),
     )
     reply = write_bytes("a", "{line}\nRULES\n", 1s)
@@ -540,5 +544,90 @@ test "when several sessions amend one period at once, just one amendment is file
     [filed] = replies.filter(reply => reply.starts_with("RECEIPT")) else panic("got {replies}")
     expect replies.count(reply => reply.starts_with("ERR stale_validation")) == 2
     expect send("a", "RECEIPTS").lines()[1..] == [filed.lines()[0], "OK filings=2"]
+  })
+}
+
+// ## Keeping committees apart
+
+const reads: List<Text> = [
+  "RECEIPTS", "TOTALS", "AUDIT", "SHOW Q1", "SHOW Q1 1", "SHOW Q1 2", "SHOW Q2", "SHOW Q3", "DRAFT",
+]
+
+// Tries every command that touches the filings, before and after it has some of its own. Returns
+// the replies, without each receipt's id and time.
+fn probe(committee: Str) -> List<Text> {
+  log_in(committee, committee)
+  attest: List<Text> = ["VALIDATE", "ATTEST 110 Lou"]
+  requests = reads
+    + ["AMEND Q1", "AMEND Q3", "REPORT Q2 0", "REPORT Q4 0"]
+    + ["REPORT Q1 10", schedule("contributions", ["2026-01-05,ann,100"])]
+    + attest
+    + ["AMEND Q2", "REPORT Q2 110"]
+    + attest
+    + ["AMEND Q1", "DRAFT", "OPENING 9", "VALIDATE", "ATTEST 109 Lou"]
+    + reads
+  requests.flat_map(request => {
+    send(committee, request).lines().map(line => {
+      line.split(' ')
+        .filter(word => not word.starts_with("id=") and not word.starts_with("at="))
+        .join(" ")
+    })
+  })
+}
+
+test "no reply depends on what another committee has filed, even one with a similar name" {
+  with_server(() => {
+    when_alone = probe("boyd")
+    expect when_alone.count(line => line.starts_with("OK filed")) == 3
+
+    // Ames has a donor in common with the others, an amendment, reports that disagree and a draft.
+    file_three_quarters("a")
+    enter("a", ["AMEND Q1", "OPENING 90", "VALIDATE", "ATTEST 240 Pat Quill"])
+    enter("a", ["REPORT Q4 280", "VALIDATE"])
+    own = reads.map(request => send("a", request))
+
+    expect probe("am") == when_alone
+    expect probe("ames-2") == when_alone
+    expect reads.map(request => send("a", request)) == own
+    enter("a", ["ATTEST 280 Pat Quill"])
+  })
+}
+
+test "committees that attest at the same time each file their own report" {
+  with_server(() => {
+    for at, name in committees {
+      log_in(name, name)
+      enter(name, ["REPORT Q1 {at}", "VALIDATE"])
+    }
+
+    replies = simulate(only: [], () => {
+      tasks.map_index(committees.size, at => send(committees[at], "ATTEST {at} Pat"))
+    })
+
+    for at, name in committees {
+      expect send(name, "RECEIPTS") == "{replies[at].lines()[0]}\nOK filings=1"
+      expect send(name, "TOTALS") == "OK donors=0 cash={at}.00"
+    }
+  })
+}
+
+test "a session can't change its committee" {
+  with_server(() => {
+    file_first("a")
+    log_in("b", "boyd")
+    expect send("b", "LOGIN token-for-tests-ames").starts_with("ERR unknown_command")
+    expect send("b", "RECEIPTS") == "OK filings=0"
+  })
+}
+
+test "a token that's replaced stops working, and the new one reads the same filings" {
+  with_server(() => {
+    file_first("a")
+    shown = send("a", "SHOW Q1")
+    send_sigterm()
+    start(["TOKENS=ames:token-that-replaces-it"])
+    expect send("old", "LOGIN token-for-tests-ames") == "BYE wrong token"
+    expect send("new", "LOGIN token-that-replaces-it") == "OK ames"
+    expect send("new", "SHOW Q1") == shown
   })
 }

@@ -90,19 +90,19 @@ fn fill_in(edit open: Draft, papers: Papers, date: time.Date) {
 }
 
 // Files or amends a quarter, and explains every warning.
-fn submit(edit desk: State, quarter: Size, papers: Papers) -> Acceptance {
+fn submit(edit desk: State, quarter: Size, papers: Papers, committee: Str = "ames") -> Acceptance {
   book = sample_rulebook()
   var open =
-    desk.filing("ames", quarter, none).map(filed => Draft.amending(filed)) else Draft(quarter, 0)
+    desk.filing(committee, quarter, none).map(filed => Draft.amending(filed)) else Draft(quarter, 0)
   fill_in(edit open, papers, book.periods[quarter].start)
-  remarks = open.validate(book, desk.history("ames")).remarks
+  remarks = open.validate(book, desk.history(committee)).remarks
   for number in 1..=remarks.count(remark => remark.finding.severity() is :warning) {
     open.explain(number, "Noted.")
   }
 
-  _ = open.validate(book, desk.history("ames"))
+  _ = open.validate(book, desk.history(committee))
   desk.file(
-    "ames",
+    committee,
     open,
     Attestation { closing: open.report.closing(), signer: "Pat" },
     "id",
@@ -246,6 +246,23 @@ test "a committee that has used up its room for amendments can still file its ne
   _ = submit(edit desk, 1, Papers { opening: 0, items: List.filled(20_000, Item.disclose(:ann)) })
   expect submit(edit desk, 1, nil) fails :over_quota
   expect submit(edit desk, 2, nil).receipt.version == 1
+}
+
+test "a small amendment counts as 100 lines, and only toward its own committee's quota" {
+  var desk = State {}
+  nil = Papers { opening: 0, items: [] }
+  for _ in 0..2 { _ = submit(edit desk, 0, nil) }
+  small = desk.filing("ames", 0, 2) else panic("it was just filed")
+  for version in 3..=20_000 { desk.filings.insert(("ames", 0, version), small) }
+
+  _ = submit(edit desk, 1, nil)
+  _ = submit(edit desk, 1, nil)
+  expect submit(edit desk, 1, nil) fails :over_quota
+  for committee in ["am", "ames-2", "boyd"] {
+    for version in 1..=2 {
+      expect submit(edit desk, 0, nil, committee).receipt.version == version
+    }
+  }
 }
 
 test "a draft can't leave a gap in the periods or the versions, whatever it was checked against" {
