@@ -64,6 +64,9 @@ pub fn Draft.new(period: Size, opening: Balance) -> Draft {
 
 // An amendment starts as a copy of the filing that it will replace.
 pub fn Draft.amending(filed: Filing) -> Draft {
+  claim result.report == filed.report and result.validation is none
+  claim result.period == filed.receipt.period and result.version == filed.receipt.version + 1
+
   var explanations = Map<Finding, Explanation>()
   for remark in filed.remarks {
     if remark.explanation is some(given) { explanations[remark.finding] = given }
@@ -89,6 +92,19 @@ pub fn Draft.set_schedule(edit self, take schedule: Schedule) {
 
 // Warnings are numbered from 1, in the order that the last validation gave them.
 pub fn Draft.explain(edit self, number: Int, explanation: Explanation) {
+  // It answers that warning, and no other.
+  claim succeeds == (1 <= number <= @warnings.size)
+  claim if succeeds {
+    every found: Finding {
+      @explanations.get(found)
+        == if found == @warnings[number - 1] {
+          some(explanation)
+        } else {
+          (old @explanations).get(found)
+        }
+    }
+  }
+
   if number < 1 or number > @warnings.size { fail Refusal.unknown_warning }
   @explanations[@warnings[number - 1]] = explanation
   @validation = none
@@ -103,6 +119,8 @@ pub fn Draft.validate(edit self, book: Rulebook, filed: History) -> Validation {
         == review.findings(book, book.periods[@period], filed.totals_before(@period), @report)
   }
 
+  // It's only refused if another session has filed for this period, or the server is busy.
+  claim if filed.version_of(old @period) == old @version - 1 { succeeds or fails :busy }
   claim if succeeds { result.book == book and identical(result.filed, filed) }
 
   if filed.version_of(@period) != @version - 1 { fail Refusal.superseded }
