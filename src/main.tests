@@ -313,6 +313,68 @@ test "whatever fails, a report is filed whole or not at all, and one with a rece
   })
 }
 
+test "a filing is shown just as it was sent, with every schedule and remark" {
+  with_server(() => {
+    log_in("a")
+    sent = """
+      REPORT Q1 -1500.00
+      SCHEDULE contributions
+      2026-03-05,cy,1100.25
+      2026-01-05,ann,201.00
+      2026-01-05,ann,201.00
+      END
+      SCHEDULE refunds
+      2026-02-01,cy,0.25
+      END
+      SCHEDULE spending
+      2026-02-01,"Café ""Luz"", Inc.",30.00,END
+      END
+      SCHEDULE disclosures
+      cy,Cy Poe,"4 Elm St, Dover",nurse
+      END
+      """
+    enter("a", [sent, "VALIDATE", "EXPLAIN 1 A loan.", "EXPLAIN 3 No reply.", "EXPLAIN 2 A slip."])
+    enter("a", ["VALIDATE"])
+    receipt = send("a", "ATTEST -28 Zoë Quill").lines()[0]
+    expect receipt.ends_with(" by=Zoë Quill")
+    power_loss()
+    start([])
+
+    log_in("b")
+    expect send("b", "SHOW Q1") == """
+      {sent}
+      WARNING 1 overdrawn cash=-28.00
+      EXPLAINED 1 A loan.
+      FLAG crossed_threshold cy given=1100.25
+      WARNING 2 over_limit cy net=1100.00
+      EXPLAINED 2 A slip.
+      FLAG crossed_threshold ann given=402.00
+      WARNING 3 undisclosed ann
+      EXPLAINED 3 No reply.
+      {receipt}
+      OK opening=-1500.00 raised=1502.25 refunded=0.25 spent=30.00 closing=-28.00
+      """
+  })
+}
+
+test "a refused ATTEST files nothing, and leaves the draft as it was" {
+  with_server(() => {
+    prepare_first("a")
+    drafted = send("a", "DRAFT")
+    too_long = "ATTEST 250 {"x".repeat(2_048)}"
+    (request, answer) = each(
+      ("ATTEST 250.01 Pat", "ERR wrong_closing"),
+      ("ATTEST Pat", "ERR bad_balance"),
+      ("ATTEST 250", "ERR bad_text"),
+      ("ATTEST 250 Pat\rOK", "ERR bad_text"),
+      (too_long[..], "ERR line_too_long"),
+    )
+    expect send("a", request).starts_with(answer)
+    expect send("a", "RECEIPTS") == "OK filings=0" and send("a", "DRAFT") == drafted
+    enter("a", ["ATTEST 250 Pat"])
+  })
+}
+
 // ## Amendments
 
 test "an amendment replaces the original in the totals, and the original can still be read" {
@@ -430,6 +492,36 @@ test "an amendment that leaves the cash alone can still take a donor over the th
       DISAGREES Q3 version=2
       WAS Q3 crossed_threshold ann given=210.00
       OK filed disagreeing=1
+      """
+  })
+}
+
+test "an amendment that removes a gift shows in the later refund, flags and totals" {
+  with_server(() => {
+    log_in("a")
+    enter("a", [
+      "REPORT Q1 0",
+      schedule("contributions", ["2026-01-05,bo,50", "2026-01-05,ann,250"]),
+      schedule("disclosures", ["ann,Ann Lee,4 Elm St,nurse"]),
+      "VALIDATE",
+      "ATTEST 300 Pat",
+      "REPORT Q2 300",
+      schedule("contributions", ["2026-04-05,ann,10"]),
+      schedule("refunds", ["2026-04-05,bo,20"]),
+      "VALIDATE",
+      "ATTEST 290 Pat",
+    ])
+    enter("a", ["AMEND Q1", "OPENING 110", schedule("contributions", ["2026-01-05,ann,190"])])
+    expect effects_of_filing("a", "300") == """
+      DISAGREES Q2 version=1
+      WAS Q2 above_threshold ann given=260.00
+      NOW Q2 excess_refund bo excess=20.00
+      OK filed disagreeing=1
+      """
+    expect send("a", "TOTALS") == """
+      DONOR ann given=200.00 refunded=0.00
+      DONOR bo given=0.00 refunded=20.00
+      OK donors=2 cash=290.00
       """
   })
 }
