@@ -35,7 +35,15 @@ pub State is saved_state.Stored {
     if not tx.skips_proof {
       proved require if before.is_in_order() { after.is_in_order() }
 
-      // So the history that a draft was validated against is current as long as its revision is.
+      // No change, even one that's added later, files an error or an unexplained warning.
+      proved require every key: FilingKey {
+        if before.filings.row(key) is none and after.filings.row(key) is some(added) {
+          are_settled(added.remarks)
+        }
+      }
+
+      // A committee's filings can't change while its revision stays the same, so the history that a
+      // draft was validated against is current for as long as its revision is.
       proved require every committee: Text {
         before.filings.count_in(:under(committee)) < after.filings.count_in(:under(committee))
           or after.has_same_filings(before, committee)
@@ -134,6 +142,7 @@ pub fn State.file(
   }
 
   claim if fails { identical(self, old self) }
+  claim if (old self).is_in_order() { @is_in_order() }
 
   // A cleared draft that's next in line is accepted, unless it's an amendment over the quota.
   claim if ready.clearance((old self).revision(committee), by.closing) succeeds
@@ -164,6 +173,14 @@ pub fn State.file(
 
   filing = Filing { receipt, report: ready.report, remarks: validation.remarks }
   @filings.insert((committee, ready.period, ready.version), Frozen.of(filing))
+
+  // Only this period has gained a version.
+  prove every other: Text, period: Int {
+    @filings.count_in(:under((other, period)))
+      == (old self).filings.count_in(:under((other, period)))
+        + Int(other == committee and period == ready.period)
+  }
+
   Acceptance { receipt, later: validation.later }
 }
 
