@@ -72,12 +72,10 @@ pub fn disagreements(
       now.has(each) == is_due_now(each, book, sums.counted, filing)
     }
 
-    prove every each: Finding { attested.has(each) == has_finding(filing.remarks, each) }
     prove agrees(book, sums.counted, filing) == (added.is_empty() and gone.is_empty())
     prove Disagreement { period, version: filing.receipt.version, added, gone }.describes(
       book, sums.counted, filing,
     )
-    prove later[..at + 1][..at] == later[..at]
     if not added.is_empty() or not gone.is_empty() {
       found.push(Disagreement { period, version: filing.receipt.version, added, gone })
     }

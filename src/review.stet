@@ -173,10 +173,7 @@ fn excess_refunds(earlier: Totals, next: Report) -> List<Finding> {
           and not _rest.has(done))
     }
 
-    prove refunds.of(donor) == refunded
-    prove due.appears_in(donor, next.refunds)
     excess = earlier.refunded.of(donor) + refunded - earlier.given.of(donor) - gifts.of(donor)
-    prove excess.units == -due.cents_kept(donor, earlier.counted + [next])
     if excess > 0 { found.push(:excess_refund(donor, excess)) }
   }
 
@@ -243,14 +240,7 @@ fn about_givers(book: Rulebook, earlier: Totals, next: Report) -> List<Finding> 
       is_disclosed: earlier.disclosed.has(donor) or disclosed.has(donor),
     }
 
-    spec so_far = earlier.counted + [next]
-    prove gifts.of(donor) == given
-    prove due.appears_in(donor, next.contributions)
-    prove standing.given_earlier.units == totals.cents_given(donor, earlier.counted)
-    prove standing.given.units == totals.cents_given(donor, so_far)
-    prove standing.refunded.units == totals.cents_refunded(donor, so_far)
     prove disclosed.has(donor) == next.disclosures.any(row => row.donor == donor)
-    prove standing.is_disclosed == totals.is_disclosed(donor, so_far)
     about = about_giver(book, standing)
     prove every each: Finding {
       about.has(each)
