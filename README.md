@@ -68,18 +68,28 @@ An error has to be corrected and a warning explained. A flag is just recorded wi
 A filed report *disagrees* if validating it now wouldn't find just what was found when it was attested. `WAS` lines are the findings that have gone, and `NOW` lines the new ones. Amend it to bring it back into step.
 
 ## What's proved, and what's tested
-Proved:
-- Any change to a draft's schedules, opening balance or explanations undoes its validation.
-- Nothing is filed unless its draft is cleared. That happens exactly when it has a validation for the given count of filings, with no error and no unexplained warning, and the closing balance matches. That the count given is the committee's current one is only tested.
-- A validation records all that the review found.
-- A review flags everyone who gives in the report and whose gifts so far are over the threshold, and nobody whose gifts aren't.
-- A review finds an error if the opening balance isn't the cash carried forward, or if a donor who is refunded in the report has had back more than they gave.
-- A donor's total is the sum of their gifts in the reports that count, and each report moves the cash by just its own rows. Picking the latest versions as the ones that count is only tested.
+The numbers are those of the rules in NOTES.md.
 
-Checked on every save: a filing is never changed or removed.
+Proved:
+- **Attesting (1).** A draft's validation is always of the draft as it stands, and any change to its schedules, opening balance or explanations undoes it. A draft is filed only if it has a validation, the committee has filed nothing since, and the closing balance matches. Such a draft is accepted if it's the next version of its period, unless an earlier period is missing or it's an amendment over the quota.
+- **Findings (2, 3).** A validation has each finding in the table above that applies, with the right amounts, and no other. So everyone who gives in the report and whose gifts so far are over the threshold is flagged, and nobody else is. A report gets an error exactly when its opening balance is wrong, a row is outside the period, or someone it refunds has had back more than they gave.
+- **Errors and warnings (2).** No report is stored with an error or an unexplained warning.
+- **Totals (4).** Gifts, refunds, disclosures and cash are added up from the latest version of each period, once each. That holds for a validation, and for the figures that `TOTALS` is written from.
+- **Disagreements (5).** The list that comes with a receipt has each later report that disagrees, once and in order, with just its `WAS` and `NOW` findings, and has no other. `AUDIT`'s list is the same for all the reports.
+- **Filings (6).** What's stored is the validated report, with its findings, its explanations and the receipt that's returned. A receipt is given only after the store has reported the change as saved. No change alters or removes a filing, which is also checked on every save.
+- **Committees (7).** A session is opened for the committee whose token was accepted, and reads and files only under that name. The history, the filing or the receipts that it gets are that committee's own.
+
+Where the proofs stop:
+- They start from a parsed request, and end before a reply is turned into text.
+- They take the store's and the token check's word for what those do, and say nothing of a request that panics.
+- Picking the latest versions relies on the stored periods and versions having no gaps. That's proved of an empty store and kept by every change, but a data folder isn't checked for it when it's opened.
+- Keeping to one committee is proved for the four calls that a session makes today: `State.history`, `filing`, `receipts` and `file`. A new one needs its own line in `Session.respond`.
 
 Only tested:
-- The warnings, the totals after amendments and the list of disagreeing reports, against a slow model.
-- That a report with a receipt survives crashes and disk faults, and that racing sessions can't both file, in simulation.
-- Logging in, keeping committees apart, dates, parsing and the text of replies.
+- That a report or an amendment with a receipt survives crashes and disk faults, that it's filed whole or not at all, and that racing sessions can't both file, in simulation.
+- That no reply, refusal or quota depends on what another committee has filed. How long a reply takes can, and isn't tested.
+- How much of the quota an amendment uses, and which changes to a rulebook are allowed.
+- Checking tokens, parsing, which schedule a request replaces, the order and numbering of findings, that none is listed twice, and the text of replies, including which donors `TOTALS` lists and marks.
 - The largest allowed report, through the built server.
+
+The findings, totals and disagreements are also compared with a slow model, over random runs of filings and amendments.
