@@ -80,7 +80,7 @@ Proved:
 - **Committees (7).** A session is opened for the committee whose token was accepted, and reads and files only under that name. The history, the filing or the receipts that it gets are that committee's own.
 
 Where the proofs stop:
-- They start from a parsed request, and end before a reply is turned into text.
+- They start from a parsed request, and end before a reply is turned into text. That each command asks for the right period and version, and hands on what it gets unchanged, is only tested.
 - They take the store's and the token check's word for what those do, and say nothing of a request that panics.
 - Picking the latest versions relies on the stored periods and versions having no gaps. That's proved of an empty store and kept by every change, but a data folder isn't checked for it when it's opened.
 - Keeping to one committee is proved for the four calls that a session makes today: `State.history`, `filing`, `receipts` and `file`. A new one needs its own line in `Session.respond`.
