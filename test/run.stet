@@ -1,5 +1,5 @@
-// Runs the built server on real sockets, with the demo's session and then the largest report that
-// the limits allow, which has to be readable after a restart.
+// Runs the built server on real sockets, with the demo's session, a busy year that's sent all at
+// once, and the largest report that the limits allow, which has to be readable after a restart.
 import exec
 import io
 import net
@@ -8,12 +8,13 @@ import server/listener
 
 const rulebook: Str = embed "../demo/rulebook.json"
 const demo: Str = embed "../demo/session.txt"
-const tokens = "ames:demo-token-not-a-secret,boyd:token-for-tests-boyd"
+const tokens = "ames:demo-token-not-a-secret,boyd:token-for-tests-boyd,cole:token-for-tests-cole"
 const max_rows = 20_000
 
 fn main() {
   io.save("rules.json", rulebook)
   with_server(play_demo)
+  with_server(play_busy_year)
 
   var shown = List<Text>()
   with_server(desk => {
@@ -86,6 +87,27 @@ fn play_demo(edit desk: listener.Connection) {
   ] {
     if not lines.has(expected) { panic("the demo didn't print {expected}") }
   }
+}
+
+// Like README.md's command for the demo, this sends every request before it reads any reply.
+fn play_busy_year(edit desk: listener.Connection) {
+  var session = "LOGIN token-for-tests-cole\n", cash = 0
+  for at, month in ["01", "04", "07", "10"] {
+    session.add("REPORT Q{at + 1} {cash}\nSCHEDULE contributions\n")
+    for row in 0..max_rows { session.add("2026-{month}-01,donor-{row},250\n") }
+    session.add("END\nVALIDATE\n")
+    for warning in 1..=max_rows {
+      session.add("EXPLAIN {warning} {"We have asked. ".repeat(10)}\n")
+    }
+
+    cash += 250 * max_rows
+    session.add("VALIDATE\nATTEST {cash} Kim\n")
+  }
+
+  desk.send("{session}QUIT\n")
+  var lines = List<Text>()
+  while lines.last() != "OK goodbye, cole" { lines += read_reply(edit desk) }
+  if lines.count(line => line.starts_with("RECEIPT ")) != 4 { panic("a quarter wasn't filed") }
 }
 
 // Every field is as long as it can be, and every donor has a flag and two warnings.
