@@ -26,6 +26,9 @@ pub fn handle_connection(edit connection: listener.Connection, tokens: config.To
     last auth_throttle.verify_token_text returned :valid(owner) and owner == committee
   }
 
+  // It never waits for a client to read without reading too, or each could wait for the other.
+  claim never uses listener.Connection.send except [listener.Connection.send_while_reading]
+
   var session = log_in(edit connection, tokens) else return
   loop {
     connection.mark_idle()  // A shutdown doesn't wait for a connection that is between requests.
