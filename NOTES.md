@@ -22,7 +22,8 @@ SPEC.md leaves these open. Each has the answer that the program gives today.
 
 ## Other rules
 - A draft belongs to its connection, and is lost when that ends. `DRAFT` prints the lines that would enter its schedules again.
-- A connection ends after 30 minutes of silence, 5 in the middle of a request, or 1 without a login.
+- A connection ends after 30 minutes of silence, 5 in the middle of a request or with a reply stuck unread, or 1 without a login.
+- A client may send up to 64 MB of requests ahead of the replies that it has read.
 - Periods are filed in order, so a period with no activity needs an empty report.
 - There are no due dates, and a period can be filed before it has ended.
 - A report that disagrees still counts in every total, and doesn't stop later periods from being filed.

@@ -12,11 +12,13 @@ import ./session { Session }
 
 const max_line_size = 2_048
 const max_rows = 20_000
+const max_read_ahead = 64_000_000  // Bytes of requests that may wait behind an unread reply.
 const login_timeout = 60s
 
 pub const options: listener.Options = listener.Options {
   idle_timeout: 30m,  // A treasurer may need a while to look into a warning.
   read_timeout: 5m,
+  write_timeout: 5m,  // A client may still be sending a long session over a slow link.
   shutdown_timeout: 4s,
 }
 
@@ -35,12 +37,13 @@ pub fn handle_connection(edit connection: listener.Connection, tokens: config.To
     {
       request = read_request(edit connection)
       is_last = request is :quit
-      send(edit connection, session.respond(request))
+      send_reply(edit connection, session.respond(request))
       if is_last { return }
     } catch e {
       match e {
-        Refusal(why) => connection.send("ERR {why.name} {why.message}\n")
-        BadRow(row) => connection.send("ERR {row.why.name} row {row.number}: {row.why.message}\n")
+        Refusal(why) => send(edit connection, "ERR {why.name} {why.message}\n")
+        BadRow(row) =>
+          send(edit connection, "ERR {row.why.name} row {row.number}: {row.why.message}\n")
         listener.EndReason(reason) => fail reason
       }
     }
@@ -52,17 +55,17 @@ fn log_in(edit connection: listener.Connection, tokens: config.Tokens) -> Sessio
   connection.mark_idle()
   line = tasks.limit_waits(login_timeout, () => connection.read_line(max_line_size))
   token = protocol.parse_login(line) else {
-    connection.send("BYE begin with LOGIN and your token\n")
+    send(edit connection, "BYE begin with LOGIN and your token\n")
     return none
   }
 
   match auth_throttle.verify_token_text(connection.socket, token, tokens) {
     :valid(committee) => {
-      connection.send("OK {committee}\n")
+      send(edit connection, "OK {committee}\n")
       return Session(committee)
     }
-    :invalid => connection.send("BYE wrong token\n")
-    :try_later => connection.send("BYE too many wrong tokens, so try later\n")
+    :invalid => send(edit connection, "BYE wrong token\n")
+    :try_later => send(edit connection, "BYE too many wrong tokens, so try later\n")
   }
 
   none
@@ -106,11 +109,16 @@ fn read_short_line(edit connection: listener.Connection) -> List<u8>? {
   }
 }
 
-fn send(edit connection: listener.Connection, answer: Reply) {
+fn send_reply(edit connection: listener.Connection, answer: Reply) {
   var text = ""
   for line in answer.lines { text.add("{line}\n") }
   text.add("OK {answer.summary}\n")
-  connection.send(text)
+  send(edit connection, text)
+}
+
+// A client may send a whole session before it reads any reply.
+fn send(edit connection: listener.Connection, text: Str) {
+  connection.send_while_reading(text, max_read_ahead)
 }
 
 pub fn send_goodbye(socket: net.Conn, reason: listener.EndReason) {
