@@ -8,7 +8,14 @@ import server/listener
 
 const rulebook: Str = embed "../demo/rulebook.json"
 const demo: Str = embed "../demo/session.txt"
-const tokens = "ames:demo-token-not-a-secret,boyd:token-for-tests-boyd,cole:token-for-tests-cole"
+
+const tokens: Text = [
+  "ames:demo-token-not-a-secret",
+  "boyd:token-for-tests-boyd",
+  "cole:token-for-tests-cole",
+  "dunn:token-for-tests-dunn",
+].join(",")
+
 const max_rows = 20_000
 
 fn main() {
@@ -18,7 +25,7 @@ fn main() {
 
   var shown = List<Text>()
   with_server(desk => {
-    file_largest(edit desk)
+    file_largest(edit desk, "token-for-tests-boyd")
     shown = ask(edit desk, "SHOW Q1")
   })
 
@@ -37,13 +44,18 @@ fn main() {
     if ask(edit desk, "SHOW Q1 1") != shown { panic("the original changed") }
     if not ask(edit desk, "TOTALS").has("OK donors=20000 cash=0.00") { panic("wrong totals") }
   })
+
+  with_server(file_in_a_crowd)
 }
+
+fn server_port() -> net.Port { settings.port("PORT") else panic("PORT isn't set") }
 
 fn with_server<E>(talk: fn(edit listener.Connection) fails E) {
   program = Env.get("PROGRAM") else panic("PROGRAM isn't set")
-  port = settings.port("PORT") else panic("PORT isn't set")
+  port = server_port()
   command = exec.any_program("env", [
     "TOKENS={tokens}",
+    "STET_MEMORY=2G",
     copy Str(program),
     "--listen",
     "127.0.0.1:{port}",
@@ -111,8 +123,8 @@ fn play_busy_year(edit desk: listener.Connection) {
 }
 
 // Every field is as long as it can be, and every donor has a flag and two warnings.
-fn file_largest(edit desk: listener.Connection) {
-  _ = ask(edit desk, "LOGIN token-for-tests-boyd")
+fn file_largest(edit desk: listener.Connection, token: Str) {
+  _ = ask(edit desk, "LOGIN {token}")
   _ = ask(edit desk, "REPORT Q1 0")
 
   text = `"`.repeat(402)  // This is CSV for 200 quotation marks.
@@ -132,4 +144,21 @@ fn send_full(edit desk: listener.Connection, schedule: Str, row: fn(Int) -> Text
     edit desk,
     "SCHEDULE {schedule}\n{List.filled_by(max_rows, at => row(at)).join("\n")}\nEND",
   )
+}
+
+// Boyd opens his largest report on one connection after another, and Dunn still has to get hers in.
+fn file_in_a_crowd(edit desk: listener.Connection) {
+  var sockets = List<net.Conn>()
+  for _ in 0..100 {
+    socket = net.connect("127.0.0.1", server_port())
+    var other = listener.wrap_outgoing(socket.id(), 60s)
+    sockets.push(socket)
+    other.send("LOGIN token-for-tests-boyd\nAMEND Q1\n")
+    {
+      for _ in 0..2 { _ = other.read_line(2_048) }
+    } catch _ {}  // It doesn't matter here how the server turns him away.
+  }
+
+  file_largest(edit desk, "token-for-tests-dunn")
+  sockets.clear()
 }
