@@ -1,8 +1,8 @@
 // These tests run the real main on a simulated network, disk and clock.
 import tasks
 import server/scenarios {
-  checkpoint, power_loss, run_command, send_sigterm, set_disk_fault, start, wait, write_bytes,
-  write_file,
+  checkpoint, close, power_loss, run_command, send_sigterm, set_disk_fault, start, wait,
+  write_bytes, write_file,
 }
 import ./helpers { rulebook_json }
 
@@ -699,6 +699,53 @@ test "committees that attest at the same time each file their own report" {
     for at, name in committees {
       expect send(name, "RECEIPTS") == "{replies[at].lines()[0]}\nOK filings=1"
       expect send(name, "TOTALS") == "OK donors=0 cash={at}.00"
+    }
+  })
+}
+
+const max_sessions = 8
+const crowded = "BYE the committee has too many sessions open"
+
+type Crowd = ames | am
+type Party = Int where 1 <= it <= 10
+type Exit = quit | hang_up | hang_up_in_schedule
+type Visit = arrive(Crowd, Party) | leave(Crowd, Exit) | fall_silent
+type Visits = List<Visit> where it.size <= 12
+
+// Whatever a session can make the server hold, this bounds how much of it one committee gets.
+test "a committee has eight sessions at most, and gets each back however it ends" (visits: Visits) {
+  with_server(() => {
+    var present = Map<Crowd, List<Text>>()
+    for at, visit in visits {
+      match visit {
+        :arrive(crowd, party) => {
+          edit own = present.get_or_insert(crowd, [])
+          names = List.filled_by(party, guest => "{at}-{guest}")
+          replies = tasks.map(names, name => send(name, "LOGIN token-for-tests-{crowd.name}"))
+          expect replies.count(reply => reply == crowded) == max(own.size + party - max_sessions, 0)
+          for guest, reply in replies {
+            if reply == crowded { continue }
+            expect reply == "OK {crowd.name}"
+            own.push(names[guest])
+          }
+        }
+        :leave(crowd, exit) => {
+          name = present.get_or_insert(crowd, []).pop() else continue
+          enter(name, ["REPORT Q1 0"])
+          match exit {
+            :quit => enter(name, ["QUIT"])
+            :hang_up => close(name)
+            :hang_up_in_schedule => {
+              expect send(name, "SCHEDULE refunds") == ""
+              close(name)
+            }
+          }
+        }
+        :fall_silent => {
+          wait(31m)
+          present.clear()
+        }
+      }
     }
   })
 }
