@@ -23,6 +23,7 @@ SPEC.md leaves these open. Each has the answer that the program gives today.
 ## Other rules
 - A draft belongs to its connection, and is lost when that ends. `DRAFT` prints the lines that would enter its schedules again.
 - A connection ends after 30 minutes of silence, 5 in the middle of a request or with a reply stuck unread, or 1 without a login.
+- A committee can have 8 sessions open at once, and another login gets `BYE`.
 - A client may send up to 64 MB of requests ahead of the replies that it has read.
 - Periods are filed in order, so a period with no activity needs an empty report.
 - There are no due dates, and a period can be filed before it has ended.

@@ -4,6 +4,7 @@ import tasks
 import server/auth_throttle
 import server/config
 import server/listener
+import server/slots
 import ./protocol
 import ./refusal { Refusal }
 import ./reply { Reply }
@@ -15,6 +16,9 @@ const max_rows = 20_000
 const max_read_ahead = 64_000_000  // Bytes of requests that may wait behind an unread reply.
 const login_timeout = 60s
 
+// A short request can make a session hold a whole report, and all committees share the memory.
+const sessions_per_committee = slots.Limit { name: "sessions", max_per_key: 8 }
+
 pub const options: listener.Options = listener.Options {
   idle_timeout: 30m,  // A treasurer may need a while to look into a warning.
   read_timeout: 5m,
@@ -24,14 +28,23 @@ pub const options: listener.Options = listener.Options {
 
 pub fn handle_connection(edit connection: listener.Connection, tokens: config.Tokens) {
   // A session is always that of the committee whose token was accepted on this connection.
-  claim before Session.new(committee) {
-    last auth_throttle.verify_token_text returned :valid(owner) and owner == committee
+  claim before Session.new(name) {
+    last auth_throttle.verify_token_text returned :valid(owner) and owner == name
   }
 
   // It never waits for a client to read without reading too, or each could wait for the other.
   claim never uses listener.Connection.send except [listener.Connection.send_while_reading]
 
-  var session = log_in(edit connection, tokens) else return
+  committee = log_in(edit connection, tokens) else return
+  served = slots.try_run(sessions_per_committee, committee, () => serve(edit connection, committee))
+  if served is none {
+    send(edit connection, "BYE the committee has too many sessions open\n")
+  }
+}
+
+fn serve(edit connection: listener.Connection, committee: Str) {
+  var session = Session(committee)
+  send(edit connection, "OK {committee}\n")
   loop {
     connection.mark_idle()  // A shutdown doesn't wait for a connection that is between requests.
     {
@@ -50,8 +63,9 @@ pub fn handle_connection(edit connection: listener.Connection, tokens: config.To
   }
 }
 
-// The first line has to be a good LOGIN, so a client of some other protocol gets no further.
-fn log_in(edit connection: listener.Connection, tokens: config.Tokens) -> Session? {
+// Returns the committee. The first line has to be a good LOGIN, so a client of some other protocol
+// gets no further.
+fn log_in(edit connection: listener.Connection, tokens: config.Tokens) -> Text? {
   connection.mark_idle()
   line = tasks.limit_waits(login_timeout, () => connection.read_line(max_line_size))
   token = protocol.parse_login(line) else {
@@ -60,10 +74,7 @@ fn log_in(edit connection: listener.Connection, tokens: config.Tokens) -> Sessio
   }
 
   match auth_throttle.verify_token_text(connection.socket, token, tokens) {
-    :valid(committee) => {
-      send(edit connection, "OK {committee}\n")
-      return Session(committee)
-    }
+    :valid(committee) => return committee
     :invalid => send(edit connection, "BYE wrong token\n")
     :try_later => send(edit connection, "BYE too many wrong tokens, so try later\n")
   }

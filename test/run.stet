@@ -1,5 +1,6 @@
 // Runs the built server on real sockets, with the demo's session, a busy year that's sent all at
 // once, and the largest report that the limits allow, which has to be readable after a restart.
+// Last, one committee tries to use up the memory while another files.
 import exec
 import io
 import net
