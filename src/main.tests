@@ -423,6 +423,30 @@ test "an amendment keeps the original's explanations, but needs its own validati
   })
 }
 
+// What DRAFT prints, without its summary.
+fn saved_draft(connection: Str) -> Text { send(connection, "DRAFT").cut_last('\n').0 }
+
+test "an amendment that's entered again from DRAFT doesn't bring back what it removed" {
+  with_server(() => {
+    log_in("a")
+    enter("a", [
+      "REPORT Q1 100",
+      schedule("disclosures", ["ann,Someone Else,4 Elm St,nurse"]),
+      "VALIDATE",
+      "ATTEST 100 Pat",
+    ])
+    enter("a", ["AMEND Q1", schedule("disclosures", [])])
+    saved = saved_draft("a")
+    close("a")
+
+    log_in("b")
+    enter("b", ["AMEND Q1"])
+    _ = send("b", saved)
+    enter("b", ["VALIDATE", "ATTEST 100 Pat"])
+    expect not send("b", "SHOW Q1").contains("Someone Else")
+  })
+}
+
 test "an amendment by another session makes a validation stale" {
   with_server(() => {
     file_first("a")
