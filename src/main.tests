@@ -5,6 +5,7 @@ import server/scenarios {
   write_bytes, write_file,
 }
 import ./helpers { rulebook_json }
+import ./report { ScheduleKind }
 
 with scenarios
 
@@ -444,6 +445,43 @@ test "an amendment that's entered again from DRAFT doesn't bring back what it re
     _ = send("b", saved)
     enter("b", ["VALIDATE", "ATTEST 100 Pat"])
     expect not send("b", "SHOW Q1").contains("Someone Else")
+  })
+}
+
+type Dollars = Int where 0 <= it <= 50
+data Edit { kind: ScheduleKind, rows: RowCount }
+type RowCount = Int where 0 <= it <= 2
+type Edits = List<Edit> where it.size <= 6
+data Entry { opening: Dollars, edits: Edits }
+
+// Each row mentions `mark`, so that rows from different entries can be told apart.
+fn make_entry(connection: Str, entry: Entry, mark: Int) {
+  enter(connection, ["OPENING {entry.opening}"])
+  for Edit { kind, rows } in entry.edits {
+    row = match kind {
+      :contributions | :refunds => "2026-01-05,ann,{mark}"
+      :spending => "2026-01-05,\"Dover, Inc.\",{mark},END"
+      :disclosures => "ann,Ann Lee,{mark} Elm St,nurse"
+    }
+
+    enter(connection, [schedule(kind.name, List.filled(rows, row[..]))])
+  }
+}
+
+test "DRAFT's lines enter any draft again on a new connection" (amends: Bool, entry: Entry) {
+  with_server(() => {
+    log_in("a")
+    enter("a", ["REPORT Q1 0"])
+    if amends {
+      full = ScheduleKind.all.map(kind => Edit { kind, rows: 1 })
+      make_entry("a", Entry { opening: 7, edits: full }, 1)
+      enter("a", ["VALIDATE", "ATTEST 6 Pat", "AMEND Q1"])
+    }
+
+    make_entry("a", entry, 2)
+    log_in("b")
+    expect not send("b", saved_draft("a")).contains("ERR")
+    for request in ["DRAFT", "VALIDATE"] { expect send("b", request) == send("a", request) }
   })
 }
 
