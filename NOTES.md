@@ -21,7 +21,7 @@ SPEC.md leaves these open. Each has the answer that the program gives today.
 7. No other committee can read my reports, or file in my name.
 
 ## Other rules
-- A draft belongs to its connection, and is lost when that ends. `DRAFT` prints the lines that would enter its schedules again.
+- A draft belongs to its connection, and is lost when that ends. `DRAFT` prints the lines that would enter it again on a new one, apart from its explanations.
 - A connection ends after 30 minutes of silence, 5 in the middle of a request or with a reply stuck unread, or 1 without a login.
 - A committee can have 8 sessions open at once, and another login gets `BYE`.
 - A client may send up to 64 MB of requests ahead of the replies that it has read.

@@ -1,6 +1,6 @@
 // The text of the server's replies.
 import ./audit { Disagreement }
-import ./draft { Validation }
+import ./draft { Draft, Validation }
 import ./finding { Finding, Remark }
 import ./history { Filing, Receipt }
 import ./report { Report, ScheduleKind }
@@ -22,18 +22,34 @@ pub fn balances(of: Report) -> Reply {
   Reply { summary: "opening={of.opening} {flows} closing={of.closing()}" }
 }
 
-// Shows a report as the lines that would enter it.
-pub fn contents(book: Rulebook, period: Size, of: Report) -> Reply {
+// Shows a draft as the requests that would enter it on a new connection.
+pub fn drafted(book: Rulebook, open: Draft) -> Reply {
+  if open.version == 1 { return contents(book, open.period, open.report) }
+
+  // An amendment starts as a copy, so even an empty schedule has to be sent.
+  var lines: List<Text> = [
+    "AMEND {book.periods[open.period].name}",
+    "OPENING {open.report.opening}",
+  ]
+  for kind in ScheduleKind.all { lines += schedule_lines(kind, rows.write(kind, open.report)) }
+  Reply { ..balances(open.report), lines }
+}
+
+// Shows a report as the lines that would enter it as an original.
+fn contents(book: Rulebook, period: Size, of: Report) -> Reply {
   var lines: List<Text> = ["REPORT {book.periods[period].name} {of.opening}"]
   for kind in ScheduleKind.all {
     written = rows.write(kind, of)
-    if written.is_empty() { continue }
-    lines.push("SCHEDULE {kind.name}")
-    lines += written
-    lines.push("END")
+    if not written.is_empty() { lines += schedule_lines(kind, written) }
   }
 
   Reply { ..balances(of), lines }
+}
+
+fn schedule_lines(kind: ScheduleKind, take written: List<Text>) -> List<Text> {
+  written.insert(0, "SCHEDULE {kind.name}")
+  written.push("END")
+  written
 }
 
 pub fn validation(checked: Validation, of: Report) -> Reply {

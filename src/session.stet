@@ -61,7 +61,7 @@ pub fn Session.respond(edit self, take request: Request) -> Reply {
       @draft().explain(warning, explanation)
       Reply { summary: "explained" }
     }
-    :draft => reply.contents(@book, @draft().period, @draft().report)
+    :draft => reply.drafted(@book, @draft())
     :discard => {
       if @open.take() is none { fail Refusal.no_draft }
       Reply { summary: "discarded" }
