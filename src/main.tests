@@ -168,6 +168,8 @@ test "a refused schedule gets one reply, changes nothing, and isn't run as comma
       (schedule("refunds", ["x".repeat(2_049), "DISCARD"]), "ERR line_too_long row 1:"),
       (schedule("refunds", ["x\n".repeat(20_000), "DISCARD"]), "ERR too_many_rows"),
       (schedule("gifts", ["DISCARD"]), "ERR unknown_schedule"),
+      ("SCHEDULE\trefunds\nDISCARD\nEND", "ERR unknown_command"),
+      (schedule("refunds".pad_end(2_048), ["DISCARD"]), "ERR line_too_long"),
     )
     reply = send("a", request)
     expect reply.starts_with(answer) and reply.lines().size == 1
