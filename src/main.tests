@@ -177,6 +177,24 @@ test "a refused schedule gets one reply, changes nothing, and isn't run as comma
   })
 }
 
+// What may follow the word on its line. A letter would make it another word.
+type Tail = List<u8> where not it.has('\n') and not (it.first() is some(c) and c.is_letter())
+
+test "whatever follows SCHEDULE on its line, it and its rows are one request" (
+  tail: Tail,
+  is_long: Bool,
+) {
+  with_server(() => {
+    log_in("a")
+    enter("a", ["REPORT Q1 0"])
+    padding = " ".repeat(if is_long { 5_000 } else { 0 })
+    request = concat([" Schedule", tail, padding, "\nDISCARD\nQUIT\nEND\n"])
+    reply = write_bytes("a", request, 10s).bytes().utf8_lossy()
+    expect reply.starts_with("ERR ") and reply.lines().size == 1
+    enter("a", ["DISCARD"])
+  })
+}
+
 // ## Validation
 
 test "validation separates errors, warnings and flags" {
