@@ -6,6 +6,8 @@ import ./report { Label, Schedule, ScheduleKind }
 import ./rows
 import ./state { Attestation }
 
+const letters = ascii_set_where(c => c is 'a'..='z' | 'A'..='Z')
+
 pub type Request =
   | rules
   | report(period: Text, opening: Balance)
@@ -30,7 +32,10 @@ pub fn parse_login(line: [u8]) -> Text? {
 }
 
 // Rows follow even a SCHEDULE line that's wrong, and mustn't be taken for commands.
-pub fn begins_rows(line: [u8]) -> Bool { line.trim().cut(' ').0.equals_no_case_ascii("SCHEDULE") }
+pub fn begins_rows(line: [u8]) -> Bool {
+  text = line.trim_start()
+  text[..text.skip(0, letters)].equals_no_case_ascii("SCHEDULE")
+}
 
 pub fn ends_rows(line: [u8]) -> Bool { line.trim().equals_no_case_ascii("END") }
 

@@ -84,7 +84,13 @@ fn log_in(edit connection: listener.Connection, tokens: config.Tokens) -> Text? 
 
 // A request is read to its end before it's refused, so that the next one starts in the right place.
 fn read_request(edit connection: listener.Connection) -> protocol.Request {
-  line = read_short_line(edit connection) else fail Refusal.line_too_long
+  line = connection.read_line(max_line_size) catch :too_long {
+    has_rows = protocol.begins_rows(connection.buffered().first_items(max_line_size))
+    connection.skip_line()
+    if has_rows { skip_rows(edit connection) }
+    fail Refusal.line_too_long
+  }
+
   protocol.parse(line, if protocol.begins_rows(line) { read_rows(edit connection) } else { [] })
 }
 
