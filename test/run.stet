@@ -1,6 +1,6 @@
 // Runs the built server on real sockets, with the demo's session, a busy year that's sent all at
 // once, and the largest report that the limits allow, which has to be readable after a restart.
-// Last, one committee tries to use up the memory while another files.
+// Last, one committee tries to use up the memory, by connecting and by amending, while others file.
 import exec
 import io
 import net
@@ -15,6 +15,7 @@ const tokens: Text = [
   "boyd:token-for-tests-boyd",
   "cole:token-for-tests-cole",
   "dunn:token-for-tests-dunn",
+  "eddy:token-for-tests-eddy",
 ].join(",")
 
 const max_rows = 20_000
@@ -47,6 +48,7 @@ fn main() {
   })
 
   with_server(file_in_a_crowd)
+  with_server(file_after_amendments)
 }
 
 fn server_port() -> net.Port { settings.port("PORT") else panic("PORT isn't set") }
@@ -162,4 +164,20 @@ fn file_in_a_crowd(edit desk: listener.Connection) {
 
   file_largest(edit desk, "token-for-tests-dunn")
   sockets.clear()
+}
+
+// Boyd amends his largest report until he's refused, and Eddy still has to get his in.
+fn file_after_amendments(edit desk: listener.Connection) {
+  socket = net.connect("127.0.0.1", server_port())
+  var other = listener.wrap_outgoing(socket.id(), 60s)
+  _ = ask(edit other, "LOGIN token-for-tests-boyd")
+  loop {
+    for request in ["AMEND Q1", "VALIDATE"] { _ = ask(edit other, request) }
+    other.send("ATTEST 0 Lou\n")
+    answer = read_reply(edit other)[0]
+    if answer.starts_with("ERR over_quota") { break }
+    if not answer.starts_with("RECEIPT") { panic("an amendment got {answer}") }
+  }
+
+  file_largest(edit desk, "token-for-tests-eddy")
 }
