@@ -3,9 +3,10 @@
 import time
 import ./audit
 import ./finding { Finding }
-import ./helpers { disclosure, payment, sample_rulebook }
+import ./helpers { disclosure, payment, sample_rulebook, transfer }
 import ./money { Usd }
-import ./report { Payment, Report, Transfer }
+import ./reply
+import ./report { Disclosure, Payment, Report, Transfer }
 import ./totals { Totals }
 
 // Few donors and round sums make totals land on the threshold and the limit.
@@ -83,6 +84,10 @@ fn fill_in(edit open: Draft, papers: Papers, date: time.Date) {
   }
 
   open.set_opening(filled.opening)
+  set_schedules(edit open, filled)
+}
+
+fn set_schedules(edit open: Draft, filled: Report) {
   open.set_schedule(:contributions(filled.contributions))
   open.set_schedule(:refunds(filled.refunds))
   open.set_schedule(:spending(filled.spending))
@@ -95,9 +100,14 @@ fn submit(edit desk: State, quarter: Size, papers: Papers, committee: Str = "ame
   var open =
     desk.filing(committee, quarter, none).map(filed => Draft.amending(filed)) else Draft(quarter, 0)
   fill_in(edit open, papers, book.periods[quarter].start)
+  explain_and_file(edit desk, committee, open, "Noted.")
+}
+
+fn explain_and_file(edit desk: State, committee: Str, take open: Draft, why: Text) -> Acceptance {
+  book = sample_rulebook()
   remarks = open.validate(book, desk.history(committee)).remarks
   for number in 1..=remarks.count(remark => remark.finding.severity() is :warning) {
-    open.explain(number, "Noted.")
+    open.explain(number, why)
   }
 
   _ = open.validate(book, desk.history(committee))
@@ -263,6 +273,64 @@ test "a small amendment counts as 100 lines, and only toward its own committee's
       expect submit(edit desk, 0, nil, committee).receipt.version == version
     }
   }
+}
+
+type Width = short | middling | longest
+
+fn Width.text(self, most: Int) -> Text {
+  "x".repeat(match self {
+    :short => 1
+    :middling => most / 3
+    :longest => most
+  })
+}
+
+// Which schedules an amendment has, and how long its texts are. Each giver gets two warnings.
+data Bulk {
+  has_gifts: Bool,
+  has_refunds: Bool,
+  has_spending: Bool,
+  has_disclosures: Bool,
+  id: Width,
+  label: Width,
+  explanation: Width,
+}
+
+// Amends an empty report with 100 rows in each schedule that it has.
+fn desk_with_amendment(bulk: Bulk) -> State {
+  var desk = State {}, filled = Report { opening: 0 }
+  _ = submit(edit desk, 0, Papers { opening: 0, items: [] })
+  label = bulk.label.text(200)
+  for row in 0..100 {
+    id = "{bulk.id.text(61)}{row}"
+    if bulk.has_gifts { filled.contributions.push(transfer("a{id}", 2_000)) }
+    if bulk.has_gifts and bulk.has_refunds { filled.refunds.push(transfer("a{id}", 1)) }
+    if bulk.has_spending {
+      filled.spending.push(Payment { ..payment(1), payee: label, purpose: label })
+    }
+
+    if bulk.has_disclosures {
+      filled.disclosures.push(Disclosure {
+        donor: "b{id}",
+        name: label,
+        address: label,
+        occupation: label,
+      })
+    }
+  }
+
+  var open = Draft.amending(desk.filing("ames", 0, 1) else panic("it was just filed"))
+  set_schedules(edit open, filled)
+  _ = explain_and_file(edit desk, "ames", open, bulk.explanation.text(500))
+  desk
+}
+
+// SHOW prints all that a filing holds, so this also covers a column that's added later.
+test "whatever an amendment holds, it uses a line of the quota for every 200 bytes" (bulk: Bulk) {
+  desk = desk_with_amendment(bulk)
+  filed = desk.filing("ames", 0, 2) else panic("it was just filed")
+  shown = reply.filing(sample_rulebook(), filed).lines.sum(line => line.size)
+  expect shown <= 200 * desk.amended_lines("ames")
 }
 
 test "a draft can't leave a gap in the periods or the versions, whatever it was checked against" {
