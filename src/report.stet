@@ -55,6 +55,16 @@ pub fn Report.row_count(self) -> Int {
   @contributions.size + @refunds.size + @spending.size + @disclosures.size
 }
 
+// The bytes in its ids and labels.
+pub fn Report.text_size(self) -> Int {
+  @contributions.sum(row => row.donor.size)
+    + @refunds.sum(row => row.donor.size)
+    + @spending.sum(row => row.payee.size + row.purpose.size)
+    + @disclosures.sum(
+      row => row.donor.size + row.name.size + row.address.size + row.occupation.size
+    )
+}
+
 pub fn Report.raised(self) -> Usd { @contributions.sum(gift => gift.amount) }
 
 pub fn Report.refunded(self) -> Usd { @refunds.sum(refund => refund.amount) }

@@ -13,6 +13,7 @@ import ./rulebook { Rulebook }
 // Nothing is ever removed, so without a quota one committee could fill the store by amending.
 const max_amended_lines = 2_000_000
 const min_lines_per_filing = 100
+const text_per_line = 100  // Bytes. An ordinary row has fewer, and the longest has 664.
 
 // The committee, the period and the version.
 type FilingKey = (Text, Int, Int)
@@ -197,7 +198,14 @@ fn State.versions(self, committee: Str, period: Int) -> Int {
 
 fn State.amended_lines(self, committee: Str) -> Int {
   amendments = @filings.all().under(committee).values().filter(filed => filed.receipt.version > 1)
-  amendments.sum(filed => max(filed.report.row_count() + filed.remarks.size, min_lines_per_filing))
+  amendments.sum(filed => quota_lines(filed))
+}
+
+fn quota_lines(filed: Filing) -> Int {
+  lines = filed.report.row_count() + filed.remarks.size
+  text_size =
+    filed.report.text_size() + filed.remarks.sum(remark => remark.explanation?.size else 0)
+  max(max(lines, text_size / text_per_line), min_lines_per_filing)
 }
 
 // Whether this is the committee's filing for that period, and no amendment has replaced it.

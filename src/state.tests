@@ -333,6 +333,20 @@ test "whatever an amendment holds, it uses a line of the quota for every 200 byt
   expect shown <= 200 * desk.amended_lines("ames")
 }
 
+test "an amendment whose texts are of an ordinary length uses just its rows and findings" {
+  desk = desk_with_amendment(Bulk {
+    has_gifts: true,
+    has_refunds: true,
+    has_spending: true,
+    has_disclosures: true,
+    id: :middling,
+    label: :middling,
+    explanation: :short,
+  })
+
+  expect desk.amended_lines("ames") == 400 + 300
+}
+
 test "a draft can't leave a gap in the periods or the versions, whatever it was checked against" {
   var desk = State {}, other = State {}
   nil = Papers { opening: 0, items: [] }
