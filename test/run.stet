@@ -137,7 +137,11 @@ fn file_largest(edit desk: listener.Connection, token: Str) {
   send_full(edit desk, "disclosures", row => "x{row.zero_pad(63)},{text},{text},{text}")
 
   _ = ask(edit desk, "VALIDATE")
-  for warning in 1..=2 * max_rows { _ = ask(edit desk, "EXPLAIN {warning} {`"`.repeat(500)}") }
+  for warning in 1..=2 * max_rows { desk.send("EXPLAIN {warning} {`"`.repeat(500)}\n") }
+  for _ in 0..2 * max_rows {
+    if read_reply(edit desk) != ["OK explained"] { panic("an explanation was refused") }
+  }
+
   _ = ask(edit desk, "VALIDATE")
   _ = ask(edit desk, "ATTEST 0 Lou")
 }
