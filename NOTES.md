@@ -10,6 +10,8 @@ SPEC.md leaves these open. Each has the answer that the program gives today.
 - **Who is the same donor?** Whoever has the same id within a committee, ignoring case. The treasurer chooses the ids, and the server can't tell if one person has two.
 - **What does the first report open with?** Whatever the treasurer declares, since there's no earlier filing to check it against.
 - **Who may read a report?** Only the committee that filed it, since it lists donors who are under the threshold.
+- **How much memory may one committee use?** There's no budget, only the limits below on rows, sessions and amendments. A committee that files the largest report for many periods, or amends it in all of its sessions at once, can still crowd out the others.
+- **What counts as a name or an explanation?** Any printable text, even a full stop or a character with no width.
 
 ## Rules that must always hold
 1. I can attest only the report that I last validated, and only if nothing has been filed for my committee since.
@@ -33,5 +35,5 @@ SPEC.md leaves these open. Each has the answer that the program gives today.
 - An explanation stays with its warning, even into an amendment, until the warning's amount changes.
 - Commands and schedule names ignore case, and period names don't.
 - Once anything is filed, the server won't start with a changed rulebook, unless it only adds later periods. Another election needs another data folder.
-- A line has at most 2,048 bytes, a schedule 20,000 rows, a donor's id 64 characters, a name, address, occupation or purpose 200 bytes, and an explanation 500. An amount is at most 1,000,000,000.00, and a rulebook has at most 120 periods.
+- A line has at most 2,048 bytes, a schedule 20,000 rows, a donor's id 64 characters, a name, address, occupation or purpose 200 bytes, and an explanation 500. An amount is at most 1,000,000,000.00, an opening or closing balance is within ten million times that, and a rulebook has at most 120 periods.
 - A committee can't amend again once its amendments hold 2,000,000 rows and findings, with each amendment counting as at least 100, and as at least one for every 100 bytes of its text. Originals don't count.

@@ -7,6 +7,8 @@ A TCP server where campaign treasurers file their finance reports. It checks eac
 
 `TOKENS` has a `name:token` pair for each committee, with commas between. Make real tokens from 16 random bytes. Filings are kept under the committee's name, so its token can be replaced. They're saved in `data/`, or the folder given by `--data`. There's no encryption, so use a tunnel to serve other machines.
 
+Filings and drafts are held in memory, which all committees share. The largest allowed report takes about 70 MB, and up to 250 MB more in each session that's amending it. Near its limit, which `STET_MEMORY` sets, the server refuses filings and resets connections, whoever used the memory.
+
 demo/rulebook.json shows a rulebook: one election's periods, its disclosure threshold and its contribution limit.
 
 In another bash shell, play the demo, which files two quarters and then amends the first:
@@ -71,7 +73,7 @@ A filed report *disagrees* if validating it now wouldn't find just what was foun
 The numbers are those of the rules in NOTES.md.
 
 Proved:
-- **Attesting (1).** A draft's validation is always of the draft as it stands, and any change to its schedules, opening balance or explanations undoes it. A draft is filed only if it has a validation, the committee has filed nothing since, and the closing balance matches. Such a draft is accepted if it's the next version of its period, unless an earlier period is missing or it's an amendment over the quota.
+- **Attesting (1).** A draft's validation is always of the draft as it stands, and any change to its schedules, opening balance or explanations undoes it. A draft is filed only if it has a validation, the committee has filed nothing since, and the closing balance matches. If it also has no error or unexplained warning, and is the next version of its period, it's accepted, unless an earlier period is missing, it's an amendment over the quota, or the store can't save it.
 - **Findings (2, 3).** A validation has each finding in the table above that applies, with the right amounts, and no other. So everyone who gives in the report and whose gifts so far are over the threshold is flagged, and nobody else is. A report gets an error exactly when its opening balance is wrong, a row is outside the period, or someone it refunds has had back more than they gave.
 - **Errors and warnings (2).** No report is stored with an error or an unexplained warning.
 - **Totals (4).** Gifts, refunds, disclosures and cash are added up from the latest version of each period, once each. That holds for a validation, and for the figures that `TOTALS` is written from.
@@ -87,7 +89,7 @@ Where the proofs stop:
 
 Only tested:
 - That a report or an amendment with a receipt survives crashes and disk faults, that it's filed whole or not at all, and that racing sessions can't both file, in simulation.
-- That no reply, refusal or quota depends on what another committee has filed. How long a reply takes can, and isn't tested.
+- That no reply, refusal or quota depends on what another committee has filed. That assumes that the server has memory to spare. How long a reply takes can depend on others, and isn't tested.
 - How much of the quota an amendment uses, and which changes to a rulebook are allowed.
 - Checking tokens, parsing, which schedule a request replaces, the order and numbering of findings, that none is listed twice, and the text of replies, including which donors `TOTALS` lists and marks.
 - The largest allowed report, through the built server.
