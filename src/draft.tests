@@ -47,3 +47,14 @@ test "so does a filing since the validation, or the wrong closing balance" {
   expect ready_draft().clearance(1, 300) fails :stale_validation
   expect ready_draft().clearance(0, 300.01) fails :wrong_closing
 }
+
+test "a draft doesn't keep the explanations of warnings that have gone" {
+  var draft = Draft(0, 0)
+  for donor in ["ann", "bo", "cy"] {
+    draft.set_schedule(:contributions([transfer(donor, 300)]))
+    draft.validate_first()
+    draft.explain(1, "Asked twice.")
+  }
+
+  expect draft.explanations.size == 1
+}
