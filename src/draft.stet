@@ -121,6 +121,15 @@ pub fn Draft.validate(edit self, book: Rulebook, filed: History) -> Validation {
 
   // It's only refused if another session has filed for this period, or the server is busy.
   claim if filed.version_of(old @period) == old @version - 1 { succeeds or fails :busy }
+
+  // It keeps the explanations of what it found, and no others, so they can't pile up.
+  claim if succeeds {
+    every found: Finding {
+      @explanations.get(found)
+        == if has_finding(result.remarks, found) { (old @explanations).get(found) } else { none }
+    }
+  }
+
   claim if succeeds { result.book == book and identical(result.filed, filed) }
 
   if filed.version_of(@period) != @version - 1 { fail Refusal.superseded }
