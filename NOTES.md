@@ -32,7 +32,7 @@ SPEC.md leaves these open. Each has the answer that the program gives today.
 - A report that disagrees still counts in every total, and doesn't stop later periods from being filed.
 - Donors are judged at the end of a period, so a gift over the limit that's refunded in the same period gets no warning, and a refund may be dated before its gift.
 - A donor gets a flag or a warning only in a report in which they give, and `excess_refund` only in one in which they're refunded.
-- An explanation stays with its warning, even into an amendment, until the warning's amount changes.
+- An explanation stays with its warning, even into an amendment, until a validation no longer finds that warning with that amount.
 - Commands and schedule names ignore case, and period names don't.
 - Once anything is filed, the server won't start with a changed rulebook, unless it only adds later periods. Another election needs another data folder.
 - A line has at most 2,048 bytes, a schedule 20,000 rows, a donor's id 64 characters, a name, address, occupation or purpose 200 bytes, and an explanation 500. An amount is at most 1,000,000,000.00, an opening or closing balance is within ten million times that, and a rulebook has at most 120 periods.

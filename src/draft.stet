@@ -54,7 +54,7 @@ pub type Draft {
       and every remark in last.remarks { remark.explanation == @explanations.get(remark.finding) }
   }
   // Any edit undoes the validation. This also binds methods that are added later.
-  claim every method {
+  claim every method except [validate] {
     @validation is none or (@report == old @report and identical(@explanations, old @explanations))
   }
 
@@ -122,6 +122,9 @@ pub fn Draft.validate(edit self, book: Rulebook, filed: History) -> Validation {
   // It's only refused if another session has filed for this period, or the server is busy.
   claim if filed.version_of(old @period) == old @version - 1 { succeeds or fails :busy }
 
+  claim @report == old @report
+  claim if fails { identical(self, old self) }
+
   // It keeps the explanations of what it found, and no others, so they can't pile up.
   claim if succeeds {
     every found: Finding {
@@ -136,8 +139,10 @@ pub fn Draft.validate(edit self, book: Rulebook, filed: History) -> Validation {
 
   // This reads the whole election, so other sessions mustn't have to wait for it.
   validation = cores.compute(() => @assess(book, filed)) else fail Refusal.busy
-  @warnings =
-    validation.remarks.map(remark => remark.finding).filter(each => each.severity() is :warning)
+  findings = validation.remarks.map(remark => remark.finding)
+  @warnings = findings.filter(each => each.severity() is :warning)
+  current = Set.of(findings)
+  @explanations.retain((found, _) => current.has(found))
   @validation = validation
   validation
 }
