@@ -19,6 +19,8 @@ pub type Session { committee: Text, book: Rulebook, open: Draft? = none }
   claim every method except [draft] { @committee == old @committee and @book == old @book }
 
 pub fn Session.new(committee: Str) -> Session {
+  claim result.committee == committee
+
   Session { committee, book: database.state().rulebook() }
 }
 
