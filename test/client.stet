@@ -1,0 +1,86 @@
+// What the scripts share: starting the built server, and talking to it.
+import exec
+import io
+import net
+import settings
+import server/listener
+
+const rulebook: Str = embed "../demo/rulebook.json"
+
+const tokens: Text = [
+  "ames:demo-token-not-a-secret",
+  "boyd:token-for-tests-boyd",
+  "cole:token-for-tests-cole",
+  "dunn:token-for-tests-dunn",
+  "eddy:token-for-tests-eddy",
+].join(",")
+
+pub const max_rows = 20_000
+
+pub fn server_port() -> net.Port { settings.port("PORT") else panic("PORT isn't set") }
+
+pub fn run_server<E>(data: Str, play: fn(exec.Child) fails E) {
+  io.save("rules.json", rulebook)
+  program = Env.get("PROGRAM") else panic("PROGRAM isn't set")
+  port = server_port()
+  command = exec.any_program("env", [
+    "TOKENS={tokens}",
+    "STET_MEMORY=2G",
+    copy Str(program),
+    "--listen",
+    "127.0.0.1:{port}",
+    "--rulebook",
+    "rules.json",
+    "--data",
+    data,
+  ])
+  :started(server) = exec.start(command, exec.Start { output: :pipe, error: :inherit })
+    else panic("the server didn't start")
+  if Exec.stream(server, :output)?.next() is none { panic("the server didn't start") }
+
+  play(server)
+  if exec.stop(server, :term, 30s) is not :exited(0) { panic("the server didn't stop cleanly") }
+}
+
+pub fn read_reply(edit desk: listener.Connection) -> List<Text> {
+  var lines = List<Text>()
+  loop {
+    line = desk.read_line(2_048).utf8_lossy()
+    lines.push(line)
+    if line.starts_with("OK ") or line.starts_with("ERR ") { return lines }
+  }
+}
+
+pub fn ask(edit desk: listener.Connection, request: Str) -> List<Text> {
+  desk.send("{request}\n")
+  lines = read_reply(edit desk)
+  if lines[0].starts_with("ERR ") { panic("{request.first_bytes(20)}: {lines[0]}") }
+  lines
+}
+
+// Every field is as long as it can be, and every donor has a flag and two warnings.
+pub fn file_largest(edit desk: listener.Connection) {
+  _ = ask(edit desk, "REPORT Q1 0")
+
+  text = `"`.repeat(402)  // This is CSV for 200 quotation marks.
+  send_full(edit desk, "contributions", row => "2026-01-01,{row.zero_pad(64)},1000000000")
+  send_full(edit desk, "refunds", row => "2026-01-01,{row.zero_pad(64)},500000000")
+  send_full(edit desk, "spending", _ => "2026-01-01,{text},500000000,{text}")
+  send_full(edit desk, "disclosures", row => "x{row.zero_pad(63)},{text},{text},{text}")
+
+  _ = ask(edit desk, "VALIDATE")
+  for warning in 1..=2 * max_rows { desk.send("EXPLAIN {warning} {`"`.repeat(500)}\n") }
+  for _ in 0..2 * max_rows {
+    if read_reply(edit desk) != ["OK explained"] { panic("an explanation was refused") }
+  }
+
+  _ = ask(edit desk, "VALIDATE")
+  _ = ask(edit desk, "ATTEST 0 Lou")
+}
+
+fn send_full(edit desk: listener.Connection, schedule: Str, row: fn(Int) -> Text) {
+  _ = ask(
+    edit desk,
+    "SCHEDULE {schedule}\n{List.filled_by(max_rows, at => row(at)).join("\n")}\nEND",
+  )
+}
