@@ -7,8 +7,10 @@ import server/listener
 
 const rulebook: Str = embed "../demo/rulebook.json"
 
+pub const ames = "demo-token-not-a-secret"
+
 const tokens: Text = [
-  "ames:demo-token-not-a-secret",
+  "ames:{ames}",
   "boyd:token-for-tests-boyd",
   "cole:token-for-tests-cole",
   "dunn:token-for-tests-dunn",
@@ -16,6 +18,7 @@ const tokens: Text = [
 ].join(",")
 
 pub const max_rows = 20_000
+const max_sessions = 8
 
 pub fn server_port() -> net.Port { settings.port("PORT") else panic("PORT isn't set") }
 
@@ -56,6 +59,29 @@ pub fn ask(edit desk: listener.Connection, request: Str) -> List<Text> {
   lines = read_reply(edit desk)
   if lines[0].starts_with("ERR ") { panic("{request.first_bytes(20)}: {lines[0]}") }
   lines
+}
+
+// Dropping it closes the connection.
+pub unique type Treasurer { socket: net.Conn, pub desk: listener.Connection }
+
+pub fn log_in(token: Str) -> Treasurer {
+  socket = net.connect("127.0.0.1", server_port())
+  var desk = listener.wrap_outgoing(socket.id(), 60s)
+  _ = ask(edit desk, "LOGIN {token}")
+  Treasurer { socket, desk }
+}
+
+pub fn alone<R: Owned, E>(token: Str, talk: fn(edit listener.Connection) -> R fails E) -> R {
+  var treasurer = log_in(token)
+  outcome = talk(edit treasurer.desk)
+  _ = ask(edit treasurer.desk, "QUIT")
+  outcome
+}
+
+pub fn all_sessions() -> List<Treasurer> {
+  var crowd = List<Treasurer>()
+  for _ in 0..max_sessions { crowd.push(log_in(ames)) }
+  crowd
 }
 
 // Every field is as long as it can be, and every donor has a flag and two warnings.
