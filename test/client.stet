@@ -62,7 +62,7 @@ pub fn ask(edit desk: listener.Connection, request: Str) -> List<Text> {
 }
 
 // Dropping it closes the connection.
-pub unique type Treasurer { socket: net.Conn, pub desk: listener.Connection }
+pub unique type Treasurer { pub socket: net.Conn, pub desk: listener.Connection }
 
 pub fn log_in(token: Str) -> Treasurer {
   socket = net.connect("127.0.0.1", server_port())
@@ -84,19 +84,21 @@ pub fn all_sessions() -> List<Treasurer> {
   crowd
 }
 
+pub fn file_largest(edit desk: listener.Connection) { file_widest(edit desk, max_rows) }
+
 // Every field is as long as it can be, and every donor has a flag and two warnings.
-pub fn file_largest(edit desk: listener.Connection) {
+pub fn file_widest(edit desk: listener.Connection, rows: Size) {
   _ = ask(edit desk, "REPORT Q1 0")
 
   text = `"`.repeat(402)  // This is CSV for 200 quotation marks.
-  send_full(edit desk, "contributions", row => "2026-01-01,{row.zero_pad(64)},1000000000")
-  send_full(edit desk, "refunds", row => "2026-01-01,{row.zero_pad(64)},500000000")
-  send_full(edit desk, "spending", _ => "2026-01-01,{text},500000000,{text}")
-  send_full(edit desk, "disclosures", row => "x{row.zero_pad(63)},{text},{text},{text}")
+  send_rows(edit desk, rows, "contributions", row => "2026-01-01,{row.zero_pad(64)},1000000000")
+  send_rows(edit desk, rows, "refunds", row => "2026-01-01,{row.zero_pad(64)},500000000")
+  send_rows(edit desk, rows, "spending", _ => "2026-01-01,{text},500000000,{text}")
+  send_rows(edit desk, rows, "disclosures", row => "x{row.zero_pad(63)},{text},{text},{text}")
 
   _ = ask(edit desk, "VALIDATE")
-  for warning in 1..=2 * max_rows { desk.send("EXPLAIN {warning} {`"`.repeat(500)}\n") }
-  for _ in 0..2 * max_rows {
+  for warning in 1..=2 * rows { desk.send("EXPLAIN {warning} {`"`.repeat(500)}\n") }
+  for _ in 0..2 * rows {
     if read_reply(edit desk) != ["OK explained"] { panic("an explanation was refused") }
   }
 
@@ -104,9 +106,6 @@ pub fn file_largest(edit desk: listener.Connection) {
   _ = ask(edit desk, "ATTEST 0 Lou")
 }
 
-fn send_full(edit desk: listener.Connection, schedule: Str, row: fn(Int) -> Text) {
-  _ = ask(
-    edit desk,
-    "SCHEDULE {schedule}\n{List.filled_by(max_rows, at => row(at)).join("\n")}\nEND",
-  )
+fn send_rows(edit desk: listener.Connection, rows: Size, schedule: Str, row: fn(Int) -> Text) {
+  _ = ask(edit desk, "SCHEDULE {schedule}\n{List.filled_by(rows, at => row(at)).join("\n")}\nEND")
 }
