@@ -10,7 +10,6 @@ SPEC.md leaves these open. Each has the answer that the program gives today.
 - **Who is the same donor?** Whoever has the same id within a committee, ignoring case. The treasurer chooses the ids, and the server can't tell if one person has two.
 - **What does the first report open with?** Whatever the treasurer declares, since there's no earlier filing to check it against.
 - **Who may read a report?** Only the committee that filed it, since it lists donors who are under the threshold.
-- **How much memory may one committee use?** There's no budget, only the limits below on rows, sessions and amendments. A committee that files the largest report for many periods, or amends it in all of its sessions at once, can still crowd out the others.
 - **What counts as a name or an explanation?** Any printable text, even a full stop or a character with no width.
 
 ## Rules that must always hold
@@ -21,6 +20,7 @@ SPEC.md leaves these open. Each has the answer that the program gives today.
 5. When I amend, I'm told of every later report that no longer agrees, and of no other.
 6. Once I have a receipt, that report can be read just as I filed it, even after an amendment or a crash.
 7. No other committee can read my reports, or file in my name.
+8. On a server with the memory that README.md asks for, another committee's connections can't cost me my connection or my draft, or stop me filing.
 
 ## Other rules
 - A draft belongs to its connection, and is lost when that ends. `DRAFT` prints the lines that would enter it again on a new one, apart from its explanations.

@@ -7,8 +7,6 @@ A TCP server where campaign treasurers file their finance reports. It checks eac
 
 `TOKENS` has a `name:token` pair for each committee, with commas between. Make real tokens from 16 random bytes. Filings are kept under the committee's name, so its token can be replaced. They're saved in `data/`, or the folder given by `--data`. There's no encryption, so use a tunnel to serve other machines.
 
-Filings and drafts are held in memory, which all committees share. The largest allowed report takes about 70 MB, and up to 250 MB more in each session that's amending it. Near its limit, which `STET_MEMORY` sets, the server refuses filings and resets connections, whoever used the memory.
-
 demo/rulebook.json shows a rulebook: one election's periods, its disclosure threshold and its contribution limit.
 
 In another bash shell, play the demo, which files two quarters and then amends the first:
@@ -22,6 +20,13 @@ The amendment removes one of Ann Lee's three gifts of 75.00, so after its receip
     WAS Q2 undisclosed ann-lee
     NOW Q2 wrong_opening stated=530.00 carried=455.00
     OK filed disagreeing=1
+
+## Memory
+All committees share the server's memory, whose limit `STET_MEMORY` sets. So **only one of a committee's sessions at a time may hold more than 12 MB.** That counts its draft, and the schedule that it's receiving or the reply that it's sending, at 100 bytes for each row or finding, plus its text. A request that would take a second session over gets `ERR busy`, which leaves its draft and validation unchanged. Send it again once the first has read its reply, attested, discarded or closed. A report of 2,000 rows is well under 12 MB.
+
+Allow 1 GB for each committee. Memory for what's on file, and for checking a long history, is the operator's to provide as well. Originals have no quota, since a committee has to file them. The largest report takes about 70 MB on file, and amending the first of 120 periods with 20,000 donors each has taken 5.5 GB. A server that's short of memory refuses filings and resets connections, whoever used it.
+
+A committee can have eight sessions open. Eight dead connections keep it out until one times out, which takes up to 30 minutes.
 
 ## The protocol
 Requests are lines of UTF-8. A reply is any number of lines and then `OK …`, or just `ERR code message`. The server says `BYE reason` when it ends a connection itself.

@@ -3,6 +3,7 @@ import cores
 import ./audit { Disagreement }
 import ./due
 import ./finding { are_settled, Explanation, Finding, has_finding, Remark }
+import ./footprint
 import ./history { Filing, History, reports_of }
 import ./money { Balance }
 import ./refusal { Refusal }
@@ -45,6 +46,10 @@ pub type Draft {
   // The last validation's warnings. They outlast it, so that several can be explained in a row.
   warnings: List<Finding> = [],
   pub readonly validation: Validation? = none,
+
+  // These footprints are kept because a session needs them at every request.
+  pub readonly report_bytes: Int = 0,
+  findings_bytes: Int = 0,  // The last validation's, and the explanations that were given since.
 }
   // A validation is always of the report as it stands, with the explanations that were given for
   // it.
@@ -77,8 +82,12 @@ pub fn Draft.amending(filed: Filing) -> Draft {
     version: filed.receipt.version + 1,
     report: filed.report,
     explanations,
+    report_bytes: footprint.of_report(filed.report),
+    findings_bytes: footprint.of_remarks(filed.remarks),
   }
 }
+
+pub fn Draft.held_bytes(self) -> Int { @report_bytes + @findings_bytes }
 
 pub fn Draft.set_opening(edit self, opening: Balance) {
   @report.opening = opening
@@ -87,6 +96,7 @@ pub fn Draft.set_opening(edit self, opening: Balance) {
 
 pub fn Draft.set_schedule(edit self, take schedule: Schedule) {
   @report.set_schedule(schedule)
+  @report_bytes = footprint.of_report(@report)
   @validation = none
 }
 
@@ -106,11 +116,19 @@ pub fn Draft.explain(edit self, number: Int, explanation: Explanation) {
   }
 
   if number < 1 or number > @warnings.size { fail Refusal.unknown_warning }
-  @explanations[@warnings[number - 1]] = explanation
+  warning = @warnings[number - 1]
+  @findings_bytes += explanation.size - (@explanations.get(warning)?.size else 0)
+  @explanations[warning] = explanation
   @validation = none
 }
 
-pub fn Draft.validate(edit self, book: Rulebook, filed: History) -> Validation {
+// `has_room` is asked whether findings with that footprint may be kept.
+pub fn Draft.validate(
+  edit self,
+  book: Rulebook,
+  filed: History,
+  has_room: fn(Int) -> Bool,
+) -> Validation {
   // What's recorded is the whole review of this report, against this history.
   claim if succeeds {
     @validation == result
@@ -139,6 +157,10 @@ pub fn Draft.validate(edit self, book: Rulebook, filed: History) -> Validation {
 
   // This reads the whole election, so other sessions mustn't have to wait for it.
   validation = cores.compute(() => @assess(book, filed)) else fail Refusal.busy
+  bytes = footprint.of_remarks(validation.remarks) + footprint.of_disagreements(validation.later)
+  if not has_room(bytes) { fail Refusal.busy }
+
+  @findings_bytes = bytes
   findings = validation.remarks.map(remark => remark.finding)
   @warnings = findings.filter(each => each.severity() is :warning)
   current = Set.of(findings)

@@ -1,6 +1,6 @@
 import ./helpers { disclosure, sample_rulebook, transfer }
 
-fn Draft.validate_first(edit self) { _ = @validate(sample_rulebook(), History {}) }
+fn Draft.validate_first(edit self) { _ = @validate(sample_rulebook(), History {}, _ => true) }
 
 // Its one warning, that Ann isn't disclosed, is explained.
 fn ready_draft() -> Draft {
@@ -57,4 +57,20 @@ test "a draft doesn't keep the explanations of warnings that have gone" {
   }
 
   expect draft.explanations.size == 1
+}
+
+test "a validation that there's no room for leaves the last one in force" {
+  var draft = ready_draft()
+  expect draft.validate(sample_rulebook(), History { revision: 1 }, _ => false) fails :busy
+  expect draft.clearance(0, 300).remarks.size == 2
+}
+
+test "findings and explanations count toward a draft's footprint for as long as it keeps them" {
+  var draft = ready_draft()
+  expect draft.held_bytes() == 103 + 200 + "Asked twice.".size
+  draft.explain(1, "Asked.")
+  draft.set_schedule(:contributions([]))
+  expect draft.held_bytes() == 200 + "Asked.".size
+  draft.validate_first()
+  expect draft.held_bytes() == 0
 }

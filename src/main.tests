@@ -5,6 +5,7 @@ import server/scenarios {
   write_bytes, write_file,
 }
 import ./helpers { rulebook_json }
+import ./refusal { Refusal }
 import ./report { ScheduleKind }
 
 with scenarios
@@ -850,5 +851,84 @@ test "a token that's replaced stops working, and the new one reads the same fili
     expect send("old", "LOGIN token-for-tests-ames") == "BYE wrong token"
     expect send("new", "LOGIN token-that-replaces-it") == "OK ames"
     expect send("new", "SHOW Q1") == shown
+  })
+}
+
+// ## Sharing the memory
+
+// Its footprint is about 700 bytes for each row, so 18,000 rows need the committee's turn.
+fn wide_disclosures(count: Size) -> Text {
+  text = "x".repeat(200)
+  "SCHEDULE disclosures\n{"ann,{text},{text},{text}\n".repeat(count)}END"
+}
+
+fn take_turn(connection: Str, period: Str) {
+  log_in(connection)
+  enter(connection, ["REPORT {period} 0", wide_disclosures(18_000)])
+}
+
+test "a large request is refused until the committee's other session lets go, however it does" {
+  set_time_limit(120s)
+  with_server(() => {
+    take_turn("a", "Q1")
+    prepare_first("b")
+    expect send("b", wide_disclosures(18_000)).starts_with("ERR busy")
+    match each(0..6) {
+      0 => enter("a", ["DISCARD"])
+      1 => enter("a", [wide_disclosures(1)])
+      2 => enter("a", ["VALIDATE", "ATTEST 0 Pat"])
+      3 => enter("a", ["QUIT"])
+      4 => close("a")
+      else => for _ in 0..2 {
+        wait(16m, jumps: 2)
+        enter("b", ["RULES"])
+      }
+    }
+
+    enter("b", [wide_disclosures(18_000)])
+  })
+}
+
+test "a session that's refused keeps its draft and validation, and other committees aren't refused" {
+  set_time_limit(120s)
+  with_server(() => {
+    log_in("b")
+    enter("b", ["REPORT Q1 0", wide_disclosures(9_000), "VALIDATE", "ATTEST 0 Pat"])
+    enter("b", ["AMEND Q1", "OPENING 5", "VALIDATE"])
+    take_turn("a", "Q2")
+    for request in ["DRAFT", "SHOW Q1", wide_disclosures(9_001)] {
+      expect send("b", request) == "ERR busy {Refusal.busy.message}"
+    }
+
+    enter("b", ["TOTALS", "AUDIT", "RECEIPTS", "ATTEST 5 Pat"])
+    log_in("c", "ames-2")
+    enter("c", ["REPORT Q1 0", wide_disclosures(18_000)])
+  })
+}
+
+test "a session that's at the limit needs the turn for anything more" {
+  set_time_limit(120s)
+  with_server(() => {
+    file_three_quarters("b")
+    enter("b", ["AMEND Q1", "OPENING 90", "VALIDATE", "ATTEST 240 Pat"])
+
+    // With its two findings, this comes to just 12,000,000 bytes.
+    spent = schedule("spending", ["2026-10-01,x,500,{"x".repeat(192)}"])
+    enter("b", ["REPORT Q4 0", wide_disclosures(17_069), spent, "VALIDATE"])
+    take_turn("a", "Q4")
+    requests = ["VALIDATE", "TOTALS", "AUDIT", "RECEIPTS", "SHOW Q1", "EXPLAIN 1 x"]
+    for request in requests { expect send("b", request).starts_with("ERR busy") }
+    enter("a", ["DISCARD"])
+    enter("b", requests)
+  })
+}
+
+test "when several sessions send a large schedule at once, just one gets the turn" {
+  set_time_limit(120s)
+  with_server(() => {
+    for name in ["a", "b", "c"] { prepare_first(name) }
+    replies = tasks.map(["a", "b", "c"], name => send(name, wide_disclosures(18_000)))
+    expect replies.count(reply => reply.starts_with("OK")) == 1
+    expect replies.count(reply => reply.starts_with("ERR busy")) == 2
   })
 }

@@ -5,6 +5,7 @@ import server/rules
 import server/saved_state
 import ./audit
 import ./draft { Draft }
+import ./footprint
 import ./history { History, reports_of }
 import ./money { Balance }
 import ./protocol { Request }
@@ -13,15 +14,20 @@ import ./reply { Reply }
 import ./rulebook { Rulebook }
 import ./state { Acceptance, Attestation, database, State }
 import ./totals { Totals }
+import ./turn { Turn }
+
+// A session needs its committee's turn to have a larger footprint than this. It's enough to amend
+// and show a report with 2,000 of the longest rows in each schedule.
+const max_without_turn = 12_000_000
 
 // No request names a committee, so a session can only reach its own.
-pub type Session { committee: Text, book: Rulebook, open: Draft? = none }
+pub unique type Session { committee: Text, book: Rulebook, large_work: Turn, open: Draft? = none }
   claim every method except [draft] { @committee == old @committee and @book == old @book }
 
 pub fn Session.new(committee: Str) -> Session {
   claim result.committee == committee
 
-  Session { committee, book: database.state().rulebook() }
+  Session { committee, book: database.state().rulebook(), large_work: Turn(committee, :large_work) }
 }
 
 pub fn Session.respond(edit self, take request: Request) -> Reply {
@@ -46,6 +52,9 @@ pub fn Session.respond(edit self, take request: Request) -> Reply {
       and later == saved.later
   }
 
+  // A request that's refused as busy leaves the draft and its validation as they were.
+  claim if fails :busy { identical(@open, old @open) }
+
   match take request {
     :rules => reply.rules(@book)
     :report(period, opening) => @begin_report(@period_named(period), opening)
@@ -58,27 +67,54 @@ pub fn Session.respond(edit self, take request: Request) -> Reply {
       @draft().set_schedule(schedule)
       reply.balances(@draft().report)
     }
-    :validate => reply.validation(@draft().validate(@book, @history()), @draft().report)
+    :validate => @validate()
     :explain(warning, explanation) => {
+      @make_room(explanation.size)
       @draft().explain(warning, explanation)
       Reply { summary: "explained" }
     }
-    :draft => reply.drafted(@book, @draft())
+    :draft => {
+      @make_room(@draft().report_bytes)
+      reply.drafted(@book, @draft())
+    }
     :discard => {
       if @open.take() is none { fail Refusal.no_draft }
       Reply { summary: "discarded" }
     }
     :attest(attestation) => @attest(attestation)
-    :receipts => reply.receipts(@book, database.state().receipts(@committee))
+    :receipts => @admit(reply.receipts(@book, database.state().receipts(@committee)))
     :show(period, version) => {
       filing = database.state().filing(@committee, @period_named(period), version)
         else fail Refusal.not_filed
+      @make_room(footprint.of_filing(filing))
       reply.filing(@book, filing)
     }
-    :totals => survey(@book, @history(), totals_reply)
-    :audit => survey(@book, @history(), audit_reply)
+    :totals => @admit(survey(@book, @history(), totals_reply))
+    :audit => @admit(survey(@book, @history(), audit_reply))
     :quit => Reply { summary: "goodbye, {@committee}" }
   }
+}
+
+// Call this before holding `bytes` besides the draft. The room lasts until `release_room`.
+pub fn Session.make_room(edit self, bytes: Int) {
+  if not may_hold(edit @large_work, @draft_bytes() + bytes) { fail Refusal.busy }
+}
+
+// Call this once a reply has been sent, when the session holds nothing but its draft.
+pub fn Session.release_room(edit self) {
+  if @draft_bytes() <= max_without_turn { @large_work.let_go() }
+}
+
+fn may_hold(edit large_work: Turn, bytes: Int) -> Bool {
+  bytes <= max_without_turn or large_work.try_take()
+}
+
+fn Session.draft_bytes(self) -> Int { @open?.held_bytes() else 0 }
+
+// Makes room for a reply whose size isn't known until it's built.
+fn Session.admit(edit self, take answer: Reply) -> Reply {
+  @make_room(answer.lines.sum(line => footprint.of_line(line)))
+  answer
 }
 
 // A reply that reads the whole election is built on a helper thread, so other sessions carry on.
@@ -118,8 +154,20 @@ fn Session.begin_report(edit self, period: Size, opening: Balance) -> Reply {
 fn Session.begin_amendment(edit self, period: Size) -> Reply {
   if @open is not none { fail Refusal.draft_open }
   latest = database.state().filing(@committee, period, none) else fail Refusal.not_filed
+  @make_room(footprint.of_filing(latest))
   @open = Draft.amending(latest)
   reply.balances(@draft().report)
+}
+
+fn Session.validate(edit self) -> Reply {
+  filed = @history()
+  edit open = @open else fail Refusal.no_draft
+  report_bytes = open.report_bytes
+
+  // The findings are held twice, by the draft and by the reply.
+  checked =
+    open.validate(@book, filed, found => may_hold(edit @large_work, report_bytes + 2 * found))
+  reply.validation(checked, open.report)
 }
 
 // The receipt is returned only once the filing is on disk.

@@ -105,12 +105,12 @@ fn submit(edit desk: State, quarter: Size, papers: Papers, committee: Str = "ame
 
 fn explain_and_file(edit desk: State, committee: Str, take open: Draft, why: Text) -> Acceptance {
   book = sample_rulebook()
-  remarks = open.validate(book, desk.history(committee)).remarks
+  remarks = open.validate(book, desk.history(committee), _ => true).remarks
   for number in 1..=remarks.count(remark => remark.finding.severity() is :warning) {
     open.explain(number, why)
   }
 
-  _ = open.validate(book, desk.history(committee))
+  _ = open.validate(book, desk.history(committee), _ => true)
   desk.file(
     committee,
     open,
@@ -360,10 +360,10 @@ test "a draft can't leave a gap in the periods or the versions, whatever it was 
   elsewhere = other.history("ames")
   by = Attestation { closing: 0, signer: "Pat" }
   var third_version = Draft.amending(first)
-  _ = third_version.validate(sample_rulebook(), History { ..elsewhere, revision: 2 })
+  _ = third_version.validate(sample_rulebook(), History { ..elsewhere, revision: 2 }, _ => true)
   expect desk.file("ames", third_version, by, "id", Moment.epoch()) fails :superseded
 
   var third_period = Draft(2, 0)
-  _ = third_period.validate(sample_rulebook(), History { ..elsewhere, revision: 0 })
+  _ = third_period.validate(sample_rulebook(), History { ..elsewhere, revision: 0 }, _ => true)
   expect desk.file("boyd", third_period, by, "id", Moment.epoch()) fails :earlier_missing
 }

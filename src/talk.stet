@@ -5,6 +5,7 @@ import server/auth_throttle
 import server/config
 import server/listener
 import server/slots
+import ./footprint
 import ./protocol
 import ./refusal { Refusal }
 import ./reply { Reply }
@@ -46,9 +47,10 @@ fn serve(edit connection: listener.Connection, committee: Str) {
   var session = Session(committee)
   send(edit connection, "OK {committee}\n")
   loop {
+    session.release_room()
     connection.mark_idle()  // A shutdown doesn't wait for a connection that is between requests.
     {
-      request = read_request(edit connection)
+      request = read_request(edit connection, edit session)
       is_last = request is :quit
       send_reply(edit connection, session.respond(request))
       if is_last { return }
@@ -83,7 +85,7 @@ fn log_in(edit connection: listener.Connection, tokens: config.Tokens) -> Text? 
 }
 
 // A request is read to its end before it's refused, so that the next one starts in the right place.
-fn read_request(edit connection: listener.Connection) -> protocol.Request {
+fn read_request(edit connection: listener.Connection, edit session: Session) -> protocol.Request {
   line = connection.read_line(max_line_size) catch :too_long {
     has_rows = protocol.begins_rows(connection.buffered().first_items(max_line_size))
     connection.skip_line()
@@ -91,11 +93,14 @@ fn read_request(edit connection: listener.Connection) -> protocol.Request {
     fail Refusal.line_too_long
   }
 
-  protocol.parse(line, if protocol.begins_rows(line) { read_rows(edit connection) } else { [] })
+  protocol.parse(
+    line,
+    if protocol.begins_rows(line) { read_rows(edit connection, edit session) } else { [] },
+  )
 }
 
-fn read_rows(edit connection: listener.Connection) -> List<List<u8>> {
-  var lines = List<List<u8>>()
+fn read_rows(edit connection: listener.Connection, edit session: Session) -> List<List<u8>> {
+  var lines = List<List<u8>>(), bytes = 0
   loop {
     line = read_short_line(edit connection) else {
       skip_rows(edit connection)
@@ -106,6 +111,12 @@ fn read_rows(edit connection: listener.Connection) -> List<List<u8>> {
     if lines.size == max_rows {
       skip_rows(edit connection)
       fail Refusal.too_many_rows
+    }
+
+    bytes += footprint.of_line(line)
+    session.make_room(bytes) catch why {
+      skip_rows(edit connection)
+      fail why
     }
 
     lines.push(line)
