@@ -26,7 +26,7 @@ SPEC.md leaves these open. Each has the answer that the program gives today.
 - A draft belongs to its connection, and is lost when that ends. `DRAFT` prints the lines that would enter it again on a new one, apart from its explanations.
 - A connection ends after 30 minutes of silence, 5 in the middle of a request or with a reply stuck unread, or 1 without a login.
 - A committee can have 8 sessions open at once, and another login gets `BYE`.
-- A client may send up to 64 MB of requests ahead of the replies that it has read.
+- How far a connection is read ahead is settled when its reply gets stuck. So one that was given 4 MB gets no more until it reads, even if the committee's other connections let go.
 - Periods are filed in order, so a period with no activity needs an empty report.
 - There are no due dates, and a period can be filed before it has ended.
 - A report that disagrees still counts in every total, and doesn't stop later periods from being filed.

@@ -24,7 +24,9 @@ The amendment removes one of Ann Lee's three gifts of 75.00, so after its receip
 ## Memory
 All committees share the server's memory, whose limit `STET_MEMORY` sets. So **only one of a committee's sessions at a time may hold more than 12 MB.** That counts its draft, and the schedule that it's receiving or the reply that it's sending, at 100 bytes for each row or finding, plus its text. A request that would take a second session over gets `ERR busy`, which leaves its draft and validation unchanged. Send it again once the first has read its reply, attested, discarded or closed. A report of 2,000 rows is well under 12 MB.
 
-Allow 1 GB for each committee. Memory for what's on file, and for checking a long history, is the operator's to provide as well. Originals have no quota, since a committee has to file them. The largest report takes about 70 MB on file, and amending the first of 120 periods with 20,000 donors each has taken 5.5 GB. A server that's short of memory refuses filings and resets connections, whoever used it.
+Requests that are sent ahead of their replies are shared in the same way. The server reads up to 64 MB ahead on one of a committee's connections at a time, and 4 MB on the others. Then the client has to read before it can send more.
+
+Allow 1 GB for each committee. Memory for what's on file, and for checking a long history, is the operator's to provide as well, at twice what they take, since the server begins to run short at about half of its limit. Originals have no quota, since a committee has to file them. The largest report takes about 70 MB on file, and amending the first of 120 periods with 20,000 donors each has taken 5.5 GB. A server that's short of memory refuses filings and resets connections, whoever used it.
 
 A committee can have eight sessions open. Eight dead connections keep it out until one times out, which takes up to 30 minutes.
 

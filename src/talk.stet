@@ -11,11 +11,16 @@ import ./refusal { Refusal }
 import ./reply { Reply }
 import ./rows { BadRow }
 import ./session { Session }
+import ./turn { Turn }
 
 const max_line_size = 2_048
 const max_rows = 20_000
-const max_read_ahead = 64_000_000  // Bytes of requests that may wait behind an unread reply.
+const piece_size = 64 << 10
 const login_timeout = 60s
+
+// Bytes of requests that may wait behind an unread reply, with the committee's turn and without it.
+const max_read_ahead = 64_000_000
+const short_read_ahead = 4_000_000
 
 // A short request can make a session hold a whole report, and all committees share the memory.
 const sessions_per_committee = slots.Limit { name: "sessions", max_per_key: 8 }
@@ -39,28 +44,31 @@ pub fn handle_connection(edit connection: listener.Connection, tokens: config.To
   committee = log_in(edit connection, tokens) else return
   served = slots.try_run(sessions_per_committee, committee, () => serve(edit connection, committee))
   if served is none {
-    send(edit connection, "BYE the committee has too many sessions open\n")
+    dismiss(edit connection, "the committee has too many sessions open")
   }
 }
 
 fn serve(edit connection: listener.Connection, committee: Str) {
-  var session = Session(committee)
-  send(edit connection, "OK {committee}\n")
+  var session = Session(committee), reading_ahead = Turn(committee, :reading_ahead)
+  send(edit connection, edit reading_ahead, "OK {committee}\n")
   loop {
     session.release_room()
+
+    // The buffer doesn't shrink until all of the requests in it have been read.
+    if not connection.buffered().has('\n') { reading_ahead.let_go() }
+
     connection.mark_idle()  // A shutdown doesn't wait for a connection that is between requests.
     {
       request = read_request(edit connection, edit session)
       is_last = request is :quit
-      send_reply(edit connection, session.respond(request))
+      send_reply(edit connection, edit reading_ahead, session.respond(request))
       if is_last { return }
     } catch e {
-      match e {
-        Refusal(why) => send(edit connection, "ERR {why.name} {why.message}\n")
-        BadRow(row) =>
-          send(edit connection, "ERR {row.why.name} row {row.number}: {row.why.message}\n")
+      send(edit connection, edit reading_ahead, match e {
+        Refusal(why) => "ERR {why.name} {why.message}\n"
+        BadRow(row) => "ERR {row.why.name} row {row.number}: {row.why.message}\n"
         listener.EndReason(reason) => fail reason
-      }
+      })
     }
   }
 }
@@ -71,14 +79,14 @@ fn log_in(edit connection: listener.Connection, tokens: config.Tokens) -> Text? 
   connection.mark_idle()
   line = tasks.limit_waits(login_timeout, () => connection.read_line(max_line_size))
   token = protocol.parse_login(line) else {
-    send(edit connection, "BYE begin with LOGIN and your token\n")
+    dismiss(edit connection, "begin with LOGIN and your token")
     return none
   }
 
   match auth_throttle.verify_token_text(connection.socket, token, tokens) {
     :valid(committee) => return committee
-    :invalid => send(edit connection, "BYE wrong token\n")
-    :try_later => send(edit connection, "BYE too many wrong tokens, so try later\n")
+    :invalid => dismiss(edit connection, "wrong token")
+    :try_later => dismiss(edit connection, "too many wrong tokens, so try later")
   }
 
   none
@@ -137,16 +145,29 @@ fn read_short_line(edit connection: listener.Connection) -> List<u8>? {
   }
 }
 
-fn send_reply(edit connection: listener.Connection, answer: Reply) {
-  var text = ""
-  for line in answer.lines { text.add("{line}\n") }
-  text.add("OK {answer.summary}\n")
-  send(edit connection, text)
+// It goes in pieces, so that a long reply isn't held twice while the client reads it.
+fn send_reply(edit connection: listener.Connection, edit reading_ahead: Turn, answer: Reply) {
+  var piece = ""
+  for line in answer.lines {
+    piece.add("{line}\n")
+    if piece.size >= piece_size {
+      send(edit connection, edit reading_ahead, piece)
+      piece.clear()
+    }
+  }
+
+  piece.add("OK {answer.summary}\n")
+  send(edit connection, edit reading_ahead, piece)
 }
 
 // A client may send a whole session before it reads any reply.
-fn send(edit connection: listener.Connection, text: Str) {
-  connection.send_while_reading(text, max_read_ahead)
+fn send(edit connection: listener.Connection, edit reading_ahead: Turn, text: Str) {
+  max_buffered = if reading_ahead.try_take() { max_read_ahead } else { short_read_ahead }
+  connection.send_while_reading(text, max_buffered)
+}
+
+fn dismiss(edit connection: listener.Connection, why: Str) {
+  connection.send_while_reading("BYE {why}\n", short_read_ahead)
 }
 
 pub fn send_goodbye(socket: net.Conn, reason: listener.EndReason) {

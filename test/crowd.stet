@@ -34,6 +34,14 @@ fn file_beside_unread_shows() {
 
   file_gifts(edit modest.desk, 500)
   file_largest(edit large.desk)
+
+  // Neither the crowd nor his own idle session stops Boyd from sending far ahead of his replies.
+  alone(boyd, desk => {
+    _ = ask(edit desk, "SHOW Q1\n{"x".repeat(60_000_000)}")
+    if not read_reply(edit desk)[0].starts_with("ERR line_too_long ") { panic("a reply was lost") }
+  })
+
+  _ = ask(edit large.desk, "QUIT")
   crowd.clear()
 }
 

@@ -6,8 +6,8 @@ import net
 import tasks
 import ./client { all_sessions, alone, ames, file_widest, max_rows, read_reply, run_server }
 
-// README.md asks for 1 GB for each committee, and connections are reset from 65% of the limit.
-const allowed_kb = 650 << 10
+// README.md asks for 1 GB for each committee, and a server runs short at about half of its limit.
+const allowed_kb = 512 << 10
 
 fn main() {
   // Eight middling reports may hold more than the one largest that's let in.
