@@ -397,6 +397,23 @@ test "a refused ATTEST files nothing, and leaves the draft as it was" {
   })
 }
 
+test "text that says nothing can't explain, disclose or sign" {
+  with_server(() => {
+    log_in("a")
+    enter("a", ["REPORT Q1 0", schedule("contributions", ["2026-01-15,ann,300"]), "VALIDATE"])
+    for text in ["\u{200b}", "."] {
+      expect send("a", "EXPLAIN 1 {text}").starts_with("ERR bad_explanation ")
+    }
+
+    refusal = send("a", schedule("disclosures", ["ann,Ann Lee,1 Main St,-"]))
+    expect refusal.starts_with("ERR bad_text row 1: ") and refusal.contains("a letter or digit")
+    enter("a", [schedule("disclosures", ["ann,李明,12,nurse"])])
+    expect send("a", "VALIDATE").contains("OK ready")
+    expect send("a", "ATTEST 300.00 \u{200b}").starts_with("ERR bad_text ")
+    expect send("a", "ATTEST 300.00 李明").starts_with("RECEIPT Q1 version=1 ")
+  })
+}
+
 // ## Amendments
 
 test "an amendment replaces the original in the totals, and the original can still be read" {
