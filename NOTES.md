@@ -10,7 +10,6 @@ SPEC.md leaves these open. Each has the answer that the program gives today.
 - **Who is the same donor?** Whoever has the same id within a committee, ignoring case. The treasurer chooses the ids, and the server can't tell if one person has two.
 - **What does the first report open with?** Whatever the treasurer declares, since there's no earlier filing to check it against.
 - **Who may read a report?** Only the committee that filed it, since it lists donors who are under the threshold.
-- **What counts as a name or an explanation?** Any printable text, even a full stop or a character with no width.
 
 ## Rules that must always hold
 1. I can attest only the report that I last validated, and only if nothing has been filed for my committee since.
@@ -23,7 +22,7 @@ SPEC.md leaves these open. Each has the answer that the program gives today.
 8. On a server with the memory that README.md asks for, another committee's connections can't cost me my connection or my draft, or stop me filing.
 
 ## Other rules
-- A draft belongs to its connection, and is lost when that ends. `DRAFT` prints the lines that would enter it again on a new one, apart from its explanations.
+- A draft belongs to its connection, and is lost when that ends. `DRAFT` prints the lines that would enter it again on a new one, apart from its explanations. They count as newly sent, so a filed row with no letter or digit in a text has to be corrected first.
 - A connection ends after 30 minutes of silence, 5 in the middle of a request or with a reply stuck unread, or 1 without a login.
 - A committee can have 8 sessions open at once, and another login gets `BYE`.
 - How far a connection is read ahead is settled when its reply gets stuck. So one that was given 4 MB gets no more until it reads, even if the committee's other connections let go.

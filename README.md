@@ -61,6 +61,8 @@ Each row is a line of CSV, with no header. A donor is an id that you choose, suc
 | `spending` | date, payee, amount, purpose |
 | `disclosures` | donor, name, address, occupation |
 
+A signer, name, address, occupation, payee, purpose or explanation has to contain a letter or a decimal digit, of any script (Unicode's L or Nd). Only newly sent text is checked. What's already filed shows as it was filed, and carries into an amendment.
+
 An error has to be corrected and a warning explained. A flag is just recorded with the report. A donor's totals run from the start of the election to the end of the report's period.
 
 | Finding | Meaning |

@@ -1,7 +1,7 @@
 // What validation can find in a report.
 import time
 import ./money { Usd }
-import ./report { DonorId, is_one_line, ScheduleKind }
+import ./report { DonorId, has_letter_or_digit, is_one_line, ScheduleKind }
 
 pub type Severity =
   | error    // The report can't be true, and can't be filed.
@@ -41,6 +41,9 @@ pub fn Finding.severity(self) -> Severity {
 }
 
 pub type Explanation = Text where it.size <= 500 and is_one_line(it)
+
+// An explanation as it has to be sent. Some on file wouldn't pass, and they still have to open.
+pub type SentExplanation = Explanation where has_letter_or_digit(it)
 
 // A finding, with the treasurer's answer if it's a warning that has one.
 pub data Remark { finding: Finding, explanation: Explanation? }

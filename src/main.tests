@@ -13,14 +13,10 @@ with scenarios
 // Some names, and so some tokens, begin with others.
 const committees: List<Text> = ["ames", "boyd", "am", "ames-2"]
 const tokens: Text = "TOKENS={committees.map(name => "{name}:token-for-tests-{name}").join(",")}"
+const server_settings: [Str] = [tokens, "--listen", "127.0.0.1:8090", "--rulebook", "rules.json"]
 
 fn with_server(scenario: fn()) {
-  scenarios.run(
-    main,
-    settings: [tokens, "--listen", "127.0.0.1:8090", "--rulebook", "rules.json"],
-    files: [("rules.json", rulebook_json)],
-    scenario,
-  )
+  scenarios.run(main, settings: server_settings, files: [("rules.json", rulebook_json)], scenario)
 }
 
 // Sends a request on the named connection, which stays open. Returns the reply, which is empty if
@@ -459,6 +455,32 @@ test "an amendment keeps the original's explanations, but needs its own validati
     expect send("a", "AMEND Q1").starts_with("ERR draft_open")
     expect send("a", "ATTEST -5 Pat").starts_with("ERR not_validated")
     expect send("a", "VALIDATE").contains("EXPLAINED 1 A bank fee.\nOK ready")
+  })
+}
+
+// The server wrote this data folder before text needed a letter or digit.
+const old_data = embed "old_data/"
+
+test "text on file with no letter or digit still opens, shows, and carries into an amendment" {
+  scenarios.run(main, autostart: false, settings: server_settings, () => {
+    write_file("rules.json", rulebook_json)
+    for (name, bytes) in old_data { write_file("data/{name}", bytes) }
+    start([])
+    log_in("a")
+    expect send("a", "SHOW Q1") == """
+      REPORT Q1 -5.00
+      SCHEDULE disclosures
+      ann,-,-,-
+      END
+      WARNING 1 overdrawn cash=-5.00
+      EXPLAINED 1 .
+      RECEIPT Q1 version=1 id=066468f262d27818b6cc1f9924dc900e at=2027-01-06T16:09:26.203Z by=\u{200b}
+      OK opening=-5.00 raised=0.00 refunded=0.00 spent=0.00 closing=-5.00
+      """
+    enter("a", ["AMEND Q1"])
+    expect send("a", "VALIDATE").contains("EXPLAINED 1 .\nOK ready")
+    expect send("a", "ATTEST -5.00 Pat").starts_with("RECEIPT Q1 version=2 ")
+    expect send("a", "SHOW Q1 2").contains("ann,-,-,-")
   })
 }
 

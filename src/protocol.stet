@@ -1,8 +1,8 @@
 // Parses the lines that a client sends.
-import ./finding { Explanation }
+import ./finding { SentExplanation }
 import ./money { Balance }
 import ./refusal { Refusal }
-import ./report { Label, Schedule, ScheduleKind }
+import ./report { Schedule, ScheduleKind, SentLabel }
 import ./rows
 import ./state { Attestation }
 
@@ -15,7 +15,7 @@ pub type Request =
   | opening(Balance)
   | schedule(Schedule)
   | validate
-  | explain(warning: Int, explanation: Explanation)
+  | explain(warning: Int, explanation: SentExplanation)
   | draft
   | discard
   | attest(Attestation)
@@ -56,7 +56,7 @@ pub fn parse(line: [u8], row_lines: [List<u8>]) -> Request {
     "VALIDATE" => alone(:validate, rest)
     "EXPLAIN" => {
       (warning, text) = first_word(rest)
-      :explain(number(warning), Explanation.of(text) else fail Refusal.bad_explanation)
+      :explain(number(warning), SentExplanation.of(text) else fail Refusal.bad_explanation)
     }
     "DRAFT" => alone(:draft, rest)
     "DISCARD" => alone(:discard, rest)
@@ -64,7 +64,7 @@ pub fn parse(line: [u8], row_lines: [List<u8>]) -> Request {
       (closing, name) = first_word(rest)
       :attest(Attestation {
         closing: balance(closing),
-        signer: Label.of(name) else fail Refusal.bad_text,
+        signer: SentLabel.of(name) else fail Refusal.bad_text,
       })
     }
     "RECEIPTS" => alone(:receipts, rest)

@@ -9,9 +9,9 @@ pub table Refusal  | message: Str {
   bad_date         | "a date must be a real day, written as 2026-01-31"
   bad_donor        | "a donor's id must be 1 to 64 letters, digits and hyphens"
   bad_amount       | "an amount must be 0.01 to 1000000000.00, in whole cents"
-  bad_text         | "a name, address, occupation or purpose must be 1 to 200 bytes of printable text"
+  bad_text         | "a name or other text must be 1 to 200 printable bytes, with a letter or digit"
   bad_balance      | "a balance is needed, in whole cents, such as 1250.00"
-  bad_explanation  | "an explanation must be 1 to 500 bytes of printable text"
+  bad_explanation  | "an explanation must be 1 to 500 bytes of printable text, with a letter or digit"
   unknown_warning  | "the last validation had no warning with that number"
   unknown_schedule | "the schedules are contributions, refunds, spending and disclosures"
   unknown_period   | "the rulebook has no such period"

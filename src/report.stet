@@ -9,6 +9,9 @@ pub type DonorId = Text where is_donor_id(it)
 // A name, an address or a purpose.
 pub type Label = Text where it.size <= 200 and is_one_line(it)
 
+// A label as it has to be sent. Some on file wouldn't pass, and they still have to open.
+pub type SentLabel = Label where has_letter_or_digit(it)
+
 // A contribution from a donor, or a refund to one.
 pub data Transfer { date: time.Date, donor: DonorId, amount: Amount }
 
@@ -39,6 +42,14 @@ fn is_donor_id(text: Str) -> Bool {
 
 pub fn is_one_line(text: Str) -> Bool {
   not unicode.trim(text).is_empty() and text.char_list().all(c => not c.is_unsafe_to_print())
+}
+
+pub fn has_letter_or_digit(text: Str) -> Bool {
+  for c in text.chars {
+    if unicode.is_letter(c) or unicode.is_digit(c) { return true }
+  }
+
+  false
 }
 
 // A schedule replaces the one before it, so sending it twice counts nothing twice.

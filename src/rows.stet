@@ -3,7 +3,9 @@ import csv
 import time
 import ./money { Amount }
 import ./refusal { Refusal }
-import ./report { Disclosure, DonorId, Label, Payment, Report, Schedule, ScheduleKind, Transfer }
+import ./report {
+  Disclosure, DonorId, Payment, Report, Schedule, ScheduleKind, SentLabel, Transfer,
+}
 
 // Rows are numbered from 1.
 pub data BadRow { number: Int, why: Refusal }
@@ -58,7 +60,7 @@ fn date(cell: Str) -> time.Date { time.Date.parse(cell) else fail Refusal.bad_da
 
 fn donor_id(cell: Str) -> DonorId { DonorId.of(cell.lower_ascii()) else fail Refusal.bad_donor }
 
-fn label(cell: Str) -> Label { Label.of(cell) else fail Refusal.bad_text }
+fn label(cell: Str) -> SentLabel { SentLabel.of(cell) else fail Refusal.bad_text }
 
 fn amount(cell: Str) -> Amount { money.read_amount(cell) else fail Refusal.bad_amount }
 

@@ -90,14 +90,14 @@ pub fn file_largest(edit desk: listener.Connection) { file_widest(edit desk, max
 pub fn file_widest(edit desk: listener.Connection, rows: Size) {
   _ = ask(edit desk, "REPORT Q1 0")
 
-  text = `"`.repeat(402)  // This is CSV for 200 quotation marks.
+  text = `"`.repeat(399) + `x"`  // This is CSV for 199 quotation marks and a letter.
   send_rows(edit desk, rows, "contributions", row => "2026-01-01,{row.zero_pad(64)},1000000000")
   send_rows(edit desk, rows, "refunds", row => "2026-01-01,{row.zero_pad(64)},500000000")
   send_rows(edit desk, rows, "spending", _ => "2026-01-01,{text},500000000,{text}")
   send_rows(edit desk, rows, "disclosures", row => "x{row.zero_pad(63)},{text},{text},{text}")
 
   _ = ask(edit desk, "VALIDATE")
-  for warning in 1..=2 * rows { desk.send("EXPLAIN {warning} {`"`.repeat(500)}\n") }
+  for warning in 1..=2 * rows { desk.send("EXPLAIN {warning} {`"`.repeat(499)}x\n") }
   for _ in 0..2 * rows {
     if read_reply(edit desk) != ["OK explained"] { panic("an explanation was refused") }
   }

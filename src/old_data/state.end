@@ -1,0 +1,2 @@
+
+1798170597 2382 6 2 2044
