@@ -1,12 +1,14 @@
 // These tests run the real main on a simulated network, disk and clock.
+import json
 import tasks
 import server/scenarios {
-  checkpoint, close, power_loss, run_command, send_sigterm, set_disk_fault, start, wait,
-  write_bytes, write_file,
+  checkpoint, close, power_loss, read_file_bytes, run_command, send_sigterm, set_disk_fault, start,
+  wait, write_bytes, write_file,
 }
-import ./helpers { rulebook_json }
+import ./helpers { date, rulebook_json, sample_rulebook }
 import ./refusal { Refusal }
 import ./report { ScheduleKind }
+import ./rulebook { Period, Rulebook }
 
 with scenarios
 
@@ -91,6 +93,52 @@ test "with a report on file, the rulebook can gain a period, but its rules can't
     start([])
     log_in("a")
     expect send("a", "RULES").contains("PERIOD runoff")
+  })
+}
+
+fn with_periods(periods: [Period]) -> Rulebook { Rulebook { ..sample_rulebook(), periods } }
+
+fn restart_with(book: Rulebook, changed_settings: [Text] = []) {
+  send_sigterm()
+  write_file("rules.json", json.encode(book))
+  start(changed_settings)
+}
+
+test "a period can be corrected or removed until any committee has filed for it" {
+  with_server(() => {
+    [first, second, third, _] = sample_rulebook().periods else panic("there are four quarters")
+    restart_with(with_periods([first, second]))
+    for name in ["ames", "boyd"] {
+      log_in(name, name)
+      enter(name, ["REPORT Q1 0", "VALIDATE", "ATTEST 0 Pat"])
+    }
+
+    enter("boyd", ["REPORT Q2 0", "VALIDATE", "ATTEST 0 Lou"])
+    restart_with(with_periods([first, second, Period { ..third, end: date("2062-09-30") }]))
+    restart_with(with_periods([first, second, third]))
+    log_in("corrected")
+    expect send("corrected", "RULES").contains("PERIOD Q3 2026-07-01 2026-09-30")
+
+    good = with_periods([first, second])
+    restart_with(good, ["TOKENS=ames:token-for-tests-ames"])
+    send_sigterm()
+    saved = read_file_bytes("data/state.1") else panic("the store has a log")
+    for bad in [
+      with_periods([first]),
+      with_periods([first, Period { ..second, name: "spring" }]),
+      with_periods([first, Period { ..second, end: date("2026-06-29") }]),
+      Rulebook { ..good, contribution_limit: 2_000 },
+    ] {
+      write_file("rules.json", json.encode(bad))
+      refused = run_command("--listen 127.0.0.1:8090 --rulebook rules.json")
+      expect refused.exit_code == 2 and refused.stderr.contains("only the periods after the last")
+      expect read_file_bytes("data/state.1") == saved
+    }
+
+    write_file("rules.json", json.encode(good))
+    start([])
+    log_in("last")
+    expect send("last", "RULES").contains("PERIOD Q2 2026-04-01 2026-06-30\nOK")
   })
 }
 
