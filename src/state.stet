@@ -43,6 +43,13 @@ pub State is saved_state.Stored {
         }
       }
 
+      // Nor does any change the name or the dates of a period that has a filing.
+      proved require every key: FilingKey {
+        if before.filings.row(key) is not none and before.adopted is some(earlier) {
+          after.adopted is some(book) and book.periods.get(key.1) == earlier.periods.get(key.1)
+        }
+      }
+
       // A committee's filings can't change while its revision stays the same, so the history that a
       // draft was validated against is current for as long as its revision is.
       proved require every committee: Text {
@@ -78,6 +85,19 @@ pub proof fn new_state_is_in_order() { claim State {}.is_in_order() }
 
 // Returns false if the rulebook would change the rules that reports have been filed under.
 pub fn State.adopt(edit self, rules: Rulebook) -> Bool {
+  // It's refused just if that would happen to some report, whichever committee filed it.
+  claim result == every key: FilingKey {
+    if (old self).filings.row(key) is not none {
+      old @adopted is some(earlier)
+        and rules.periods.get(key.1) == earlier.periods.get(key.1)
+        and rules.election == earlier.election
+        and rules.disclosure_threshold == earlier.disclosure_threshold
+        and rules.contribution_limit == earlier.contribution_limit
+    }
+  }
+
+  claim if result { @adopted == rules } else { identical(self, old self) }
+
   if @filings.size() > 0 and not rules.extends(@rulebook()) { return false }
   @adopted = rules
   true
