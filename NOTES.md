@@ -17,7 +17,7 @@ SPEC.md leaves these open. Each has the answer that the program gives today.
 3. A donor whose gifts across the election pass the threshold is flagged, however small each gift was.
 4. My amendment replaces the original in every total, so nothing is counted twice.
 5. When I amend, I'm told of every later report that no longer agrees, and of no other.
-6. Once I have a receipt, that report can be read just as I filed it, even after an amendment or a crash.
+6. Once I have a receipt, that report can be read just as I filed it, even after an amendment or a crash, and its period's name and dates never change.
 7. No other committee can read my reports, or file in my name.
 8. On a server with the memory that README.md asks for, another committee's connections can't cost me my connection or my draft, or stop me filing.
 
@@ -33,6 +33,6 @@ SPEC.md leaves these open. Each has the answer that the program gives today.
 - A donor gets a flag or a warning only in a report in which they give, and `excess_refund` only in one in which they're refunded.
 - An explanation stays with its warning, even into an amendment, until a validation no longer finds that warning with that amount.
 - Commands and schedule names ignore case, and period names don't.
-- Once anything is filed, the server won't start with a changed rulebook, unless it only adds later periods. Another election needs another data folder.
+- Another election needs another data folder.
 - A line has at most 2,048 bytes, a schedule 20,000 rows, a donor's id 64 characters, a name, address, occupation or purpose 200 bytes, and an explanation 500. An amount is at most 1,000,000,000.00, an opening or closing balance is within ten million times that, and a rulebook has at most 120 periods.
 - A committee can't amend again once its amendments hold 2,000,000 rows and findings, with each amendment counting as at least 100, and as at least one for every 100 bytes of its text. Originals don't count.

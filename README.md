@@ -7,7 +7,7 @@ A TCP server where campaign treasurers file their finance reports. It checks eac
 
 `TOKENS` has a `name:token` pair for each committee, with commas between. Make real tokens from 16 random bytes. Filings are kept under the committee's name, so its token can be replaced. They're saved in `data/`, or the folder given by `--data`. There's no encryption, so use a tunnel to serve other machines.
 
-demo/rulebook.json shows a rulebook: one election's periods, its disclosure threshold and its contribution limit.
+demo/rulebook.json shows a rulebook: one election's periods, its disclosure threshold and its contribution limit. Periods after the last one that any committee has filed may be changed, renamed, removed or added, with a restart. Once anything is filed, the rest of the rulebook is fixed, and with a change to it the server exits with 2 and saves nothing.
 
 In another bash shell, play the demo, which files two quarters and then amends the first:
 

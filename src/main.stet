@@ -43,7 +43,7 @@ fn adopt(supplied: Rulebook) {
   if not database.change(rules.no_caller(), (state, _) => state.adopt(supplied)) {
     fail config.exit_error(
       2,
-      "with reports on file, a rulebook changes only by adding later periods",
+      "with reports on file, only the periods after the last filed one may change in the rulebook",
     )
   }
 }

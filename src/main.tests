@@ -2,7 +2,7 @@
 import json
 import tasks
 import server/scenarios {
-  checkpoint, close, power_loss, read_file_bytes, run_command, send_sigterm, set_disk_fault, start,
+  checkpoint, close, power_loss, run_command, send_sigterm, set_disk_fault, start, stored_rows,
   wait, write_bytes, write_file,
 }
 import ./helpers { date, rulebook_json, sample_rulebook }
@@ -86,7 +86,7 @@ test "with a report on file, the rulebook can gain a period, but its rules can't
     send_sigterm()
     write_file("rules.json", rulebook_json.replace("200.00", "50.00"))
     refused = run_command("--listen 127.0.0.1:8090 --rulebook rules.json")
-    expect refused.exit_code == 2 and refused.stderr.contains("adding later periods")
+    expect refused.exit_code == 2 and refused.stderr.contains("only the periods after the last")
 
     runoff = `"2026-12-31" }, { "name": "runoff", "start": "2027-01-01", "end": "2027-01-31"`
     write_file("rules.json", rulebook_json.replace(`"2026-12-31"`, runoff))
@@ -121,24 +121,24 @@ test "a period can be corrected or removed until any committee has filed for it"
 
     good = with_periods([first, second])
     restart_with(good, ["TOKENS=ames:token-for-tests-ames"])
-    send_sigterm()
-    saved = read_file_bytes("data/state.1") else panic("the store has a log")
-    for bad in [
+    saved = stored_rows()
+    for at, bad in [
       with_periods([first]),
       with_periods([first, Period { ..second, name: "spring" }]),
       with_periods([first, Period { ..second, end: date("2026-06-29") }]),
       Rulebook { ..good, contribution_limit: 2_000 },
     ] {
+      send_sigterm()
       write_file("rules.json", json.encode(bad))
       refused = run_command("--listen 127.0.0.1:8090 --rulebook rules.json")
       expect refused.exit_code == 2 and refused.stderr.contains("only the periods after the last")
-      expect read_file_bytes("data/state.1") == saved
-    }
+      expect stored_rows() == saved
 
-    write_file("rules.json", json.encode(good))
-    start([])
-    log_in("last")
-    expect send("last", "RULES").contains("PERIOD Q2 2026-04-01 2026-06-30\nOK")
+      write_file("rules.json", json.encode(good))
+      start([])
+      log_in("{at}")
+      expect send("{at}", "RULES").contains("PERIOD Q2 2026-04-01 2026-06-30\nOK")
+    }
   })
 }
 

@@ -39,8 +39,10 @@ fn is_calendar(periods: [Period]) -> Bool {
 
 pub fn Rulebook.is_over_threshold(self, given: Usd) -> Bool { given > @disclosure_threshold }
 
-// Whether this differs from `earlier` by nothing but periods added at the end.
-pub fn Rulebook.extends(self, earlier: Rulebook) -> Bool {
-  @periods.first_items(earlier.periods.size) == earlier.periods
-    and Rulebook { ..self, periods: earlier.periods } == earlier
+// Whether a report for the period at that position has the same rules here as in `earlier`.
+pub fn Rulebook.keeps_rules_for(self, period: Int, earlier: Rulebook) -> Bool {
+  @periods.get(period) == earlier.periods.get(period)
+    and @election == earlier.election
+    and @disclosure_threshold == earlier.disclosure_threshold
+    and @contribution_limit == earlier.contribution_limit
 }

@@ -15,11 +15,13 @@ test "a rulebook that makes no sense isn't read" {
   expect json.try_decode<Rulebook>(rulebook_json.replace(right, wrong)) is none
 }
 
-test "a rulebook is extended only by adding periods at its end" {
+test "a period's rules are kept when just the periods after it change" {
   year = sample_rulebook()
   first_half = Rulebook { ..year, periods: copy year.periods[..2] }
   second_half = Rulebook { ..year, periods: copy year.periods[2..] }
-  expect year.extends(year) and year.extends(first_half)
-  expect not first_half.extends(year) and not year.extends(second_half)
-  expect not Rulebook { ..year, disclosure_threshold: 50 }.extends(year)
+  expect year.keeps_rules_for(3, year) and year.keeps_rules_for(1, first_half)
+  expect first_half.keeps_rules_for(1, year) and not first_half.keeps_rules_for(2, year)
+  expect not year.keeps_rules_for(0, second_half)
+  expect not Rulebook { ..year, disclosure_threshold: 50 }.keeps_rules_for(0, year)
+  expect not Rulebook { ..year, election: "Dover 2026" }.keeps_rules_for(0, year)
 }

@@ -98,7 +98,8 @@ pub fn State.adopt(edit self, rules: Rulebook) -> Bool {
 
   claim if result { @adopted == rules } else { identical(self, old self) }
 
-  if @filings.size() > 0 and not rules.extends(@rulebook()) { return false }
+  filed = @filings.all().keys()
+  if filed.any(key => not rules.keeps_rules_for(key.1, @rulebook())) { return false }
   @adopted = rules
   true
 }
