@@ -10,6 +10,7 @@ import ./refusal { Refusal }
 import ./report { Report, Schedule }
 import ./review
 import ./rulebook { Rulebook }
+import ./turn { Turn }
 
 pub data Validation {
   revision: Size,  // Of the history that the draft was checked against.
@@ -122,12 +123,11 @@ pub fn Draft.explain(edit self, number: Int, explanation: Explanation) {
   @validation = none
 }
 
-// `has_room` is asked whether findings with that footprint may be kept.
 pub fn Draft.validate(
   edit self,
   book: Rulebook,
   filed: History,
-  has_room: fn(Int) -> Bool,
+  edit large_work: Turn,
 ) -> Validation {
   // What's recorded is the whole review of this report, against this history.
   claim if succeeds {
@@ -158,8 +158,9 @@ pub fn Draft.validate(
   // This reads the whole election, so other sessions mustn't have to wait for it.
   validation = cores.compute(() => @assess(book, filed)) else fail Refusal.busy
   bytes = footprint.of_remarks(validation.remarks) + footprint.of_disagreements(validation.later)
-  if not has_room(bytes) { fail Refusal.busy }
 
+  // The findings will be held twice, by the draft and by the reply.
+  footprint.make_room(@report_bytes + 2 * bytes, edit large_work)
   @findings_bytes = bytes
   findings = validation.remarks.map(remark => remark.finding)
   @warnings = findings.filter(each => each.severity() is :warning)

@@ -1,6 +1,9 @@
 import ./helpers { disclosure, sample_rulebook, transfer }
 
-fn Draft.validate_first(edit self) { _ = @validate(sample_rulebook(), History {}, _ => true) }
+fn Draft.validate_first(edit self) {
+  var large_work = Turn("ames", :large_work)
+  _ = @validate(sample_rulebook(), History {}, edit large_work)
+}
 
 // Its one warning, that Ann isn't disclosed, is explained.
 fn ready_draft() -> Draft {
@@ -61,7 +64,13 @@ test "a draft doesn't keep the explanations of warnings that have gone" {
 
 test "a validation that there's no room for leaves the last one in force" {
   var draft = ready_draft()
-  expect draft.validate(sample_rulebook(), History { revision: 1 }, _ => false) fails :busy
+  draft.set_schedule(:disclosures(List.filled(100_000, disclosure("bo"))))
+  draft.validate_first()
+
+  var other_session = Turn("ames", :large_work)
+  expect other_session.try_take()
+  expect draft.validate_first() fails :busy
+  other_session.let_go()
   expect draft.clearance(0, 300).remarks.size == 2
 }
 

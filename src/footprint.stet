@@ -3,9 +3,22 @@
 import ./audit { Disagreement }
 import ./finding { Remark }
 import ./history { Filing }
+import ./refusal { Refusal }
 import ./report { Report }
+import ./turn { Turn }
 
 const per_line = 100  // For a row or a finding, apart from its ids, labels or explanation.
+
+// A session needs its committee's turn to have a larger footprint than this. It's enough to amend
+// and show a report with 2,000 of the longest rows in each schedule.
+const max_without_turn = 12_000_000
+
+pub fn is_large(bytes: Int) -> Bool { bytes > max_without_turn }
+
+// `bytes` is all that the session is about to hold.
+pub fn make_room(bytes: Int, edit large_work: Turn) {
+  if is_large(bytes) and not large_work.try_take() { fail Refusal.busy }
+}
 
 pub fn of_line(line: [u8]) -> Int { per_line + line.size }
 

@@ -16,10 +16,6 @@ import ./state { Acceptance, Attestation, database, State }
 import ./totals { Totals }
 import ./turn { Turn }
 
-// A session needs its committee's turn to have a larger footprint than this. It's enough to amend
-// and show a report with 2,000 of the longest rows in each schedule.
-const max_without_turn = 12_000_000
-
 // No request names a committee, so a session can only reach its own.
 pub unique type Session { committee: Text, book: Rulebook, large_work: Turn, open: Draft? = none }
   claim every method except [draft] { @committee == old @committee and @book == old @book }
@@ -97,16 +93,12 @@ pub fn Session.respond(edit self, take request: Request) -> Reply {
 
 // Call this before holding `bytes` besides the draft. The room lasts until `release_room`.
 pub fn Session.make_room(edit self, bytes: Int) {
-  if not may_hold(edit @large_work, @draft_bytes() + bytes) { fail Refusal.busy }
+  footprint.make_room(@draft_bytes() + bytes, edit @large_work)
 }
 
 // Call this once a reply has been sent, when the session holds nothing but its draft.
 pub fn Session.release_room(edit self) {
-  if @draft_bytes() <= max_without_turn { @large_work.let_go() }
-}
-
-fn may_hold(edit large_work: Turn, bytes: Int) -> Bool {
-  bytes <= max_without_turn or large_work.try_take()
+  if not footprint.is_large(@draft_bytes()) { @large_work.let_go() }
 }
 
 fn Session.draft_bytes(self) -> Int { @open?.held_bytes() else 0 }
@@ -162,12 +154,7 @@ fn Session.begin_amendment(edit self, period: Size) -> Reply {
 fn Session.validate(edit self) -> Reply {
   filed = @history()
   edit open = @open else fail Refusal.no_draft
-  report_bytes = open.report_bytes
-
-  // The findings are held twice, by the draft and by the reply.
-  checked =
-    open.validate(@book, filed, found => may_hold(edit @large_work, report_bytes + 2 * found))
-  reply.validation(checked, open.report)
+  reply.validation(open.validate(@book, filed, edit @large_work), open.report)
 }
 
 // The receipt is returned only once the filing is on disk.

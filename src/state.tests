@@ -8,6 +8,7 @@ import ./money { Usd }
 import ./reply
 import ./report { Disclosure, Payment, Report, Transfer }
 import ./totals { Totals }
+import ./turn { Turn }
 
 // Few donors and round sums make totals land on the threshold and the limit.
 type Who = ann | bo
@@ -105,12 +106,13 @@ fn submit(edit desk: State, quarter: Size, papers: Papers, committee: Str = "ame
 
 fn explain_and_file(edit desk: State, committee: Str, take open: Draft, why: Text) -> Acceptance {
   book = sample_rulebook()
-  remarks = open.validate(book, desk.history(committee), _ => true).remarks
+  var large_work = Turn(committee, :large_work)
+  remarks = open.validate(book, desk.history(committee), edit large_work).remarks
   for number in 1..=remarks.count(remark => remark.finding.severity() is :warning) {
     open.explain(number, why)
   }
 
-  _ = open.validate(book, desk.history(committee), _ => true)
+  _ = open.validate(book, desk.history(committee), edit large_work)
   desk.file(
     committee,
     open,
@@ -359,11 +361,20 @@ test "a draft can't leave a gap in the periods or the versions, whatever it was 
   first = other.filing("ames", 0, none) else panic("it was just filed")
   elsewhere = other.history("ames")
   by = Attestation { closing: 0, signer: "Pat" }
+  var large_work = Turn("ames", :large_work)
   var third_version = Draft.amending(first)
-  _ = third_version.validate(sample_rulebook(), History { ..elsewhere, revision: 2 }, _ => true)
+  _ = third_version.validate(
+    sample_rulebook(),
+    History { ..elsewhere, revision: 2 },
+    edit large_work,
+  )
   expect desk.file("ames", third_version, by, "id", Moment.epoch()) fails :superseded
 
   var third_period = Draft(2, 0)
-  _ = third_period.validate(sample_rulebook(), History { ..elsewhere, revision: 0 }, _ => true)
+  _ = third_period.validate(
+    sample_rulebook(),
+    History { ..elsewhere, revision: 0 },
+    edit large_work,
+  )
   expect desk.file("boyd", third_period, by, "id", Moment.epoch()) fails :earlier_missing
 }

@@ -27,14 +27,10 @@ pub unique type Turn { committee: Text, purpose: Purpose, hold: Hold? = none }
 
 pub fn Turn.new(committee: Str, purpose: Purpose) -> Turn { Turn { committee, purpose } }
 
-pub fn Turn.is_held(self) -> Bool { @hold is not none }
-
 // Returns false if another session has it.
 pub fn Turn.try_take(edit self) -> Bool {
-  claim result == @is_held()
-
   if @hold is none { @hold = Turns.hold(@committee, @purpose) }
-  @is_held()
+  @hold is not none
 }
 
 pub fn Turn.let_go(edit self) { @hold = none }
