@@ -458,6 +458,25 @@ test "text that says nothing can't explain, disclose or sign" {
   })
 }
 
+test "a closing balance that couldn't be attested isn't validated, at either end of the range" {
+  with_server(() => {
+    (sign, cent) = each(
+      ("", schedule("contributions", ["2026-01-15,ann,0.01"])),
+      ("-", schedule("spending", ["2026-01-15,Dover Print,0.01,signs"])),
+    )
+    furthest = "{sign}10000000000000000.00"
+    log_in("a")
+    enter("a", ["REPORT Q1 {furthest}", "VALIDATE", cent])
+    expect send("a", "VALIDATE").starts_with("ERR closing_out_of_range ")
+    expect send("a", "ATTEST 0 Pat").starts_with("ERR not_validated")
+
+    enter("a", ["OPENING {sign}9999999999999999.99"])
+    if sign == "-" { enter("a", ["VALIDATE", "EXPLAIN 1 A loan."]) }
+    expect send("a", "VALIDATE").ends_with("OK ready errors=0 unexplained=0 closing={furthest}")
+    expect send("a", "ATTEST {furthest} Pat").starts_with("RECEIPT Q1 version=1 ")
+  })
+}
+
 // ## Amendments
 
 test "an amendment replaces the original in the totals, and the original can still be read" {
