@@ -59,6 +59,8 @@ pub type Draft {
       and @version == last.filed.version_of(@period) + 1
       and every remark in last.remarks { remark.explanation == @explanations.get(remark.finding) }
   }
+  // A validated draft has a closing balance that ATTEST can state.
+  claim if @validation is not none { Balance.of(@report.closing()) is not none }
   // Any edit undoes the validation. This also binds methods that are added later.
   claim every method except [validate] {
     @validation is none or (@report == old @report and identical(@explanations, old @explanations))
