@@ -41,7 +41,7 @@ Requests are lines of UTF-8. A reply is any number of lines and then `OK …`, o
 | `AMEND period` | Opens a draft that's a copy of that period's latest version. |
 | `SCHEDULE kind`, rows, `END` | Replaces one of the draft's schedules. One bad row refuses them all. |
 | `OPENING balance` | Changes the draft's opening balance. |
-| `VALIDATE` | Lists the findings, and says `ready` or `not_ready`. |
+| `VALIDATE` | Lists the findings, and says `ready` or `not_ready`. If the closing balance is outside a balance's range, it gets `ERR closing_out_of_range`, and the draft stays open and unvalidated. |
 | `EXPLAIN n text` | Answers warning n of the last validation. |
 | `ATTEST closing name` | Files the draft, if that's its closing balance. Returns the receipt, and the later reports that disagree. |
 | `DRAFT`, `DISCARD` | Shows the draft, or drops it. |

@@ -60,7 +60,9 @@ pub type Draft {
       and every remark in last.remarks { remark.explanation == @explanations.get(remark.finding) }
   }
   // A validated draft has a closing balance that ATTEST can state.
-  claim if @validation is not none { Balance.of(@report.closing()) is not none }
+  claim if @validation is not none {
+    money.is_balance(@report.opening.units + @report.cents_moved())
+  }
   // Any edit undoes the validation. This also binds methods that are added later.
   claim every method except [validate] {
     @validation is none or (@report == old @report and identical(@explanations, old @explanations))
@@ -139,8 +141,15 @@ pub fn Draft.validate(
         == review.findings(book, book.periods[@period], filed.totals_before(@period), @report)
   }
 
-  // It's only refused if another session has filed for this period, or the server is busy.
-  claim if filed.version_of(old @period) == old @version - 1 { succeeds or fails :busy }
+  // It's only refused if another session has filed for this period, the closing balance is out of
+  // range, or the server is busy.
+  claim if filed.version_of(old @period) == old @version - 1 {
+    if money.is_balance(@report.opening.units + @report.cents_moved()) {
+      succeeds or fails :busy
+    } else {
+      fails :closing_out_of_range
+    }
+  }
 
   claim @report == old @report
   claim if fails { identical(self, old self) }
@@ -156,6 +165,7 @@ pub fn Draft.validate(
   claim if succeeds { result.book == book and identical(result.filed, filed) }
 
   if filed.version_of(@period) != @version - 1 { fail Refusal.superseded }
+  if Balance.of(@report.closing()) is none { fail Refusal.closing_out_of_range }
 
   // This reads the whole election, so other sessions mustn't have to wait for it.
   validation = cores.compute(() => @assess(book, filed)) else fail Refusal.busy
