@@ -20,6 +20,7 @@ SPEC.md leaves these open. Each has the answer that the program gives today.
 6. Once I have a receipt, that report can be read just as I filed it, even after an amendment or a crash, and its period's name and dates never change.
 7. No other committee can read my reports, or file in my name.
 8. On a server with the memory that README.md asks for, another committee's connections can't cost me my connection or my draft, or stop me filing.
+9. In an amendment, each explanation that's carried over answers the warning that I wrote it for.
 
 ## Other rules
 - A draft belongs to its connection, and is lost when that ends. `DRAFT` prints the lines that would enter it again on a new one, apart from its explanations. They count as newly sent, so a filed row with no letter or digit in a text has to be corrected first.

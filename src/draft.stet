@@ -67,6 +67,8 @@ pub type Draft {
   claim every method except [validate] {
     @validation is none or (@report == old @report and identical(@explanations, old @explanations))
   }
+  // Only these two touch the explanations, and their own claims say how.
+  claim every method except [explain, validate] { identical(@explanations, old @explanations) }
 
 pub fn Draft.new(period: Size, opening: Balance) -> Draft {
   Draft { period, report: Report { opening } }
@@ -76,6 +78,16 @@ pub fn Draft.new(period: Size, opening: Balance) -> Draft {
 pub fn Draft.amending(filed: Filing) -> Draft {
   claim result.report == filed.report and result.validation is none
   claim result.period == filed.receipt.period and result.version == filed.receipt.version + 1
+
+  // Each explanation answers the warning that it was filed with, and none is left behind.
+  claim every found: Finding {
+    match result.explanations.get(found) {
+      some(given) => filed.remarks.has(Remark { finding: found, explanation: given })
+      none => every remark in filed.remarks {
+        remark.finding != found or remark.explanation is none
+      }
+    }
+  }
 
   var explanations = Map<Finding, Explanation>()
   for remark in filed.remarks {

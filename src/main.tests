@@ -525,6 +525,36 @@ test "an amendment keeps the original's explanations, but needs its own validati
   })
 }
 
+test "an amendment keeps each explanation with its own warning" {
+  with_server(() => {
+    log_in("a")
+    enter("a", [
+      "REPORT Q1 0",
+      schedule("contributions", ["2026-01-15,ann,1200", "2026-01-16,bo,300"]),
+      schedule("spending", ["2026-02-01,Dover Print,1600,signs"]),
+      "VALIDATE",
+    ])
+    for number in 1..=4 { enter("a", ["EXPLAIN {number} reason {number}"]) }
+    enter("a", ["VALIDATE", "ATTEST -100 Pat", "AMEND Q1"])
+
+    remarks = """
+      WARNING 1 overdrawn cash=-100.00
+      EXPLAINED 1 reason 1
+      FLAG crossed_threshold ann given=1200.00
+      WARNING 2 undisclosed ann
+      EXPLAINED 2 reason 2
+      WARNING 3 over_limit ann net=1200.00
+      EXPLAINED 3 reason 3
+      FLAG crossed_threshold bo given=300.00
+      WARNING 4 undisclosed bo
+      EXPLAINED 4 reason 4
+      """
+    expect send("a", "VALIDATE") == "{remarks}\nOK ready errors=0 unexplained=0 closing=-100.00"
+    enter("a", ["ATTEST -100 Pat"])
+    expect send("a", "SHOW Q1 2").contains("END\n{remarks}\nRECEIPT Q1 version=2 ")
+  })
+}
+
 // The server wrote this data folder before text needed a letter or digit.
 const old_data = embed "old_data/"
 
