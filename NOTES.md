@@ -1,15 +1,10 @@
 # Notes
 
 ## Open questions
-SPEC.md leaves these open. Each has the answer that the program gives today.
+Each has the answer that the program gives today.
 
-- **What's in the rulebook?** None was supplied, so it's a JSON file that the operator names. It has one election's periods, a disclosure threshold and a contribution limit.
-- **Which findings are errors?** Those that mean the report can't be true. What may have happened but shouldn't have, such as a gift over the limit, is a warning, so that an honest report can always be filed.
-- **Is an explanation an edit?** Yes. It's filed with the report, so it needs another validation too.
-- **Does a refund undo crossing the threshold?** No. The threshold counts gifts alone, so a refund can't hide a donor. The limit counts gifts less refunds. A total that equals either one isn't over it.
-- **Who is the same donor?** Whoever has the same id within a committee, ignoring case. The treasurer chooses the ids, and the server can't tell if one person has two.
-- **What does the first report open with?** Whatever the treasurer declares, since there's no earlier filing to check it against.
-- **Who may read a report?** Only the committee that filed it, since it lists donors who are under the threshold.
+- **May a committee with only small reports ever get `ERR busy`?** Yes, if a long history makes a list large, such as `TOTALS` for some 80,000 donors, or an amendment that upsets 60,000 later findings. Eight of those left unread would break rule 8.
+- **What if an amendment takes a later period's cash outside a balance's range?** It's filed, and the later report disagrees. That report can't be brought back into step until its cash is in range again.
 
 ## Rules that must always hold
 1. I can attest only the report that I last validated, and only if nothing has been filed for my committee since.
@@ -23,6 +18,13 @@ SPEC.md leaves these open. Each has the answer that the program gives today.
 9. In an amendment, each explanation that's carried over answers the warning that I wrote it for.
 
 ## Other rules
+- The rulebook is a JSON file that the operator names.
+- A finding is an error only if the report can't be true. What may have happened but shouldn't have, such as a gift over the limit, is a warning.
+- An explanation is an edit, since it's filed with the report.
+- The threshold counts gifts alone, so a refund doesn't undo crossing it. The limit counts gifts less refunds. A total that equals either one isn't over it.
+- A donor is whoever has the same id within a committee, ignoring case. The server can't tell if one person has two.
+- The first report opens with whatever the treasurer declares.
+- Only the committee that filed a report may read it, since it lists donors who are under the threshold.
 - A draft belongs to its connection, and is lost when that ends. `DRAFT` prints the lines that would enter it again on a new one, apart from its explanations. They count as newly sent, so a filed row with no letter or digit in a text has to be corrected first.
 - A connection ends after 30 minutes of silence, 5 in the middle of a request or with a reply stuck unread, or 1 without a login.
 - A committee can have 8 sessions open at once, and another login gets `BYE`.

@@ -82,13 +82,15 @@ A filed report *disagrees* if validating it now wouldn't find just what was foun
 The numbers are those of the rules in NOTES.md.
 
 Proved:
-- **Attesting (1).** A draft's validation is always of the draft as it stands, and any change to its schedules, opening balance or explanations undoes it. A draft is filed only if it has a validation, the committee has filed nothing since, and the closing balance matches. If it also has no error or unexplained warning, and is the next version of its period, it's accepted, unless an earlier period is missing, it's an amendment over the quota, or the store can't save it.
+- **Attesting (1).** A draft's validation is always of the draft as it stands, and any change to its schedules, opening balance or explanations undoes it. A validated draft's closing balance is in a balance's range. A draft is filed only if it has a validation, the committee has filed nothing since, and the closing balance matches. If it also has no error or unexplained warning, and is the next version of its period, it's accepted, unless an earlier period is missing, it's an amendment over the quota, or the store can't save it.
 - **Findings (2, 3).** A validation has each finding in the table above that applies, with the right amounts, and no other. So everyone who gives in the report and whose gifts so far are over the threshold is flagged, and nobody else is. A report gets an error exactly when its opening balance is wrong, a row is outside the period, or someone it refunds has had back more than they gave.
 - **Errors and warnings (2).** No report is stored with an error or an unexplained warning.
 - **Totals (4).** Gifts, refunds, disclosures and cash are added up from the latest version of each period, once each. That holds for a validation, and for the figures that `TOTALS` is written from.
 - **Disagreements (5).** The list that comes with a receipt has each later report that disagrees, once and in order, with just its `WAS` and `NOW` findings, and has no other. `AUDIT`'s list is the same for all the reports.
-- **Filings (6).** What's stored is the validated report, with its findings, its explanations and the receipt that's returned. A receipt is given only after the store has reported the change as saved. No change alters or removes a filing, which is also checked on every save.
+- **Filings (6).** What's stored is the validated report, with its findings, its explanations and the receipt that's returned. A receipt is given only after the store has reported the change as saved. No change alters or removes a filing, which is also checked on every save. Nor does any change the name or dates of a period that has a filing. A rulebook is refused exactly when it would change such a period or, once anything is filed, the election's name, the threshold or the limit.
 - **Committees (7).** A session is opened for the committee whose token was accepted, and reads and files only under that name. The history, the filing or the receipts that it gets are that committee's own.
+- **Busy (8).** A parsed request that gets `ERR busy` leaves the draft and its validation as they were. When it gets that answer is only tested.
+- **Explanations (9).** An amendment starts with an explanation for just the warnings that were explained in the filing, and each is one that was filed with that warning. After that, `EXPLAIN` changes only the one that it names, a validation drops only those whose warnings have gone, and no other edit touches them.
 
 Where the proofs stop:
 - They start from a parsed request, and end before a reply is turned into text. That each command asks for the right period and version, and hands on what it gets unchanged, is only tested.
@@ -99,7 +101,9 @@ Where the proofs stop:
 Only tested:
 - That a report or an amendment with a receipt survives crashes and disk faults, that it's filed whole or not at all, and that racing sessions can't both file, in simulation.
 - That no reply, refusal or quota depends on what another committee has filed. That assumes that the server has memory to spare. How long a reply takes can depend on others, and isn't tested.
-- How much of the quota an amendment uses, and which changes to a rulebook are allowed.
+- Sharing the memory (8): which requests get `ERR busy`, that another committee can file beside eight stalled connections in 2 GB, and that those take under 512 MB. The sizes are measured, on Linux.
+- How much of the quota an amendment uses, and that a refused rulebook ends the server with 2.
+- That newly sent text needs a letter or digit, and that filed text with neither still opens.
 - Checking tokens, parsing, which schedule a request replaces, the order and numbering of findings, that none is listed twice, and the text of replies, including which donors `TOTALS` lists and marks.
 - The largest allowed report, through the built server.
 
