@@ -22,7 +22,7 @@ The amendment removes one of Ann Lee's three gifts of 75.00, so after its receip
     OK filed disagreeing=1
 
 ## Memory
-All committees share the server's memory, whose limit `STET_MEMORY` sets. So **only one of a committee's sessions at a time may hold more than 12 MB.** That counts its draft, and the schedule that it's receiving or the reply that it's sending, at 100 bytes for each row or finding, plus its text. A request that would take a second session over gets `ERR busy`, which leaves its draft and validation unchanged. Send it again once the first has read its reply, attested, discarded or closed. A report of 2,000 rows is well under 12 MB.
+All committees share the server's memory, whose limit `STET_MEMORY` sets. So **only one of a committee's sessions at a time may hold more than 12 MB.** That counts its draft, and the schedule that it's receiving or the reply that it's sending, at 100 bytes for each row or finding, plus its text. A request that would take a second session over gets `ERR busy`, which leaves its draft and validation unchanged. Send it again once the first has read its reply, attested, discarded or closed. A report of 2,000 rows is well under 12 MB, though a long history can take a list of donors or disagreements over.
 
 Requests that are sent ahead of their replies are shared in the same way. The server reads up to 64 MB ahead on one of a committee's connections at a time, and 4 MB on the others. Then the client has to read before it can send more.
 
@@ -87,7 +87,7 @@ Proved:
 - **Errors and warnings (2).** No report is stored with an error or an unexplained warning.
 - **Totals (4).** Gifts, refunds, disclosures and cash are added up from the latest version of each period, once each. That holds for a validation, and for the figures that `TOTALS` is written from.
 - **Disagreements (5).** The list that comes with a receipt has each later report that disagrees, once and in order, with just its `WAS` and `NOW` findings, and has no other. `AUDIT`'s list is the same for all the reports.
-- **Filings (6).** What's stored is the validated report, with its findings, its explanations and the receipt that's returned. A receipt is given only after the store has reported the change as saved. No change alters or removes a filing, which is also checked on every save. Nor does any change the name or dates of a period that has a filing. A rulebook is refused exactly when it would change such a period or, once anything is filed, the election's name, the threshold or the limit.
+- **Filings (6).** What's stored is the validated report, with its findings, its explanations and the receipt that's returned. A receipt is given only after the store has reported the change as saved. No change alters or removes a filing, which is also checked on every save. Nor does any change the name or dates of a period that has a filing. A well-formed rulebook is refused exactly when it would change such a period or, once anything is filed, the election's name, the threshold or the limit.
 - **Committees (7).** A session is opened for the committee whose token was accepted, and reads and files only under that name. The history, the filing or the receipts that it gets are that committee's own.
 - **Busy (8).** A parsed request that gets `ERR busy` leaves the draft and its validation as they were. When it gets that answer is only tested.
 - **Explanations (9).** An amendment starts with an explanation for just the warnings that were explained in the filing, and each is one that was filed with that warning. After that, `EXPLAIN` changes only the one that it names, a validation drops only those whose warnings have gone, and no other edit touches them.
