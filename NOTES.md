@@ -3,8 +3,7 @@
 ## Open questions
 Each has the answer that the program gives today.
 
-- **May a committee with only small reports ever get `ERR busy`?** Yes, if a long history makes a list large, such as `TOTALS` for some 80,000 donors, or an amendment that upsets 60,000 later findings. Eight of those left unread would break rule 8.
-- **What if an amendment takes a later period's cash outside a balance's range?** It's filed, and the later report disagrees. That report can't be brought back into step until its cash is in range again.
+- **What if a restatement would open out of range, though it would close in range?** That takes a draft whose own opening balance is wrong. It gets `ERR closing_out_of_range` too, since that's where the period before really closes.
 
 ## Rules that must always hold
 1. I can attest only the report that I last validated, and only if nothing has been filed for my committee since.
@@ -16,6 +15,9 @@ Each has the answer that the program gives today.
 7. No other committee can read my reports, or file in my name.
 8. On a server with the memory that README.md asks for, another committee's connections can't cost me my connection or my draft, or stop me filing.
 9. In an amendment, each explanation that's carried over answers the warning that I wrote it for.
+10. Once I've attested with restating on, no later report disagrees, and no later report's rows have changed.
+11. An amendment and its restatements are filed just as I last validated them, all together or not at all, even through a crash.
+12. Each explanation is filed with the warning, and in the period, that I wrote it for.
 
 ## Other rules
 - The rulebook is a JSON file that the operator names.
@@ -29,13 +31,17 @@ Each has the answer that the program gives today.
 - A connection ends after 30 minutes of silence, 5 in the middle of a request or with a reply stuck unread, or 1 without a login.
 - A committee can have 8 sessions open at once, and another login gets `BYE`.
 - How far a connection is read ahead is settled when its reply gets stuck. So one that was given 4 MB gets no more until it reads, even if the committee's other connections let go.
+- A committee with only small reports can still get `ERR busy`, if a long history makes a list large, such as `TOTALS` for some 80,000 donors, or an amendment that upsets 60,000 later findings.
+- A restatement counts toward its session's 12 MB as a whole report, with its rows, from one validation until the next.
 - Periods are filed in order, so a period with no activity needs an empty report.
 - There are no due dates, and a period can be filed before it has ended.
 - A report that disagrees still counts in every total, and doesn't stop later periods from being filed.
+- An amendment that takes a later period's cash outside a balance's range is filed if restating is off, and the later report disagrees. That report can't be brought back into step until its cash is in range again.
+- `RESTATE` is an edit even if it changes nothing. What I wrote for a restatement's warning outlasts `RESTATE off`, until the next validation.
 - Donors are judged at the end of a period, so a gift over the limit that's refunded in the same period gets no warning, and a refund may be dated before its gift.
 - A donor gets a flag or a warning only in a report in which they give, and `excess_refund` only in one in which they're refunded.
 - An explanation stays with its warning, even into an amendment, until a validation no longer finds that warning with that amount.
 - Commands and schedule names ignore case, and period names don't.
 - Another election needs another data folder.
 - A line has at most 2,048 bytes, a schedule 20,000 rows, a donor's id 64 characters, a name, address, occupation or purpose 200 bytes, and an explanation 500. An amount is at most 1,000,000,000.00, an opening or closing balance is within ten million times that, and a rulebook has at most 120 periods.
-- A committee can't amend again once its amendments hold 2,000,000 rows and findings, with each amendment counting as at least 100, and as at least one for every 100 bytes of its text. Originals don't count.
+- A committee can't amend again once its amendments hold 2,000,000 rows and findings, with each amendment counting as at least 100, and as at least one for every 100 bytes of its text. Originals don't count. Restatements do, and if filing them one at a time would be refused for any, nothing is filed.
