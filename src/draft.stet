@@ -2,7 +2,7 @@
 import cores
 import ./audit { Disagreement }
 import ./due
-import ./finding { are_settled, Explanation, Finding, has_finding, Remark }
+import ./finding { are_settled, Explanation, Explanations, Finding, has_finding, Remark, Subject }
 import ./footprint
 import ./history { Filing, History, reports_of }
 import ./money { Balance }
@@ -36,16 +36,25 @@ pub spec fn Validation.is_true_of(self, period: Size, next: Report) -> Bool {
   }
 }
 
+// In these two, `period` is the draft's.
+spec fn Validation.finds(self, period: Size, about: Subject) -> Bool {
+  about.period == period and has_finding(@remarks, about.finding)
+}
+
+fn Validation.subjects(self, period: Size) -> List<Subject> {
+  claim every about: Subject { result.has(about) == @finds(period, about) }
+
+  @remarks.map(remark => Subject { period, finding: remark.finding })
+}
+
 pub type Draft {
   pub readonly period: Size,      // Its position in the rulebook.
   pub readonly version: Int = 1,  // The version that it will be filed as.
   pub readonly report: Report,
-
-  // A warning includes its amount, so an explanation doesn't carry over to a different one.
-  explanations: Map<Finding, Explanation> = Map(),
+  explanations: Explanations = Map(),
 
   // The last validation's warnings. They outlast it, so that several can be explained in a row.
-  warnings: List<Finding> = [],
+  warnings: List<Subject> = [],
   pub readonly validation: Validation? = none,
 
   // These footprints are kept because a session needs them at every request.
@@ -57,7 +66,10 @@ pub type Draft {
   claim if @validation is some(last) {
     last.is_true_of(@period, @report)
       and @version == last.filed.version_of(@period) + 1
-      and every remark in last.remarks { remark.explanation == @explanations.get(remark.finding) }
+      and every remark in last.remarks {
+        remark.explanation
+          == @explanations.get(Subject { period: @period, finding: remark.finding })
+      }
   }
   // A validated draft has a closing balance that ATTEST can state.
   claim if @validation is not none {
@@ -80,25 +92,13 @@ pub fn Draft.amending(filed: Filing) -> Draft {
   claim result.period == filed.receipt.period and result.version == filed.receipt.version + 1
 
   // Each explanation answers the warning that it was filed with, and none is left behind.
-  claim every found: Finding {
-    match result.explanations.get(found) {
-      some(given) => filed.remarks.has(Remark { finding: found, explanation: given })
-      none => every remark in filed.remarks {
-        remark.finding != found or remark.explanation is none
-      }
-    }
-  }
-
-  var explanations = Map<Finding, Explanation>()
-  for remark in filed.remarks {
-    if remark.explanation is some(given) { explanations[remark.finding] = given }
-  }
+  claim every about: Subject { filed.answers(about, result.explanations.get(about)) }
 
   Draft {
     period: filed.receipt.period,
     version: filed.receipt.version + 1,
     report: filed.report,
-    explanations,
+    explanations: filed.explanations(),
     report_bytes: footprint.of_report(filed.report),
     findings_bytes: footprint.of_remarks(filed.remarks),
   }
@@ -122,12 +122,12 @@ pub fn Draft.explain(edit self, number: Int, explanation: Explanation) {
   // It answers that warning, and no other.
   claim succeeds == (1 <= number <= @warnings.size)
   claim if succeeds {
-    every found: Finding {
-      @explanations.get(found)
-        == if found == @warnings[number - 1] {
+    every about: Subject {
+      @explanations.get(about)
+        == if about == @warnings[number - 1] {
           some(explanation)
         } else {
-          (old @explanations).get(found)
+          (old @explanations).get(about)
         }
     }
   }
@@ -168,9 +168,9 @@ pub fn Draft.validate(
 
   // It keeps the explanations of what it found, and no others, so they can't pile up.
   claim if succeeds {
-    every found: Finding {
-      @explanations.get(found)
-        == if has_finding(result.remarks, found) { (old @explanations).get(found) } else { none }
+    every about: Subject {
+      @explanations.get(about)
+        == if result.finds(@period, about) { (old @explanations).get(about) } else { none }
     }
   }
 
@@ -186,10 +186,10 @@ pub fn Draft.validate(
   // The findings will be held twice, by the draft and by the reply.
   footprint.make_room(@report_bytes + 2 * bytes, edit large_work)
   @findings_bytes = bytes
-  findings = validation.remarks.map(remark => remark.finding)
-  @warnings = findings.filter(each => each.severity() is :warning)
-  current = Set.of(findings)
-  @explanations.retain((found, _) => current.has(found))
+  subjects = validation.subjects(@period)
+  @warnings = subjects.filter(about => about.finding.severity() is :warning)
+  current = Set.of(subjects)
+  @explanations.retain((about, _) => current.has(about))
   @validation = validation
   validation
 }
@@ -199,7 +199,10 @@ fn Draft.assess(self, book: Rulebook, filed: History) -> Validation {
 
   var sums = filed.totals_before(@period)
   found = review.findings(book, book.periods[@period], sums, @report)
-  remarks = found.map(each => Remark { finding: each, explanation: @explanations.get(each) })
+  remarks = found.map(each => Remark {
+    finding: each,
+    explanation: @explanations.get(Subject { period: @period, finding: each }),
+  })
 
   sums.add(@report)
   later = audit.disagreements(book, sums, filed.after(@period))

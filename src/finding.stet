@@ -45,6 +45,12 @@ pub type Explanation = Text where it.size <= 500 and is_one_line(it)
 // An explanation as it has to be sent. Some on file wouldn't pass, and they still have to open.
 pub type SentExplanation = Explanation where has_letter_or_digit(it)
 
+// What an explanation answers. It includes the warning's period and amount, so an explanation
+// doesn't carry over to a different one.
+pub data Subject { period: Size, finding: Finding }
+
+pub type Explanations = Map<Subject, Explanation>
+
 // A finding, with the treasurer's answer if it's a warning that has one.
 pub data Remark { finding: Finding, explanation: Explanation? }
 

@@ -1,5 +1,5 @@
 // What one committee has on file.
-import ./finding { Remark }
+import ./finding { Explanation, Explanations, Remark, Subject }
 import ./report { DonorId, Label, Report }
 import ./totals { cents_of, Totals }
 
@@ -8,6 +8,30 @@ pub data Receipt { id: Text, period: Size, version: Int, filed_at: Moment, signe
 
 // An attested report, with what its validation found. It never changes.
 pub data Filing { receipt: Receipt, report: Report, remarks: List<Remark> }
+
+// Whether `given` was filed with just that warning, or is none because nothing was.
+pub spec fn Filing.answers(self, about: Subject, given: Explanation?) -> Bool {
+  if about.period != @receipt.period { return given is none }
+  match given {
+    some(_) => @remarks.has(Remark { finding: about.finding, explanation: given })
+    none => every remark in @remarks {
+      remark.finding != about.finding or remark.explanation is none
+    }
+  }
+}
+
+pub fn Filing.explanations(self) -> Explanations {
+  claim every about: Subject { @answers(about, result.get(about)) }
+
+  var filed = Explanations()
+  for remark in @remarks {
+    if remark.explanation is some(given) {
+      filed[Subject { period: @receipt.period, finding: remark.finding }] = given
+    }
+  }
+
+  filed
+}
 
 pub spec fn reports_of(filings: [Frozen<Filing>]) -> [Report] {
   filings.map(filing => filing.report)
