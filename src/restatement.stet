@@ -1,0 +1,94 @@
+// Works out the versions that bring later reports back into step with an amendment.
+import ./audit { Disagreement }
+import ./due
+import ./finding { Explanations, Finding, has_finding, Remark, Subject }
+import ./history { Filing }
+import ./money { Balance }
+import ./refusal { Refusal }
+import ./report { Report }
+import ./review
+import ./rulebook { Rulebook }
+import ./totals { cents_on_hand, Totals }
+
+// The next version of a filing. It has no rows of its own, so it can't change any.
+pub data Restatement { replaces: Frozen<Filing>, opening: Balance, remarks: List<Remark> }
+
+pub fn Restatement.period(self) -> Size { @replaces.receipt.period }
+
+pub fn Restatement.version(self) -> Int { @replaces.receipt.version + 1 }
+
+pub fn Restatement.report(self) -> Report { Report { ..@replaces.report, opening: @opening } }
+
+// Whether it opens with the cash that the `earlier` reports leave, and has the findings now due.
+pub spec fn Restatement.follows(self, book: Rulebook, earlier: [Report]) -> Bool {
+  @opening.units == cents_on_hand(earlier)
+    and money.is_balance(@opening.units + @replaces.report.cents_moved())
+    and book.periods.get(@period()) is some(period)
+    and every found: Finding {
+      has_finding(@remarks, found) == due.is_due(found, book, period, earlier, @report())
+    }
+}
+
+// Whether each remark has what was `given` for it in this period, or else what was filed with it.
+pub spec fn Restatement.is_explained_by(self, given: Explanations) -> Bool {
+  every remark in @remarks {
+    about = Subject { period: @period(), finding: remark.finding }
+    if given.has(about) {
+      remark.explanation == given.get(about)
+    } else {
+      @replaces.answers(about, remark.explanation)
+    }
+  }
+}
+
+// Restates each of the `later` filings that's listed in `upset`. `sums` covers the periods before
+// the first of them.
+pub fn restate_all(
+  book: Rulebook,
+  take sums: Totals,
+  later: [Frozen<Filing>],
+  upset: [Disagreement],
+  given: Explanations,
+) -> List<Frozen<Restatement>> {
+  var restated = List<Frozen<Restatement>>()
+  for filing in later {
+    if upset.any(each => each.period == filing.receipt.period) {
+      restated.push(Frozen.of(restate(book, sums, filing, given)))
+    }
+
+    // No total depends on a later report's opening balance, so the old version will do.
+    sums.add(filing.report)
+  }
+
+  restated
+}
+
+fn restate(
+  book: Rulebook,
+  earlier: Totals,
+  replaces: Frozen<Filing>,
+  given: Explanations,
+) -> Restatement {
+  claim succeeds
+    == (money.is_balance(cents_on_hand(earlier.counted))
+      and money.is_balance(cents_on_hand(earlier.counted) + replaces.report.cents_moved()))
+  claim if succeeds {
+    result.replaces == replaces
+      and result.follows(book, earlier.counted)
+      and result.is_explained_by(given)
+  }
+
+  carried = earlier.cash else panic("the amended report comes before this one")
+  opening = Balance.of(carried) else fail Refusal.closing_out_of_range
+  next = Report { ..replaces.report, opening }
+  if Balance.of(next.closing()) is none { fail Refusal.closing_out_of_range }
+
+  period = replaces.receipt.period
+  filed = replaces.explanations()
+  remarks = review.findings(book, book.periods[period], earlier, next).map(found => {
+    about = Subject { period, finding: found }
+    Remark { finding: found, explanation: given.get(about) else filed.get(about) }
+  })
+
+  Restatement { replaces, opening, remarks }
+}
