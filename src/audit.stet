@@ -16,7 +16,7 @@ spec fn is_due_now(found: Finding, book: Rulebook, earlier: [Report], filed: Fil
     and due.is_due(found, book, period, earlier, filed.report)
 }
 
-spec fn agrees(book: Rulebook, earlier: [Report], filed: Filing) -> Bool {
+pub spec fn agrees(book: Rulebook, earlier: [Report], filed: Filing) -> Bool {
   every found: Finding {
     is_due_now(found, book, earlier, filed) == has_finding(filed.remarks, found)
   }

@@ -8,6 +8,7 @@ import ./history { Filing, History, reports_of }
 import ./money { Balance }
 import ./refusal { Refusal }
 import ./report { Report, Schedule }
+import ./restatement { Restatement }
 import ./review
 import ./rulebook { Rulebook }
 import ./turn { Turn }
@@ -16,6 +17,9 @@ pub data Validation {
   revision: Size,  // Of the history that the draft was checked against.
   remarks: List<Remark>,
   later: List<Disagreement>,  // The later reports that won't agree once this one is filed.
+
+  // With restating on, there's one of these for each of `later`.
+  restated: List<Frozen<Restatement>>? = none,
 
   // What the draft was checked against, which only proofs keep.
   book: ProofOnly<Rulebook>,
@@ -36,21 +40,41 @@ pub spec fn Validation.is_true_of(self, period: Size, next: Report) -> Bool {
   }
 }
 
+pub fn Validation.restatements(self) -> [Frozen<Restatement>] {
+  if @restated is some(all) { all } else { [] }
+}
+
+// How many remarks pass the test, in the draft and its restatements together.
+pub fn Validation.count(self, test: fn(Remark) -> Bool) -> Int {
+  @remarks.count(test) + @restatements().sum(each => each.remarks.count(test))
+}
+
 // In these two, `period` is the draft's.
 spec fn Validation.finds(self, period: Size, about: Subject) -> Bool {
-  about.period == period and has_finding(@remarks, about.finding)
+  (about.period == period and has_finding(@remarks, about.finding)) or any each in @restatements() {
+    about.period == each.period() and has_finding(each.remarks, about.finding)
+  }
 }
 
 fn Validation.subjects(self, period: Size) -> List<Subject> {
   claim every about: Subject { result.has(about) == @finds(period, about) }
 
-  @remarks.map(remark => Subject { period, finding: remark.finding })
+  var all = @remarks.map(remark => Subject { period, finding: remark.finding })
+  for each in @restatements() {
+    all += each.remarks.map(remark => Subject { period: each.period(), finding: remark.finding })
+  }
+
+  all
 }
 
 pub type Draft {
   pub readonly period: Size,      // Its position in the rulebook.
   pub readonly version: Int = 1,  // The version that it will be filed as.
   pub readonly report: Report,
+  pub readonly is_restating: Bool = false,
+
+  // A later period has just those that were given in this draft. What's filed there can change, so
+  // each validation looks that up afresh.
   explanations: Explanations = Map(),
 
   // The last validation's warnings. They outlast it, so that several can be explained in a row.
@@ -71,13 +95,18 @@ pub type Draft {
           == @explanations.get(Subject { period: @period, finding: remark.finding })
       }
   }
+  // It has restatements just if restating is on.
+  claim if @validation is some(last) { (last.restated is not none) == @is_restating }
   // A validated draft has a closing balance that ATTEST can state.
   claim if @validation is not none {
     money.is_balance(@report.opening.units + @report.cents_moved())
   }
   // Any edit undoes the validation. This also binds methods that are added later.
   claim every method except [validate] {
-    @validation is none or (@report == old @report and identical(@explanations, old @explanations))
+    @validation is none
+      or (@report == old @report
+        and @is_restating == old @is_restating
+        and identical(@explanations, old @explanations))
   }
   // Only these two touch the explanations, and their own claims say how.
   claim every method except [explain, validate] { identical(@explanations, old @explanations) }
@@ -88,7 +117,7 @@ pub fn Draft.new(period: Size, opening: Balance) -> Draft {
 
 // An amendment starts as a copy of the filing that it will replace.
 pub fn Draft.amending(filed: Filing) -> Draft {
-  claim result.report == filed.report and result.validation is none
+  claim result.report == filed.report and result.validation is none and not result.is_restating
   claim result.period == filed.receipt.period and result.version == filed.receipt.version + 1
 
   // Each explanation answers the warning that it was filed with, and none is left behind.
@@ -114,6 +143,14 @@ pub fn Draft.set_opening(edit self, opening: Balance) {
 pub fn Draft.set_schedule(edit self, take schedule: Schedule) {
   @report.set_schedule(schedule)
   @report_bytes = footprint.of_report(@report)
+  @validation = none
+}
+
+pub fn Draft.set_restating(edit self, is_on: Bool) {
+  claim if @version > 1 { succeeds and @is_restating == is_on } else { fails :not_amendment }
+
+  if @version <= 1 { fail Refusal.not_amendment }
+  @is_restating = is_on
   @validation = none
 }
 
@@ -153,18 +190,29 @@ pub fn Draft.validate(
         == review.findings(book, book.periods[@period], filed.totals_before(@period), @report)
   }
 
-  // It's only refused if another session has filed for this period, the closing balance is out of
-  // range, or the server is busy.
+  // It's only refused if another session has filed for this period, its closing balance or a
+  // restatement's is out of range, or the server is busy.
   claim if filed.version_of(old @period) == old @version - 1 {
-    if money.is_balance(@report.opening.units + @report.cents_moved()) {
-      succeeds or fails :busy
-    } else {
+    if not money.is_balance(@report.opening.units + @report.cents_moved()) {
       fails :closing_out_of_range
+    } else if @is_restating
+        and not restatement.all_fit(
+          book,
+          filed.reports_through(@period, @report),
+          filed.following(@period),
+        ) {
+      fails :closing_out_of_range or fails :busy
+    } else {
+      succeeds or fails :busy
     }
   }
 
   claim @report == old @report
-  claim if fails { identical(self, old self) }
+  claim if fails :closing_out_of_range {
+    identical(self, Draft { ..old self, validation: none })
+  } else if fails {
+    identical(self, old self)
+  }
 
   // It keeps the explanations of what it found, and no others, so they can't pile up.
   claim if succeeds {
@@ -180,7 +228,16 @@ pub fn Draft.validate(
   if Balance.of(@report.closing()) is none { fail Refusal.closing_out_of_range }
 
   // This reads the whole election, so other sessions mustn't have to wait for it.
-  validation = cores.compute(() => @assess(book, filed)) else fail Refusal.busy
+  var validation = cores.compute(() => @assess(book, filed)) else fail Refusal.busy
+  if @is_restating {
+    restated = cores.compute(() => @restate(book, filed, validation.later)) catch why {
+      @validation = none  // It may have one from before another session's filing.
+      fail why
+    }
+
+    validation.restated = restated else fail Refusal.busy
+  }
+
   bytes = footprint.of_remarks(validation.remarks) + footprint.of_disagreements(validation.later)
 
   // The findings will be held twice, by the draft and by the reply.
@@ -215,6 +272,17 @@ fn Draft.assess(self, book: Rulebook, filed: History) -> Validation {
   }
 }
 
+fn Draft.restate(
+  self,
+  book: Rulebook,
+  filed: History,
+  upset: [Disagreement],
+) -> List<Frozen<Restatement>> {
+  var sums = filed.totals_before(@period)
+  sums.add(@report)
+  restatement.restate_all(book, sums, filed.after(@period), upset, @explanations)
+}
+
 // Returns the validation under which the draft may be filed, given the history's revision now. The
 // treasurer states the closing balance, so that a client that overlooked a refused schedule doesn't
 // file without that money.
@@ -223,14 +291,15 @@ pub fn Draft.clearance(self, revision: Size, closing: Balance) -> Validation {
     == (@validation is some(last)
       and last.revision == revision
       and closing.units == @report.opening.units + @report.cents_moved()
-      and are_settled(last.remarks))
+      and are_settled(last.remarks)
+      and every each in last.restatements() { are_settled(each.remarks) })
 
   claim if succeeds { @validation == result }
 
   checked = @validation else fail Refusal.not_validated
   if checked.revision != revision { fail Refusal.stale_validation }
-  if checked.remarks.any(remark => remark.is_error()) { fail Refusal.has_errors }
-  if checked.remarks.any(remark => remark.is_unexplained()) { fail Refusal.unexplained }
+  if checked.count(remark => remark.is_error()) > 0 { fail Refusal.has_errors }
+  if checked.count(remark => remark.is_unexplained()) > 0 { fail Refusal.unexplained }
   if closing != @report.closing() { fail Refusal.wrong_closing }
   checked
 }

@@ -1,4 +1,4 @@
-import ./helpers { disclosure, sample_rulebook, transfer }
+import ./helpers { disclosure, filing, sample_rulebook, transfer }
 
 fn Draft.validate_first(edit self) {
   var large_work = Turn("ames", :large_work)
@@ -82,4 +82,68 @@ test "findings and explanations count toward a draft's footprint for as long as 
   expect draft.held_bytes() == 200 + "Asked.".size
   draft.validate_first()
   expect draft.held_bytes() == 0
+}
+
+// ## Restating
+
+fn Draft.validate_against(edit self, filed: History) -> Validation {
+  var large_work = Turn("ames", :large_work)
+  @validate(sample_rulebook(), filed, edit large_work)
+}
+
+// Three empty quarters, which open with 0.00.
+fn empty_quarters() -> History {
+  History { revision: 3, current: List.filled_by(3, at => filing(at, Report { opening: 0 })) }
+}
+
+// It leaves each of those quarters overdrawn, and has explained that for each.
+fn restating_draft() -> Draft {
+  var draft = Draft.amending(empty_quarters().current[0])
+  draft.set_opening(-5)
+  draft.set_restating(true)
+  _ = draft.validate_against(empty_quarters())
+  for number in 1..=3 { draft.explain(number, "Reason {number}.") }
+  _ = draft.validate_against(empty_quarters())
+  draft
+}
+
+fn Validation.restated_explanations(self) -> List<Explanation?> {
+  @restatements().flat_map(each => each.remarks.map(remark => remark.explanation))
+}
+
+test "the same warning in several periods is explained separately in each" {
+  checked = restating_draft().clearance(3, -5)
+  expect checked.remarks == [Remark { finding: :overdrawn(-5), explanation: "Reason 1." }]
+  expect checked.restated_explanations() == [some("Reason 2."), some("Reason 3.")]
+}
+
+test "turning restating on or off is an edit, and only an amendment can" {
+  var draft = restating_draft(), original = Draft(0, 0)
+  is_on = each(true, false)
+  draft.set_restating(is_on)
+  expect draft.clearance(3, -5) fails :not_validated
+  expect original.set_restating(is_on) fails :not_amendment
+}
+
+test "what was written for a restatement lasts until a validation doesn't find its warning" {
+  var draft = restating_draft()
+  draft.set_restating(false)
+  draft.set_restating(true)
+  expect draft.validate_against(empty_quarters()).count(remark => remark.is_unexplained()) == 0
+
+  draft.set_restating(false)
+  expect draft.validate_against(empty_quarters()).restated is none
+  draft.set_restating(true)
+  expect draft.validate_against(empty_quarters()).restated_explanations() == [none, none]
+  expect draft.clearance(3, -5) fails :unexplained
+}
+
+test "a draft is left unvalidated if a filing since has taken a restatement out of range" {
+  var draft = restating_draft(), filed = empty_quarters()
+  draft.set_opening(10_000_000_000_000_000)
+  _ = draft.validate_against(filed)
+  filed.current.push(filing(3, Report { opening: 0, contributions: [transfer("ann", 1)] }))
+  filed.revision += 1
+  expect draft.validate_against(filed) fails :closing_out_of_range
+  expect draft.clearance(4, 10_000_000_000_000_000) fails :not_validated
 }

@@ -1,8 +1,10 @@
 // What the tests of several modules share.
 import json
 import time
+import ./finding { Remark }
+import ./history { Filing, Receipt }
 import ./money { Amount }
-import ./report { Disclosure, DonorId, Payment, Transfer }
+import ./report { Disclosure, DonorId, Payment, Report, Transfer }
 import ./rulebook { Rulebook }
 
 // Four quarters of 2026, with a threshold of 200.00 and a limit of 1000.00.
@@ -25,4 +27,14 @@ pub fn payment(amount: Amount) -> Payment {
 
 pub fn disclosure(donor: DonorId) -> Disclosure {
   Disclosure { donor, name: "A. Donor", address: "4 Elm St", occupation: "nurse" }
+}
+
+// An original, which nothing has checked.
+pub fn filing(
+  period: Size,
+  take report: Report,
+  take remarks: List<Remark> = [],
+) -> Frozen<Filing> {
+  receipt = Receipt { id: "id", period, version: 1, filed_at: Moment.epoch(), signer: "Pat" }
+  Frozen.of(Filing { receipt, report, remarks })
 }

@@ -47,6 +47,15 @@ pub fn History.version_of(self, period: Size) -> Int {
   @current.get(period)?.receipt.version else 0
 }
 
+// The reports up to the end of that period, if `next` is filed for it.
+pub spec fn History.reports_through(self, period: Size, next: Report) -> [Report] {
+  reports_of(@current[..min(period, @current.size)]) + [next]
+}
+
+pub spec fn History.following(self, period: Size) -> [Frozen<Filing>] {
+  @current[min(period + 1, @current.size)..]
+}
+
 pub fn History.after(self, period: Size) -> List<Frozen<Filing>> {
   copy @current[min(period + 1, @current.size)..]
 }

@@ -20,6 +20,7 @@ pub table Refusal      | message: Str {
   already_filed        | "that period has a report already, so amend it"
   earlier_missing      | "file the earlier periods first, even if they had no activity"
   not_filed            | "there's no such filing"
+  not_amendment        | "only an amendment can restate later reports"
   superseded           | "another session has filed for this period, so discard this draft"
   closing_out_of_range | "the closing balance must be within 10000000000000000.00 of zero"
   not_validated        | "validate the report after its last edit"

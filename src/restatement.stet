@@ -1,8 +1,8 @@
 // Works out the versions that bring later reports back into step with an amendment.
-import ./audit { Disagreement }
+import ./audit { agrees, Disagreement }
 import ./due
 import ./finding { Explanations, Finding, has_finding, Remark, Subject }
-import ./history { Filing }
+import ./history { Filing, reports_of }
 import ./money { Balance }
 import ./refusal { Refusal }
 import ./report { Report }
@@ -41,6 +41,20 @@ pub spec fn Restatement.is_explained_by(self, given: Explanations) -> Bool {
   }
 }
 
+// Whether the report would open and close in a balance's range, once it's restated after `earlier`.
+spec fn fits_after(earlier: [Report], filed: Report) -> Bool {
+  money.is_balance(cents_on_hand(earlier))
+    and money.is_balance(cents_on_hand(earlier) + filed.cents_moved())
+}
+
+// Whether that's so for each of the `later` filings that disagrees.
+pub spec fn all_fit(book: Rulebook, earlier: [Report], later: [Frozen<Filing>]) -> Bool {
+  every at, filed in later {
+    agrees(book, earlier + reports_of(later[..at]), filed)
+      or fits_after(earlier + reports_of(later[..at]), filed.report)
+  }
+}
+
 // Restates each of the `later` filings that's listed in `upset`. `sums` covers the periods before
 // the first of them.
 pub fn restate_all(
@@ -69,9 +83,7 @@ fn restate(
   replaces: Frozen<Filing>,
   given: Explanations,
 ) -> Restatement {
-  claim succeeds
-    == (money.is_balance(cents_on_hand(earlier.counted))
-      and money.is_balance(cents_on_hand(earlier.counted) + replaces.report.cents_moved()))
+  claim succeeds == fits_after(earlier.counted, replaces.report)
   claim if succeeds {
     result.replaces == replaces
       and result.follows(book, earlier.counted)

@@ -1,11 +1,5 @@
-import ./helpers { date, payment, sample_rulebook, transfer }
-import ./history { Receipt }
+import ./helpers { date, filing, payment, sample_rulebook, transfer }
 import ./report { Payment, Transfer }
-
-fn filed(period: Size, take report: Report, take remarks: List<Remark> = []) -> Frozen<Filing> {
-  receipt = Receipt { id: "id", period, version: 1, filed_at: Moment.epoch(), signer: "Pat" }
-  Frozen.of(Filing { receipt, report, remarks })
-}
 
 // Restates what disagrees once the first quarter is amended to `first`.
 fn restated_after(
@@ -25,7 +19,7 @@ fn with_gift(opening: Balance, day: Str, donor: Text) -> Report {
 
 test "only a report that disagrees is restated, with its rows and the findings that are now due" {
   third = with_gift(0, "2026-07-01", "ann")
-  later = [filed(1, Report { opening: 10 }), filed(2, third)]
+  later = [filing(1, Report { opening: 10 }), filing(2, third)]
   [restated] = restated_after(Report { opening: 10 }, later) else panic("Q2 agrees")
   expect restated.period() == 2 and restated.version() == 2
   expect restated.report() == Report { ..third, opening: 10 }
@@ -36,9 +30,9 @@ test "only a report that disagrees is restated, with its rows and the findings t
 test "a warning has what was given for it in its own period, or else what was filed there" {
   overdrawn = Finding.overdrawn(-5)
   later = [
-    filed(1, Report { opening: 1 }, [Remark { finding: overdrawn, explanation: "filed in Q2" }]),
-    filed(2, Report { opening: 1 }, [Remark { finding: overdrawn, explanation: "filed in Q3" }]),
-    filed(3, Report { opening: 1 }, [Remark { finding: :overdrawn(-6), explanation: "other" }]),
+    filing(1, Report { opening: 1 }, [Remark { finding: overdrawn, explanation: "filed in Q2" }]),
+    filing(2, Report { opening: 1 }, [Remark { finding: overdrawn, explanation: "filed in Q3" }]),
+    filing(3, Report { opening: 1 }, [Remark { finding: :overdrawn(-6), explanation: "other" }]),
   ]
   var given = Explanations()
   given[Subject { period: 0, finding: overdrawn }] = "given for Q1"
@@ -52,12 +46,12 @@ test "a warning has what was given for it in its own period, or else what was fi
 
 test "a restatement can't close out of range, or open there" {
   furthest: Balance = 10_000_000_000_000_000
-  raising = [filed(1, with_gift(0, "2026-04-01", "ann"))]
+  raising = [filing(1, with_gift(0, "2026-04-01", "ann"))]
   expect restated_after(Report { opening: furthest - 300 }, raising).size == 1
   expect restated_after(Report { opening: furthest - 299.99 }, raising) fails :closing_out_of_range
 
   spent = Payment { ..payment(300), date: date("2026-04-01") }
-  spending = [filed(1, Report { opening: 0, spending: [spent] })]
+  spending = [filing(1, Report { opening: 0, spending: [spent] })]
   expect restated_after(Report { opening: -furthest }, spending) fails :closing_out_of_range
   expect restated_after(
     with_gift(furthest, "2026-01-01", "ann"),
