@@ -135,6 +135,11 @@ pub fn Draft.amending(filed: Filing) -> Draft {
 
 pub fn Draft.held_bytes(self) -> Int { @report_bytes + @findings_bytes }
 
+// How many filings it would make if it were attested now.
+pub fn Draft.filing_count(self) -> Size {
+  if @validation is some(last) { 1 + last.restatements().size } else { 1 }
+}
+
 pub fn Draft.set_opening(edit self, opening: Balance) {
   @report.opening = opening
   @validation = none

@@ -161,7 +161,8 @@ fn Session.validate(edit self) -> Reply {
 fn Session.attest(edit self, attestation: Attestation) -> Reply {
   ready = @draft()
   accepted = database.change(rules.no_caller(), (state, tx) => {
-    state.file(@committee, ready, attestation, tx.new_id(), tx.now)
+    ids = List.filled_by(ready.filing_count(), _ => tx.new_id())
+    state.file(@committee, ready, attestation, ids, tx.now)
   }) catch error.Error(failure) {
     Log.line("can't save a filing: {failure}")
     fail if failure.had_no_effect() { Refusal.not_saved } else { Refusal.unconfirmed }

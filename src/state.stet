@@ -2,12 +2,12 @@
 import server/saved_state
 import server/store
 import ./audit { Disagreement }
-import ./draft { Draft }
-import ./finding { are_settled }
+import ./draft { Draft, Validation }
+import ./finding { are_settled, Remark }
 import ./history { Filing, History, Receipt }
 import ./money { Balance }
 import ./refusal { Refusal }
-import ./report { Label }
+import ./report { Label, Report }
 import ./rulebook { Rulebook }
 
 // Nothing is ever removed, so without a quota one committee could fill the store by amending.
@@ -109,19 +109,25 @@ pub fn State.rulebook(self) -> Rulebook {
 }
 
 pub data Attestation { closing: Balance, signer: Label }
-pub data Acceptance { receipt: Receipt, later: List<Disagreement> }
+
+pub data Acceptance {
+  receipt: Receipt,
+  later: List<Disagreement>,  // The later reports that now disagree.
+  restated: List<Receipt>?,   // It's none if restating was off.
+}
 
 // This is the only way to add a filing. It checks the draft in the change that saves it, so two
-// sessions can't both file on the strength of the same history.
+// sessions can't both file on the strength of the same history. `ids` has one for each receipt.
 pub fn State.file(
   edit self,
   committee: Str,
   ready: Draft,
   by: Attestation,
-  id: Str,
+  ids: [Text],
   now: Moment,
 ) -> Acceptance {
   spec key = (committee, ready.period, ready.version)
+  require ids.size == ready.filing_count()
 
   // A draft is only filed if it has a validation, and the committee has filed nothing since.
   claim if succeeds {
@@ -137,12 +143,12 @@ pub fn State.file(
       and stored.report == ready.report
       and stored.remarks == last.remarks
       and stored.receipt == result.receipt
-      and result.later == last.later
+      and result.later == if last.restated is none { last.later } else { [] }
   }
 
   claim if succeeds {
     result.receipt == Receipt {
-      id,
+      id: ids[0],
       period: ready.period,
       version: ready.version,
       filed_at: now,
@@ -155,8 +161,9 @@ pub fn State.file(
     @filings.row(key) is some(stored) and are_settled(stored.remarks)
   }
 
-  // It adds one filing, which makes the committee's other validations stale, and changes no other.
-  claim if succeeds {
+  // Alone, it adds one filing, which makes the committee's other validations stale, and changes no
+  // other.
+  claim if succeeds and not ready.is_restating {
     (old self).filings.row(key) is none
       and @filings.differs_only_at(old @filings, key)
       and @filings.count_in(:under(committee)) == (old self).filings.count_in(:under(committee)) + 1
@@ -168,6 +175,7 @@ pub fn State.file(
 
   // A cleared draft that's next in line is accepted, unless it's an amendment over the quota.
   claim if ready.clearance((old self).revision(committee), by.closing) succeeds
+      and not ready.is_restating
       and (old self).is_next(committee, ready.period, ready.version) {
     succeeds
       or (ready.version > 1
@@ -176,34 +184,53 @@ pub fn State.file(
   }
 
   validation = ready.clearance(@revision(committee), by.closing)
-  if ready.version != @versions(committee, ready.period) + 1 { fail Refusal.superseded }
-  if ready.period > 0 and @versions(committee, ready.period - 1) == 0 {
-    fail Refusal.earlier_missing
-  }
-
-  if ready.version > 1 and @amended_lines(committee) >= max_amended_lines {
+  restatements = validation.restatements()
+  @check_next(committee, ready.period, ready.version)
+  for each in restatements { @check_next(committee, each.period(), each.version()) }
+  if ready.version > 1
+      and @amended_lines(committee) + lines_before_last(ready.report, validation)
+        >= max_amended_lines {
     fail Refusal.over_quota
   }
 
   receipt = Receipt {
-    id,
+    id: ids[0],
     period: ready.period,
     version: ready.version,
     filed_at: now,
     signer: by.signer,
   }
 
-  filing = Filing { receipt, report: ready.report, remarks: validation.remarks }
-  @filings.insert((committee, ready.period, ready.version), Frozen.of(filing))
-
-  // Only this period has gained a version.
-  prove every other: Text, period: Int {
-    @filings.count_in(:under((other, period)))
-      == (old self).filings.count_in(:under((other, period)))
-        + Int(other == committee and period == ready.period)
+  @add(committee, Filing { receipt, report: ready.report, remarks: validation.remarks })
+  if validation.restated is none {
+    return Acceptance { receipt, later: validation.later, restated: none }
   }
 
-  Acceptance { receipt, later: validation.later }
+  var restated = List<Receipt>()
+  for at, each in restatements {
+    own = Receipt { ..receipt, id: ids[at + 1], period: each.period(), version: each.version() }
+    @add(committee, Filing { receipt: own, report: each.report(), remarks: each.remarks })
+    restated.push(own)
+  }
+
+  Acceptance { receipt, later: [], restated }
+}
+
+fn State.check_next(self, committee: Str, period: Size, version: Int) {
+  if version != @versions(committee, period) + 1 { fail Refusal.superseded }
+  if period > 0 and @versions(committee, period - 1) == 0 { fail Refusal.earlier_missing }
+}
+
+fn State.add(edit self, committee: Str, take filing: Filing) {
+  (period, version) = (filing.receipt.period, filing.receipt.version)
+  @filings.insert((committee, period, version), Frozen.of(filing))
+
+  // Only this period has gained a version.
+  prove every other: Text, each: Int {
+    @filings.count_in(:under((other, each)))
+      == (old self).filings.count_in(:under((other, each)))
+        + Int(other == committee and each == period)
+  }
 }
 
 spec fn State.is_next(self, committee: Str, period: Int, version: Int) -> Bool {
@@ -219,13 +246,22 @@ fn State.versions(self, committee: Str, period: Int) -> Int {
 
 fn State.amended_lines(self, committee: Str) -> Int {
   amendments = @filings.all().under(committee).values().filter(filed => filed.receipt.version > 1)
-  amendments.sum(filed => quota_lines(filed))
+  amendments.sum(filed => quota_lines(filed.report, filed.remarks))
 }
 
-fn quota_lines(filed: Filing) -> Int {
-  lines = filed.report.row_count() + filed.remarks.size
-  text_size =
-    filed.report.text_size() + filed.remarks.sum(remark => remark.explanation?.size else 0)
+// What an amendment and its restatements would add to the quota before the last of them was filed.
+// One at a time, that's the one that would be refused if any were.
+fn lines_before_last(amended: Report, checked: Validation) -> Int {
+  restatements = checked.restatements()
+  if restatements.is_empty() { return 0 }
+  quota_lines(amended, checked.remarks) + restatements[..restatements.size - 1].sum(each => {
+    quota_lines(each.replaces.report, each.remarks)
+  })
+}
+
+fn quota_lines(rows: Report, remarks: [Remark]) -> Int {
+  lines = rows.row_count() + remarks.size
+  text_size = rows.text_size() + remarks.sum(remark => remark.explanation?.size else 0)
   max(max(lines, text_size / text_per_line), min_lines_per_filing)
 }
 

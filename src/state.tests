@@ -22,7 +22,7 @@ table Sum | dollars: Int {
 type Item = gift(Who, Sum) | refund(Who) | spend(Sum) | disclose(Who)
 
 type Quarter = Int where 0 <= it < 4
-data Step { amends: Quarter?, items: List<Item>, misstates_opening: Bool }
+data Step { amends: Quarter?, items: List<Item>, misstates_opening: Bool, restates: Bool }
 
 data Papers { opening: Int, items: List<Item> }
 
@@ -96,19 +96,26 @@ fn set_schedules(edit open: Draft, filled: Report) {
 }
 
 // Files or amends a quarter, and explains every warning.
-fn submit(edit desk: State, quarter: Size, papers: Papers, committee: Str = "ames") -> Acceptance {
+fn submit(
+  edit desk: State,
+  quarter: Size,
+  papers: Papers,
+  committee: Str = "ames",
+  restates: Bool = false,
+) -> Acceptance {
   book = sample_rulebook()
   var open =
     desk.filing(committee, quarter, none).map(filed => Draft.amending(filed)) else Draft(quarter, 0)
   fill_in(edit open, papers, book.periods[quarter].start)
+  if restates { open.set_restating(true) }
   explain_and_file(edit desk, committee, open, "Noted.")
 }
 
 fn explain_and_file(edit desk: State, committee: Str, take open: Draft, why: Text) -> Acceptance {
   book = sample_rulebook()
   var large_work = Turn(committee, :large_work)
-  remarks = open.validate(book, desk.history(committee), edit large_work).remarks
-  for number in 1..=remarks.count(remark => remark.finding.severity() is :warning) {
+  checked = open.validate(book, desk.history(committee), edit large_work)
+  for number in 1..=checked.count(remark => remark.finding.severity() is :warning) {
     open.explain(number, why)
   }
 
@@ -117,7 +124,7 @@ fn explain_and_file(edit desk: State, committee: Str, take open: Draft, why: Tex
     committee,
     open,
     Attestation { closing: open.report.closing(), signer: "Pat" },
-    "id",
+    List.filled_by(open.filing_count(), at => "id-{at}"),
     Moment.epoch(),
   )
 }
@@ -144,6 +151,17 @@ fn model_changes(quarters: [Papers], attested: [Attested]) -> List<Change> {
   changes
 }
 
+// What the later quarters that disagree would be restated as, by position.
+fn model_restatements(quarters: [Papers], attested: [Attested], amended: Int) -> Map<Int, Papers> {
+  var restated = Map<Int, Papers>()
+  for later in amended + 1..quarters.size {
+    if model_findings(quarters[..later + 1]) == attested[later].findings { continue }
+    restated[later] = Papers { ..quarters[later], opening: model_cash(quarters[..later]) }
+  }
+
+  restated
+}
+
 fn as_set(findings: [Finding]) -> Set<Finding> {
   expect Set.of(findings).size == findings.size  // None is listed twice.
   Set.of(findings)
@@ -168,24 +186,37 @@ fn compare_with_model(steps: [Step]) {
       items: step.items,
     }
 
-    expected = model_findings(model[..quarter] + [papers])
-    if expected.any(found => found is :wrong_opening(_, _) | :excess_refund(_, _)) {
-      expect submit(edit desk, quarter, papers) fails :has_errors
+    restates = step.restates and quarter < model.size
+    var next = model[..quarter] + [papers] + model[min(quarter + 1, model.size)..]
+    restated = if restates { model_restatements(next, attested, quarter) } else { Map() }
+    for later, restatement in restated { next[later] = restatement }
+
+    periods = [quarter] + restated.keys()
+    expected = periods.map(period => model_findings(next[..period + 1]))
+    if expected.any(all => all.any(found => found is :wrong_opening(_, _) | :excess_refund(_, _))) {
+      expect submit(edit desk, quarter, papers, restates: restates) fails :has_errors
       continue
     }
 
-    accepted = submit(edit desk, quarter, papers)
-    if quarter == model.size {
-      model.push(papers)
-      attested.push(Attested { version: 1, findings: expected })
-    } else {
-      model[quarter] = papers
-      attested[quarter] = Attested { version: attested[quarter].version + 1, findings: expected }
+    before = desk.history("ames")
+    accepted = submit(edit desk, quarter, papers, restates: restates)
+    model = next
+    attested.grow_to(model.size, Attested { version: 0, findings: Set() })
+    for at, period in periods {
+      attested[period] = Attested { version: attested[period].version + 1, findings: expected[at] }
     }
 
     filed = desk.history("ames")
     expect filed.current.map(each => each.receipt.version) == attested.map(each => each.version)
-    expect as_set(filed.current[quarter].remarks.map(remark => remark.finding)) == expected
+    for period, each in filed.current {
+      expect as_set(each.remarks.map(remark => remark.finding)) == attested[period].findings
+      expect each.report.opening == Usd(model[period].opening)
+      if period == quarter { continue }
+      expect each.report == Report { ..before.current[period].report, opening: each.report.opening }
+    }
+
+    receipts = restated.keys().map(period => filed.current[period].receipt)
+    expect accepted.restated == if restates { some(receipts) } else { none }
     sums = filed.totals_before(model.size)
     expect sums.cash == Usd(model_cash(model))
     items = model.flat_map(each => each.items)
@@ -215,7 +246,8 @@ test "so they do when a whole year is amended" (steps: List<Step>) {
     [:gift(:ann, :large), :gift(:bo, :small), :refund(:bo)],
   ]
   compare_with_model(
-    year.map(items => Step { amends: none, items, misstates_opening: false }) + steps
+    year.map(items => Step { amends: none, items, misstates_opening: false, restates: false })
+      + steps
   )
 }
 
@@ -368,7 +400,7 @@ test "a draft can't leave a gap in the periods or the versions, whatever it was 
     History { ..elsewhere, revision: 2 },
     edit large_work,
   )
-  expect desk.file("ames", third_version, by, "id", Moment.epoch()) fails :superseded
+  expect desk.file("ames", third_version, by, ["id"], Moment.epoch()) fails :superseded
 
   var third_period = Draft(2, 0)
   _ = third_period.validate(
@@ -376,5 +408,27 @@ test "a draft can't leave a gap in the periods or the versions, whatever it was 
     History { ..elsewhere, revision: 0 },
     edit large_work,
   )
-  expect desk.file("boyd", third_period, by, "id", Moment.epoch()) fails :earlier_missing
+  expect desk.file("boyd", third_period, by, ["id"], Moment.epoch()) fails :earlier_missing
+}
+
+test "restatements are over the quota just if one of them would be when filed in turn" {
+  var desk = State {}
+  nil = Papers { opening: 0, items: [] }
+  for quarter in 0..4 { _ = submit(edit desk, quarter, nil) }
+
+  // This leaves room for that many more amendments, and four are needed.
+  room = each(0..=5)
+  last = desk.filing("ames", 3, 1) else panic("it was just filed")
+  for version in 2..=20_001 - room {
+    desk.add("ames", Filing { ..last.value, receipt: Receipt { ..last.receipt, version } })
+  }
+
+  filings = desk.revision("ames")
+  raised = Papers { opening: 1, items: [] }
+  if room >= 4 {
+    expect submit(edit desk, 0, raised, restates: true).restated?.size == 3
+  } else {
+    expect submit(edit desk, 0, raised, restates: true) fails :over_quota
+    expect desk.revision("ames") == filings
+  }
 }
