@@ -625,7 +625,11 @@ fn make_entry(connection: Str, entry: Entry, mark: Int) {
   }
 }
 
-test "DRAFT's lines enter any draft again on a new connection" (amends: Bool, entry: Entry) {
+test "DRAFT's lines enter any draft again on a new connection" (
+  amends: Bool,
+  restates: Bool,
+  entry: Entry,
+) {
   with_server(() => {
     log_in("a")
     enter("a", ["REPORT Q1 0"])
@@ -633,6 +637,7 @@ test "DRAFT's lines enter any draft again on a new connection" (amends: Bool, en
       full = ScheduleKind.all.map(kind => Edit { kind, rows: 1 })
       make_entry("a", Entry { opening: 7, edits: full }, 1)
       enter("a", ["VALIDATE", "ATTEST 6 Pat", "AMEND Q1"])
+      if restates { enter("a", ["RESTATE on"]) }
     }
 
     make_entry("a", entry, 2)
@@ -855,6 +860,184 @@ test "when several sessions amend one period at once, just one amendment is file
     [filed] = replies.filter(reply => reply.starts_with("RECEIPT")) else panic("got {replies}")
     expect replies.count(reply => reply.starts_with("ERR stale_validation")) == 2
     expect send("a", "RECEIPTS").lines()[1..] == [filed.lines()[0], "OK filings=2"]
+  })
+}
+
+// ## Restating
+
+// Ann crosses the threshold in Q2, and the year closes at 55.00.
+fn file_year(connection: Str) {
+  log_in(connection)
+  enter(connection, [
+    "REPORT Q1 500.00",
+    schedule("contributions", ["2026-01-15,ann,75", "2026-02-15,ann,75"]),
+    schedule("spending", ["2026-03-01,Dover Print,120,signs"]),
+    "VALIDATE",
+    "ATTEST 530.00 Pat",
+    "REPORT Q2 530.00",
+    schedule("contributions", ["2026-04-15,ann,75"]),
+    "VALIDATE",
+    "EXPLAIN 1 asked in April",
+    "VALIDATE",
+    "ATTEST 605.00 Pat",
+    "REPORT Q3 605.00",
+    schedule("contributions", ["2026-07-15,ann,50"]),
+    schedule("spending", ["2026-08-01,Dover Print,600,mailers"]),
+    "VALIDATE",
+    "EXPLAIN 1 asked in July",
+    "VALIDATE",
+    "ATTEST 55.00 Pat",
+    "REPORT Q4 55.00",
+    "VALIDATE",
+    "ATTEST 55.00 Pat",
+  ])
+}
+
+// Attests as Lou. The receipts have to be for these periods and versions, as in "Q1 version=2",
+// with one time and different ids.
+fn expect_restated(connection: Str, closing: Str, versions: [Str]) {
+  lines = send(connection, "ATTEST {closing} Lou").lines()
+  expect lines.last() == "OK filed disagreeing=0 restated={versions.size - 1}"
+  receipts = lines[..lines.size - 1].map(line => line.split(' ').list())
+  expect receipts.map(words => words[..3].join(" ")) == versions.map(each => "RECEIPT {each}")
+  expect Set.of(receipts.map(words => copy words[3])).size == versions.size
+  expect receipts.all(words => words[4] == receipts[0][4] and words[5] == "by=Lou")
+}
+
+const whole_year: [Str] = ["Q1 version=2", "Q2 version=2", "Q3 version=2", "Q4 version=2"]
+
+test "a bounced gift's whole effect is shown first, and then signed for once" {
+  with_server(() => {
+    file_year("a")
+    third = send("a", "SHOW Q3")
+    enter("a", ["AMEND Q1", "RESTATE on", schedule("contributions", ["2026-01-15,ann,75"])])
+    expect send("a", "VALIDATE") == """
+      DISAGREES Q2 version=1
+      WAS Q2 crossed_threshold ann given=225.00
+      WAS Q2 undisclosed ann
+      NOW Q2 wrong_opening stated=530.00 carried=455.00
+      RESTATED Q2 version=2 opening=455.00 closing=530.00
+      DISAGREES Q3 version=1
+      WAS Q3 above_threshold ann given=275.00
+      WAS Q3 undisclosed ann
+      NOW Q3 wrong_opening stated=605.00 carried=530.00
+      NOW Q3 overdrawn cash=-20.00
+      RESTATED Q3 version=2 opening=530.00 closing=-20.00
+      WARNING 1 overdrawn cash=-20.00
+      DISAGREES Q4 version=1
+      NOW Q4 wrong_opening stated=55.00 carried=-20.00
+      NOW Q4 overdrawn cash=-20.00
+      RESTATED Q4 version=2 opening=-20.00 closing=-20.00
+      WARNING 2 overdrawn cash=-20.00
+      OK not_ready errors=0 unexplained=2 closing=455.00 restated=3
+      """
+
+    enter("a", ["EXPLAIN 1 a check bounced"])
+    expect send("a", "VALIDATE").contains(" unexplained=1 ")
+    expect send("a", "ATTEST 455.00 Lou").starts_with("ERR unexplained ")
+    expect send("a", "RECEIPTS").ends_with("OK filings=4")
+    enter("a", ["EXPLAIN 2 still owed to the bank", "VALIDATE"])
+    expect_restated("a", "455.00", whole_year)
+
+    if each(false, true) {
+      power_loss()
+      start([])
+    }
+
+    log_in("b")
+    expect send("b", "AUDIT") == "OK disagreeing=0"
+    expect send("b", "TOTALS") == "DONOR ann given=200.00 refunded=0.00\nOK donors=1 cash=-20.00"
+    expect send("b", "SHOW Q3").contains("overdrawn cash=-20.00\nEXPLAINED 1 a check bounced\n")
+    expect send("b", "SHOW Q4")
+      .contains("WARNING 1 overdrawn cash=-20.00\nEXPLAINED 1 still owed to the bank\n")
+    expect send("b", "SHOW Q3 1") == third
+  })
+}
+
+test "a restatement keeps its period's explanations, unless it's given another" {
+  with_server(() => {
+    file_year("a")
+    enter("a", ["AMEND Q1", "RESTATE on", "OPENING 600"])
+    expect send("a", "VALIDATE") == """
+      DISAGREES Q2 version=1
+      NOW Q2 wrong_opening stated=530.00 carried=630.00
+      RESTATED Q2 version=2 opening=630.00 closing=705.00
+      WARNING 1 undisclosed ann
+      EXPLAINED 1 asked in April
+      DISAGREES Q3 version=1
+      NOW Q3 wrong_opening stated=605.00 carried=705.00
+      RESTATED Q3 version=2 opening=705.00 closing=155.00
+      WARNING 2 undisclosed ann
+      EXPLAINED 2 asked in July
+      DISAGREES Q4 version=1
+      NOW Q4 wrong_opening stated=55.00 carried=155.00
+      RESTATED Q4 version=2 opening=155.00 closing=155.00
+      OK ready errors=0 unexplained=0 closing=630.00 restated=3
+      """
+
+    enter("a", ["EXPLAIN 2 she has moved"])
+    expect send("a", "ATTEST 630.00 Lou").starts_with("ERR not_validated ")
+    enter("a", ["VALIDATE"])
+    expect send("a", "ATTEST 155.00 Lou").starts_with("ERR wrong_closing ")
+    expect_restated("a", "630.00", whole_year)
+    expect send("a", "SHOW Q2").contains("EXPLAINED 1 asked in April\n")
+    expect send("a", "SHOW Q3").contains(
+      "FLAG above_threshold ann given=275.00\nWARNING 1 undisclosed ann\nEXPLAINED 1 she has moved\n"
+    )
+    expect send("a", "SHOW Q3 1").contains("EXPLAINED 1 asked in July\n")
+  })
+}
+
+test "an error in a restatement stops the amendment, until restating is turned off" {
+  with_server(() => {
+    log_in("a")
+    enter("a", ["REPORT Q1 100", schedule("contributions", ["2026-01-15,ann,50"])])
+    enter("a", ["VALIDATE", "ATTEST 150 Pat"])
+    enter("a", ["REPORT Q2 150", schedule("refunds", ["2026-04-15,ann,50"])])
+    enter("a", ["VALIDATE", "ATTEST 100 Pat"])
+    enter("a", ["AMEND Q1", "RESTATE on", schedule("contributions", [])])
+    expect send("a", "VALIDATE") == """
+      DISAGREES Q2 version=1
+      NOW Q2 wrong_opening stated=150.00 carried=100.00
+      NOW Q2 excess_refund ann excess=50.00
+      RESTATED Q2 version=2 opening=100.00 closing=50.00
+      ERROR excess_refund ann excess=50.00
+      OK not_ready errors=1 unexplained=0 closing=100.00 restated=1
+      """
+
+    expect send("a", "ATTEST 100.00 Lou").starts_with("ERR has_errors ")
+    expect send("a", "RESTATE off") == "OK restate=off"
+    expect send("a", "ATTEST 100.00 Lou").starts_with("ERR not_validated ")
+    expect send("a", "VALIDATE") == "OK ready errors=0 unexplained=0 closing=100.00"
+    expect send("a", "ATTEST 100.00 Lou").ends_with("\nOK filed disagreeing=1")
+    expect send("a", "RECEIPTS").ends_with("OK filings=3")
+  })
+}
+
+test "RESTATE needs an amendment and on or off, and a restatement has to close in range" {
+  with_server(() => {
+    log_in("a")
+    expect send("a", "RESTATE on").starts_with("ERR no_draft ")
+    enter("a", ["REPORT Q1 0"])
+    expect send("a", "RESTATE on").starts_with("ERR not_amendment ")
+    enter("a", ["VALIDATE", "ATTEST 0 Pat"])
+    enter("a", ["REPORT Q2 0", schedule("contributions", ["2026-04-15,ann,0.01"])])
+    enter("a", ["VALIDATE", "ATTEST 0.01 Pat", "AMEND Q1"])
+    for request in ["RESTATE", "RESTATE yes", "RESTATE on off"] {
+      expect send("a", request).starts_with("ERR bad_arguments ")
+    }
+
+    expect send("a", "restate ON") == "OK restate=on"
+    expect send("a", "DRAFT").starts_with("AMEND Q1\nOPENING 0.00\nRESTATE on\n")
+    enter("a", ["OPENING 10000000000000000.00"])
+    expect send("a", "VALIDATE").starts_with("ERR closing_out_of_range ")
+    enter("a", ["OPENING 9999999999999999.99"])
+    expect send("a", "VALIDATE")
+      .contains("RESTATED Q2 version=2 opening=9999999999999999.99 closing=10000000000000000.00\n")
+    expect_restated("a", "9999999999999999.99", ["Q1 version=2", "Q2 version=2"])
+
+    enter("a", ["AMEND Q1"])
+    expect not send("a", "DRAFT").contains("RESTATE")
   })
 }
 

@@ -14,6 +14,7 @@ pub type Request =
   | amend(period: Text)
   | opening(Balance)
   | schedule(Schedule)
+  | restate(is_on: Bool)
   | validate
   | explain(warning: Int, explanation: SentExplanation)
   | draft
@@ -52,6 +53,11 @@ pub fn parse(line: [u8], row_lines: [List<u8>]) -> Request {
     "SCHEDULE" => {
       kind = ScheduleKind.from_name(rest.lower_ascii()) else fail Refusal.unknown_schedule
       :schedule(rows.parse(kind, row_lines))
+    }
+    "RESTATE" => match rest.lower_ascii() {
+      "on" => :restate(true)
+      "off" => :restate(false)
+      else => fail Refusal.bad_arguments
     }
     "VALIDATE" => alone(:validate, rest)
     "EXPLAIN" => {

@@ -31,6 +31,7 @@ pub fn drafted(book: Rulebook, open: Draft) -> Reply {
     "AMEND {book.periods[open.period].name}",
     "OPENING {open.report.opening}",
   ]
+  if open.is_restating { lines.push("RESTATE on") }
   for kind in ScheduleKind.all { lines += schedule_lines(kind, rows.write(kind, open.report)) }
   Reply { ..balances(open.report), lines }
 }
@@ -52,33 +53,57 @@ fn schedule_lines(kind: ScheduleKind, take written: List<Text>) -> List<Text> {
   written
 }
 
-pub fn validation(checked: Validation, of: Report) -> Reply {
-  errors = checked.remarks.count(remark => remark.is_error())
-  unexplained = checked.remarks.count(remark => remark.is_unexplained())
-  verdict = if errors + unexplained == 0 { "ready" } else { "not_ready" }
-  Reply {
-    lines: remark_lines(checked.remarks),
-    summary: "{verdict} errors={errors} unexplained={unexplained} closing={of.closing()}",
+pub fn validation(book: Rulebook, checked: Validation, of: Report) -> Reply {
+  var warnings = 0
+  var lines = remark_lines(checked.remarks, edit warnings)
+  for at, each in checked.restatements() {
+    name = book.periods[each.period()].name
+    lines += disagreement_lines(book, checked.later[at])
+    lines.push(
+      "RESTATED {name} version={each.version()} opening={each.opening} closing={each.closing()}"
+    )
+    listed = each.remarks.filter(remark => remark.finding.severity() is not :flag)
+    lines += remark_lines(listed, edit warnings)
   }
+
+  errors = checked.count(remark => remark.is_error())
+  unexplained = checked.count(remark => remark.is_unexplained())
+  verdict = if errors + unexplained == 0 { "ready" } else { "not_ready" }
+  var summary = "{verdict} errors={errors} unexplained={unexplained} closing={of.closing()}"
+  if checked.restated is some(all) { summary.add(" restated={all.size}") }
+  Reply { lines, summary }
 }
 
-pub fn attested(book: Rulebook, receipt: Receipt, later: [Disagreement]) -> Reply {
+pub fn attested(
+  book: Rulebook,
+  receipt: Receipt,
+  later: [Disagreement],
+  restated: List<Receipt>?,
+) -> Reply {
   var listed = audited(book, later)
   listed.lines.insert(0, receipt_line(book, receipt))
   listed.summary = "filed {listed.summary}"
+  if restated is some(all) {
+    for each in all { listed.lines.push(receipt_line(book, each)) }
+    listed.summary.add(" restated={all.size}")
+  }
+
   listed
 }
 
 pub fn audited(book: Rulebook, reports: [Disagreement]) -> Reply {
-  var lines = List<Text>()
-  for each in reports {
-    name = book.periods[each.period].name
-    lines.push("DISAGREES {name} version={each.version}")
-    for found in each.gone { lines.push("WAS {name} {describe(found)}") }
-    for found in each.added { lines.push("NOW {name} {describe(found)}") }
+  Reply {
+    lines: reports.flat_map(each => disagreement_lines(book, each)),
+    summary: "disagreeing={reports.size}",
   }
+}
 
-  Reply { lines, summary: "disagreeing={reports.size}" }
+fn disagreement_lines(book: Rulebook, of: Disagreement) -> List<Text> {
+  name = book.periods[of.period].name
+  var lines: List<Text> = ["DISAGREES {name} version={of.version}"]
+  for found in of.gone { lines.push("WAS {name} {describe(found)}") }
+  for found in of.added { lines.push("NOW {name} {describe(found)}") }
+  lines
 }
 
 pub fn receipts(book: Rulebook, all: [Receipt]) -> Reply {
@@ -87,7 +112,8 @@ pub fn receipts(book: Rulebook, all: [Receipt]) -> Reply {
 
 pub fn filing(book: Rulebook, filed: Filing) -> Reply {
   var shown = contents(book, filed.receipt.period, filed.report)
-  shown.lines += remark_lines(filed.remarks)
+  var warnings = 0
+  shown.lines += remark_lines(filed.remarks, edit warnings)
   shown.lines.push(receipt_line(book, filed.receipt))
   shown
 }
@@ -112,8 +138,9 @@ fn receipt_line(book: Rulebook, receipt: Receipt) -> Text {
   "RECEIPT {book.periods[period].name} version={version} id={id} at={filed_at} by={signer}"
 }
 
-fn remark_lines(remarks: [Remark]) -> List<Text> {
-  var lines = List<Text>(), warnings = 0
+// `warnings` is how many the reply has numbered so far.
+fn remark_lines(remarks: [Remark], edit warnings: Int) -> List<Text> {
+  var lines = List<Text>()
   for remark in remarks {
     text = describe(remark.finding)
     match remark.finding.severity() {

@@ -3,7 +3,7 @@ import ./audit { agrees, Disagreement }
 import ./due
 import ./finding { Explanations, Finding, has_finding, Remark, Subject }
 import ./history { Filing, reports_of }
-import ./money { Balance }
+import ./money { Balance, Usd }
 import ./refusal { Refusal }
 import ./report { Report }
 import ./review
@@ -18,6 +18,8 @@ pub fn Restatement.period(self) -> Size { @replaces.receipt.period }
 pub fn Restatement.version(self) -> Int { @replaces.receipt.version + 1 }
 
 pub fn Restatement.report(self) -> Report { Report { ..@replaces.report, opening: @opening } }
+
+pub fn Restatement.closing(self) -> Usd { @opening + @replaces.report.cash_flow() }
 
 // Whether it opens with the cash that the `earlier` reports leave, and has the findings now due.
 pub spec fn Restatement.follows(self, book: Rulebook, earlier: [Report]) -> Bool {

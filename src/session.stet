@@ -42,10 +42,11 @@ pub fn Session.respond(edit self, take request: Request) -> Reply {
   }
 
   // A receipt is given only for a change that was saved, along with all the reports that it upsets.
-  claim before reply.attested(_, receipt, later) {
+  claim before reply.attested(_, receipt, later, restated) {
     last saved_state.Database<State>.change<Acceptance>(_, _) returned saved
       and receipt == saved.receipt
       and later == saved.later
+      and restated == saved.restated
   }
 
   // A request that's refused as busy leaves the draft and its validation as they were.
@@ -62,6 +63,10 @@ pub fn Session.respond(edit self, take request: Request) -> Reply {
     :schedule(schedule) => {
       @draft().set_schedule(schedule)
       reply.balances(@draft().report)
+    }
+    :restate(is_on) => {
+      @draft().set_restating(is_on)
+      Reply { summary: if is_on { "restate=on" } else { "restate=off" } }
     }
     :validate => @validate()
     :explain(warning, explanation) => {
@@ -154,7 +159,7 @@ fn Session.begin_amendment(edit self, period: Size) -> Reply {
 fn Session.validate(edit self) -> Reply {
   filed = @history()
   edit open = @open else fail Refusal.no_draft
-  reply.validation(open.validate(@book, filed, edit @large_work), open.report)
+  reply.validation(@book, open.validate(@book, filed, edit @large_work), open.report)
 }
 
 // The receipt is returned only once the filing is on disk.
@@ -169,5 +174,5 @@ fn Session.attest(edit self, attestation: Attestation) -> Reply {
   }
 
   @open = none
-  reply.attested(@book, accepted.receipt, accepted.later)
+  reply.attested(@book, accepted.receipt, accepted.later, accepted.restated)
 }
