@@ -1041,6 +1041,128 @@ test "RESTATE needs an amendment and on or off, and a restatement has to close i
   })
 }
 
+test "only what disagrees is restated, and only those periods' drafts are superseded" {
+  with_server(() => {
+    file_year("a")
+    disclosed = schedule("disclosures", ["ann,Ann Lee,1 Main St,nurse"])
+    enter("a", ["AMEND Q1", "RESTATE on", disclosed])
+    expect send("a", "VALIDATE") == """
+      DISAGREES Q2 version=1
+      WAS Q2 undisclosed ann
+      RESTATED Q2 version=2 opening=530.00 closing=605.00
+      DISAGREES Q3 version=1
+      WAS Q3 undisclosed ann
+      RESTATED Q3 version=2 opening=605.00 closing=55.00
+      OK ready errors=0 unexplained=0 closing=530.00 restated=2
+      """
+
+    for period in ["Q2", "Q4"] {
+      log_in(period)
+      enter(period, ["AMEND {period}"])
+    }
+
+    expect_restated("a", "530.00", whole_year[..3])
+    expect send("Q2", "VALIDATE").starts_with("ERR superseded ")
+    expect send("Q4", "VALIDATE") == "OK ready errors=0 unexplained=0 closing=55.00"
+    enter("Q4", ["RESTATE on"])
+    expect send("Q4", "VALIDATE") == "OK ready errors=0 unexplained=0 closing=55.00 restated=0"
+    expect_restated("Q4", "55.00", ["Q4 version=2"])
+  })
+}
+
+test "restating catches up with an earlier amendment, and with another session's filing" {
+  with_server(() => {
+    file_year("a")
+    enter("a", ["AMEND Q1", "OPENING 600"])
+    expect effects_of_filing("a", "630").ends_with("OK filed disagreeing=3")
+    enter("a", ["AMEND Q1", "RESTATE on"])
+    expect send("a", "VALIDATE")
+      .ends_with("OK ready errors=0 unexplained=0 closing=630.00 restated=3")
+
+    log_in("b")
+    enter("b", ["AMEND Q4", "OPENING 155", "VALIDATE", "ATTEST 155 Kim"])
+    expect send("a", "ATTEST 630.00 Lou").starts_with("ERR stale_validation ")
+    expect send("a", "VALIDATE").ends_with(" restated=2")
+    expect_restated("a", "630.00", ["Q1 version=3", "Q2 version=2", "Q3 version=2"])
+    expect send("a", "RECEIPTS").ends_with("OK filings=9")
+    expect send("a", "AUDIT") == "OK disagreeing=0"
+  })
+}
+
+// Leaves an amendment of Q1 ready to attest at 630.00, with three restatements.
+fn prepare_restating(connection: Str) {
+  enter(connection, ["AMEND Q1", "RESTATE on", "OPENING 600", "VALIDATE"])
+}
+
+test "a restatement has the rows and explanations that another session has filed since" {
+  with_server(() => {
+    file_year("a")
+    prepare_restating("a")
+    enter("a", ["EXPLAIN 2 mine for Q3"])
+
+    log_in("b")
+    for (period, closing) in [("Q2", "605"), ("Q3", "55")] {
+      enter("b", ["AMEND {period}", schedule("disclosures", ["bo,Bo Ray,2 Elm St,cook"])])
+      enter("b", ["VALIDATE", "EXPLAIN 1 theirs for {period}", "VALIDATE", "ATTEST {closing} Kim"])
+    }
+
+    enter("a", ["VALIDATE"])
+    expect_restated("a", "630.00", ["Q1 version=2", "Q2 version=3", "Q3 version=3", "Q4 version=2"])
+    for (period, why) in [("Q2", "theirs for Q2"), ("Q3", "mine for Q3")] {
+      shown = send("a", "SHOW {period}")
+      expect shown.contains("bo,Bo Ray,") and shown.contains("EXPLAINED 1 {why}\n")
+    }
+  })
+}
+
+test "when sessions restate and amend a later period at once, just one of them files" {
+  with_server(() => {
+    file_year("a")
+    for name in ["b", "c"] { log_in(name) }
+    for name in ["a", "b"] { prepare_restating(name) }
+    enter("c", ["AMEND Q3", "VALIDATE"])
+    replies = simulate(only: [], () => {
+      tasks.map(
+        ["a", "b", "c"],
+        name => send(name, "ATTEST {if name == "c" { 55 } else { 630 }} X"),
+      )
+    })
+
+    expect replies.count(reply => reply.starts_with("ERR stale_validation")) == 2
+    filings = if replies[2].starts_with("RECEIPT") { 5 } else { 8 }
+    expect send("a", "RECEIPTS").ends_with("OK filings={filings}")
+    expect send("a", "AUDIT") == "OK disagreeing=0"
+  })
+}
+
+test "whatever fails, an amendment and its restatements are filed together or not at all" {
+  with_server(() => {
+    file_year("a")
+    originals = send("a", "RECEIPTS")
+    prepare_restating("a")
+    reply = simulate(() => send("a", "ATTEST 630 Lou"))
+    power_loss()
+    start([])
+
+    log_in("b")
+    expect send("b", "AUDIT") == "OK disagreeing=0"
+    receipts = send("b", "RECEIPTS")
+    if receipts == originals {
+      expect not reply.starts_with("RECEIPT")
+      return
+    }
+
+    expect not reply.starts_with("ERR not_saved")
+    expect receipts.ends_with("OK filings=8")
+    for line in reply.lines() {
+      if line.starts_with("RECEIPT") { expect receipts.contains(line) }
+    }
+
+    expect send("b", "SHOW Q3 2").contains("EXPLAINED 1 asked in July\n")
+    expect send("b", "TOTALS").ends_with("OK donors=1 cash=155.00")
+  })
+}
+
 // ## Keeping committees apart
 
 const reads: List<Text> = [
@@ -1060,6 +1182,8 @@ fn probe(committee: Str) -> List<Text> {
     + attest
     + ["AMEND Q1", "DRAFT", "OPENING 9", "VALIDATE", "ATTEST 109 Lou"]
     + reads
+    + ["AMEND Q1", "RESTATE on", "VALIDATE", "ATTEST 109 Lou"]
+    + reads
   requests.flat_map(request => {
     send(committee, request).lines().map(line => {
       line.split(' ')
@@ -1072,7 +1196,7 @@ fn probe(committee: Str) -> List<Text> {
 test "no reply depends on what another committee has filed, even one with a similar name" {
   with_server(() => {
     when_alone = probe("boyd")
-    expect when_alone.count(line => line.starts_with("OK filed")) == 3
+    expect when_alone.count(line => line.starts_with("OK filed")) == 4
 
     // Ames has a donor in common with the others, an amendment, reports that disagree and a draft.
     file_three_quarters("a")
