@@ -83,7 +83,7 @@ pub type Draft {
 
   // These footprints are kept because a session needs them at every request.
   pub readonly report_bytes: Int = 0,
-  findings_bytes: Int = 0,  // The last validation's, and the explanations that were given since.
+  validation_bytes: Int = 0,  // All of the last validation, and the explanations given since.
 }
   // A validation is always of the report as it stands, with the explanations that were given for
   // it.
@@ -129,11 +129,11 @@ pub fn Draft.amending(filed: Filing) -> Draft {
     report: filed.report,
     explanations: filed.explanations(),
     report_bytes: footprint.of_report(filed.report),
-    findings_bytes: footprint.of_remarks(filed.remarks),
+    validation_bytes: footprint.of_remarks(filed.remarks),
   }
 }
 
-pub fn Draft.held_bytes(self) -> Int { @report_bytes + @findings_bytes }
+pub fn Draft.held_bytes(self) -> Int { @report_bytes + @validation_bytes }
 
 // How many filings it would make if it were attested now.
 pub fn Draft.filing_count(self) -> Size {
@@ -176,7 +176,7 @@ pub fn Draft.explain(edit self, number: Int, explanation: Explanation) {
 
   if number < 1 or number > @warnings.size { fail Refusal.unknown_warning }
   warning = @warnings[number - 1]
-  @findings_bytes += explanation.size - (@explanations.get(warning)?.size else 0)
+  @validation_bytes += explanation.size - (@explanations.get(warning)?.size else 0)
   @explanations[warning] = explanation
   @validation = none
 }
@@ -235,6 +235,9 @@ pub fn Draft.validate(
   // This reads the whole election, so other sessions mustn't have to wait for it.
   var validation = cores.compute(() => @assess(book, filed)) else fail Refusal.busy
   if @is_restating {
+    // Restatements start out as large as what they replace, so room is made before they're built.
+    replaced = validation.later.sum(each => footprint.of_filing(filed.current[each.period]))
+    footprint.make_room(@report_bytes + replaced, edit large_work)
     restated = cores.compute(() => @restate(book, filed, validation.later)) catch why {
       @validation = none  // It may have one from before another session's filing.
       fail why
@@ -243,11 +246,14 @@ pub fn Draft.validate(
     validation.restated = restated else fail Refusal.busy
   }
 
-  bytes = footprint.of_remarks(validation.remarks) + footprint.of_disagreements(validation.later)
+  bytes = footprint.of_remarks(validation.remarks)
+    + footprint.of_disagreements(validation.later)
+    + validation.restatements().sum(each => footprint.of_remarks(each.remarks))
+  rows = footprint.of_restated_rows(validation.restatements())
 
   // The findings will be held twice, by the draft and by the reply.
-  footprint.make_room(@report_bytes + 2 * bytes, edit large_work)
-  @findings_bytes = bytes
+  footprint.make_room(@report_bytes + rows + 2 * bytes, edit large_work)
+  @validation_bytes = rows + bytes
   subjects = validation.subjects(@period)
   @warnings = subjects.filter(about => about.finding.severity() is :warning)
   current = Set.of(subjects)

@@ -147,3 +147,19 @@ test "a draft is left unvalidated if a filing since has taken a restatement out 
   expect draft.validate_against(filed) fails :closing_out_of_range
   expect draft.clearance(4, 10_000_000_000_000_000) fails :not_validated
 }
+
+test "a restatement's rows, findings and explanations count toward a draft's footprint" {
+  var draft = restating_draft(), filed = empty_quarters()
+
+  // Each quarter has a warning, and the later two have two findings in their disagreements.
+  findings = 3 * (100 + "Reason 1.".size) + 2 * 200
+  expect draft.held_bytes() == findings
+  disclosing = Report { opening: 0, disclosures: [disclosure("bo")] }
+  filed.current[2] = filing(2, disclosing)
+  _ = draft.validate_against(filed)
+  expect draft.held_bytes() == findings + footprint.of_report(disclosing)
+
+  draft.set_restating(false)
+  _ = draft.validate_against(filed)
+  expect draft.held_bytes() == 100 + "Reason 1.".size + 2 * 200
+}

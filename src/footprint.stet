@@ -5,6 +5,7 @@ import ./finding { Remark }
 import ./history { Filing }
 import ./refusal { Refusal }
 import ./report { Report }
+import ./restatement { Restatement }
 import ./turn { Turn }
 
 const per_line = 100  // For a row or a finding, apart from its ids, labels or explanation.
@@ -32,4 +33,9 @@ pub fn of_filing(filed: Filing) -> Int { of_report(filed.report) + of_remarks(fi
 
 pub fn of_disagreements(listed: [Disagreement]) -> Int {
   per_line * listed.sum(each => each.added.size + each.gone.size)
+}
+
+// A restatement's rows count from when it's validated, since attesting it has to copy them.
+pub fn of_restated_rows(restated: [Frozen<Restatement>]) -> Int {
+  restated.sum(each => of_report(each.replaces.report))
 }

@@ -1375,3 +1375,26 @@ test "when several sessions send a large schedule at once, just one gets the tur
     expect replies.count(reply => reply.starts_with("ERR busy")) == 2
   })
 }
+
+test "restatements that are large together need the turn, and keep it until they're filed" {
+  set_time_limit(120s)
+  with_server(() => {
+    log_in("a")
+    enter("a", ["REPORT Q1 0", "VALIDATE", "ATTEST 0 Pat"])
+    for period in ["Q2", "Q3"] {
+      enter("a", ["REPORT {period} 0", wide_disclosures(9_000), "VALIDATE", "ATTEST 0 Pat"])
+    }
+
+    take_turn("b", "Q4")
+    enter("a", ["AMEND Q1", "RESTATE on"])
+    expect send("a", "VALIDATE").ends_with(" restated=0")
+    enter("a", ["OPENING 1"])
+    expect send("a", "VALIDATE").starts_with("ERR busy")
+
+    enter("b", [wide_disclosures(1)])
+    expect send("a", "VALIDATE").ends_with(" restated=2")
+    expect send("b", wide_disclosures(18_000)).starts_with("ERR busy")
+    expect_restated("a", "1", whole_year[..3])
+    enter("b", [wide_disclosures(18_000)])
+  })
+}
