@@ -256,7 +256,7 @@ pub fn Draft.validate(
   @validation_bytes = rows + bytes
   subjects = validation.subjects(@period)
   @warnings = subjects.filter(about => about.finding.severity() is :warning)
-  current = Set.of(subjects)
+  current = Set.of(subjects.filter(about => @explanations.has(about)))
   @explanations.retain((about, _) => current.has(about))
   @validation = validation
   validation

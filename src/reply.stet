@@ -1,4 +1,5 @@
 // The text of the server's replies.
+import tasks
 import ./audit { Disagreement }
 import ./draft { Draft, Validation }
 import ./finding { Finding, Remark }
@@ -64,6 +65,9 @@ pub fn validation(book: Rulebook, checked: Validation, of: Report) -> Reply {
     )
     listed = each.remarks.filter(remark => remark.finding.severity() is not :flag)
     lines += remark_lines(listed, edit warnings)
+
+    // There may be millions of lines, and other sessions mustn't have to wait for them all.
+    _ = tasks.yield_now()
   }
 
   errors = checked.count(remark => remark.is_error())
