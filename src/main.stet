@@ -21,6 +21,9 @@ data Options is cli.Cli {
   data: cli.File?,      // the folder that holds the filings (data by default)
 }
 
+// An amendment and its restatements are saved as one change, which the quota keeps in bounds.
+const store_options = saved_state.Options { max_change_bytes: system.no_limit }
+
 // The exit code is 2 for a bad setting, 3 if the data is in use, 4 if it's damaged, and 1 for any
 // other failure.
 fn main() {
@@ -31,7 +34,7 @@ fn main() {
   // allow(mass-assignment): the operator sets every field of the rulebook.
   supplied = settings.json_file<Rulebook>(options.rulebook.path())
   data: Path = options.data?.path() else "data"
-  with saved_state.Store = database.open_in(data) {
+  with saved_state.Store = database.open_in(data, store_options) {
     adopt(supplied)
     database.upkeep().run(() => serve(options.listen, tokens))
   }

@@ -87,13 +87,14 @@ pub fn all_sessions() -> List<Treasurer> {
 pub fn file_largest(edit desk: listener.Connection) { file_widest(edit desk, max_rows) }
 
 // Every field is as long as it can be, and every donor has a flag and two warnings.
-pub fn file_widest(edit desk: listener.Connection, rows: Size) {
-  _ = ask(edit desk, "REPORT Q1 0")
+pub fn file_widest(edit desk: listener.Connection, rows: Size, quarter: Int = 1) {
+  _ = ask(edit desk, "REPORT Q{quarter} 0")
 
+  day = first_day(quarter)
   text = `"`.repeat(399) + `x"`  // This is CSV for 199 quotation marks and a letter.
-  send_rows(edit desk, rows, "contributions", row => "2026-01-01,{row.zero_pad(64)},1000000000")
-  send_rows(edit desk, rows, "refunds", row => "2026-01-01,{row.zero_pad(64)},500000000")
-  send_rows(edit desk, rows, "spending", _ => "2026-01-01,{text},500000000,{text}")
+  send_rows(edit desk, rows, "contributions", row => "{day},{row.zero_pad(64)},1000000000")
+  send_rows(edit desk, rows, "refunds", row => "{day},{row.zero_pad(64)},500000000")
+  send_rows(edit desk, rows, "spending", _ => "{day},{text},500000000,{text}")
   send_rows(edit desk, rows, "disclosures", row => "x{row.zero_pad(63)},{text},{text},{text}")
 
   _ = ask(edit desk, "VALIDATE")
@@ -106,6 +107,19 @@ pub fn file_widest(edit desk: listener.Connection, rows: Size) {
   _ = ask(edit desk, "ATTEST 0 Lou")
 }
 
+fn first_day(quarter: Int) -> Text { "2026-{(3 * quarter - 2).zero_pad(2)}-01" }
+
 fn send_rows(edit desk: listener.Connection, rows: Size, schedule: Str, row: fn(Int) -> Text) {
   _ = ask(edit desk, "SCHEDULE {schedule}\n{List.filled_by(rows, at => row(at)).join("\n")}\nEND")
+}
+
+pub fn expect_reply(edit desk: listener.Connection, request: Str, summary: Str) {
+  last = ask(edit desk, request).last() else ""
+  if last != summary { panic("{request} got {last}") }
+}
+
+pub fn validate_restating(edit desk: listener.Connection, period: Str, opening: Int) {
+  for request in ["AMEND {period}", "RESTATE on", "OPENING {opening}", "VALIDATE"] {
+    _ = ask(edit desk, request)
+  }
 }
