@@ -5,7 +5,7 @@ import net
 import settings
 import server/listener
 
-const rulebook: Str = embed "../demo/rulebook.json"
+const quarterly: Str = embed "../demo/rulebook.json"
 
 pub const ames = "demo-token-not-a-secret"
 
@@ -23,6 +23,12 @@ const max_sessions = 8
 pub fn server_port() -> net.Port { settings.port("PORT") else panic("PORT isn't set") }
 
 pub fn run_server<E>(data: Str, play: fn(exec.Child) fails E) {
+  server = start_server(data, quarterly)
+  play(server)
+  stop_server(server)
+}
+
+pub fn start_server(data: Str, rulebook: Str) -> exec.Child {
   io.save("rules.json", rulebook)
   program = Env.get("PROGRAM") else panic("PROGRAM isn't set")
   port = server_port()
@@ -40,8 +46,10 @@ pub fn run_server<E>(data: Str, play: fn(exec.Child) fails E) {
   :started(server) = exec.start(command, exec.Start { output: :pipe, error: :inherit })
     else panic("the server didn't start")
   if Exec.stream(server, :output)?.next() is none { panic("the server didn't start") }
+  server
+}
 
-  play(server)
+pub fn stop_server(server: exec.Child) {
   if exec.stop(server, :term, 30s) is not :exited(0) { panic("the server didn't stop cleanly") }
 }
 
@@ -107,9 +115,9 @@ pub fn file_widest(edit desk: listener.Connection, rows: Size, quarter: Int = 1)
   _ = ask(edit desk, "ATTEST 0 Lou")
 }
 
-fn first_day(quarter: Int) -> Text { "2026-{(3 * quarter - 2).zero_pad(2)}-01" }
+pub fn first_day(quarter: Int) -> Text { "2026-{(3 * quarter - 2).zero_pad(2)}-01" }
 
-fn send_rows(edit desk: listener.Connection, rows: Size, schedule: Str, row: fn(Int) -> Text) {
+pub fn send_rows(edit desk: listener.Connection, rows: Size, schedule: Str, row: fn(Int) -> Text) {
   _ = ask(edit desk, "SCHEDULE {schedule}\n{List.filled_by(rows, at => row(at)).join("\n")}\nEND")
 }
 
