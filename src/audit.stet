@@ -1,7 +1,7 @@
 // Finds the filed reports that an amendment has left out of step.
 import ./due
 import ./finding { Finding, has_finding }
-import ./history { Filing, reports_of }
+import ./history { are_next_periods, Filing, reports_of }
 import ./report { Report }
 import ./review
 import ./rulebook { Rulebook }
@@ -48,6 +48,39 @@ pub spec fn is_audit(
   listed.last() is some(entry)
     and entry.describes(book, earlier + reports_of(between), filed)
     and is_audit(listed[..listed.size - 1], book, earlier, between)
+}
+
+// Whether `listed` has an entry for a later period just if that period's report disagrees.
+pub spec fn has_upset_periods(
+  listed: [Disagreement],
+  book: Rulebook,
+  earlier: [Report],
+  later: [Frozen<Filing>],
+) -> Bool {
+  every at, filed in later {
+    agrees(book, earlier + reports_of(later[..at]), filed)
+      == not listed.any(entry => entry.period == filed.receipt.period)
+  }
+}
+
+pub proof fn lists_each_upset_period(
+  listed: [Disagreement],
+  book: Rulebook,
+  earlier: [Report],
+  later: [Frozen<Filing>],
+) {
+  require is_audit(listed, book, earlier, later), are_next_periods(earlier, later)
+  claim every entry in listed { entry.period < earlier.size + later.size }
+  claim has_upset_periods(listed, book, earlier, later)
+
+  if later.last() is some(filed) {
+    between = later[..later.size - 1]
+    if agrees(book, earlier + reports_of(between), filed) {
+      lists_each_upset_period(listed, book, earlier, between)
+    } else {
+      lists_each_upset_period(listed[..listed.size - 1], book, earlier, between)
+    }
+  }
 }
 
 // `sums` covers the periods before the first of `later`.

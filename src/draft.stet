@@ -34,10 +34,10 @@ pub spec fn Validation.is_true_of(self, period: Size, next: Report) -> Bool {
   }
 
   earlier = reports_of(current[..period])
-  following = current[min(period + 1, current.size)..]
-  audit.is_audit(@later, @book, earlier + [next], following) and every found: Finding {
-    has_finding(@remarks, found) == due.is_due(found, @book, @book.periods[period], earlier, next)
-  }
+  audit.is_audit(@later, @book, earlier + [next], @filed.following(period))
+    and every found: Finding {
+      has_finding(@remarks, found) == due.is_due(found, @book, @book.periods[period], earlier, next)
+    }
 }
 
 pub fn Validation.restatements(self) -> [Frozen<Restatement>] {
@@ -47,6 +47,10 @@ pub fn Validation.restatements(self) -> [Frozen<Restatement>] {
 // How many remarks pass the test, in the draft and its restatements together.
 pub fn Validation.count(self, test: fn(Remark) -> Bool) -> Int {
   @remarks.count(test) + @restatements().sum(each => each.remarks.count(test))
+}
+
+pub fn Validation.any(self, test: fn(Remark) -> Bool) -> Bool {
+  @remarks.any(test) or @restatements().any(each => each.remarks.any(test))
 }
 
 // In these two, `period` is the draft's.
@@ -95,8 +99,22 @@ pub type Draft {
           == @explanations.get(Subject { period: @period, finding: remark.finding })
       }
   }
-  // It has restatements just if restating is on.
-  claim if @validation is some(last) { (last.restated is not none) == @is_restating }
+  // Just if restating is on, it restates the later reports that would disagree, each with the
+  // explanations of its own period.
+  claim if @validation is some(last) {
+    (last.restated is not none) == @is_restating
+      and if last.restated is some(all) {
+        restatement.are_restatements(
+          all,
+          last.book,
+          last.filed.reports_through(@period, @report),
+          last.filed.following(@period),
+        )
+      }
+  }
+  claim if @validation is some(last) {
+    every each in last.restatements() { each.is_explained_by(@explanations) }
+  }
   // A validated draft has a closing balance that ATTEST can state.
   claim if @validation is not none {
     money.is_balance(@report.opening.units + @report.cents_moved())
@@ -135,10 +153,12 @@ pub fn Draft.amending(filed: Filing) -> Draft {
 
 pub fn Draft.held_bytes(self) -> Int { @report_bytes + @validation_bytes }
 
-// How many filings it would make if it were attested now.
-pub fn Draft.filing_count(self) -> Size {
-  if @validation is some(last) { 1 + last.restatements().size } else { 1 }
+// What would be filed along with it, if it were attested now.
+pub fn Draft.restatements(self) -> [Frozen<Restatement>] {
+  if @validation is some(last) { last.restatements() } else { [] }
 }
+
+pub fn Draft.filing_count(self) -> Size { 1 + @restatements().size }
 
 pub fn Draft.set_opening(edit self, opening: Balance) {
   @report.opening = opening
@@ -212,7 +232,7 @@ pub fn Draft.validate(
     }
   }
 
-  claim @report == old @report
+  claim @report == old @report and @is_restating == old @is_restating
   claim if fails :closing_out_of_range {
     identical(self, Draft { ..old self, validation: none })
   } else if fails {
@@ -235,15 +255,11 @@ pub fn Draft.validate(
   // This reads the whole election, so other sessions mustn't have to wait for it.
   var validation = cores.compute(() => @assess(book, filed)) else fail Refusal.busy
   if @is_restating {
-    // Restatements start out as large as what they replace, so room is made before they're built.
-    replaced = validation.later.sum(each => footprint.of_filing(filed.current[each.period]))
-    footprint.make_room(@report_bytes + replaced, edit large_work)
-    restated = cores.compute(() => @restate(book, filed, validation.later)) catch why {
-      @validation = none  // It may have one from before another session's filing.
+    validation.restated = @restate(book, filed, validation.later, edit large_work) catch why {
+      // The draft may have a validation from before another session's filing.
+      if why is :closing_out_of_range { @validation = none }
       fail why
     }
-
-    validation.restated = restated else fail Refusal.busy
   }
 
   bytes = footprint.of_remarks(validation.remarks)
@@ -263,7 +279,7 @@ pub fn Draft.validate(
 }
 
 fn Draft.assess(self, book: Rulebook, filed: History) -> Validation {
-  claim result.is_true_of(@period, @report)
+  claim result.is_true_of(@period, @report) and result.restated is none
 
   var sums = filed.totals_before(@period)
   found = review.findings(book, book.periods[@period], sums, @report)
@@ -288,10 +304,31 @@ fn Draft.restate(
   book: Rulebook,
   filed: History,
   upset: [Disagreement],
+  edit large_work: Turn,
 ) -> List<Frozen<Restatement>> {
-  var sums = filed.totals_before(@period)
-  sums.add(@report)
-  restatement.restate_all(book, sums, filed.after(@period), upset, @explanations)
+  spec earlier = filed.reports_through(@period, @report)
+  spec later = filed.following(@period)
+  proved require audit.is_audit(upset, book, earlier, later)
+  claim fails :busy
+    or if restatement.all_fit(book, earlier, later) {
+      succeeds
+    } else {
+      fails :closing_out_of_range
+    }
+
+  claim if succeeds { restatement.are_restatements(result, book, earlier, later) }
+  claim if succeeds {
+    every each in result { each.is_explained_by(@explanations) }
+  }
+
+  // Restatements start out as large as what they replace, so room is made before they're built.
+  replaced = upset.sum(each => footprint.of_filing(filed.current[each.period]))
+  footprint.make_room(@report_bytes + replaced, edit large_work)
+  cores.compute(() => {
+    var sums = filed.totals_before(@period)
+    sums.add(@report)
+    restatement.restate_all(book, sums, filed.after(@period), upset, @explanations)
+  }) else fail Refusal.busy
 }
 
 // Returns the validation under which the draft may be filed, given the history's revision now. The
@@ -309,8 +346,8 @@ pub fn Draft.clearance(self, revision: Size, closing: Balance) -> Validation {
 
   checked = @validation else fail Refusal.not_validated
   if checked.revision != revision { fail Refusal.stale_validation }
-  if checked.count(remark => remark.is_error()) > 0 { fail Refusal.has_errors }
-  if checked.count(remark => remark.is_unexplained()) > 0 { fail Refusal.unexplained }
+  if checked.any(remark => remark.is_error()) { fail Refusal.has_errors }
+  if checked.any(remark => remark.is_unexplained()) { fail Refusal.unexplained }
   if closing != @report.closing() { fail Refusal.wrong_closing }
   checked
 }

@@ -37,6 +37,11 @@ pub spec fn reports_of(filings: [Frozen<Filing>]) -> [Report] {
   filings.map(filing => filing.report)
 }
 
+// Whether the `later` filings are for the periods that come straight after the `earlier` reports.
+pub spec fn are_next_periods(earlier: [Report], later: [Frozen<Filing>]) -> Bool {
+  every at, filed in later { filed.receipt.period == earlier.size + at }
+}
+
 pub data History {
   revision: Size = 0,                  // How many filings the committee has made.
   current: List<Frozen<Filing>> = [],  // The latest version for each period, from the first.

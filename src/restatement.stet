@@ -2,7 +2,7 @@
 import ./audit { agrees, Disagreement }
 import ./due
 import ./finding { Explanations, Finding, has_finding, Remark, Subject }
-import ./history { Filing, reports_of }
+import ./history { are_next_periods, Filing, reports_of }
 import ./money { Balance, Usd }
 import ./refusal { Refusal }
 import ./report { Report }
@@ -31,6 +31,13 @@ pub spec fn Restatement.follows(self, book: Rulebook, earlier: [Report]) -> Bool
     }
 }
 
+// Whether `stored` has its opening balance and remarks, and just the rows that it replaces.
+pub spec fn Restatement.is_filed_as(self, stored: Filing) -> Bool {
+  stored.receipt.period == @period()
+    and stored.report == Report { ..@replaces.report, opening: @opening }
+    and stored.remarks == @remarks
+}
+
 // Whether each remark has what was `given` for it in this period, or else what was filed with it.
 pub spec fn Restatement.is_explained_by(self, given: Explanations) -> Bool {
   every remark in @remarks {
@@ -41,6 +48,31 @@ pub spec fn Restatement.is_explained_by(self, given: Explanations) -> Bool {
       @replaces.answers(about, remark.explanation)
     }
   }
+}
+
+// Whether `listed` restates each of the `later` filings that disagrees, once and in order, and has
+// nothing else.
+pub spec fn are_restatements(
+  listed: [Frozen<Restatement>],
+  book: Rulebook,
+  earlier: [Report],
+  later: [Frozen<Filing>],
+) -> Bool {
+  are_in_order(listed)
+    and every each in listed {
+      at = each.period() - earlier.size
+      0 <= at < later.size
+        and each.replaces == later[at]
+        and each.follows(book, earlier + reports_of(later[..at]))
+    }
+    and every at, filed in later {
+      agrees(book, earlier + reports_of(later[..at]), filed)
+        == not listed.any(each => each.period() == filed.receipt.period)
+    }
+}
+
+pub spec fn are_in_order(listed: [Frozen<Restatement>]) -> Bool {
+  every at in 0..listed.size, before in 0..at { listed[before].period() < listed[at].period() }
 }
 
 // Whether the report would open and close in a balance's range, once it's restated after `earlier`.
@@ -66,8 +98,34 @@ pub fn restate_all(
   upset: [Disagreement],
   given: Explanations,
 ) -> List<Frozen<Restatement>> {
+  spec earlier = old sums.counted
+  spec is_true_list = audit.is_audit(upset, book, earlier, later)
+  proved require sums.counted.size > 0 and are_next_periods(sums.counted, later)
+  claim if is_true_list {
+    if all_fit(book, earlier, later) {
+      succeeds and are_restatements(result, book, earlier, later)
+    } else {
+      fails :closing_out_of_range
+    }
+  }
+
+  claim if succeeds {
+    every each in result { each.is_explained_by(given) }
+  }
+
+  prove if is_true_list { audit.has_upset_periods(upset, book, earlier, later) } by {
+    audit.lists_each_upset_period(upset, book, earlier, later)
+  }
+
   var restated = List<Frozen<Restatement>>()
-  for filing in later {
+  for at, filing in later {
+    invariant sums.counted == earlier + reports_of(later[..at])
+    invariant if is_true_list {
+      all_fit(book, earlier, later[..at]) and are_restatements(restated, book, earlier, later[..at])
+    }
+
+    invariant every each in restated { each.is_explained_by(given) }
+
     if upset.any(each => each.period == filing.receipt.period) {
       restated.push(Frozen.of(restate(book, sums, filing, given)))
     }
@@ -85,7 +143,12 @@ fn restate(
   replaces: Frozen<Filing>,
   given: Explanations,
 ) -> Restatement {
-  claim succeeds == fits_after(earlier.counted, replaces.report)
+  claim if fits_after(earlier.counted, replaces.report) {
+    succeeds
+  } else {
+    fails :closing_out_of_range
+  }
+
   claim if succeeds {
     result.replaces == replaces
       and result.follows(book, earlier.counted)

@@ -2,12 +2,13 @@
 import server/saved_state
 import server/store
 import ./audit { Disagreement }
-import ./draft { Draft, Validation }
+import ./draft { Draft }
 import ./finding { are_settled, Remark }
 import ./history { Filing, History, Receipt }
 import ./money { Balance }
 import ./refusal { Refusal }
 import ./report { Label, Report }
+import ./restatement { Restatement }
 import ./rulebook { Rulebook }
 
 // Nothing is ever removed, so without a quota one committee could fill the store by amending.
@@ -127,6 +128,7 @@ pub fn State.file(
   now: Moment,
 ) -> Acceptance {
   spec key = (committee, ready.period, ready.version)
+  spec restating = ready.restatements()
   require ids.size == ready.filing_count()
 
   // A draft is only filed if it has a validation, and the committee has filed nothing since.
@@ -158,15 +160,31 @@ pub fn State.file(
 
   // No report is stored with an error, or with a warning that isn't explained.
   claim if succeeds {
-    @filings.row(key) is some(stored) and are_settled(stored.remarks)
+    @filings.row(key) is some(stored)
+      and are_settled(stored.remarks)
+      and every each in restating { are_settled(each.remarks) }
   }
 
-  // Alone, it adds one filing, which makes the committee's other validations stale, and changes no
+  // Each restatement is stored with it as validated, with the same time and signer.
+  claim if succeeds {
+    (result.restated is not none) == ready.is_restating
+      and if result.restated is some(receipts) {
+        @has_restatements(committee, restating, receipts)
+          and are_receipts(receipts, restating, result.receipt, ids[1..])
+      }
+  }
+
+  // It adds just those filings, which make the committee's other validations stale, and changes no
   // other.
-  claim if succeeds and not ready.is_restating {
+  claim if succeeds {
     (old self).filings.row(key) is none
-      and @filings.differs_only_at(old @filings, key)
-      and @filings.count_in(:under(committee)) == (old self).filings.count_in(:under(committee)) + 1
+      and (old self).lacks(committee, restating)
+      and every other: FilingKey {
+        other == key
+          or is_key_of(other, committee, restating)
+          or @filings.row(other) == (old self).filings.row(other)
+      }
+      and @has_gained(old self, committee, 1 + restating.size)
       and @adopted == old @adopted
   }
 
@@ -175,21 +193,20 @@ pub fn State.file(
 
   // A cleared draft that's next in line is accepted, unless it's an amendment over the quota.
   claim if ready.clearance((old self).revision(committee), by.closing) succeeds
-      and not ready.is_restating
-      and (old self).is_next(committee, ready.period, ready.version) {
+      and (old self).is_next(committee, ready.period, ready.version)
+      and every each in restating { (old self).is_next(committee, each.period(), each.version()) } {
     succeeds
       or (ready.version > 1
         and fails :over_quota
-        and (old self).amended_lines(committee) >= max_amended_lines)
+        and (old self).amended_lines(committee) + lines_before_last(ready) >= max_amended_lines)
   }
 
   validation = ready.clearance(@revision(committee), by.closing)
-  restatements = validation.restatements()
+  restatements = ready.restatements()
   @check_next(committee, ready.period, ready.version)
   for each in restatements { @check_next(committee, each.period(), each.version()) }
   if ready.version > 1
-      and @amended_lines(committee) + lines_before_last(ready.report, validation)
-        >= max_amended_lines {
+      and @amended_lines(committee) + lines_before_last(ready) >= max_amended_lines {
     fail Refusal.over_quota
   }
 
@@ -206,30 +223,126 @@ pub fn State.file(
     return Acceptance { receipt, later: validation.later, restated: none }
   }
 
-  var restated = List<Receipt>()
-  for at, each in restatements {
-    own = Receipt { ..receipt, id: ids[at + 1], period: each.period(), version: each.version() }
-    @add(committee, Filing { receipt: own, report: each.report(), remarks: each.remarks })
-    restated.push(own)
+  Acceptance {
+    receipt,
+    later: [],
+    restated: @add_restatements(committee, restatements, receipt, ids[1..]),
   }
-
-  Acceptance { receipt, later: [], restated }
 }
 
 fn State.check_next(self, committee: Str, period: Size, version: Int) {
+  claim succeeds == @is_next(committee, period, version)
+
   if version != @versions(committee, period) + 1 { fail Refusal.superseded }
   if period > 0 and @versions(committee, period - 1) == 0 { fail Refusal.earlier_missing }
 }
 
 fn State.add(edit self, committee: Str, take filing: Filing) {
-  (period, version) = (filing.receipt.period, filing.receipt.version)
-  @filings.insert((committee, period, version), Frozen.of(filing))
+  spec key = (committee, old filing.receipt.period, old filing.receipt.version)
+  proved require @is_next(committee, filing.receipt.period, filing.receipt.version)
+  claim (old self).filings.row(key) is none
+    and @filings.row(key) is some(stored)
+    and stored.value == old filing
+  claim @filings.differs_only_at(old @filings, key) and @adopted == old @adopted
+  claim @has_gained(old self, committee, 1)
+  claim if (old self).is_in_order() { @is_in_order() }
 
   // Only this period has gained a version.
-  prove every other: Text, each: Int {
-    @filings.count_in(:under((other, each)))
-      == (old self).filings.count_in(:under((other, each)))
-        + Int(other == committee and each == period)
+  claim every other: Text, period: Int {
+    @filings.count_in(:under((other, period)))
+      == (old self).filings.count_in(:under((other, period)))
+        + Int(other == committee and period == key.1)
+  }
+
+  @filings.insert((committee, filing.receipt.period, filing.receipt.version), Frozen.of(filing))
+}
+
+// Their receipts have the time and the signer of `first`, which is the amendment's.
+fn State.add_restatements(
+  edit self,
+  committee: Str,
+  restated: [Frozen<Restatement>],
+  first: Receipt,
+  ids: [Text],
+) -> List<Receipt> {
+  proved require restatement.are_in_order(restated)
+  proved require every each in restated { @is_next(committee, each.period(), each.version()) }
+  claim @has_restatements(committee, restated, result)
+    and are_receipts(result, restated, first, ids)
+  claim (old self).lacks(committee, restated)
+  claim every key: FilingKey {
+    is_key_of(key, committee, restated) or @filings.row(key) == (old self).filings.row(key)
+  }
+
+  claim @has_gained(old self, committee, restated.size) and @adopted == old @adopted
+  claim if (old self).is_in_order() { @is_in_order() }
+
+  var receipts = List<Receipt>()
+  for at, each in restated {
+    invariant @has_restatements(committee, restated[..at], receipts)
+    invariant are_receipts(receipts, restated[..at], first, ids)
+    invariant (old self).lacks(committee, restated[..at])
+    invariant every key: FilingKey {
+      is_key_of(key, committee, restated[..at]) or @filings.row(key) == (old self).filings.row(key)
+    }
+
+    invariant @has_gained(old self, committee, at) and @adopted == old @adopted
+    invariant if (old self).is_in_order() { @is_in_order() }
+    invariant every left in at..restated.size {
+      @is_next(committee, restated[left].period(), restated[left].version())
+    }
+
+    receipt = Receipt { ..first, id: ids[at], period: each.period(), version: each.version() }
+    @add(committee, Filing { receipt, report: each.report(), remarks: each.remarks })
+    receipts.push(receipt)
+  }
+
+  receipts
+}
+
+// Whether the committee has that many more filings than `before`, and no other has any more.
+spec fn State.has_gained(self, before: State, committee: Str, count: Int) -> Bool {
+  every each: Text {
+    @filings.count_in(:under(each))
+      == before.filings.count_in(:under(each)) + if each == committee { count } else { 0 }
+  }
+}
+
+spec fn is_key_of(key: FilingKey, committee: Str, restated: [Frozen<Restatement>]) -> Bool {
+  key.0 == committee and restated.any(each => key.1 == each.period() and key.2 == each.version())
+}
+
+spec fn State.lacks(self, committee: Str, restated: [Frozen<Restatement>]) -> Bool {
+  every each in restated {
+    @filings.row((committee, each.period(), each.version())) is none
+  }
+}
+
+spec fn State.has_restatements(
+  self,
+  committee: Str,
+  restated: [Frozen<Restatement>],
+  receipts: [Receipt],
+) -> Bool {
+  receipts.size == restated.size and every at, each in restated {
+    @filings.row((committee, each.period(), each.version())) is some(stored)
+      and stored.receipt == receipts[at]
+      and each.is_filed_as(stored)
+  }
+}
+
+spec fn are_receipts(
+  receipts: [Receipt],
+  restated: [Frozen<Restatement>],
+  first: Receipt,
+  ids: [Text],
+) -> Bool {
+  receipts.size == restated.size and every at, receipt in receipts {
+    ids.get(at) == receipt.id
+      and receipt.period == restated[at].period()
+      and receipt.version == restated[at].version()
+      and receipt.filed_at == first.filed_at
+      and receipt.signer == first.signer
   }
 }
 
@@ -251,10 +364,11 @@ fn State.amended_lines(self, committee: Str) -> Int {
 
 // What an amendment and its restatements would add to the quota before the last of them was filed.
 // One at a time, that's the one that would be refused if any were.
-fn lines_before_last(amended: Report, checked: Validation) -> Int {
+fn lines_before_last(ready: Draft) -> Int {
+  checked = ready.validation else panic("the draft has been cleared")
   restatements = checked.restatements()
   if restatements.is_empty() { return 0 }
-  quota_lines(amended, checked.remarks) + restatements[..restatements.size - 1].sum(each => {
+  quota_lines(ready.report, checked.remarks) + restatements[..restatements.size - 1].sum(each => {
     quota_lines(each.replaces.report, each.remarks)
   })
 }
