@@ -5,10 +5,10 @@ import ./finding { Explanations, Finding, has_finding, Remark, Subject }
 import ./history { are_next_periods, Filing, reports_of }
 import ./money { Balance, Usd }
 import ./refusal { Refusal }
-import ./report { Report }
+import ./report { DonorId, Report }
 import ./review
 import ./rulebook { Rulebook }
-import ./totals { cents_on_hand, Totals }
+import ./totals { cents_given, cents_on_hand, cents_refunded, is_disclosed, Totals }
 
 // The next version of a filing. It has no rows of its own, so it can't change any.
 pub data Restatement { replaces: Frozen<Filing>, opening: Balance, remarks: List<Remark> }
@@ -168,4 +168,80 @@ fn restate(
   })
 
   Restatement { replaces, opening, remarks }
+}
+
+// Whether `after` is what the `later` filings become, once `listed` have replaced some of them.
+pub spec fn are_replaced(
+  later: [Frozen<Filing>],
+  listed: [Frozen<Restatement>],
+  after: [Frozen<Filing>],
+) -> Bool {
+  after.size == later.size and every at, filed in later {
+    if listed.any(each => each.period() == filed.receipt.period) {
+      listed.any(each => each.period() == filed.receipt.period and each.is_filed_as(after[at]))
+    } else {
+      after[at] == filed
+    }
+  }
+}
+
+pub spec fn has_same_rows(one: Report, other: Report) -> Bool {
+  one.contributions == other.contributions
+    and one.refunds == other.refunds
+    and one.spending == other.spending
+    and one.disclosures == other.disclosures
+}
+
+// Each restatement was worked out from the old versions before it. That it still agrees after their
+// new versions, and upsets no other report, is what lets one pass do the whole job.
+pub proof fn leaves_all_in_step(
+  listed: [Frozen<Restatement>],
+  book: Rulebook,
+  earlier: [Report],
+  later: [Frozen<Filing>],
+  after: [Frozen<Filing>],
+) {
+  require earlier.size > 0, are_next_periods(earlier, later)
+  require are_restatements(listed, book, earlier, later), are_replaced(later, listed, after)
+  claim every at, filed in after { has_same_rows(filed.report, later[at].report) }
+  claim every at, filed in after { agrees(book, earlier + reports_of(after[..at]), filed) }
+
+  prove every at, filed in after { has_same_rows(filed.report, later[at].report) }
+  prove every at in 0..after.size {
+    agrees(book, earlier + reports_of(after[..at]), after[at])
+  } by {
+    prove agrees(book, earlier + reports_of(later[..at]), after[at])
+    later_openings_are_ignored(
+      book,
+      earlier + reports_of(later[..at]),
+      earlier + reports_of(after[..at]),
+      after[at],
+    )
+  }
+}
+
+spec fn differ_in_later_openings(one: [Report], other: [Report]) -> Bool {
+  one.size == other.size > 0
+    and one[0].opening == other[0].opening
+    and every at in 0..one.size { has_same_rows(one[at], other[at]) }
+}
+
+proof fn later_openings_are_ignored(book: Rulebook, one: [Report], other: [Report], filed: Filing) {
+  require differ_in_later_openings(one, other), agrees(book, one, filed)
+  claim agrees(book, other, filed)
+
+  have_same_totals(one, other)
+  have_same_totals(one + [filed.report], other + [filed.report])
+}
+
+proof fn have_same_totals(one: [Report], other: [Report]) {
+  require differ_in_later_openings(one, other)
+  claim cents_on_hand(one) == cents_on_hand(other)
+  claim every donor: DonorId { cents_given(donor, one) == cents_given(donor, other) }
+  claim every donor: DonorId { cents_refunded(donor, one) == cents_refunded(donor, other) }
+  claim every donor: DonorId { is_disclosed(donor, one) == is_disclosed(donor, other) }
+
+  if one.size > 1 {
+    have_same_totals(one[..one.size - 1], other[..other.size - 1])
+  }
 }
