@@ -115,6 +115,8 @@ pub type Draft {
   claim if @validation is some(last) {
     every each in last.restatements() { each.is_explained_by(@explanations) }
   }
+  // Only an amendment restates.
+  claim if @is_restating { @version > 1 }
   // A validated draft has a closing balance that ATTEST can state.
   claim if @validation is not none {
     money.is_balance(@report.opening.units + @report.cents_moved())
@@ -280,6 +282,12 @@ pub fn Draft.validate(
 
 fn Draft.assess(self, book: Rulebook, filed: History) -> Validation {
   claim result.is_true_of(@period, @report) and result.restated is none
+  claim audit.is_audit(
+    result.later,
+    book,
+    filed.reports_through(@period, @report),
+    filed.following(@period),
+  )
 
   var sums = filed.totals_before(@period)
   found = review.findings(book, book.periods[@period], sums, @report)

@@ -61,7 +61,7 @@ pub fn validation(book: Rulebook, checked: Validation, of: Report) -> Reply {
     name = book.periods[each.period()].name
     lines += disagreement_lines(book, checked.later[at])
     lines.push(
-      "RESTATED {name} version={each.version()} opening={each.opening} closing={each.closing()}"
+      "RESTATED {name} version={each.version} opening={each.opening} closing={each.closing()}"
     )
     listed = each.remarks.filter(remark => remark.finding.severity() is not :flag)
     lines += remark_lines(listed, edit warnings)

@@ -11,19 +11,24 @@ import ./rulebook { Rulebook }
 import ./totals { cents_given, cents_on_hand, cents_refunded, is_disclosed, Totals }
 
 // The next version of a filing. It has no rows of its own, so it can't change any.
-pub data Restatement { replaces: Frozen<Filing>, opening: Balance, remarks: List<Remark> }
+pub data Restatement {
+  replaces: Frozen<Filing>,
+  version: Int,
+  opening: Balance,
+  remarks: List<Remark>,
+}
 
 pub fn Restatement.period(self) -> Size { @replaces.receipt.period }
-
-pub fn Restatement.version(self) -> Int { @replaces.receipt.version + 1 }
 
 pub fn Restatement.report(self) -> Report { Report { ..@replaces.report, opening: @opening } }
 
 pub fn Restatement.closing(self) -> Usd { @opening + @replaces.report.cash_flow() }
 
-// Whether it opens with the cash that the `earlier` reports leave, and has the findings now due.
+// Whether it's the next version, opens with the cash that the `earlier` reports leave, and has the
+// findings that are now due.
 pub spec fn Restatement.follows(self, book: Rulebook, earlier: [Report]) -> Bool {
-  @opening.units == cents_on_hand(earlier)
+  @version == @replaces.receipt.version + 1
+    and @opening.units == cents_on_hand(earlier)
     and money.is_balance(@opening.units + @replaces.report.cents_moved())
     and book.periods.get(@period()) is some(period)
     and every found: Finding {
@@ -167,7 +172,7 @@ fn restate(
     Remark { finding: found, explanation: given.get(about) else filed.get(about) }
   })
 
-  Restatement { replaces, opening, remarks }
+  Restatement { replaces, version: replaces.receipt.version + 1, opening, remarks }
 }
 
 // Whether `after` is what the `later` filings become, once `listed` have replaced some of them.

@@ -21,7 +21,7 @@ test "only a report that disagrees is restated, with its rows and the findings t
   third = with_gift(0, "2026-07-01", "ann")
   later = [filing(1, Report { opening: 10 }), filing(2, third)]
   [restated] = restated_after(Report { opening: 10 }, later) else panic("Q2 agrees")
-  expect restated.period() == 2 and restated.version() == 2
+  expect restated.period() == 2 and restated.version == 2
   expect restated.report() == Report { ..third, opening: 10 }
   expect restated.remarks.map(remark => remark.finding)
     == [:crossed_threshold("ann", 300), :undisclosed("ann")]

@@ -1,14 +1,16 @@
 // The stored data, and the rules that every change to it has to follow.
+part state_proofs
+
 import server/saved_state
 import server/store
 import ./audit { Disagreement }
-import ./draft { Draft }
+import ./draft { Draft, Validation }
 import ./finding { are_settled, Remark }
-import ./history { Filing, History, Receipt }
+import ./history { Filing, History, Receipt, reports_of }
 import ./money { Balance }
 import ./refusal { Refusal }
 import ./report { Label, Report }
-import ./restatement { Restatement }
+import ./restatement { has_same_rows, Restatement }
 import ./rulebook { Rulebook }
 
 // Nothing is ever removed, so without a quota one committee could fill the store by amending.
@@ -179,11 +181,7 @@ pub fn State.file(
   claim if succeeds {
     (old self).filings.row(key) is none
       and (old self).lacks(committee, restating)
-      and every other: FilingKey {
-        other == key
-          or is_key_of(other, committee, restating)
-          or @filings.row(other) == (old self).filings.row(other)
-      }
+      and @has_filed(old self, committee, ready)
       and @has_gained(old self, committee, 1 + restating.size)
       and @adopted == old @adopted
   }
@@ -194,17 +192,18 @@ pub fn State.file(
   // A cleared draft that's next in line is accepted, unless it's an amendment over the quota.
   claim if ready.clearance((old self).revision(committee), by.closing) succeeds
       and (old self).is_next(committee, ready.period, ready.version)
-      and every each in restating { (old self).is_next(committee, each.period(), each.version()) } {
+      and every each in restating { (old self).is_next(committee, each.period(), each.version) } {
     succeeds
       or (ready.version > 1
         and fails :over_quota
-        and (old self).amended_lines(committee) + lines_before_last(ready) >= max_amended_lines)
+        and (old self).amended_lines(committee) + lines_before_last(ready) >= max_amended_lines
+        and (restating.size > 0 or (old self).amended_lines(committee) >= max_amended_lines))
   }
 
   validation = ready.clearance(@revision(committee), by.closing)
   restatements = ready.restatements()
   @check_next(committee, ready.period, ready.version)
-  for each in restatements { @check_next(committee, each.period(), each.version()) }
+  for each in restatements { @check_next(committee, each.period(), each.version) }
   if ready.version > 1
       and @amended_lines(committee) + lines_before_last(ready) >= max_amended_lines {
     fail Refusal.over_quota
@@ -266,7 +265,7 @@ fn State.add_restatements(
   ids: [Text],
 ) -> List<Receipt> {
   proved require restatement.are_in_order(restated)
-  proved require every each in restated { @is_next(committee, each.period(), each.version()) }
+  proved require every each in restated { @is_next(committee, each.period(), each.version) }
   claim @has_restatements(committee, restated, result)
     and are_receipts(result, restated, first, ids)
   claim (old self).lacks(committee, restated)
@@ -289,15 +288,30 @@ fn State.add_restatements(
     invariant @has_gained(old self, committee, at) and @adopted == old @adopted
     invariant if (old self).is_in_order() { @is_in_order() }
     invariant every left in at..restated.size {
-      @is_next(committee, restated[left].period(), restated[left].version())
+      @is_next(committee, restated[left].period(), restated[left].version)
     }
 
-    receipt = Receipt { ..first, id: ids[at], period: each.period(), version: each.version() }
+    receipt = Receipt { ..first, id: ids[at], period: each.period(), version: each.version }
     @add(committee, Filing { receipt, report: each.report(), remarks: each.remarks })
     receipts.push(receipt)
   }
 
   receipts
+}
+
+// Whether this has the draft's report and its restatements, and is otherwise as it was `before`.
+spec fn State.has_filed(self, before: State, committee: Str, ready: Draft) -> Bool {
+  key = (committee, ready.period, ready.version)
+  @filings.row(key)?.report == ready.report
+    and every each in ready.restatements() {
+      @filings.row((committee, each.period(), each.version)) is some(stored)
+        and each.is_filed_as(stored)
+    }
+    and every other: FilingKey {
+      other == key
+        or is_key_of(other, committee, ready.restatements())
+        or @filings.row(other) == before.filings.row(other)
+    }
 }
 
 // Whether the committee has that many more filings than `before`, and no other has any more.
@@ -309,12 +323,12 @@ spec fn State.has_gained(self, before: State, committee: Str, count: Int) -> Boo
 }
 
 spec fn is_key_of(key: FilingKey, committee: Str, restated: [Frozen<Restatement>]) -> Bool {
-  key.0 == committee and restated.any(each => key.1 == each.period() and key.2 == each.version())
+  key.0 == committee and restated.any(each => key.1 == each.period() and key.2 == each.version)
 }
 
 spec fn State.lacks(self, committee: Str, restated: [Frozen<Restatement>]) -> Bool {
   every each in restated {
-    @filings.row((committee, each.period(), each.version())) is none
+    @filings.row((committee, each.period(), each.version)) is none
   }
 }
 
@@ -325,7 +339,7 @@ spec fn State.has_restatements(
   receipts: [Receipt],
 ) -> Bool {
   receipts.size == restated.size and every at, each in restated {
-    @filings.row((committee, each.period(), each.version())) is some(stored)
+    @filings.row((committee, each.period(), each.version)) is some(stored)
       and stored.receipt == receipts[at]
       and each.is_filed_as(stored)
   }
@@ -340,7 +354,7 @@ spec fn are_receipts(
   receipts.size == restated.size and every at, receipt in receipts {
     ids.get(at) == receipt.id
       and receipt.period == restated[at].period()
-      and receipt.version == restated[at].version()
+      and receipt.version == restated[at].version
       and receipt.filed_at == first.filed_at
       and receipt.signer == first.signer
   }
