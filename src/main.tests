@@ -988,6 +988,37 @@ test "a restatement keeps its period's explanations, unless it's given another" 
   })
 }
 
+test "each explanation is filed with the warning and the period that its number stood for" {
+  with_server(() => {
+    file_year("a")
+    gifts = schedule("contributions", ["2026-01-15,bo,300", "2026-01-15,ann,1200"])
+    enter("a", ["AMEND Q1", "RESTATE on", "OPENING -2000", gifts])
+
+    // Each warning is explained by its own period and words.
+    var period = "Q1", count = 0
+    for line in send("a", "VALIDATE").lines() {
+      [kind, second, ..] = line.split(' ').list() else panic("every line has two words")
+      if kind == "RESTATED" { period = second }
+      if kind != "WARNING" { continue }
+      count += 1
+      enter("a", ["EXPLAIN {second} {period} {line.trim_prefix("WARNING {count} ")}"])
+    }
+
+    expect count == 4 + 3 + 3 + 1
+    enter("a", ["VALIDATE"])
+    expect_restated("a", "-620", whole_year)
+    for (name, warnings) in [("Q1", 4), ("Q2", 3), ("Q3", 3), ("Q4", 1)] {
+      shown = send("a", "SHOW {name}")
+      listed = shown.lines().filter(line => line.starts_with("WARNING "))
+      expect listed.size == warnings
+      for at, line in listed {
+        words = line.trim_prefix("WARNING {at + 1} ")
+        expect shown.contains("{line}\nEXPLAINED {at + 1} {name} {words}\n")
+      }
+    }
+  })
+}
+
 test "an error in a restatement stops the amendment, until restating is turned off" {
   with_server(() => {
     log_in("a")
