@@ -129,8 +129,6 @@ pub fn restate_all(
       all_fit(book, earlier, later[..at]) and are_restatements(restated, book, earlier, later[..at])
     }
 
-    invariant every each in restated { each.is_explained_by(given) }
-
     if upset.any(each => each.period == filing.receipt.period) {
       restated.push(Frozen.of(restate(book, sums, filing, given)))
     }
@@ -215,6 +213,7 @@ pub proof fn leaves_all_in_step(
   prove every at in 0..after.size {
     agrees(book, earlier + reports_of(after[..at]), after[at])
   } by {
+    // It agrees after the old versions, and the new ones differ only in their opening balances.
     prove agrees(book, earlier + reports_of(later[..at]), after[at])
     later_openings_are_ignored(
       book,

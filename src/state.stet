@@ -278,15 +278,11 @@ fn State.add_restatements(
 
   var receipts = List<Receipt>()
   for at, each in restated {
-    invariant @has_restatements(committee, restated[..at], receipts)
-    invariant are_receipts(receipts, restated[..at], first, ids)
     invariant (old self).lacks(committee, restated[..at])
     invariant every key: FilingKey {
       is_key_of(key, committee, restated[..at]) or @filings.row(key) == (old self).filings.row(key)
     }
 
-    invariant @has_gained(old self, committee, at) and @adopted == old @adopted
-    invariant if (old self).is_in_order() { @is_in_order() }
     invariant every left in at..restated.size {
       @is_next(committee, restated[left].period(), restated[left].version)
     }

@@ -23,27 +23,14 @@ pub proof fn restating_does_no_harm(
   then = last.filed
   earlier = then.reports_through(ready.period, ready.report)
   restated = ready.restatements()
-  prove ready.period < then.current.size
-  prove every each in restated {
-    ready.period < each.period() < then.current.size
-      and each.version == then.current[each.period()].receipt.version + 1
-  }
 
   keeps_periods(before, after, committee, ready, then, now)
   prove every period in 0..now.current.size {
     is_successor(now.current[period], then.current[period], ready)
-  } by {
-    finds_successor(before, after, committee, ready, then, now, period)
   }
 
   prove now.current[ready.period].report == ready.report
-  prove every period in 0..ready.period { now.current[period] == then.current[period] }
   prove reports_of(now.current[..ready.period + 1]) == earlier
-  prove restatement.are_replaced(
-    then.following(ready.period),
-    restated,
-    now.following(ready.period),
-  )
   restatement.leaves_all_in_step(
     restated,
     last.book,
@@ -89,33 +76,4 @@ proof fn keeps_periods(
   require are_next_versions(ready, then), after.has_filed(before, committee, ready)
   require before.has_latest(committee, then), after.has_latest(committee, now)
   claim now.current.size == then.current.size
-
-  size = then.current.size
-  prove after.filings.row((committee, size - 1, then.current[size - 1].receipt.version)) is not none
-  if now.current.size > size {
-    key = (committee, size, now.current[size].receipt.version)
-    prove after.filings.row(key) is not none and before.filings.row(key) is none
-    prove not is_key_of(key, committee, ready.restatements())
-  }
-}
-
-proof fn finds_successor(
-  before: State,
-  after: State,
-  committee: Str,
-  ready: Draft,
-  then: History,
-  now: History,
-  period: Size,
-) {
-  require are_next_versions(ready, then), after.has_filed(before, committee, ready)
-  require period < then.current.size, before.is_latest(committee, period, then.current[period])
-  require period < now.current.size, after.is_latest(committee, period, now.current[period])
-  claim is_successor(now.current[period], then.current[period], ready)
-
-  key = (committee, period, now.current[period].receipt.version)
-  old_key = (committee, period, then.current[period].receipt.version)
-  prove after.filings.row(old_key) is not none
-  prove key.2 >= old_key.2
-  prove if key.2 > old_key.2 { before.filings.row(key) is none }
 }
