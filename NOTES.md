@@ -4,6 +4,7 @@
 Each has the answer that the program gives today.
 
 - **What if a restatement would open out of range, though it would close in range?** That takes a draft whose own opening balance is wrong. It gets `ERR closing_out_of_range` too, since that's where the period before really closes.
+- **Is there a limit on what one session may hold for restatements?** No. Over 12 MB it needs its committee's turn, and then it grows with the history, even if the quota would refuse the filing. So rule 8 rests on the operator providing for that, as README.md asks.
 
 ## Rules that must always hold
 1. I can attest only the report that I last validated, and only if nothing has been filed for my committee since.

@@ -1,5 +1,5 @@
 # Campaign Report Filing Desk
-A TCP server where campaign treasurers file their finance reports. It checks each report against a rulebook and the committee's earlier filings, gives a receipt, and shows which later reports an amendment leaves out of step.
+A TCP server where campaign treasurers file their finance reports. It checks each report against a rulebook and the committee's earlier filings, gives a receipt, and shows which later reports an amendment leaves out of step. It can restate those along with the amendment, under one signature.
 
 ## Running it
     stet build
@@ -21,12 +21,29 @@ The amendment removes one of Ann Lee's three gifts of 75.00, so after its receip
     NOW Q2 wrong_opening stated=530.00 carried=455.00
     OK filed disagreeing=1
 
+The demo ends by amending Q1 again, with `RESTATE on`. Now `VALIDATE` shows the whole effect before anything is signed:
+
+    DISAGREES Q2 version=1
+    WAS Q2 crossed_threshold ann-lee given=225.00
+    WAS Q2 undisclosed ann-lee
+    NOW Q2 wrong_opening stated=530.00 carried=455.00
+    RESTATED Q2 version=2 opening=455.00 closing=530.00
+    OK ready errors=0 unexplained=0 closing=455.00 restated=1
+
+And one `ATTEST` files both quarters:
+
+    RECEIPT Q1 version=3 id=… at=… by=Pat Quill
+    RECEIPT Q2 version=2 id=… at=… by=Pat Quill
+    OK filed disagreeing=0 restated=1
+
 ## Memory
-All committees share the server's memory, whose limit `STET_MEMORY` sets. So **only one of a committee's sessions at a time may hold more than 12 MB.** That counts its draft, and the schedule that it's receiving or the reply that it's sending, at 100 bytes for each row or finding, plus its text. A request that would take a second session over gets `ERR busy`, which leaves its draft and validation unchanged. Send it again once the first has read its reply, attested, discarded or closed. A report of 2,000 rows is well under 12 MB, though a long history can take a list of donors or disagreements over.
+All committees share the server's memory, whose limit `STET_MEMORY` sets. So **only one of a committee's sessions at a time may hold more than 12 MB.** That counts its draft, its restatements, and the schedule that it's receiving or the reply that it's sending, at 100 bytes for each row or finding, plus its text. A request that would take a second session over gets `ERR busy`, which leaves its draft and validation unchanged. Send it again once the first has read its reply, attested, discarded or closed. A report of 2,000 rows is well under 12 MB, though a long history can take a list of donors or disagreements over.
 
 Requests that are sent ahead of their replies are shared in the same way. The server reads up to 64 MB ahead on one of a committee's connections at a time, and 4 MB on the others. Then the client has to read before it can send more.
 
 Allow 1 GB for each committee. Memory for what's on file, and for checking a long history, is the operator's to provide as well, at twice what they take, since the server begins to run short at about half of its limit. Originals have no quota, since a committee has to file them. The largest report takes about 70 MB on file, and amending the first of 120 periods with 20,000 donors each has taken 5.5 GB. A server that's short of memory refuses filings and resets connections, whoever used it.
+
+The memory for restating a long history is the operator's to provide in the same way, with the explanations that are written for it. Five of the largest reports, which is all that the quota allows, were filed together in 2 GB. But a validation isn't bounded by the quota. One took 2.3 GB, beyond what was on file, to restate 29 of the largest reports, and another 2.7 GB for 119 months of 20,000 donors with three new findings each.
 
 A committee can have eight sessions open. Eight dead connections keep it out until one times out, which takes up to 30 minutes.
 
@@ -41,6 +58,7 @@ Requests are lines of UTF-8. A reply is any number of lines and then `OK …`, o
 | `AMEND period` | Opens a draft that's a copy of that period's latest version. |
 | `SCHEDULE kind`, rows, `END` | Replaces one of the draft's schedules. One bad row refuses them all. |
 | `OPENING balance` | Changes the draft's opening balance. |
+| `RESTATE on`, `RESTATE off` | Says whether the open amendment restates the later reports. It starts off. |
 | `VALIDATE` | Lists the findings, and says `ready` or `not_ready`. If the closing balance is outside a balance's range, it gets `ERR closing_out_of_range`, and the draft stays open and unvalidated. |
 | `EXPLAIN n text` | Answers warning n of the last validation. |
 | `ATTEST closing name` | Files the draft, if that's its closing balance. Returns the receipt, and the later reports that disagree. |
@@ -51,7 +69,7 @@ Requests are lines of UTF-8. A reply is any number of lines and then `OK …`, o
 | `AUDIT` | Lists the reports that still disagree. |
 | `QUIT` | Ends the session. |
 
-After `SCHEDULE`, `OPENING` or `EXPLAIN`, validate again before you attest. If `ATTEST` gets `ERR unconfirmed` or no reply, look in `RECEIPTS`.
+After `SCHEDULE`, `OPENING`, `RESTATE` or `EXPLAIN`, validate again before you attest. If `ATTEST` gets `ERR unconfirmed` or no reply, look in `RECEIPTS`.
 
 Each row is a line of CSV, with no header. A donor is an id that you choose, such as `ann-lee`.
 
@@ -76,21 +94,33 @@ An error has to be corrected and a warning explained. A flag is just recorded wi
 | `FLAG crossed_threshold` | A donor's gifts pass the threshold in this period. |
 | `FLAG above_threshold` | A donor who passed it earlier has given again. |
 
-A filed report *disagrees* if validating it now wouldn't find just what was found when it was attested. `WAS` lines are the findings that have gone, and `NOW` lines the new ones. Amend it to bring it back into step.
+A filed report *disagrees* if validating it now wouldn't find just what was found when it was attested. `WAS` lines are the findings that have gone, and `NOW` lines the new ones. Amend it to bring it back into step, or restate it.
+
+## Restating
+With `RESTATE on`, an amendment restates every later report that would disagree once it's filed, even one that disagreed already. A restatement is that report's next version. It has the latest version's rows, the opening balance that's now carried into its period, and the findings that are now due.
+
+After the draft's own findings, `VALIDATE` gives each restatement in period order: its `DISAGREES`, `WAS` and `NOW` lines, a `RESTATED` line with its new figures, and its errors and warnings. Its flags are filed, but not listed. The last line counts errors and unexplained warnings across all the reports. If a restatement's balance is out of range, the answer is `ERR closing_out_of_range`.
+
+Warning numbers run on through the reply, and `EXPLAIN` takes any of them. The same warning in two periods is two warnings. A restatement's warning has the explanation that you gave it in this draft, or else the one filed with that warning in its period's latest version.
+
+`ATTEST` takes the draft's own closing balance, and files everything or nothing, with one signer and one time, and a receipt for each report. An error or an unexplained warning in a restatement refuses it, and so does the quota. Restating can't change a row, so to get past an error such as `excess_refund`, turn it off and amend that report yourself. Once filed, a restatement is an ordinary amendment.
 
 ## What's proved, and what's tested
 The numbers are those of the rules in NOTES.md.
 
 Proved:
-- **Attesting (1).** A draft's validation is always of the draft as it stands, and any change to its schedules, opening balance or explanations undoes it. A validated draft's closing balance is in a balance's range. A draft is filed only if it has a validation, the committee has filed nothing since, and the closing balance matches. If it also has no error or unexplained warning, and is the next version of its period, it's accepted, unless an earlier period is missing, it's an amendment over the quota, or the store can't save it.
+- **Attesting (1).** A draft's validation is always of the draft as it stands, and any change to its schedules, opening balance or explanations, or to whether it restates, undoes it. A validated draft's closing balance is in a balance's range. A draft is filed only if it has a validation, the committee has filed nothing since, and the closing balance matches. If it and its restatements also have no error or unexplained warning, and are the next versions of their periods, it's accepted, unless an earlier period is missing, it's an amendment over the quota, or the store can't save it.
 - **Findings (2, 3).** A validation has each finding in the table above that applies, with the right amounts, and no other. So everyone who gives in the report and whose gifts so far are over the threshold is flagged, and nobody else is. A report gets an error exactly when its opening balance is wrong, a row is outside the period, or someone it refunds has had back more than they gave.
 - **Errors and warnings (2).** No report is stored with an error or an unexplained warning.
 - **Totals (4).** Gifts, refunds, disclosures and cash are added up from the latest version of each period, once each. That holds for a validation, and for the figures that `TOTALS` is written from.
-- **Disagreements (5).** The list that comes with a receipt has each later report that disagrees, once and in order, with just its `WAS` and `NOW` findings, and has no other. `AUDIT`'s list is the same for all the reports.
+- **Disagreements (5).** The list that comes with a receipt has each later report that disagrees, once and in order, with just its `WAS` and `NOW` findings, and has no other. With restating on, that list comes with the validation instead. `AUDIT`'s list is the same for all the reports.
 - **Filings (6).** What's stored is the validated report, with its findings, its explanations and the receipt that's returned. A receipt is given only after the store has reported the change as saved. No change alters or removes a filing, which is also checked on every save. Nor does any change the name or dates of a period that has a filing. A well-formed rulebook is refused exactly when it would change such a period or, once anything is filed, the election's name, the threshold or the limit.
 - **Committees (7).** A session is opened for the committee whose token was accepted, and reads and files only under that name. The history, the filing or the receipts that it gets are that committee's own.
 - **Busy (8).** A parsed request that gets `ERR busy` leaves the draft and its validation as they were. When it gets that answer is only tested.
 - **Explanations (9).** An amendment starts with an explanation for just the warnings that were explained in the filing, and each is one that was filed with that warning. After that, `EXPLAIN` changes only the one that it names, a validation drops only those whose warnings have gone, and no other edit touches them.
+- **Restating (10).** With restating on, a validation restates each later report that would disagree, once and in order, and no other. Each has the next version number, the cash that's carried in, and just the findings that are due. Unless the draft is superseded or the server is busy, it's refused just if the draft's closing balance, or a restatement's opening or closing one, is out of range. Once they're filed, no later report disagrees, and none has other rows, given that the validation was against the latest filings.
+- **Filing restatements (11).** Each is stored as it was validated, with its returned receipt, which has the amendment's signer and time. Nothing else is stored, and a refused draft stores nothing.
+- **Explanations in restatements (12).** A restatement's warning has what the draft holds for that warning in that period, or else what was filed with it there, or else nothing. Which warning a number stands for is only tested.
 
 Where the proofs stop:
 - They start from a parsed request, and end before a reply is turned into text. That each command asks for the right period and version, and hands on what it gets unchanged, is only tested.
@@ -99,12 +129,12 @@ Where the proofs stop:
 - Keeping to one committee is proved for the four calls that a session makes today: `State.history`, `filing`, `receipts` and `file`. A new one needs its own line in `Session.respond`.
 
 Only tested:
-- That a report or an amendment with a receipt survives crashes and disk faults, that it's filed whole or not at all, and that racing sessions can't both file, in simulation.
+- That a report or an amendment with a receipt survives crashes and disk faults, that it's filed whole or not at all, restatements included, and that racing sessions can't both file, in simulation. The built server is also killed while it files 24 months together.
 - That no reply, refusal or quota depends on what another committee has filed. That assumes that the server has memory to spare. How long a reply takes can depend on others, and isn't tested.
 - Sharing the memory (8): which requests get `ERR busy`, that another committee can file beside eight stalled connections in 2 GB, and that those take under 512 MB. The sizes are measured, on Linux.
-- How much of the quota an amendment uses, and that a refused rulebook ends the server with 2.
+- How much of the quota an amendment and its restatements use, that their receipts have different ids, and that a refused rulebook ends the server with 2.
 - That newly sent text needs a letter or digit, and that filed text with neither still opens.
 - Checking tokens, parsing, which schedule a request replaces, the order and numbering of findings, that none is listed twice, and the text of replies, including which donors `TOTALS` lists and marks.
-- The largest allowed report, through the built server.
+- The largest allowed report, and restating a year of them, through the built server.
 
-The findings, totals and disagreements are also compared with a slow model, over random runs of filings and amendments.
+The findings, totals, disagreements and restatements are also compared with a slow model, over random runs of filings and amendments.

@@ -26,4 +26,8 @@ VALIDATE
 ATTEST 455.00 Pat Quill
 TOTALS
 SHOW Q1 1
+AMEND Q1
+RESTATE on
+VALIDATE
+ATTEST 455.00 Pat Quill
 QUIT

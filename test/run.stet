@@ -54,6 +54,8 @@ fn play_demo(edit desk: listener.Connection) {
     "FLAG crossed_threshold ann-lee given=225.00",
     "DISAGREES Q2 version=1",
     "OK donors=1 cash=530.00",
+    "RESTATED Q2 version=2 opening=455.00 closing=530.00",
+    "OK filed disagreeing=0 restated=1",
   ] {
     if not lines.has(expected) { panic("the demo didn't print {expected}") }
   }
