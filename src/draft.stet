@@ -7,7 +7,7 @@ import ./footprint
 import ./history { Filing, History, reports_of }
 import ./money { Balance }
 import ./refusal { Refusal }
-import ./report { Report, Schedule }
+import ./report { DonorId, Report, Schedule }
 import ./restatement { Restatement }
 import ./review
 import ./rulebook { Rulebook }
@@ -171,6 +171,17 @@ pub fn Draft.set_schedule(edit self, take schedule: Schedule) {
   @report.set_schedule(schedule)
   @report_bytes = footprint.of_report(@report)
   @validation = none
+}
+
+// Returns how many rows changed.
+pub fn Draft.rename(edit self, from: DonorId, to: DonorId) -> Int {
+  rows = @report.count_rows_of(from)
+  if rows == 0 { fail Refusal.unknown_donor }
+
+  @report.rename(from, to)
+  @report_bytes = footprint.of_report(@report)
+  @validation = none
+  rows
 }
 
 pub fn Draft.set_restating(edit self, is_on: Bool) {

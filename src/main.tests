@@ -1194,6 +1194,125 @@ test "whatever fails, an amendment and its restatements are filed together or no
   })
 }
 
+// ## Renaming a donor
+
+fn gifts_of(lines: [Str]) -> Text { schedule("contributions", lines) }
+
+test "a rename joins two spellings, and needs another validation" {
+  with_server(() => {
+    log_in("a")
+    enter("a", [
+      "REPORT Q1 0",
+      gifts_of(["2026-01-15,ann-lee,150", "2026-02-15,ann-le,100", "2026-03-15,bo,20"]),
+    ])
+    expect send("a", "VALIDATE") == "OK ready errors=0 unexplained=0 closing=270.00"
+    expect send("a", "RENAME ann-le ann-lee") == "OK renamed rows=1"
+    expect send("a", "ATTEST 270.00 Lou").starts_with("ERR not_validated ")
+    expect saved_draft("a") == """
+      REPORT Q1 0.00
+      SCHEDULE contributions
+      2026-01-15,ann-lee,150.00
+      2026-02-15,ann-lee,100.00
+      2026-03-15,bo,20.00
+      END
+      """
+    expect send("a", "VALIDATE") == """
+      FLAG crossed_threshold ann-lee given=250.00
+      WARNING 1 undisclosed ann-lee
+      OK not_ready errors=0 unexplained=1 closing=270.00
+      """
+  })
+}
+
+test "a rename changes whole ids in every schedule, and no other text" {
+  with_server(() => {
+    log_in("a")
+    enter("a", [
+      "REPORT Q1 0",
+      gifts_of(["2026-01-15,cy,300", "2026-01-16,cyd,10"]),
+      schedule("refunds", ["2026-02-01,cy,50"]),
+      schedule("spending", ["2026-03-01,cy,40,cy"]),
+      schedule("disclosures", ["cy,cy,1 Main St,nurse"]),
+    ])
+    expect send("a", "rename CY Cy-Park") == "OK renamed rows=3"
+    expect send("a", "DRAFT") == """
+      REPORT Q1 0.00
+      SCHEDULE contributions
+      2026-01-15,cy-park,300.00
+      2026-01-16,cyd,10.00
+      END
+      SCHEDULE refunds
+      2026-02-01,cy-park,50.00
+      END
+      SCHEDULE spending
+      2026-03-01,cy,40.00,cy
+      END
+      SCHEDULE disclosures
+      cy-park,cy,1 Main St,nurse
+      END
+      OK opening=0.00 raised=310.00 refunded=50.00 spent=40.00 closing=220.00
+      """
+  })
+}
+
+test "one row of any schedule is enough to rename, and rows that become alike aren't merged" {
+  with_server(() => {
+    (kind, row) = each(
+      ("contributions", "2026-01-15,_,5.00"),
+      ("refunds", "2026-01-15,_,5.00"),
+      ("disclosures", "_,Bo Ray,1 Main St,nurse"),
+    )
+    (wrong, right) = (row.replace("_", "bo"), row.replace("_", "bob"))
+    log_in("a")
+    enter("a", ["REPORT Q1 0", schedule(kind, [right, wrong])])
+    expect send("a", "RENAME  bo  bob ") == "OK renamed rows=1"
+    expect saved_draft("a") == "REPORT Q1 0.00\n{schedule(kind, [right, right])}"
+  })
+}
+
+test "a rename in an amendment can upset a later report" {
+  with_server(() => {
+    log_in("a")
+    enter("a", ["REPORT Q1 0", gifts_of(["2026-01-15,ann-le,150"]), "VALIDATE", "ATTEST 150 Pat"])
+    enter("a", ["REPORT Q2 150", gifts_of(["2026-04-15,ann-lee,100"])])
+
+    // The old id is on file, but not in this draft.
+    expect send("a", "RENAME ann-le ann-lee").starts_with("ERR unknown_donor ")
+    enter("a", ["VALIDATE", "ATTEST 250 Pat", "AMEND Q1", "RESTATE on", "RENAME ann-le ann-lee"])
+    expect send("a", "VALIDATE") == """
+      DISAGREES Q2 version=1
+      NOW Q2 crossed_threshold ann-lee given=250.00
+      NOW Q2 undisclosed ann-lee
+      RESTATED Q2 version=2 opening=150.00 closing=250.00
+      WARNING 1 undisclosed ann-lee
+      OK not_ready errors=0 unexplained=1 closing=150.00 restated=1
+      """
+  })
+}
+
+fn expect_refused(connection: Str, requests: [Str], why: Refusal) {
+  for request in requests {
+    expect send(connection, request) == "ERR {why.name} {why.message}"
+  }
+}
+
+test "a rename gets the first refusal that applies, and leaves the validation in force" {
+  with_server(() => {
+    log_in("a")
+    expect_refused("a", ["RENAME", "RENAME bo", "RENAME bo bob rob", "RENAME b_b"], :bad_arguments)
+    expect_refused("a", ["RENAME bo b_b", "RENAME b_b bo", "RENAME b_b b_b"], :bad_donor)
+    expect_refused("a", ["RENAME bo BO"], :bad_arguments)
+    expect_refused("a", ["RENAME bo bob"], :no_draft)
+
+    spent = schedule("spending", ["2026-03-01,dover,5,signs"])
+    enter("a", ["REPORT Q1 0", gifts_of(["2026-01-15,bo,20"]), spent, "VALIDATE"])
+    expect_refused("a", ["RENAME b bob", "RENAME dover bob"], :unknown_donor)
+    expect_refused("a", ["RENAME bo {"b".repeat(65)}"], :bad_donor)
+    expect_refused("a", ["RENAME bo BO"], :bad_arguments)
+    expect send("a", "ATTEST 15.00 Lou").starts_with("RECEIPT Q1 version=1 ")
+  })
+}
+
 // ## Keeping committees apart
 
 const reads: List<Text> = [

@@ -2,7 +2,7 @@
 import ./finding { SentExplanation }
 import ./money { Balance }
 import ./refusal { Refusal }
-import ./report { Schedule, ScheduleKind, SentLabel }
+import ./report { DonorId, Schedule, ScheduleKind, SentLabel }
 import ./rows
 import ./state { Attestation }
 
@@ -14,6 +14,7 @@ pub type Request =
   | amend(period: Text)
   | opening(Balance)
   | schedule(Schedule)
+  | rename(from: DonorId, to: DonorId)
   | restate(is_on: Bool)
   | validate
   | explain(warning: Int, explanation: SentExplanation)
@@ -53,6 +54,12 @@ pub fn parse(line: [u8], row_lines: [List<u8>]) -> Request {
     "SCHEDULE" => {
       kind = ScheduleKind.from_name(rest.lower_ascii()) else fail Refusal.unknown_schedule
       :schedule(rows.parse(kind, row_lines))
+    }
+    "RENAME" => {
+      [first, second] = rest.words().list() else fail Refusal.bad_arguments
+      (from, to) = (rows.donor_id(first), rows.donor_id(second))
+      if from == to { fail Refusal.bad_arguments }
+      :rename(from, to)
     }
     "RESTATE" => match rest.lower_ascii() {
       "on" => :restate(true)

@@ -13,6 +13,7 @@ pub table Refusal      | message: Str {
   bad_balance          | "a balance is needed, in whole cents, such as 1250.00"
   bad_explanation      | "an explanation must be 1 to 500 bytes of printable text, with a letter or digit"
   unknown_warning      | "the last validation had no warning with that number"
+  unknown_donor        | "no row of the open report has that donor's id"
   unknown_schedule     | "the schedules are contributions, refunds, spending and disclosures"
   unknown_period       | "the rulebook has no such period"
   no_draft             | "no report is open"

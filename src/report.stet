@@ -66,6 +66,26 @@ pub fn Report.row_count(self) -> Int {
   @contributions.size + @refunds.size + @spending.size + @disclosures.size
 }
 
+pub fn Report.count_rows_of(self, donor: DonorId) -> Int {
+  @contributions.count(row => row.donor == donor)
+    + @refunds.count(row => row.donor == donor)
+    + @disclosures.count(row => row.donor == donor)
+}
+
+pub fn Report.rename(edit self, from: DonorId, to: DonorId) {
+  for edit row in @contributions {
+    if row.donor == from { row.donor = to }
+  }
+
+  for edit row in @refunds {
+    if row.donor == from { row.donor = to }
+  }
+
+  for edit row in @disclosures {
+    if row.donor == from { row.donor = to }
+  }
+}
+
 // The bytes in its ids and labels.
 pub fn Report.text_size(self) -> Int {
   @contributions.sum(row => row.donor.size)

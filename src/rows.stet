@@ -58,7 +58,7 @@ fn disclosure(cells: [Text]) -> Disclosure {
 
 fn date(cell: Str) -> time.Date { time.Date.parse(cell) else fail Refusal.bad_date }
 
-fn donor_id(cell: Str) -> DonorId { DonorId.of(cell.lower_ascii()) else fail Refusal.bad_donor }
+pub fn donor_id(text: Str) -> DonorId { DonorId.of(text.lower_ascii()) else fail Refusal.bad_donor }
 
 fn label(cell: Str) -> SentLabel { SentLabel.of(cell) else fail Refusal.bad_text }
 

@@ -64,6 +64,7 @@ pub fn Session.respond(edit self, take request: Request) -> Reply {
       @draft().set_schedule(schedule)
       reply.balances(@draft().report)
     }
+    :rename(from, to) => Reply { summary: "renamed rows={@draft().rename(from, to)}" }
     :restate(is_on) => {
       @draft().set_restating(is_on)
       Reply { summary: if is_on { "restate=on" } else { "restate=off" } }
