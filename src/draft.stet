@@ -128,8 +128,10 @@ pub type Draft {
         and @is_restating == old @is_restating
         and identical(@explanations, old @explanations))
   }
-  // Only these two touch the explanations, and their own claims say how.
-  claim every method except [explain, validate] { identical(@explanations, old @explanations) }
+  // Only these three touch the explanations, and their own claims say how.
+  claim every method except [explain, rename, validate] {
+    identical(@explanations, old @explanations)
+  }
 
 pub fn Draft.new(period: Size, opening: Balance) -> Draft {
   Draft { period, report: Report { opening } }
@@ -175,13 +177,61 @@ pub fn Draft.set_schedule(edit self, take schedule: Schedule) {
 
 // Returns how many rows changed.
 pub fn Draft.rename(edit self, from: DonorId, to: DonorId) -> Int {
+  require from != to
+
+  // Each explanation of a warning about that donor in this period moves, and no other changes.
+  claim if succeeds {
+    every about: Subject {
+      @explanations.get(about) == once_renamed(old @explanations, about, @period, from, to)
+    }
+  }
+
   rows = @report.count_rows_of(from)
   if rows == 0 { fail Refusal.unknown_donor }
 
   @report.rename(from, to)
   @report_bytes = footprint.of_report(@report)
   @validation = none
+
+  // Later periods' rows keep their ids, so their warnings and explanations do too.
+  move_explanations(edit @explanations, @period, from, to)
+  for edit warning in @warnings {
+    if warning.renamed(@period, from, to) is some(renamed) { warning = renamed }
+  }
+
   rows
+}
+
+// What has to answer `about`, once `from` is renamed in that period.
+spec fn once_renamed(
+  given: Explanations,
+  about: Subject,
+  period: Size,
+  from: DonorId,
+  to: DonorId,
+) -> Explanation? {
+  if about.period != period { return given.get(about) }
+  match about.finding {
+    :over_limit(donor, _) | :undisclosed(donor) if donor == from => none
+    :over_limit(donor, net) if donor == to =>
+      given.get(about) else given.get(Subject { period, finding: :over_limit(from, net) })
+    :undisclosed(donor) if donor == to =>
+      given.get(about) else given.get(Subject { period, finding: :undisclosed(from) })
+    else => given.get(about)
+  }
+}
+
+// A warning about `to` that has an explanation already keeps it.
+fn move_explanations(edit all: Explanations, period: Size, from: DonorId, to: DonorId) {
+  var moved = Explanations()
+  for about, given in all {
+    if about.renamed(period, from, to) is some(renamed) and not all.has(renamed) {
+      moved[renamed] = given
+    }
+  }
+
+  all.retain((about, _) => about.renamed(period, from, to) is none)
+  for about, given in moved { all[about] = given }
 }
 
 pub fn Draft.set_restating(edit self, is_on: Bool) {

@@ -49,6 +49,16 @@ pub type SentExplanation = Explanation where has_letter_or_digit(it)
 // doesn't carry over to a different one.
 pub data Subject { period: Size, finding: Finding }
 
+// What this becomes if it's a warning about `from` in the `edited` period, or else none.
+pub fn Subject.renamed(self, edited: Size, from: DonorId, to: DonorId) -> Subject? {
+  if @period != edited { return none }
+  match @finding {
+    :over_limit(donor, net) if donor == from => Subject { ..self, finding: :over_limit(to, net) }
+    :undisclosed(donor) if donor == from => Subject { ..self, finding: :undisclosed(to) }
+    else => none
+  }
+}
+
 pub type Explanations = Map<Subject, Explanation>
 
 // A finding, with the treasurer's answer if it's a warning that has one.

@@ -1290,6 +1290,124 @@ test "a rename in an amendment can upset a later report" {
   })
 }
 
+test "explanations follow a renamed donor, and so do the numbers of their warnings" {
+  with_server(() => {
+    log_in("a")
+    enter("a", ["REPORT Q1 0", gifts_of(["2026-01-15,di,1200", "2026-01-16,ed,300"]), "VALIDATE"])
+
+    // It makes no difference how many of them are written before the rename.
+    answers = [
+      "EXPLAIN 1 asked in March",
+      "EXPLAIN 2 a refund is on its way",
+      "EXPLAIN 3 he is abroad",
+    ]
+    early = each(0..=3)
+    enter("a", answers[..early])
+    expect send("a", "RENAME di dinah") == "OK renamed rows=1"
+    enter("a", answers[early..])
+    expect send("a", "VALIDATE") == """
+      FLAG crossed_threshold dinah given=1200.00
+      WARNING 1 undisclosed dinah
+      EXPLAINED 1 asked in March
+      WARNING 2 over_limit dinah net=1200.00
+      EXPLAINED 2 a refund is on its way
+      FLAG crossed_threshold ed given=300.00
+      WARNING 3 undisclosed ed
+      EXPLAINED 3 he is abroad
+      OK ready errors=0 unexplained=0 closing=1500.00
+      """
+  })
+}
+
+test "an amendment's filed explanation follows a rename, and the original keeps the old id" {
+  with_server(() => {
+    log_in("a")
+    enter("a", ["REPORT Q1 0", gifts_of(["2026-01-15,gil,250"]), "VALIDATE"])
+    enter("a", ["EXPLAIN 1 asked in March", "VALIDATE", "ATTEST 250 Pat"])
+    original = send("a", "SHOW Q1 1")
+    enter("a", ["AMEND Q1", "RENAME gil gill"])
+    expect send("a", "VALIDATE") == """
+      FLAG crossed_threshold gill given=250.00
+      WARNING 1 undisclosed gill
+      EXPLAINED 1 asked in March
+      OK ready errors=0 unexplained=0 closing=250.00
+      """
+    expect send("a", "ATTEST 250.00 Lou").starts_with("RECEIPT Q1 version=2 ")
+
+    if each(false, true) {
+      power_loss()
+      start([])
+    }
+
+    log_in("b")
+    expect send("b", "TOTALS")
+      == "DONOR gill given=250.00 refunded=0.00 flagged\nOK donors=1 cash=250.00"
+    expect send("b", "SHOW Q1 1") == original
+  })
+}
+
+test "joined ids keep the new one's explanation, or else the old one's, unless the amount changes" {
+  with_server(() => {
+    log_in("a")
+    enter("a", [
+      "REPORT Q1 0",
+      gifts_of(["2026-01-15,di,1200", "2026-01-16,dinah,300"]),
+      "VALIDATE",
+    ])
+    enter("a", ["EXPLAIN 1 for di", "EXPLAIN 2 a refund is on its way"])
+    has_own = each(true, false)
+    if has_own { enter("a", ["EXPLAIN 3 for dinah"]) }
+    enter("a", ["RENAME di dinah"])
+    expect send("a", "VALIDATE") == """
+      FLAG crossed_threshold dinah given=1500.00
+      WARNING 1 undisclosed dinah
+      EXPLAINED 1 {if has_own { "for dinah" } else { "for di" }}
+      WARNING 2 over_limit dinah net=1500.00
+      OK not_ready errors=0 unexplained=1 closing=1500.00
+      """
+  })
+}
+
+test "two donors' ids can be swapped, and each keeps their own explanation" {
+  with_server(() => {
+    log_in("a")
+    enter("a", ["REPORT Q1 0", gifts_of(["2026-01-15,di,300", "2026-01-16,ed,400"]), "VALIDATE"])
+    enter("a", ["EXPLAIN 1 gave 300", "EXPLAIN 2 gave 400"])
+    enter("a", ["RENAME di spare", "RENAME ed di", "RENAME spare ed"])
+    expect send("a", "VALIDATE") == """
+      FLAG crossed_threshold ed given=300.00
+      WARNING 1 undisclosed ed
+      EXPLAINED 1 gave 300
+      FLAG crossed_threshold di given=400.00
+      WARNING 2 undisclosed di
+      EXPLAINED 2 gave 400
+      OK ready errors=0 unexplained=0 closing=700.00
+      """
+  })
+}
+
+test "a restatement keeps its ids, and its explanations stay with the warnings they were for" {
+  with_server(() => {
+    log_in("a")
+    enter("a", ["REPORT Q1 0", gifts_of(["2026-01-15,gil,150"]), "VALIDATE", "ATTEST 150 Pat"])
+    enter("a", ["REPORT Q2 150", gifts_of(["2026-04-15,gil,300", "2026-04-16,gill,100"])])
+    enter("a", ["VALIDATE", "EXPLAIN 1 as filed", "VALIDATE", "ATTEST 550 Pat"])
+    enter("a", ["AMEND Q1", "RESTATE on", "OPENING 1", "VALIDATE"])
+    requests = ["EXPLAIN 1 asked gil again", "RENAME gil gill"]
+    enter("a", if each(true, false) { requests[..] } else { requests.reversed()[..] })
+    expect send("a", "VALIDATE").ends_with("""
+      RESTATED Q2 version=2 opening=151.00 closing=551.00
+      WARNING 1 undisclosed gil
+      EXPLAINED 1 asked gil again
+      WARNING 2 undisclosed gill
+      OK not_ready errors=0 unexplained=1 closing=151.00 restated=1
+      """)
+
+    enter("a", ["EXPLAIN 2 asked gill", "VALIDATE", "ATTEST 151 Lou"])
+    expect send("a", "SHOW Q2 2").contains("2026-04-15,gil,300.00\n2026-04-16,gill,100.00\n")
+  })
+}
+
 fn expect_refused(connection: Str, requests: [Str], why: Refusal) {
   for request in requests {
     expect send(connection, request) == "ERR {why.name} {why.message}"
