@@ -176,7 +176,7 @@ pub fn Draft.set_schedule(edit self, take schedule: Schedule) {
 }
 
 // Returns how many rows changed.
-pub fn Draft.rename(edit self, from: DonorId, to: DonorId) -> Int {
+pub fn Draft.rename(edit self, from: DonorId, to: DonorId, edit large_work: Turn) -> Int {
   require from != to
 
   // Each explanation of a warning about that donor in this period moves, and no other changes.
@@ -188,6 +188,7 @@ pub fn Draft.rename(edit self, from: DonorId, to: DonorId) -> Int {
 
   rows = @report.count_rows_of(from)
   if rows == 0 { fail Refusal.unknown_donor }
+  footprint.make_room(@held_bytes() + rows * (to.size - from.size), edit large_work)
 
   @report.rename(from, to)
   @report_bytes = footprint.of_report(@report)

@@ -1634,6 +1634,28 @@ test "a session that's at the limit needs the turn for anything more" {
   })
 }
 
+test "a longer id needs the turn just if it takes the draft over the limit" {
+  set_time_limit(120s)
+  with_server(() => {
+    // This leaves room for another 7 bytes in each row.
+    log_in("b")
+    enter("b", ["REPORT Q1 0", wide_disclosures(16_900), "VALIDATE"])
+    take_turn("a", "Q1")
+    enter("b", ["RENAME ann {"a".repeat(10)}", "RENAME {"a".repeat(10)} ann", "VALIDATE"])
+    expect_refused("b", ["RENAME ann {"a".repeat(11)}"], :busy)
+    expect_refused("b", ["RENAME bo {"a".repeat(64)}"], :unknown_donor)
+    enter("b", ["ATTEST 0 Pat"])
+
+    // It keeps the turn for as long as the ids are long.
+    enter("a", [wide_disclosures(1)])
+    enter("b", ["AMEND Q1"])
+    expect send("b", "RENAME ann {"a".repeat(11)}") == "OK renamed rows=16900"
+    expect send("a", wide_disclosures(18_000)).starts_with("ERR busy")
+    enter("b", ["RENAME {"a".repeat(11)} ann"])
+    enter("a", [wide_disclosures(18_000)])
+  })
+}
+
 test "when several sessions send a large schedule at once, just one gets the turn" {
   set_time_limit(120s)
   with_server(() => {

@@ -11,6 +11,7 @@ import ./money { Balance }
 import ./protocol { Request }
 import ./refusal { Refusal }
 import ./reply { Reply }
+import ./report { DonorId }
 import ./rulebook { Rulebook }
 import ./state { Acceptance, Attestation, database, State }
 import ./totals { Totals }
@@ -64,7 +65,7 @@ pub fn Session.respond(edit self, take request: Request) -> Reply {
       @draft().set_schedule(schedule)
       reply.balances(@draft().report)
     }
-    :rename(from, to) => Reply { summary: "renamed rows={@draft().rename(from, to)}" }
+    :rename(from, to) => @rename(from, to)
     :restate(is_on) => {
       @draft().set_restating(is_on)
       Reply { summary: if is_on { "restate=on" } else { "restate=off" } }
@@ -155,6 +156,12 @@ fn Session.begin_amendment(edit self, period: Size) -> Reply {
   @make_room(footprint.of_filing(latest))
   @open = Draft.amending(latest)
   reply.balances(@draft().report)
+}
+
+fn Session.rename(edit self, from: DonorId, to: DonorId) -> Reply {
+  edit open = @open else fail Refusal.no_draft
+  rows = open.rename(from, to, edit @large_work)
+  Reply { summary: "renamed rows={rows}" }
 }
 
 fn Session.validate(edit self) -> Reply {
