@@ -22,7 +22,14 @@ table Sum | dollars: Int {
 type Item = gift(Who, Sum) | refund(Who) | spend(Sum) | disclose(Who)
 
 type Quarter = Int where 0 <= it < 4
-data Step { amends: Quarter?, items: List<Item>, misstates_opening: Bool, restates: Bool }
+
+data Step {
+  amends: Quarter?,
+  items: List<Item>,
+  misstates_opening: Bool,
+  restates: Bool,
+  renames: Who? = none,  // Once the items are entered, this donor gets the other's id.
+}
 
 data Papers { opening: Int, items: List<Item> }
 
@@ -39,6 +46,19 @@ fn Item.cash(self) -> Int {
 
 fn Item.given_by(self, who: Who) -> Int {
   if self is :gift(giver, sum) and giver == who { sum.dollars } else { 0 }
+}
+
+fn Who.other(self) -> Who {
+  if self is :ann { :bo } else { :ann }
+}
+
+fn Item.renamed(self, from: Who) -> Item {
+  match self {
+    :gift(who, sum) if who == from => :gift(from.other(), sum)
+    :refund(who) if who == from => :refund(from.other())
+    :disclose(who) if who == from => :disclose(from.other())
+    else => self
+  }
 }
 
 fn model_cash(quarters: [Papers]) -> Int {
@@ -102,13 +122,25 @@ fn submit(
   papers: Papers,
   committee: Str = "ames",
   restates: Bool = false,
+  renames: Who? = none,
 ) -> Acceptance {
   book = sample_rulebook()
   var open =
     desk.filing(committee, quarter, none).map(filed => Draft.amending(filed)) else Draft(quarter, 0)
   fill_in(edit open, papers, book.periods[quarter].start)
   if restates { open.set_restating(true) }
+  if renames is some(from) { rename(edit open, papers, from) }
   explain_and_file(edit desk, committee, open, "Noted.")
+}
+
+fn rename(edit open: Draft, papers: Papers, from: Who) {
+  var large_work = Turn("ames", :large_work)
+  rows = papers.items.count(item => item.renamed(from) != item)
+  if rows == 0 {
+    expect open.rename(from.name, from.other().name, edit large_work) fails :unknown_donor
+  } else {
+    expect open.rename(from.name, from.other().name, edit large_work) == rows
+  }
 }
 
 fn explain_and_file(edit desk: State, committee: Str, take open: Draft, why: Text) -> Acceptance {
@@ -187,19 +219,35 @@ fn compare_with_model(steps: [Step]) {
     }
 
     restates = step.restates and quarter < model.size
-    var next = model[..quarter] + [papers] + model[min(quarter + 1, model.size)..]
+    renames = step.renames
+    corrected = Papers {
+      ..papers,
+      items: papers.items.map(item => if renames is some(from) {
+        item.renamed(from)
+      } else {
+        item
+      }),
+    }
+
+    var next = model[..quarter] + [corrected] + model[min(quarter + 1, model.size)..]
     restated = if restates { model_restatements(next, attested, quarter) } else { Map() }
     for later, restatement in restated { next[later] = restatement }
 
     periods = [quarter] + restated.keys()
     expected = periods.map(period => model_findings(next[..period + 1]))
     if expected.any(all => all.any(found => found is :wrong_opening(_, _) | :excess_refund(_, _))) {
-      expect submit(edit desk, quarter, papers, restates: restates) fails :has_errors
+      expect submit(
+        edit desk,
+        quarter,
+        papers,
+        restates: restates,
+        renames: renames,
+      ) fails :has_errors
       continue
     }
 
     before = desk.history("ames")
-    accepted = submit(edit desk, quarter, papers, restates: restates)
+    accepted = submit(edit desk, quarter, papers, restates: restates, renames: renames)
     model = next
     attested.grow_to(model.size, Attested { version: 0, findings: Set() })
     for at, period in periods {
