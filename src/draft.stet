@@ -179,6 +179,20 @@ pub fn Draft.set_schedule(edit self, take schedule: Schedule) {
 pub fn Draft.rename(edit self, from: DonorId, to: DonorId, edit large_work: Turn) -> Int {
   require from != to
 
+  // It's only refused if no row has that id or the server is busy, and then nothing changes.
+  claim if (old @report).ids().has(from) { succeeds or fails :busy } else { fails :unknown_donor }
+  claim if fails { identical(self, old self) }
+
+  // It changes those ids and nothing else in the report, and counts them.
+  claim if succeeds {
+    @report.is_renaming_of(old @report, from, to)
+      and result == (old @report).ids().count(id => id == from)
+  }
+
+  // The old id is gone, and no money has come or gone with it.
+  claim if succeeds { not @report.ids().has(from) }
+  claim @report.cents_moved() == (old @report).cents_moved()
+
   // Each explanation of a warning about that donor in this period moves, and no other changes.
   claim if succeeds {
     every about: Subject {
@@ -224,8 +238,24 @@ spec fn once_renamed(
 
 // A warning about `to` that has an explanation already keeps it.
 fn move_explanations(edit all: Explanations, period: Size, from: DonorId, to: DonorId) {
+  proved require from != to
+  claim every about: Subject {
+    all.get(about) == once_renamed(old all, about, period, from, to)
+  }
+
   var moved = Explanations()
   for about, given in all {
+    invariant every each: Subject {
+      moved.get(each)
+        == if each.renamed(period, to, from) is some(source)
+            and not all.has(each)
+            and not _rest.has(source) {
+              all.get(source)
+            } else {
+              none
+            }
+    }
+
     if about.renamed(period, from, to) is some(renamed) and not all.has(renamed) {
       moved[renamed] = given
     }

@@ -67,12 +67,44 @@ pub fn Report.row_count(self) -> Int {
 }
 
 pub fn Report.count_rows_of(self, donor: DonorId) -> Int {
+  claim result == @ids().count(id => id == donor)
+
   @contributions.count(row => row.donor == donor)
     + @refunds.count(row => row.donor == donor)
     + @disclosures.count(row => row.donor == donor)
 }
 
+// Every donor's id in it, once for each row.
+pub spec fn Report.ids(self) -> [DonorId] {
+  @contributions.map(row => row.donor)
+    + @refunds.map(row => row.donor)
+    + @disclosures.map(row => row.donor)
+}
+
+// Whether it's `before`, row for row, but with `to` wherever a donor's id was `from`.
+pub spec fn Report.is_renaming_of(self, before: Report, from: DonorId, to: DonorId) -> Bool {
+  @opening == before.opening
+    and @spending == before.spending
+    and @contributions == before.contributions.map(row => if row.donor == from {
+      Transfer { ..row, donor: to }
+    } else {
+      row
+    })
+    and @refunds == before.refunds.map(row => if row.donor == from {
+      Transfer { ..row, donor: to }
+    } else {
+      row
+    })
+    and @disclosures == before.disclosures.map(row => if row.donor == from {
+      Disclosure { ..row, donor: to }
+    } else {
+      row
+    })
+}
+
 pub fn Report.rename(edit self, from: DonorId, to: DonorId) {
+  claim @is_renaming_of(old self, from, to)
+
   for edit row in @contributions {
     if row.donor == from { row.donor = to }
   }

@@ -53,6 +53,9 @@ pub fn Session.respond(edit self, take request: Request) -> Reply {
   // A request that's refused as busy leaves the draft and its validation as they were.
   claim if fails :busy { identical(@open, old @open) }
 
+  // So does a rename that's refused for any reason.
+  claim if old request is :rename(_, _) and fails { identical(@open, old @open) }
+
   match take request {
     :rules => reply.rules(@book)
     :report(period, opening) => @begin_report(@period_named(period), opening)
