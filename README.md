@@ -58,6 +58,7 @@ Requests are lines of UTF-8. A reply is any number of lines and then `OK …`, o
 | `AMEND period` | Opens a draft that's a copy of that period's latest version. |
 | `SCHEDULE kind`, rows, `END` | Replaces one of the draft's schedules. One bad row refuses them all. |
 | `OPENING balance` | Changes the draft's opening balance. |
+| `RENAME old new` | Changes a donor's id in the draft's rows, and answers `OK renamed rows=n` with how many changed. |
 | `RESTATE on`, `RESTATE off` | Says whether the open amendment restates the later reports. It starts off. |
 | `VALIDATE` | Lists the findings, and says `ready` or `not_ready`. If the closing balance is outside a balance's range, it gets `ERR closing_out_of_range`, and the draft stays open and unvalidated. |
 | `EXPLAIN n text` | Answers warning n of the last validation. |
@@ -69,7 +70,7 @@ Requests are lines of UTF-8. A reply is any number of lines and then `OK …`, o
 | `AUDIT` | Lists the reports that still disagree. |
 | `QUIT` | Ends the session. |
 
-After `SCHEDULE`, `OPENING`, `RESTATE` or `EXPLAIN`, validate again before you attest. If `ATTEST` gets `ERR unconfirmed` or no reply, look in `RECEIPTS`.
+After `SCHEDULE`, `OPENING`, `RENAME`, `RESTATE` or `EXPLAIN`, validate again before you attest. If `ATTEST` gets `ERR unconfirmed` or no reply, look in `RECEIPTS`.
 
 Each row is a line of CSV, with no header. A donor is an id that you choose, such as `ann-lee`.
 
@@ -96,6 +97,19 @@ An error has to be corrected and a warning explained. A flag is just recorded wi
 
 A filed report *disagrees* if validating it now wouldn't find just what was found when it was attested. `WAS` lines are the findings that have gone, and `NOW` lines the new ones. Amend it to bring it back into step, or restate it.
 
+## Correcting a donor's id
+`RENAME ann-le ann-lee` changes that id in every row of the open draft's contributions, refunds and disclosures, in an original or an amendment. Only whole ids match, ignoring case, and payees, names and other texts stay as they are. The new id may be in use already, which joins two spellings of one person. No row is merged, dropped or moved. Other periods' rows keep their ids, even if they're restated.
+
+What you wrote for the draft's own warnings about that donor follows them to the new id, unless you've explained the same warning for the new id too. What you wrote for a restatement stays with the id in that period's rows. As ever, a validation that no longer finds a warning, with that amount, drops its explanation.
+
+A rename is refused with the first of these that applies, which leaves the draft and its validation as they were:
+1. `ERR bad_arguments`, unless just two words follow the command.
+2. `ERR bad_donor`, if either isn't a well-formed id.
+3. `ERR bad_arguments`, if they're the same id.
+4. `ERR no_draft`, if no report is open.
+5. `ERR unknown_donor`, if no row of the draft has the old id.
+6. `ERR busy`, if a longer id would take a second session over 12 MB.
+
 ## Restating
 With `RESTATE on`, an amendment restates every later report that would disagree once it's filed, even one that disagreed already. A restatement is that report's next version. It has the latest version's rows, the opening balance that's now carried into its period, and the findings that are now due.
 
@@ -117,10 +131,11 @@ Proved:
 - **Filings (6).** What's stored is the validated report, with its findings, its explanations and the receipt that's returned. A receipt is given only after the store has reported the change as saved. No change alters or removes a filing, which is also checked on every save. Nor does any change the name or dates of a period that has a filing. A well-formed rulebook is refused exactly when it would change such a period or, once anything is filed, the election's name, the threshold or the limit.
 - **Committees (7).** A session is opened for the committee whose token was accepted, and reads and files only under that name. The history, the filing or the receipts that it gets are that committee's own.
 - **Busy (8).** A parsed request that gets `ERR busy` leaves the draft and its validation as they were. When it gets that answer is only tested.
-- **Explanations (9).** An amendment starts with an explanation for just the warnings that were explained in the filing, and each is one that was filed with that warning. After that, `EXPLAIN` changes only the one that it names, a validation drops only those whose warnings have gone, and no other edit touches them.
+- **Explanations (9).** An amendment starts with an explanation for just the warnings that were explained in the filing, and each is one that was filed with that warning. After that, `EXPLAIN` changes only the one that it names, a validation drops only those whose warnings have gone, and a rename moves only those of the draft's own warnings about that donor. Each of those goes to the same warning about the new id, or is dropped if that has one already. No other edit touches them.
 - **Restating (10).** With restating on, a validation restates each later report that would disagree, once and in order, and no other. Each has the next version number, the cash that's carried in, and just the findings that are due. Unless the draft is superseded or the server is busy, it's refused just if the draft's closing balance, or a restatement's opening or closing one, is out of range. Once they're filed, no later report disagrees, and none has other rows, given that the validation was against the latest filings.
 - **Filing restatements (11).** Each is stored as it was validated, with its returned receipt, which has the amendment's signer and time. Nothing else is stored, and a refused draft stores nothing.
-- **Explanations in restatements (12).** A restatement's warning has what the draft holds for that warning in that period, or else what was filed with it there, or else nothing. Which warning a number stands for is only tested.
+- **Explanations in restatements (12).** A restatement's warning has what the draft holds for that warning in that period, or else what was filed with it there, or else nothing. Which warning a number stands for is only tested, after a rename too.
+- **Renaming (13, 14).** A rename puts the new id wherever a row had the old one, counts those rows, and changes nothing else in the report, not even the rows' order. No row is left with the old id. An open draft refuses it with `ERR unknown_donor` just if no row has that id, and otherwise only as busy. A parsed rename that's refused leaves the draft and its validation as they were. The refusals that come from parsing it are only tested.
 
 Where the proofs stop:
 - They start from a parsed request, and end before a reply is turned into text. That each command asks for the right period and version, and hands on what it gets unchanged, is only tested.
@@ -135,6 +150,6 @@ Only tested:
 - How much of the quota an amendment and its restatements use, that their receipts have different ids, and that a refused rulebook ends the server with 2.
 - That newly sent text needs a letter or digit, and that filed text with neither still opens.
 - Checking tokens, parsing, which schedule a request replaces, the order and numbering of findings, that none is listed twice, and the text of replies, including which donors `TOTALS` lists and marks.
-- The largest allowed report, and restating a year of them, through the built server.
+- The largest allowed report, renaming its donors, and restating a year of them, through the built server.
 
-The findings, totals, disagreements and restatements are also compared with a slow model, over random runs of filings and amendments.
+The findings, totals, disagreements and restatements are also compared with a slow model, over random runs of filings, amendments and renames.
