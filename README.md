@@ -130,16 +130,20 @@ Proved:
 - **Disagreements (5).** The list that comes with a receipt has each later report that disagrees, once and in order, with just its `WAS` and `NOW` findings, and has no other. With restating on, that list comes with the validation instead. `AUDIT`'s list is the same for all the reports.
 - **Filings (6).** What's stored is the validated report, with its findings, its explanations and the receipt that's returned. A receipt is given only after the store has reported the change as saved. No change alters or removes a filing, which is also checked on every save. Nor does any change the name or dates of a period that has a filing. A well-formed rulebook is refused exactly when it would change such a period or, once anything is filed, the election's name, the threshold or the limit.
 - **Committees (7).** A session is opened for the committee whose token was accepted, and reads and files only under that name. The history, the filing or the receipts that it gets are that committee's own.
-- **Busy (8).** A parsed request that gets `ERR busy` leaves the draft and its validation as they were. When it gets that answer is only tested.
-- **Explanations (9).** An amendment starts with an explanation for just the warnings that were explained in the filing, and each is one that was filed with that warning. After that, `EXPLAIN` changes only the one that it names, a validation drops only those whose warnings have gone, and a rename moves only those of the draft's own warnings about that donor. Each of those goes to the same warning about the new id, or is dropped if that has one already. No other edit touches them.
-- **Restating (10).** With restating on, a validation restates each later report that would disagree, once and in order, and no other. Each has the next version number, the cash that's carried in, and just the findings that are due. Unless the draft is superseded or the server is busy, it's refused just if the draft's closing balance, or a restatement's opening or closing one, is out of range. Once they're filed, no later report disagrees, and none has other rows, given that the validation was against the latest filings.
-- **Filing restatements (11).** Each is stored as it was validated, with its returned receipt, which has the amendment's signer and time. Nothing else is stored, and a refused draft stores nothing.
-- **Explanations in restatements (12).** A restatement's warning has what the draft holds for that warning in that period, or else what was filed with it there, or else nothing. Which warning a number stands for is only tested, after a rename too.
-- **Renaming (13, 14).** A rename puts the new id wherever a row had the old one, counts those rows, and changes nothing else in the report, not even the rows' order. No row is left with the old id. An open draft refuses it with `ERR unknown_donor` just if no row has that id, and otherwise only as busy. A parsed rename that's refused leaves the draft and its validation as they were. The refusals that come from parsing it are only tested.
+- **Busy (8).** A request that gets `ERR busy` leaves the draft and its validation as they were. When it gets that answer is only tested, so no proof here says that a validation or a rename won't be refused as busy.
+- **Explanations (9).** An amendment starts with just the explanations that were filed, each with its own warning. Only three things change a draft's explanations:
+  - `EXPLAIN` sets one warning's, and no other's.
+  - A validation drops those whose warnings have gone.
+  - A rename moves those of the draft's own warnings about that donor to the same warnings about the new id. If the new id has one already, the old id's is dropped.
+- **Restating (10).** With restating on, a validation restates each later report that would disagree, once and in order, and no other. Each has the next version number, the cash that's carried in, and just the findings that are due. The validation is refused if the draft's closing balance, or a restatement's opening or closing one, is out of range. Otherwise it's refused only if another session has filed for that period, or as busy. Once they're filed, no later report disagrees, and no later report's rows have changed. That last proof assumes that the validation saw the latest filings, which is what the check under Attesting is for.
+- **Filing restatements (11).** Each is stored as it was validated, with its returned receipt, which has the amendment's signer and time. Nothing else is stored, and a refused draft stores nothing. But `ERR unconfirmed` isn't such a refusal: the reports may have been saved.
+- **Explanations in restatements (12).** A restatement's warning has the explanation that you gave it in this draft, or else the one filed with that warning in that period, or else none.
+- **Renaming (13, 14).** A rename puts the new id wherever a row had the old one, counts those rows, and changes nothing else in the report, not even the rows' order. No row of the draft is left with the old id. With a draft open, it gets `ERR unknown_donor` exactly when no row has that id, and can otherwise be refused only as busy. A refused rename leaves the draft and its validation as they were.
 
 Where the proofs stop:
-- They start from a parsed request, and end before a reply is turned into text. That each command asks for the right period and version, and hands on what it gets unchanged, is only tested.
-- They take the store's and the token check's word for what those do, and say nothing of a request that panics.
+- They start from a request that has been read and parsed, and end before a reply is turned into text. So a refusal that comes sooner, such as `ERR bad_arguments`, `ERR bad_donor` or `ERR busy` partway through a schedule, is only tested. So is that each command calls the proved code with the right period, version or ids, and hands on what it gets unchanged.
+- Which warning the number in `EXPLAIN` stands for is only tested, in any report and after a rename too. So rules 9 and 12 rest on tests for an explanation reaching the warning that you meant.
+- They take the store's and the token check's word for what those do, and say nothing of a request that panics or runs out of memory.
 - Picking the latest versions relies on the stored periods and versions having no gaps. That's proved of an empty store and kept by every change, but a data folder isn't checked for it when it's opened.
 - Keeping to one committee is proved for the four calls that a session makes today: `State.history`, `filing`, `receipts` and `file`. A new one needs its own line in `Session.respond`.
 
