@@ -1408,6 +1408,45 @@ test "a restatement keeps its ids, and its explanations stay with the warnings t
   })
 }
 
+test "a rename says which of the committee's other reports still have the old id" {
+  with_server(() => {
+    log_in("b", "boyd")
+    enter("b", ["REPORT Q1 0", gifts_of(["2026-01-15,gil,1", "2026-01-16,gil,1"])])
+    enter("b", ["VALIDATE", "ATTEST 2 Kim"])
+
+    log_in("a")
+    enter("a", [
+      "REPORT Q1 0",
+      gifts_of(["2026-01-15,gil,150"]),
+      "VALIDATE",
+      "ATTEST 150 Pat",
+      "REPORT Q2 150",
+      gifts_of(["2026-04-15,gil,100"]),
+      schedule("refunds", ["2026-05-01,gil,10"]),
+      schedule("disclosures", ["gil,Gil Ray,1 Main St,nurse"]),
+      "VALIDATE",
+      "ATTEST 240 Pat",
+      "REPORT Q3 240",
+      gifts_of(["2026-07-15,gilda,5"]),
+      schedule("spending", ["2026-08-01,gil,5,gil"]),
+      "VALIDATE",
+      "ATTEST 240 Pat",
+    ])
+    second = send("a", "SHOW Q2")
+    enter("a", ["REPORT Q4 240", gifts_of(["2026-10-15,gil,20"])])
+    expect send("a", "RENAME GIL gill") == "REMAINS Q1 rows=1\nREMAINS Q2 rows=3\nOK renamed rows=1"
+
+    for restating in ["on", "off"] {
+      enter("a", ["DISCARD", "AMEND Q1", "RESTATE {restating}"])
+      expect send("a", "RENAME gil gill") == "REMAINS Q2 rows=3\nOK renamed rows=1"
+    }
+
+    enter("a", ["VALIDATE", "ATTEST 150 Lou", "AMEND Q2"])
+    expect send("a", "RENAME gil gill") == "OK renamed rows=3"
+    expect send("a", "SHOW Q2") == second
+  })
+}
+
 fn expect_refused(connection: Str, requests: [Str], why: Refusal) {
   for request in requests {
     expect send(connection, request) == "ERR {why.name} {why.message}"
