@@ -1447,6 +1447,70 @@ test "a rename says which of the committee's other reports still have the old id
   })
 }
 
+type Quarter = Int where 0 <= it < 4
+
+// How many rows of each schedule name Gil. A report also has a gift from Gilda, and pays it to Gil.
+data Mentions { quarter: Quarter, gifts: RowCount, refunds: RowCount, disclosures: RowCount }
+type Filings = List<Mentions> where it.size <= 6
+
+fn Mentions.cash(self) -> Int { @gifts - @refunds }
+
+// Opens that quarter's report, or else the next one that's due. `filed` has the latest versions.
+fn open_quarter(connection: Str, wanted: Quarter, filed: [Mentions]) -> Size {
+  quarter = min(wanted, filed.size)
+  enter(connection, [
+    if quarter < filed.size { "AMEND Q{quarter + 1}" } else { "REPORT Q{quarter + 1} 0" },
+    "OPENING {100 + filed[..quarter].sum(each => each.cash())}",
+  ])
+  quarter
+}
+
+fn file_mentions(connection: Str, all: [Mentions], edit filed: List<Mentions>) {
+  for each in all {
+    quarter = open_quarter(connection, each.quarter, filed)
+    day = sample_rulebook().periods[quarter].start
+    enter(connection, [
+      "SCHEDULE contributions\n{"{day},gil,1\n".repeat(each.gifts)}{day},gilda,1\nEND",
+      "SCHEDULE refunds\n{"{day},gil,1\n".repeat(each.refunds)}END",
+      "SCHEDULE spending\n{day},gil,1,gil\nEND",
+      "SCHEDULE disclosures\n{"gil,Gil Ray,1 Main St,nurse\n".repeat(each.disclosures)}END",
+      "VALIDATE",
+    ])
+    net = filed[..quarter].sum(earlier => earlier.cash()) + each.cash()
+    if net < 0 and each.refunds > 0 {
+      enter(connection, ["DISCARD"])  // It refunds more than he gave.
+      continue
+    }
+
+    enter(connection, ["ATTEST {100 + net} Pat"])
+    if quarter < filed.size { filed[quarter] = each } else { filed.push(each) }
+  }
+}
+
+test "whatever is filed, and when, a rename lists just the other reports with the old id" (
+  before: Filings,
+  meanwhile: Filings,
+  edited: Quarter,
+) {
+  with_server(() => {
+    var filed = List<Mentions>()
+    for name in ["a", "b"] { log_in(name) }
+    file_mentions("a", before, edit filed)
+    own = open_quarter("a", edited, filed)
+    enter("a", ["SCHEDULE refunds\nEND", "SCHEDULE disclosures\nEND"])
+    enter("a", [gifts_of(["2026-01-15,gil,1"])])
+    file_mentions("b", meanwhile, edit filed)
+
+    var expected = ""
+    for quarter, each in filed {
+      rows = each.gifts + each.refunds + each.disclosures
+      if quarter != own and rows > 0 { expected.add("REMAINS Q{quarter + 1} rows={rows}\n") }
+    }
+
+    expect send("a", "RENAME gil gilda") == "{expected}OK renamed rows=1"
+  })
+}
+
 fn expect_refused(connection: Str, requests: [Str], why: Refusal) {
   for request in requests {
     expect send(connection, request) == "ERR {why.name} {why.message}"
