@@ -58,7 +58,7 @@ Requests are lines of UTF-8. A reply is any number of lines and then `OK …`, o
 | `AMEND period` | Opens a draft that's a copy of that period's latest version. |
 | `SCHEDULE kind`, rows, `END` | Replaces one of the draft's schedules. One bad row refuses them all. |
 | `OPENING balance` | Changes the draft's opening balance. |
-| `RENAME old new` | Changes a donor's id in the draft's rows, and answers `OK renamed rows=n` with how many changed. |
+| `RENAME old new` | Changes a donor's id in the draft's rows, lists the other reports that still have it, and answers `OK renamed rows=n` with how many changed. |
 | `RESTATE on`, `RESTATE off` | Says whether the open amendment restates the later reports. It starts off. |
 | `VALIDATE` | Lists the findings, and says `ready` or `not_ready`. If the closing balance is outside a balance's range, it gets `ERR closing_out_of_range`, and the draft stays open and unvalidated. |
 | `EXPLAIN n text` | Answers warning n of the last validation. |
@@ -100,6 +100,12 @@ A filed report *disagrees* if validating it now wouldn't find just what was foun
 ## Correcting a donor's id
 `RENAME ann-le ann-lee` changes that id in every row of the open draft's contributions, refunds and disclosures, in an original or an amendment. Only whole ids match, ignoring case, and payees, names and other texts stay as they are. The new id may be in use already, which joins two spellings of one person. No row is merged, dropped or moved. Other periods' rows keep their ids, even if they're restated.
 
+So the reply has a line for each other period, earlier or later, whose latest version still has the old id. They come in period order, and count the same three schedules. Amend each and rename there too, or the donor counts as two people.
+
+    REMAINS Q1 rows=1
+    REMAINS Q2 rows=3
+    OK renamed rows=1
+
 What you wrote for the draft's own warnings about that donor follows them to the new id, unless you've explained the same warning for the new id too. What you wrote for a restatement stays with the id in that period's rows. As ever, a validation that no longer finds a warning, with that amount, drops its explanation.
 
 A rename is refused with the first of these that applies, which leaves the draft and its validation as they were:
@@ -139,6 +145,7 @@ Proved:
 - **Filing restatements (11).** Each is stored as it was validated, with its returned receipt, which has the amendment's signer and time. Nothing else is stored, and a refused draft stores nothing. But `ERR unconfirmed` isn't such a refusal: the reports may have been saved.
 - **Explanations in restatements (12).** A restatement's warning has the explanation that you gave it in this draft, or else the one filed with that warning in that period, or else none.
 - **Renaming (13, 14).** A rename puts the new id wherever a row had the old one, counts those rows, and changes nothing else in the report, not even the rows' order. No row of the draft is left with the old id. With a draft open, it gets `ERR unknown_donor` exactly when no row has that id, and can otherwise be refused only as busy. A refused rename leaves the draft and its validation as they were.
+- **Where the old id remains (15).** The list that comes with a rename has each other period whose latest version has the old id, once and in order, with how many of its rows do, and has no other.
 
 Where the proofs stop:
 - They start from a request that has been read and parsed, and end before a reply is turned into text. So a refusal that comes sooner, such as `ERR bad_arguments`, `ERR bad_donor` or `ERR busy` partway through a schedule, is only tested. So is that each command calls the proved code with the right period, version or ids, and hands on what it gets unchanged.

@@ -1,4 +1,5 @@
 // What one committee has on file.
+import tasks
 import ./finding { Explanation, Explanations, Remark, Subject }
 import ./report { DonorId, Label, Report }
 import ./totals { cents_of, Totals }
@@ -63,6 +64,35 @@ pub spec fn History.following(self, period: Size) -> [Frozen<Filing>] {
 
 pub fn History.after(self, period: Size) -> List<Frozen<Filing>> {
   copy @current[min(period + 1, @current.size)..]
+}
+
+// How many rows of a period's latest version have a donor's id.
+pub data Mention { period: Size, rows: Int }
+
+pub fn History.mentions_outside(self, edited: Size, donor: DonorId) -> List<Mention> {
+  // It has every other report with that id and no more, once each and in order.
+  claim every period, filed in @current {
+    result.any(each => each.period == period)
+      == (period != edited and filed.report.ids().has(donor))
+  }
+
+  claim every at in 1..result.size { result[at - 1].period < result[at].period }
+  claim every each in result {
+    @current.get(each.period) is some(filed)
+      and each.rows == filed.report.ids().count(id => id == donor)
+  }
+
+  var found = List<Mention>()
+  for period, filed in @current {
+    if period == edited { continue }
+    rows = filed.report.count_rows_of(donor)
+    if rows > 0 { found.push(Mention { period, rows }) }
+
+    // There may be millions of rows, and other sessions mustn't have to wait for them all.
+    _ = tasks.yield_now()
+  }
+
+  found
 }
 
 pub fn History.totals_before(self, period: Size) -> Totals {

@@ -1551,6 +1551,7 @@ fn probe(committee: Str) -> List<Text> {
     + attest
     + ["AMEND Q2", "REPORT Q2 110"]
     + attest
+    + ["AMEND Q1", "RENAME ann anne", "DISCARD"]
     + ["AMEND Q1", "DRAFT", "OPENING 9", "VALIDATE", "ATTEST 109 Lou"]
     + reads
     + ["AMEND Q1", "RESTATE on", "VALIDATE", "ATTEST 109 Lou"]

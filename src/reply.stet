@@ -3,7 +3,7 @@ import tasks
 import ./audit { Disagreement }
 import ./draft { Draft, Validation }
 import ./finding { Finding, Remark }
-import ./history { Filing, Receipt }
+import ./history { Filing, Mention, Receipt }
 import ./report { Report, ScheduleKind }
 import ./rows
 import ./rulebook { Rulebook }
@@ -52,6 +52,13 @@ fn schedule_lines(kind: ScheduleKind, take written: List<Text>) -> List<Text> {
   written.insert(0, "SCHEDULE {kind.name}")
   written.push("END")
   written
+}
+
+pub fn renamed(book: Rulebook, rows: Int, remaining: [Mention]) -> Reply {
+  Reply {
+    lines: remaining.map(each => "REMAINS {book.periods[each.period].name} rows={each.rows}"),
+    summary: "renamed rows={rows}",
+  }
 }
 
 pub fn validation(book: Rulebook, checked: Validation, of: Report) -> Reply {

@@ -162,9 +162,23 @@ fn Session.begin_amendment(edit self, period: Size) -> Reply {
 }
 
 fn Session.rename(edit self, from: DonorId, to: DonorId) -> Reply {
+  // Every rename is answered with where the old id remains, in what's on file now.
+  claim if succeeds { last reply.renamed returned answer and answer == result }
+  claim before reply.renamed(_, _, remaining) {
+    last History.mentions_outside returned found and remaining == found
+  }
+
+  claim before History.mentions_outside(filed, edited, donor) {
+    donor == from
+      and edited == old @open?.period
+      and last State.history returned stored
+      and identical(filed, stored)
+  }
+
   edit open = @open else fail Refusal.no_draft
   rows = open.rename(from, to, edit @large_work)
-  Reply { summary: "renamed rows={rows}" }
+  period = open.period
+  reply.renamed(@book, rows, @history().mentions_outside(period, from))
 }
 
 fn Session.validate(edit self) -> Reply {
