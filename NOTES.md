@@ -51,4 +51,4 @@ Each has the answer that the program gives today.
 - Commands and schedule names ignore case, and period names don't.
 - Another election needs another data folder.
 - A line has at most 2,048 bytes, a schedule 20,000 rows, a donor's id 64 characters, a name, address, occupation or purpose 200 bytes, and an explanation 500. An amount is at most 1,000,000,000.00, an opening or closing balance is within ten million times that, and a rulebook has at most 120 periods.
-- A committee can't amend again once its amendments hold 2,000,000 rows and findings, with each amendment counting as at least 100, and as at least one for every 100 bytes of its text. Originals don't count. Restatements do, and if filing them one at a time would be refused for any, nothing is filed.
+- A committee can't amend again once its amendments hold as many rows and findings as the quota, with each amendment counting as at least 100, and as at least one for every 100 bytes of its text. Originals don't count. Restatements do, and if filing them one at a time would be refused for any, nothing is filed.

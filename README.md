@@ -9,6 +9,8 @@ A TCP server where campaign treasurers file their finance reports. It checks eac
 
 demo/rulebook.json shows a rulebook: one election's periods, its disclosure threshold and its contribution limit. Periods after the last one that any committee has filed may be changed, renamed, removed or added, with a restart. Once anything is filed, the rest of the rulebook is fixed, and with a change to it the server exits with 2 and saves nothing.
 
+`--quota m` sets how many rows and findings each committee's amendments may hold, for that run. It's 2,000,000 by default, and anything but a whole number from 0 to 1,000,000,000 makes the server exit with 2. Lowering it removes nothing, and originals have no quota. **A higher quota needs more memory,** since all that's filed is kept there.
+
 In another bash shell, play the demo, which files two quarters and then amends the first:
 
     (cat demo/session.txt >&3; cat <&3) 3<>/dev/tcp/127.0.0.1/7400
@@ -43,7 +45,7 @@ Requests that are sent ahead of their replies are shared in the same way. The se
 
 Allow 1 GB for each committee. Memory for what's on file, and for checking a long history, is the operator's to provide as well, at twice what they take, since the server begins to run short at about half of its limit. Originals have no quota, since a committee has to file them. The largest report takes about 70 MB on file, and amending the first of 120 periods with 20,000 donors each has taken 5.5 GB. A server that's short of memory refuses filings and resets connections, whoever used it.
 
-The memory for restating a long history is the operator's to provide in the same way, with the explanations that are written for it. Five of the largest reports, which is all that the quota allows, were filed together in 2 GB. But a validation isn't bounded by the quota. One took 2.3 GB, beyond what was on file, to restate 29 of the largest reports, and another 2.7 GB for 119 months of 20,000 donors with three new findings each.
+The memory for restating a long history is the operator's to provide in the same way, with the explanations that are written for it. Five of the largest reports, which is all that the default quota allows, were filed together in 2 GB. But a validation isn't bounded by the quota. One took 2.3 GB, beyond what was on file, to restate 29 of the largest reports, and another 2.7 GB for 119 months of 20,000 donors with three new findings each.
 
 A committee can have eight sessions open. Eight dead connections keep it out until one times out, which takes up to 30 minutes.
 

@@ -1,4 +1,4 @@
-// filing-desk --listen HOST:PORT --rulebook FILE [--data DIR]
+// filing-desk --listen HOST:PORT --rulebook FILE [--data DIR] [--quota LINES]
 //
 // Receives campaign finance reports over TCP. README.md describes the protocol. The variable TOKENS
 // lists the committees, as in `name:token,name:token`.
@@ -12,13 +12,14 @@ import server/listener
 import server/rules
 import server/saved_state
 import ./rulebook { Rulebook }
-import ./state { database }
+import ./state { database, default_quota, Quota }
 import ./talk
 
 data Options is cli.Cli {
-  listen: net.Address,  // where treasurers connect
-  rulebook: cli.File,   // the election's rules, in JSON
-  data: cli.File?,      // the folder that holds the filings (data by default)
+  listen: net.Address,           // where treasurers connect
+  rulebook: cli.File,            // the election's rules, in JSON
+  data: cli.File?,               // the folder that holds the filings (data by default)
+  quota: Quota = default_quota,  // how many rows and findings each committee's amendments may hold
 }
 
 // An amendment and its restatements are saved as one change, which the quota keeps in bounds.
@@ -36,7 +37,7 @@ fn main() {
   data: Path = options.data?.path() else "data"
   with saved_state.Store = database.open_in(data, store_options) {
     adopt(supplied)
-    database.upkeep().run(() => serve(options.listen, tokens))
+    database.upkeep().run(() => serve(options.listen, tokens, options.quota))
   }
 }
 
@@ -51,13 +52,13 @@ fn adopt(supplied: Rulebook) {
   }
 }
 
-fn serve(address: net.Address, tokens: config.Tokens) {
+fn serve(address: net.Address, tokens: config.Tokens, quota: Quota) {
   has_listened = listener.serve(
     address.host,
     address.port,
     talk.options,
     port => Console.line("listening on {address.line_with_port(port)}"),
-    connection => talk.handle_connection(edit connection, tokens),
+    connection => talk.handle_connection(edit connection, tokens, quota),
     talk.send_goodbye,
   )
   if not has_listened { tasks.quit(1) }

@@ -1534,6 +1534,41 @@ test "a rename gets the first refusal that applies, and leaves the validation in
   })
 }
 
+// ## The quota
+
+const usual_arguments = "--listen 127.0.0.1:8090 --rulebook rules.json"
+
+fn restart_with_arguments(more: Str) {
+  start("{usual_arguments} {more}".words().map(word => copy word))
+}
+
+test "the operator sets the quota for one run, and lowering it removes nothing" {
+  with_server(() => {
+    restart_with_arguments("--quota 100")
+    file_first("a")
+    enter("a", ["AMEND Q1", "VALIDATE", "ATTEST 250 Pat", "AMEND Q1", "VALIDATE"])
+    expect_refused("a", ["ATTEST 250 Pat"], :over_quota)
+
+    restart_with_arguments(each("--quota 101", "--quota 1000000000", ""))
+    log_in("b")
+    enter("b", ["AMEND Q1", "VALIDATE", "ATTEST 250 Pat"])
+
+    restart_with_arguments("--quota 0")
+    log_in("c")
+    expect send("c", "RECEIPTS").ends_with("OK filings=3")
+    enter("c", ["REPORT Q2 250", "VALIDATE", "ATTEST 250 Pat"])
+  })
+}
+
+test "a quota has to be a whole number from 0 to 1,000,000,000" {
+  with_server(() => {
+    send_sigterm()
+    for quota in ["-1", "lots", "1000000001", "1.5", "1e3", "2,000", "''", "", "9".repeat(30)] {
+      expect run_command("{usual_arguments} --quota {quota}").exit_code == 2
+    }
+  })
+}
+
 // ## Keeping committees apart
 
 const reads: List<Text> = [

@@ -13,18 +13,31 @@ import ./refusal { Refusal }
 import ./reply { Reply }
 import ./report { DonorId }
 import ./rulebook { Rulebook }
-import ./state { Acceptance, Attestation, database, State }
+import ./state { Acceptance, Attestation, database, Quota, State }
 import ./totals { Totals }
 import ./turn { Turn }
 
 // No request names a committee, so a session can only reach its own.
-pub unique type Session { committee: Text, book: Rulebook, large_work: Turn, open: Draft? = none }
-  claim every method except [draft] { @committee == old @committee and @book == old @book }
+pub unique type Session {
+  committee: Text,
+  book: Rulebook,
+  quota: Quota,
+  large_work: Turn,
+  open: Draft? = none,
+}
+  claim every method except [draft] {
+    @committee == old @committee and @book == old @book and @quota == old @quota
+  }
 
-pub fn Session.new(committee: Str) -> Session {
+pub fn Session.new(committee: Str, quota: Quota) -> Session {
   claim result.committee == committee
 
-  Session { committee, book: database.state().rulebook(), large_work: Turn(committee, :large_work) }
+  Session {
+    committee,
+    book: database.state().rulebook(),
+    quota,
+    large_work: Turn(committee, :large_work),
+  }
 }
 
 pub fn Session.respond(edit self, take request: Request) -> Reply {
@@ -35,7 +48,7 @@ pub fn Session.respond(edit self, take request: Request) -> Reply {
   claim before State.history(_, committee) { committee == own }
   claim before State.filing(_, committee, _, _) { committee == own }
   claim before State.receipts(_, committee) { committee == own }
-  claim before State.file(_, committee, _, _, _, _) { committee == own }
+  claim before State.file(_, committee, _, _, _, _, _) { committee == own }
 
   // A draft is validated against the history that has just been read.
   claim before Draft.validate(_, book, filed) {
@@ -192,7 +205,7 @@ fn Session.attest(edit self, attestation: Attestation) -> Reply {
   ready = @draft()
   accepted = database.change(rules.no_caller(), (state, tx) => {
     ids = List.filled_by(ready.filing_count(), _ => tx.new_id())
-    state.file(@committee, ready, attestation, ids, tx.now)
+    state.file(@committee, ready, attestation, ids, tx.now, @quota)
   }) catch error.Error(failure) {
     Log.line("can't save a filing: {failure}")
     fail if failure.had_no_effect() { Refusal.not_saved } else { Refusal.unconfirmed }

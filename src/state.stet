@@ -13,8 +13,11 @@ import ./report { Label, Report }
 import ./restatement { has_same_rows, Restatement }
 import ./rulebook { Rulebook }
 
-// Nothing is ever removed, so without a quota one committee could fill the store by amending.
-const max_amended_lines = 2_000_000
+// The lines that a committee's amendments may hold. Nothing is ever removed, so without a quota one
+// committee could fill the store by amending.
+pub type Quota = Int where 0 <= it <= 1_000_000_000
+
+pub const default_quota: Quota = 2_000_000
 const min_lines_per_filing = 100
 const text_per_line = 100  // Bytes. An ordinary row has fewer, and the longest has 664.
 
@@ -128,6 +131,7 @@ pub fn State.file(
   by: Attestation,
   ids: [Text],
   now: Moment,
+  quota: Quota,
 ) -> Acceptance {
   spec key = (committee, ready.period, ready.version)
   spec restating = ready.restatements()
@@ -196,16 +200,15 @@ pub fn State.file(
     succeeds
       or (ready.version > 1
         and fails :over_quota
-        and (old self).amended_lines(committee) + lines_before_last(ready) >= max_amended_lines
-        and (restating.size > 0 or (old self).amended_lines(committee) >= max_amended_lines))
+        and (old self).amended_lines(committee) + lines_before_last(ready) >= quota
+        and (restating.size > 0 or (old self).amended_lines(committee) >= quota))
   }
 
   validation = ready.clearance(@revision(committee), by.closing)
   restatements = ready.restatements()
   @check_next(committee, ready.period, ready.version)
   for each in restatements { @check_next(committee, each.period(), each.version) }
-  if ready.version > 1
-      and @amended_lines(committee) + lines_before_last(ready) >= max_amended_lines {
+  if ready.version > 1 and @amended_lines(committee) + lines_before_last(ready) >= quota {
     fail Refusal.over_quota
   }
 

@@ -158,6 +158,7 @@ fn explain_and_file(edit desk: State, committee: Str, take open: Draft, why: Tex
     Attestation { closing: open.report.closing(), signer: "Pat" },
     List.filled_by(open.filing_count(), at => "id-{at}"),
     Moment.epoch(),
+    default_quota,
   )
 }
 
@@ -448,7 +449,14 @@ test "a draft can't leave a gap in the periods or the versions, whatever it was 
     History { ..elsewhere, revision: 2 },
     edit large_work,
   )
-  expect desk.file("ames", third_version, by, ["id"], Moment.epoch()) fails :superseded
+  expect desk.file(
+    "ames",
+    third_version,
+    by,
+    ["id"],
+    Moment.epoch(),
+    default_quota,
+  ) fails :superseded
 
   var third_period = Draft(2, 0)
   _ = third_period.validate(
@@ -456,7 +464,14 @@ test "a draft can't leave a gap in the periods or the versions, whatever it was 
     History { ..elsewhere, revision: 0 },
     edit large_work,
   )
-  expect desk.file("boyd", third_period, by, ["id"], Moment.epoch()) fails :earlier_missing
+  expect desk.file(
+    "boyd",
+    third_period,
+    by,
+    ["id"],
+    Moment.epoch(),
+    default_quota,
+  ) fails :earlier_missing
 }
 
 test "restatements are over the quota just if one of them would be when filed in turn" {

@@ -11,6 +11,7 @@ import ./refusal { Refusal }
 import ./reply { Reply }
 import ./rows { BadRow }
 import ./session { Session }
+import ./state { Quota }
 import ./turn { Turn }
 
 const max_line_size = 2_048
@@ -32,9 +33,13 @@ pub const options: listener.Options = listener.Options {
   shutdown_timeout: 4s,
 }
 
-pub fn handle_connection(edit connection: listener.Connection, tokens: config.Tokens) {
+pub fn handle_connection(
+  edit connection: listener.Connection,
+  tokens: config.Tokens,
+  quota: Quota,
+) {
   // A session is always that of the committee whose token was accepted on this connection.
-  claim before Session.new(name) {
+  claim before Session.new(name, _) {
     last auth_throttle.verify_token_text returned :valid(owner) and owner == name
   }
 
@@ -42,14 +47,15 @@ pub fn handle_connection(edit connection: listener.Connection, tokens: config.To
   claim never uses listener.Connection.send except [listener.Connection.send_while_reading]
 
   committee = log_in(edit connection, tokens) else return
-  served = slots.try_run(sessions_per_committee, committee, () => serve(edit connection, committee))
+  served =
+    slots.try_run(sessions_per_committee, committee, () => serve(edit connection, committee, quota))
   if served is none {
     dismiss(edit connection, "the committee has too many sessions open")
   }
 }
 
-fn serve(edit connection: listener.Connection, committee: Str) {
-  var session = Session(committee), reading_ahead = Turn(committee, :reading_ahead)
+fn serve(edit connection: listener.Connection, committee: Str, quota: Quota) {
+  var session = Session(committee, quota), reading_ahead = Turn(committee, :reading_ahead)
   send(edit connection, edit reading_ahead, "OK {committee}\n")
   loop {
     session.release_room()
