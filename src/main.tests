@@ -1542,6 +1542,23 @@ fn restart_with_arguments(more: Str) {
   start("{usual_arguments} {more}".words().map(word => copy word))
 }
 
+test "QUOTA counts the committee's filed amendments, and no original or draft" {
+  with_server(() => {
+    file_first("a")
+    enter("a", ["AMEND Q1", "VALIDATE"])
+    expect send("a", "quota") == "OK used=0 quota=2000000"
+    expect_refused("a", ["QUOTA Q1"], :bad_arguments)
+    enter("a", ["ATTEST 250 Pat"])
+    expect send("a", "QUOTA") == "OK used=100 quota=2000000"
+
+    enter("a", ["AMEND Q1", "SCHEDULE contributions\n{"2026-01-05,ann,1\n".repeat(150)}END"])
+    enter("a", ["VALIDATE", "ATTEST 250 Pat"])
+    restart_with_arguments("--quota 7")
+    log_in("b")
+    expect send("b", "QUOTA") == "OK used=250 quota=7"
+  })
+}
+
 test "the operator sets the quota for one run, and lowering it removes nothing" {
   with_server(() => {
     restart_with_arguments("--quota 100")
@@ -1573,6 +1590,7 @@ test "a quota has to be a whole number from 0 to 1,000,000,000" {
 
 const reads: List<Text> = [
   "RECEIPTS", "TOTALS", "AUDIT", "SHOW Q1", "SHOW Q1 1", "SHOW Q1 2", "SHOW Q2", "SHOW Q3", "DRAFT",
+  "QUOTA",
 ]
 
 // Tries every command that touches the filings, before and after it has some of its own. Returns

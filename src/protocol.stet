@@ -25,6 +25,7 @@ pub type Request =
   | show(period: Text, version: Int?)
   | totals
   | audit
+  | quota
   | quit
 
 // Returns the token, if the line is a LOGIN.
@@ -87,6 +88,7 @@ pub fn parse(line: [u8], row_lines: [List<u8>]) -> Request {
     }
     "TOTALS" => alone(:totals, rest)
     "AUDIT" => alone(:audit, rest)
+    "QUOTA" => alone(:quota, rest)
     "QUIT" => alone(:quit, rest)
     else => fail Refusal.unknown_command
   }

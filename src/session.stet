@@ -48,6 +48,7 @@ pub fn Session.respond(edit self, take request: Request) -> Reply {
   claim before State.history(_, committee) { committee == own }
   claim before State.filing(_, committee, _, _) { committee == own }
   claim before State.receipts(_, committee) { committee == own }
+  claim before State.amended_lines(_, committee) { committee == own }
   claim before State.file(_, committee, _, _, _, _, _) { committee == own }
 
   // A draft is validated against the history that has just been read.
@@ -110,6 +111,7 @@ pub fn Session.respond(edit self, take request: Request) -> Reply {
     }
     :totals => @admit(survey(@book, @history(), totals_reply))
     :audit => @admit(survey(@book, @history(), audit_reply))
+    :quota => Reply { summary: "used={database.state().amended_lines(@committee)} quota={@quota}" }
     :quit => Reply { summary: "goodbye, {@committee}" }
   }
 }

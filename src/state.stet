@@ -370,7 +370,7 @@ fn State.versions(self, committee: Str, period: Int) -> Int {
   @filings.count_under((committee, period))
 }
 
-fn State.amended_lines(self, committee: Str) -> Int {
+pub fn State.amended_lines(self, committee: Str) -> Int {
   amendments = @filings.all().under(committee).values().filter(filed => filed.receipt.version > 1)
   amendments.sum(filed => quota_lines(filed.report, filed.remarks))
 }
