@@ -1577,6 +1577,55 @@ test "the operator sets the quota for one run, and lowering it removes nothing" 
   })
 }
 
+test "VALIDATE says when the quota would refuse a draft, and the operator can then raise it" {
+  with_server(() => {
+    restart_with_arguments("--quota 200")
+    log_in("a")
+    for period in ["Q1", "Q2"] {
+      enter("a", ["REPORT {period} 0", "VALIDATE", "ATTEST 0 Pat"])
+    }
+
+    expect send("a", "QUOTA") == "OK used=0 quota=200"
+    enter("a", ["AMEND Q1", "OPENING 5", "VALIDATE", "ATTEST 5 Pat"])
+    expect send("a", "QUOTA") == "OK used=100 quota=200"
+    log_in("other", "boyd")
+    expect send("other", "QUOTA") == "OK used=0 quota=200"
+
+    enter("a", ["AMEND Q1", "OPENING 6", "RESTATE on"])
+    expect send("a", "VALIDATE") == """
+      DISAGREES Q2 version=1
+      NOW Q2 wrong_opening stated=0.00 carried=6.00
+      RESTATED Q2 version=2 opening=6.00 closing=6.00
+      OK over_quota errors=0 unexplained=0 closing=6.00 restated=1
+      """
+    expect_refused("a", ["ATTEST 6.00 Lou"], :over_quota)
+    enter("a", ["RESTATE off"])
+    expect send("a", "VALIDATE") == "OK ready errors=0 unexplained=0 closing=6.00"
+    enter("a", ["ATTEST 6.00 Lou", "AMEND Q2"])
+    expect send("a", "VALIDATE").ends_with("\nOK over_quota errors=1 unexplained=0 closing=0.00")
+    expect_refused("a", ["ATTEST 0.00 Lou"], :has_errors)
+
+    restart_with_arguments("--quota 201")
+    log_in("b")
+    enter("b", ["AMEND Q2", "OPENING 6"])
+    expect send("b", "VALIDATE") == "OK ready errors=0 unexplained=0 closing=6.00"
+    enter("b", ["ATTEST 6 Lou"])
+    expect send("b", "QUOTA") == "OK used=300 quota=201"
+    expect send("b", "AUDIT") == "OK disagreeing=0"
+
+    restart_with_arguments("--quota 0")
+    log_in("c")
+    expect send("c", "RECEIPTS").ends_with("OK filings=5")
+    enter("c", ["REPORT Q3 6"])
+    expect send("c", "VALIDATE") == "OK ready errors=0 unexplained=0 closing=6.00"
+    enter("c", ["ATTEST 6 Lou"])
+
+    restart_with_arguments("")
+    log_in("d")
+    expect send("d", "QUOTA") == "OK used=300 quota=2000000"
+  })
+}
+
 test "a quota has to be a whole number from 0 to 1,000,000,000" {
   with_server(() => {
     send_sigterm()
