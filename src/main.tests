@@ -1626,6 +1626,60 @@ test "VALIDATE says when the quota would refuse a draft, and the operator can th
   })
 }
 
+// Sizes are in steps of 50 lines, so that what's used often lands just on the quota.
+type Fifties = Int where 0 <= it <= 3
+type Room = Int where 0 <= it <= 16
+data Attempt { quarter: Quarter, rows: Fifties, opening: Dollars, restates: Bool }
+type Attempts = List<Attempt> where it.size <= 6
+
+test "ATTEST files whatever VALIDATE calls ready, and only the quota makes it say over_quota" (
+  room: Room,
+  has_one_more: Bool,
+  attempts: Attempts,
+) {
+  with_server(() => {
+    quota = 50 * room + Int(has_one_more)
+    restart_with_arguments("--quota {quota}")
+    log_in("a")
+
+    // Every report closes as it opens, so a new opening balance for Q1 upsets all the others.
+    var lines = [100, 100, 100], openings = [0, 0, 0], used = 0
+    for period in 1..=3 {
+      enter("a", ["REPORT Q{period} 0", "VALIDATE", "ATTEST 0 Pat"])
+    }
+
+    for attempt in attempts {
+      quarter = attempt.quarter % 3
+      opening = if quarter == 0 { attempt.opening } else { openings[0] }
+      rows = "ann,Ann Lee,4 Elm St,nurse\n".repeat(50 * attempt.rows)
+      enter("a", ["AMEND Q{quarter + 1}", "OPENING {opening}", "SCHEDULE disclosures\n{rows}END"])
+      if attempt.restates { enter("a", ["RESTATE on"]) }
+
+      // They have to fit as if they were filed one at a time.
+      var next_lines = lines, next_openings = openings, next_used = used, fits = true
+      next_lines[quarter] = max(50 * attempt.rows, 100)
+      for period in quarter..3 {
+        if period > quarter and (not attempt.restates or openings[period] == opening) { continue }
+        if next_used >= quota { fits = false }
+        next_used += next_lines[period]
+        next_openings[period] = opening
+      }
+
+      verdict = send("a", "VALIDATE").lines().last()?.words().get(1).map(word => copy word)
+      answer = send("a", "ATTEST {opening} Pat")
+      expect verdict == if fits { "ready" } else { "over_quota" }
+      expect answer.starts_with(if fits { "RECEIPT " } else { "ERR over_quota " })
+      if fits {
+        (lines, openings, used) = (next_lines, next_openings, next_used)
+      } else {
+        enter("a", ["DISCARD"])
+      }
+
+      expect send("a", "QUOTA") == "OK used={used} quota={quota}"
+    }
+  })
+}
+
 test "a quota has to be a whole number from 0 to 1,000,000,000" {
   with_server(() => {
     send_sigterm()
