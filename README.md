@@ -62,7 +62,7 @@ Requests are lines of UTF-8. A reply is any number of lines and then `OK …`, o
 | `OPENING balance` | Changes the draft's opening balance. |
 | `RENAME old new` | Changes a donor's id in the draft's rows, lists the other reports that still have it, and answers `OK renamed rows=n` with how many changed. |
 | `RESTATE on`, `RESTATE off` | Says whether the open amendment restates the later reports. It starts off. |
-| `VALIDATE` | Lists the findings, and says `ready` or `not_ready`. If the closing balance is outside a balance's range, it gets `ERR closing_out_of_range`, and the draft stays open and unvalidated. |
+| `VALIDATE` | Lists the findings, and says `ready` or `not_ready`, or `over_quota` in place of either if the quota would refuse the draft with its restatements. If the closing balance is outside a balance's range, it gets `ERR closing_out_of_range`, and the draft stays open and unvalidated. |
 | `EXPLAIN n text` | Answers warning n of the last validation. |
 | `ATTEST closing name` | Files the draft, if that's its closing balance. Returns the receipt, and the later reports that disagree. |
 | `DRAFT`, `DISCARD` | Shows the draft, or drops it. |
@@ -149,6 +149,7 @@ Proved:
 - **Explanations in restatements (12).** A restatement's warning has the explanation that you gave it in this draft, or else the one filed with that warning in that period, or else none.
 - **Renaming (13, 14).** A rename puts the new id wherever a row had the old one, counts those rows, and changes nothing else in the report, not even the rows' order. No row of the draft is left with the old id. With a draft open, it gets `ERR unknown_donor` exactly when no row has that id, and can otherwise be refused only as busy. A refused rename leaves the draft and its validation as they were.
 - **Where the old id remains (15).** The list that comes with a rename has each other period whose latest version has the old id, once and in order, with how many of its rows do, and has no other.
+- **The quota (16).** A validation asks the quota about the draft as validated, with its restatements. Against the same filings, a draft that's found to be within the quota is never refused for it, and one that isn't is never filed.
 
 Where the proofs stop:
 - They start from a request that has been read and parsed, and end before a reply is turned into text. So a refusal that comes sooner, such as `ERR bad_arguments`, `ERR bad_donor` or `ERR busy` partway through a schedule, is only tested. So is that each command calls the proved code with the right period, version or ids, and hands on what it gets unchanged.

@@ -61,7 +61,7 @@ pub fn renamed(book: Rulebook, rows: Int, remaining: [Mention]) -> Reply {
   }
 }
 
-pub fn validation(book: Rulebook, checked: Validation, of: Report) -> Reply {
+pub fn validation(book: Rulebook, checked: Validation, of: Report, is_over_quota: Bool) -> Reply {
   var warnings = 0
   var lines = remark_lines(checked.remarks, edit warnings)
   for at, each in checked.restatements() {
@@ -79,7 +79,14 @@ pub fn validation(book: Rulebook, checked: Validation, of: Report) -> Reply {
 
   errors = checked.count(remark => remark.is_error())
   unexplained = checked.count(remark => remark.is_unexplained())
-  verdict = if errors + unexplained == 0 { "ready" } else { "not_ready" }
+  verdict = if is_over_quota {
+    "over_quota"
+  } else if errors + unexplained == 0 {
+    "ready"
+  } else {
+    "not_ready"
+  }
+
   var summary = "{verdict} errors={errors} unexplained={unexplained} closing={of.closing()}"
   if checked.restated is some(all) { summary.add(" restated={all.size}") }
   Reply { lines, summary }

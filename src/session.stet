@@ -43,6 +43,7 @@ pub fn Session.new(committee: Str, quota: Quota) -> Session {
 pub fn Session.respond(edit self, take request: Request) -> Reply {
   spec own = old @committee
   spec book_in_force = old @book
+  spec quota_in_force = old @quota
 
   // Whatever the request, it reads and files under the session's own committee.
   claim before State.history(_, committee) { committee == own }
@@ -50,6 +51,9 @@ pub fn Session.respond(edit self, take request: Request) -> Reply {
   claim before State.receipts(_, committee) { committee == own }
   claim before State.amended_lines(_, committee) { committee == own }
   claim before State.file(_, committee, _, _, _, _, _) { committee == own }
+
+  // Validating and attesting both ask this, and go by the same quota.
+  claim before State.is_over_quota(_, _, _, quota) { quota == quota_in_force }
 
   // A draft is validated against the history that has just been read.
   claim before Draft.validate(_, book, filed) {
@@ -197,9 +201,18 @@ fn Session.rename(edit self, from: DonorId, to: DonorId) -> Reply {
 }
 
 fn Session.validate(edit self) -> Reply {
+  // The reply has the quota's answer for the draft as it was just validated.
+  claim before reply.validation(_, shown, _, is_over) {
+    last State.is_over_quota(_, _, asked, _) returned answer
+      and asked.validation == shown
+      and answer == is_over
+  }
+
   filed = @history()
   edit open = @open else fail Refusal.no_draft
-  reply.validation(@book, open.validate(@book, filed, edit @large_work), open.report)
+  checked = open.validate(@book, filed, edit @large_work)
+  is_over_quota = database.state().is_over_quota(@committee, open, @quota)
+  reply.validation(@book, checked, open.report, is_over_quota)
 }
 
 // The receipt is returned only once the filing is on disk.

@@ -193,6 +193,10 @@ pub fn State.file(
   claim if fails { identical(self, old self) }
   claim if (old self).is_in_order() { @is_in_order() }
 
+  // The quota refuses only what a validation is told that it would, and lets none of that through.
+  claim if fails :over_quota { (old self).is_over_quota(committee, ready, quota) }
+  claim if succeeds { not (old self).is_over_quota(committee, ready, quota) }
+
   // A cleared draft that's next in line is accepted, unless it's an amendment over the quota.
   claim if ready.clearance((old self).revision(committee), by.closing) succeeds
       and (old self).is_next(committee, ready.period, ready.version)
@@ -208,9 +212,7 @@ pub fn State.file(
   restatements = ready.restatements()
   @check_next(committee, ready.period, ready.version)
   for each in restatements { @check_next(committee, each.period(), each.version) }
-  if ready.version > 1 and @amended_lines(committee) + lines_before_last(ready) >= quota {
-    fail Refusal.over_quota
-  }
+  if @is_over_quota(committee, ready, quota) { fail Refusal.over_quota }
 
   receipt = Receipt {
     id: ids[0],
@@ -370,6 +372,11 @@ fn State.versions(self, committee: Str, period: Int) -> Int {
   @filings.count_under((committee, period))
 }
 
+// Whether the quota refuses a validated draft, with its restatements. An original has no quota.
+pub fn State.is_over_quota(self, committee: Str, ready: Draft, quota: Quota) -> Bool {
+  ready.version > 1 and @amended_lines(committee) + lines_before_last(ready) >= quota
+}
+
 pub fn State.amended_lines(self, committee: Str) -> Int {
   amendments = @filings.all().under(committee).values().filter(filed => filed.receipt.version > 1)
   amendments.sum(filed => quota_lines(filed.report, filed.remarks))
@@ -378,7 +385,7 @@ pub fn State.amended_lines(self, committee: Str) -> Int {
 // What an amendment and its restatements would add to the quota before the last of them was filed.
 // One at a time, that's the one that would be refused if any were.
 fn lines_before_last(ready: Draft) -> Int {
-  checked = ready.validation else panic("the draft has been cleared")
+  checked = ready.validation else panic("the draft has been validated")
   restatements = checked.restatements()
   if restatements.is_empty() { return 0 }
   quota_lines(ready.report, checked.remarks) + restatements[..restatements.size - 1].sum(each => {
