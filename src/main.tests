@@ -1825,6 +1825,39 @@ test "a token that's replaced stops working, and the new one reads the same fili
   })
 }
 
+// Runs the server with tokens for just these names, which it has to refuse. Returns its log.
+fn refused_start(names: [Text]) -> Text {
+  refused = run_command("{new_tokens(names)} {usual_arguments}")
+  expect refused.exit_code == 2 and not refused.stderr.contains("replacement")
+  refused.stderr
+}
+
+fn new_tokens(names: [Text]) -> Text {
+  "TOKENS={names.map(name => "{name}:replacement-token-{name}").join(",")}"
+}
+
+test "the server names the committees whose filings no token reaches, and doesn't start" {
+  with_server(() => {
+    start([new_tokens(["ames", "bell", "cole"])])
+    for name in ["ames", "bell"] {
+      enter(name, ["LOGIN replacement-token-{name}", "REPORT Q1 0", "VALIDATE", "ATTEST 0 Pat"])
+    }
+
+    send_sigterm()
+    saved = stored_rows()
+    write_file("rules.json", rulebook_json.replace("2026-12-31", "2026-12-30"))
+    log = refused_start(["Ames", "cole"])
+    expect log.contains("ames") and log.contains("bell") and not log.contains("cole")
+    expect stored_rows() == saved
+
+    start(["TOKENS=ames:token-for-tests-ames,bell:token-for-tests-bell"])
+    for name in ["ames", "bell"] {
+      log_in("{name} again", name)
+      expect send("{name} again", "SHOW Q1").starts_with("REPORT Q1 0.00\nRECEIPT Q1 version=1 ")
+    }
+  })
+}
+
 // ## Sharing the memory
 
 // Its footprint is about 700 bytes for each row, so 18,000 rows need the committee's turn.
