@@ -1858,6 +1858,40 @@ test "the server names the committees whose filings no token reaches, and doesn'
   })
 }
 
+// What a committee has filed, and whether it then keeps a token.
+data Standing { reports: RowCount, keeps_token: Bool }
+
+test "whoever has filed, the server runs just if each has a token under that exact name" (
+  standings: [Standing; 4],
+) {
+  with_server(() => {
+    names: List<Text> = ["ames", "Ames", "am", "ames-2"]
+    start([new_tokens(names)])
+    var kept: List<Text> = ["newcomer"], unreached = List<Text>()
+    for at, name in names {
+      enter(name, ["LOGIN replacement-token-{name}"])
+      for period in 1..=standings[at].reports {
+        enter(name, ["REPORT Q{period} 0", "VALIDATE", "ATTEST 0 Pat"])
+      }
+
+      if standings[at].keeps_token {
+        kept.push(name)
+      } else if standings[at].reports > 0 {
+        unreached.push(name)
+      }
+    }
+
+    send_sigterm()
+    if unreached.is_empty() {
+      start([new_tokens(kept)])
+      enter("newcomer", ["LOGIN replacement-token-newcomer"])
+    } else {
+      named = refused_start(kept).words().map(word => copy word).filter(word => names.has(word))
+      expect named.sorted() == unreached.sorted()
+    }
+  })
+}
+
 // ## Sharing the memory
 
 // Its footprint is about 700 bytes for each row, so 18,000 rows need the committee's turn.
