@@ -24,6 +24,7 @@ Each has the answer that the program gives today.
 14. A refused rename leaves my draft and its validation as they were.
 15. When I rename a donor, I'm told of every other filed report that still has the old id, and of no other.
 16. If `VALIDATE` says `ready`, and nothing is edited or filed before I attest, the quota doesn't refuse me.
+17. The server never runs with filings that no token reaches.
 
 ## Other rules
 - The rulebook is a JSON file that the operator names.

@@ -5,7 +5,7 @@ A TCP server where campaign treasurers file their finance reports. It checks eac
     stet build
     TOKENS=ames:demo-token-not-a-secret tmp/main --listen 127.0.0.1:7400 --rulebook demo/rulebook.json
 
-`TOKENS` has a `name:token` pair for each committee, with commas between. Make real tokens from 16 random bytes. Filings are kept under the committee's name, so its token can be replaced. They're saved in `data/`, or the folder given by `--data`. There's no encryption, so use a tunnel to serve other machines.
+`TOKENS` has a `name:token` pair for each committee, with commas between. Make real tokens from 16 random bytes. Filings are kept under the committee's name, so its token can be replaced. **To shut a committee out, replace its token,** and keep its name. If a committee has filings and its exact name isn't in `TOKENS`, the server names each such committee on standard error, saves nothing, and exits with 2. Filings are saved in `data/`, or the folder given by `--data`. There's no encryption, so use a tunnel to serve other machines.
 
 demo/rulebook.json shows a rulebook: one election's periods, its disclosure threshold and its contribution limit. Periods after the last one that any committee has filed may be changed, renamed, removed or added, with a restart. Once anything is filed, the rest of the rulebook is fixed, and with a change to it the server exits with 2 and saves nothing.
 
@@ -150,6 +150,7 @@ Proved:
 - **Renaming (13, 14).** A rename puts the new id wherever a row had the old one, counts those rows, and changes nothing else in the report, not even the rows' order. No row of the draft is left with the old id. With a draft open, it gets `ERR unknown_donor` exactly when no row has that id, and can otherwise be refused only as busy. A refused rename leaves the draft and its validation as they were.
 - **Where the old id remains (15).** The list that comes with a rename has each other period whose latest version has the old id, once and in order, with how many of its rows do, and has no other.
 - **The quota (16).** A validation asks the quota about the draft as validated, with its restatements. Against the same filings, a draft that's found to be within the quota is never refused for it, and one that isn't is never filed.
+- **Reaching every filing (17).** The server neither saves a rulebook nor serves until it has checked its tokens, and that check passes exactly when every committee with a filing has its name among them.
 
 Where the proofs stop:
 - They start from a request that has been read and parsed, and end before a reply is turned into text. So a refusal that comes sooner, such as `ERR bad_arguments`, `ERR bad_donor` or `ERR busy` partway through a schedule, is only tested. So is that each command calls the proved code with the right period, version or ids, and hands on what it gets unchanged.
@@ -162,7 +163,7 @@ Only tested:
 - That a report or an amendment with a receipt survives crashes and disk faults, that it's filed whole or not at all, restatements included, and that racing sessions can't both file, in simulation. The built server is also killed while it files 24 months together.
 - That no reply, refusal or quota depends on what another committee has filed. That assumes that the server has memory to spare. How long a reply takes can depend on others, and isn't tested.
 - Sharing the memory (8): which requests get `ERR busy`, that another committee can file beside eight stalled connections in 2 GB, and that those take under 512 MB. The sizes are measured, on Linux.
-- How much of the quota an amendment and its restatements use, that their receipts have different ids, and that a refused rulebook ends the server with 2.
+- How much of the quota an amendment and its restatements use, that their receipts have different ids, that a refused rulebook or `TOKENS` ends the server with 2, and which committees it then names.
 - That newly sent text needs a letter or digit, and that filed text with neither still opens.
 - Checking tokens, parsing, which schedule a request replaces, the order and numbering of findings, that none is listed twice, and the text of replies, including which donors `TOTALS` lists and marks.
 - The largest allowed report, renaming its donors, and restating a year of them, through the built server.

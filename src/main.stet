@@ -12,7 +12,7 @@ import server/listener
 import server/rules
 import server/saved_state
 import ./rulebook { Rulebook }
-import ./state { database, default_quota, Quota }
+import ./state { database, default_quota, Quota, State }
 import ./talk
 
 data Options is cli.Cli {
@@ -28,6 +28,10 @@ const store_options = saved_state.Options { max_change_bytes: system.no_limit }
 // The exit code is 2 for a bad setting, 3 if the data is in use, 4 if it's damaged, and 1 for any
 // other failure.
 fn main() {
+  // It neither saves a rulebook nor serves until its tokens are known to reach every filing.
+  claim before adopt(_) { check_reach returned _ }
+  claim before serve(_, accepted, _) { check_reach(_, accepted) returned _ }
+
   system.private_file_modes()  // so that this machine's other users can't read what it saves
   options = cli.read<Options>("filing-desk")
   tokens = config.tokens_from_env("TOKENS")
@@ -36,8 +40,28 @@ fn main() {
   supplied = settings.json_file<Rulebook>(options.rulebook.path())
   data: Path = options.data?.path() else "data"
   with saved_state.Store = database.open_in(data, store_options) {
+    check_reach(database.state(), tokens)
     adopt(supplied)
     database.upkeep().run(() => serve(options.listen, tokens, options.quota))
+  }
+}
+
+// Under any other name, a committee would see none of its filings, and could file them again.
+fn check_reach(stored: State, tokens: config.Tokens) {
+  claim succeeds == every name: Text {
+    if stored.has_filings_of(name) { tokens.has(name) }
+  }
+
+  unreached = stored.committees().filter(name => not tokens.has(name))
+  for name in unreached {
+    Log.line("the committee {name} has filings, but isn't in TOKENS")
+  }
+
+  if not unreached.is_empty() {
+    fail config.exit_error(
+      2,
+      "TOKENS needs the exact name of each committee that has filed; to shut one out, replace its token",
+    )
   }
 }
 

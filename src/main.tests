@@ -120,7 +120,7 @@ test "a period can be corrected or removed until any committee has filed for it"
     expect send("corrected", "RULES").contains("PERIOD Q3 2026-07-01 2026-09-30")
 
     good = with_periods([first, second])
-    restart_with(good, ["TOKENS=ames:token-for-tests-ames"])
+    restart_with(good, ["TOKENS=ames:token-for-tests-ames,boyd:token-that-shuts-him-out"])
     saved = stored_rows()
     for at, bad in [
       with_periods([first]),

@@ -114,6 +114,19 @@ pub fn State.rulebook(self) -> Rulebook {
   @adopted else panic("main adopts a rulebook before it listens")
 }
 
+pub spec fn State.has_filings_of(self, committee: Str) -> Bool {
+  any key: FilingKey { key.0 == committee and @filings.row(key) is not none }
+}
+
+// Those that have filed, in order.
+pub fn State.committees(self) -> List<Text> {
+  claim every name: Text { result.has(name) == @has_filings_of(name) }
+
+  var names = @filings.all().keys().map(key => copy key.0)
+  names.dedup()
+  names
+}
+
 pub data Attestation { closing: Balance, signer: Label }
 
 pub data Acceptance {
