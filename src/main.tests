@@ -1368,6 +1368,30 @@ test "joined ids keep the new one's explanation, or else the old one's, unless t
   })
 }
 
+test "if both ids have an explanation, the new one's is kept just if it has a gift" {
+  with_server(() => {
+    log_in("a")
+    both = ["2026-01-15,di,300", "2026-01-16,ed,300"]
+    enter("a", ["REPORT Q1 0", gifts_of(both), "VALIDATE"])
+    enter("a", ["EXPLAIN 1 about di", "EXPLAIN 2 about ed"])
+    (edits, given, kept) = each(
+      ("{gifts_of(both[..1])}\nRENAME di ed", 300, "di"),
+      ("{gifts_of(both[..1])}\nVALIDATE\nRENAME di ed", 300, "di"),
+      ("RENAME di ed", 600, "ed"),
+      ("{gifts_of(["2026-01-16,edd,300"])}\nRENAME edd ed", 300, "ed"),
+    )
+    enter("a", [edits])
+    remarks = """
+      FLAG crossed_threshold ed given={given}.00
+      WARNING 1 undisclosed ed
+      EXPLAINED 1 about {kept}
+      """
+    expect send("a", "VALIDATE") == "{remarks}\nOK ready errors=0 unexplained=0 closing={given}.00"
+    enter("a", ["ATTEST {given} Lou"])
+    expect send("a", "SHOW Q1").contains("END\n{remarks}\nRECEIPT ")
+  })
+}
+
 test "two donors' ids can be swapped, and each keeps their own explanation" {
   with_server(() => {
     log_in("a")
