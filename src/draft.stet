@@ -200,6 +200,16 @@ pub fn Draft.rename(edit self, from: DonorId, to: DonorId, edit large_work: Turn
     }
   }
 
+  // Unless it joins the donor to another who gives in this report, all that was written about them
+  // still answers their warnings.
+  claim if succeeds and every gift in old @report.contributions { gift.donor != to } {
+    every about: Subject {
+      if (old @explanations).has(about) and about.renamed(@period, from, to) is some(renamed) {
+        @explanations.get(renamed) == (old @explanations).get(about)
+      }
+    }
+  }
+
   rows = @report.count_rows_of(from)
   if rows == 0 { fail Refusal.unknown_donor }
   footprint.make_room(@held_bytes() + rows * (to.size - from.size), edit large_work)
