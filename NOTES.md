@@ -1,11 +1,7 @@
 # Notes
 
 ## Open questions
-Each has the answer that the program gives today.
-
-- **If `RENAME` joins two ids, and I've explained the same warning for both, which explanation is kept?** The new id's, since I wrote it for just that warning (rules 9 and 12). The old id's is dropped. Both warnings' numbers then stand for the one warning, so `EXPLAIN` with either replaces it.
-- **Does what I wrote for a restatement's warning follow a rename?** No. That period's rows keep the old id, so a warning there about the new id is another warning (rule 12).
-- **Can `RENAME` get `ERR busy`, which its ticket doesn't list?** Yes, if none of the listed refusals applies, and a longer id would take a second session over 12 MB (rule 8).
+None.
 
 ## Rules that must always hold
 1. I can attest only the report that I last validated, and only if nothing has been filed for my committee since.
@@ -50,6 +46,9 @@ Each has the answer that the program gives today.
 - Donors are judged at the end of a period, so a gift over the limit that's refunded in the same period gets no warning, and a refund may be dated before its gift.
 - A donor gets a flag or a warning only in a report in which they give, and `excess_refund` only in one in which they're refunded.
 - An explanation stays with its warning, even into an amendment, until a validation no longer finds that warning with that amount. A warning of the draft's own is still the same warning once I've renamed its donor, so it keeps its explanation and its number.
+- If `RENAME` joins two ids, and I've explained the same warning for both, the new id's explanation is kept if it has a gift in the draft, and otherwise the old id's. If I've explained it for just one, that's kept, even if that id's gifts have gone. Both warnings' numbers then stand for the one warning, so `EXPLAIN` with either replaces it.
+- What I wrote for a restatement's warning doesn't follow a rename. That period's rows keep the old id, so a warning there about the new id is another warning.
+- `RENAME` gets `ERR busy` only if none of its other refusals applies, and a longer id would take a second session over 12 MB. Its `REMAINS` lines don't count toward that.
 - Commands and schedule names ignore case, and period names don't.
 - Another election needs another data folder.
 - A line has at most 2,048 bytes, a schedule 20,000 rows, a donor's id 64 characters, a name, address, occupation or purpose 200 bytes, and an explanation 500. An amount is at most 1,000,000,000.00, an opening or closing balance is within ten million times that, and a rulebook has at most 120 periods.

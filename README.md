@@ -109,7 +109,7 @@ So the reply has a line for each other period, earlier or later, whose latest ve
     REMAINS Q2 rows=3
     OK renamed rows=1
 
-What you wrote for the draft's own warnings about that donor follows them to the new id, unless you've explained the same warning for the new id too. What you wrote for a restatement stays with the id in that period's rows. As ever, a validation that no longer finds a warning, with that amount, drops its explanation.
+What you wrote for the draft's own warnings about that donor follows them to the new id. If you've explained the same warning for the new id too, the new id's explanation is kept if it has a gift in the draft, and otherwise the old id's. What you wrote for a restatement stays with the id in that period's rows. As ever, a validation that no longer finds a warning, with that amount, drops its explanation.
 
 A rename is refused with the first of these that applies, which leaves the draft and its validation as they were:
 1. `ERR bad_arguments`, unless just two words follow the command.
@@ -143,7 +143,7 @@ Proved:
 - **Explanations (9).** An amendment starts with just the explanations that were filed, each with its own warning. Only three things change a draft's explanations:
   - `EXPLAIN` sets one warning's, and no other's.
   - A validation drops those whose warnings have gone.
-  - A rename moves those of the draft's own warnings about that donor to the same warnings about the new id. If the new id has one already, the old id's is dropped.
+  - A rename moves those of the draft's own warnings about that donor to the same warnings about the new id. If the new id has one already, that's kept just if the new id had a gift in the draft.
 - **Restating (10).** With restating on, a validation restates each later report that would disagree, once and in order, and no other. Each has the next version number, the cash that's carried in, and just the findings that are due. The validation is refused if the draft's closing balance, or a restatement's opening or closing one, is out of range. Otherwise it's refused only if another session has filed for that period, or as busy. Once they're filed, no later report disagrees, and no later report's rows have changed. That last proof assumes that the validation saw the latest filings, which is what the check under Attesting is for.
 - **Filing restatements (11).** Each is stored as it was validated, with its returned receipt, which has the amendment's signer and time. Nothing else is stored, and a refused draft stores nothing. But `ERR unconfirmed` isn't such a refusal: the reports may have been saved.
 - **Explanations in restatements (12).** A restatement's warning has the explanation that you gave it in this draft, or else the one filed with that warning in that period, or else none.

@@ -177,6 +177,7 @@ pub fn Draft.set_schedule(edit self, take schedule: Schedule) {
 
 // Returns how many rows changed.
 pub fn Draft.rename(edit self, from: DonorId, to: DonorId, edit large_work: Turn) -> Int {
+  spec had_gift = any gift in old @report.contributions { gift.donor == to }
   require from != to
 
   // It's only refused if no row has that id or the server is busy, and then nothing changes.
@@ -196,13 +197,14 @@ pub fn Draft.rename(edit self, from: DonorId, to: DonorId, edit large_work: Turn
   // Each explanation of a warning about that donor in this period moves, and no other changes.
   claim if succeeds {
     every about: Subject {
-      @explanations.get(about) == once_renamed(old @explanations, about, @period, from, to)
+      @explanations.get(about)
+        == once_renamed(old @explanations, about, @period, from, to, had_gift)
     }
   }
 
   // Unless it joins the donor to another who gives in this report, all that was written about them
   // still answers their warnings.
-  claim if succeeds and every gift in old @report.contributions { gift.donor != to } {
+  claim if succeeds and not had_gift {
     every about: Subject {
       if (old @explanations).has(about) and about.renamed(@period, from, to) is some(renamed) {
         @explanations.get(renamed) == (old @explanations).get(about)
@@ -214,12 +216,13 @@ pub fn Draft.rename(edit self, from: DonorId, to: DonorId, edit large_work: Turn
   if rows == 0 { fail Refusal.unknown_donor }
   footprint.make_room(@held_bytes() + rows * (to.size - from.size), edit large_work)
 
+  to_has_gift = @report.contributions.any(gift => gift.donor == to)
   @report.rename(from, to)
   @report_bytes = footprint.of_report(@report)
   @validation = none
 
   // Later periods' rows keep their ids, so their warnings and explanations do too.
-  move_explanations(edit @explanations, @period, from, to)
+  move_explanations(edit @explanations, @period, from, to, to_has_gift)
   for edit warning in @warnings {
     if warning.renamed(@period, from, to) is some(renamed) { warning = renamed }
   }
@@ -234,23 +237,32 @@ spec fn once_renamed(
   period: Size,
   from: DonorId,
   to: DonorId,
+  to_has_gift: Bool,
 ) -> Explanation? {
   if about.period != period { return given.get(about) }
-  match about.finding {
-    :over_limit(donor, _) | :undisclosed(donor) if donor == from => none
-    :over_limit(donor, net) if donor == to =>
-      given.get(about) else given.get(Subject { period, finding: :over_limit(from, net) })
-    :undisclosed(donor) if donor == to =>
-      given.get(about) else given.get(Subject { period, finding: :undisclosed(from) })
-    else => given.get(about)
+  source: Finding = match about.finding {
+    :over_limit(donor, _) | :undisclosed(donor) if donor == from => return none
+    :over_limit(donor, net) if donor == to => :over_limit(from, net)
+    :undisclosed(donor) if donor == to => :undisclosed(from)
+    else => return given.get(about)
   }
+
+  (own, moved) = (given.get(about), given.get(Subject { period, finding: source }))
+  if to_has_gift { own else moved } else { moved else own }
 }
 
-// A warning about `to` that has an explanation already keeps it.
-fn move_explanations(edit all: Explanations, period: Size, from: DonorId, to: DonorId) {
+// Where both ids have one for a warning, `to` keeps its own only if it has a gift. Without one, its
+// own was written about gifts that have since gone.
+fn move_explanations(
+  edit all: Explanations,
+  period: Size,
+  from: DonorId,
+  to: DonorId,
+  to_has_gift: Bool,
+) {
   proved require from != to
   claim every about: Subject {
-    all.get(about) == once_renamed(old all, about, period, from, to)
+    all.get(about) == once_renamed(old all, about, period, from, to, to_has_gift)
   }
 
   var moved = Explanations()
@@ -258,7 +270,7 @@ fn move_explanations(edit all: Explanations, period: Size, from: DonorId, to: Do
     invariant every each: Subject {
       moved.get(each)
         == if each.renamed(period, to, from) is some(source)
-            and not all.has(each)
+            and not (to_has_gift and all.has(each))
             and not _rest.has(source) {
               all.get(source)
             } else {
@@ -266,7 +278,7 @@ fn move_explanations(edit all: Explanations, period: Size, from: DonorId, to: Do
             }
     }
 
-    if about.renamed(period, from, to) is some(renamed) and not all.has(renamed) {
+    if about.renamed(period, from, to) is some(renamed) and not (to_has_gift and all.has(renamed)) {
       moved[renamed] = given
     }
   }

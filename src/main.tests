@@ -1392,6 +1392,23 @@ test "if both ids have an explanation, the new one's is kept just if it has a gi
   })
 }
 
+test "a refund or a disclosure isn't a gift, so the old id's explanation still wins" {
+  with_server(() => {
+    log_in("a")
+    gifts = ["2026-01-15,di,1200", "2026-01-16,ed,1200"]
+    enter("a", ["REPORT Q1 0", gifts_of(gifts), "VALIDATE"])
+    enter("a", ["EXPLAIN 2 about di", "EXPLAIN 4 about ed"])
+    enter("a", [
+      gifts_of([gifts[0], "2026-01-17,di,5"]),
+      schedule("refunds", ["2026-02-01,ed,5"]),
+      schedule("disclosures", ["ed,Ed Ray,1 Main St,nurse"]),
+      "RENAME di ed",
+    ])
+    expect send("a", "VALIDATE")
+      .contains("over_limit ed net=1200.00\nEXPLAINED 1 about di\nOK ready")
+  })
+}
+
 test "two donors' ids can be swapped, and each keeps their own explanation" {
   with_server(() => {
     log_in("a")
