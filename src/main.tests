@@ -2,8 +2,8 @@
 import json
 import tasks
 import server/scenarios {
-  checkpoint, close, power_loss, run_command, send_sigterm, set_disk_fault, start, stored_rows,
-  wait, write_bytes, write_file,
+  checkpoint, close, move_clock, power_loss, run_command, send_sigterm, set_disk_fault, start,
+  stored_rows, wait, write_bytes, write_file,
 }
 import ./helpers { date, rulebook_json, sample_rulebook }
 import ./refusal { Refusal }
@@ -139,6 +139,54 @@ test "a period can be corrected or removed until any committee has filed for it"
       log_in("{at}")
       expect send("{at}", "RULES").contains("PERIOD Q2 2026-04-01 2026-06-30\nOK")
     }
+  })
+}
+
+// Scenes begin just after 09:00 UTC on 2027-03-01, so C starts tomorrow.
+fn around_today(last_day: Str) -> Rulebook {
+  with_periods([
+    Period { name: "A", start: date("2027-02-01"), end: date("2027-02-28") },
+    Period { name: "B", start: date("2027-03-01"), end: date("2027-03-01") },
+    Period { name: "C", start: date("2027-03-02"), end: date(last_day) },
+  ])
+}
+
+test "a period can't be filed until it has begun, so until then the operator can correct it" {
+  with_server(() => {
+    restart_with(around_today("2027-03-31"))
+    log_in("a")
+    expect_refused("a", ["REPORT C 0"], :earlier_missing)
+    enter("a", ["REPORT A 0", "VALIDATE", "ATTEST 0 Pat", "REPORT B 0", "VALIDATE", "ATTEST 0 Pat"])
+    expect send("a", "REPORT C 0").starts_with("ERR not_begun ")
+    expect_refused("a", ["DRAFT"], :no_draft)
+    expect_refused("a", ["REPORT C"], :bad_balance)
+    enter("a", ["AMEND B"])
+    expect_refused("a", ["REPORT C 0"], :draft_open)
+
+    restart_with(around_today("2027-04-30"))
+    log_in("b")
+    expect send("b", "RULES").contains("PERIOD C 2027-03-02 2027-04-30")
+    move_clock(date("2027-03-02").start_of_day() - Moment.from_ms(checkpoint().at) - 1s)
+    expect send("b", "REPORT C 0").starts_with("ERR not_begun ")
+    wait(1s)
+    enter("b", ["REPORT C 0", "VALIDATE", "ATTEST 0 Pat"])
+  })
+}
+
+// The server wrote this data folder, with Q1 and Q2 of 2030, before a period had to have begun.
+const filed_ahead = embed "filed_ahead/"
+
+test "a period that was filed ahead already can be shown, amended and restated" {
+  scenarios.run(main, autostart: false, settings: server_settings, () => {
+    write_file("rules.json", rulebook_json.replace("2026-", "2030-"))
+    for (name, bytes) in filed_ahead { write_file("data/{name}", bytes) }
+    start([])
+    log_in("a")
+    expect send("a", "SHOW Q2").starts_with("REPORT Q2 0.00\nRECEIPT Q2 version=1 ")
+    enter("a", ["AMEND Q1", "OPENING 5", "RESTATE on", "VALIDATE"])
+    expect_restated("a", "5", whole_year[..2])
+    expect_refused("a", ["REPORT Q1 0"], :already_filed)
+    expect send("a", "REPORT Q3 5").starts_with("ERR not_begun ")
   })
 }
 
