@@ -1,6 +1,7 @@
 // Carries out the requests of one treasurer who has logged in.
 import cores
 import error
+import time
 import server/rules
 import server/saved_state
 import ./audit
@@ -51,6 +52,9 @@ pub fn Session.respond(edit self, take request: Request) -> Reply {
   claim before State.receipts(_, committee) { committee == own }
   claim before State.amended_lines(_, committee) { committee == own }
   claim before State.file(_, committee, _, _, _, _, _) { committee == own }
+
+  // No other request opens an original, so what that one claims holds for them all.
+  claim never uses Draft.new except [Session.begin_report]
 
   // Validating and attesting both ask this, and go by the same quota.
   claim before State.is_over_quota(_, _, _, quota) { quota == quota_in_force }
@@ -164,6 +168,11 @@ fn Session.period_named(self, name: Str) -> Size {
 }
 
 fn Session.begin_report(edit self, period: Size, opening: Balance) -> Reply {
+  // Filing fixes a period's dates for every committee, so no original is opened before it begins.
+  claim before Draft.new(opened, _) {
+    last Clock.now returned now and (old @book).periods[opened].start <= time.date(now)
+  }
+
   if @open is not none { fail Refusal.draft_open }
   next_period = @history().current.size
   if period < next_period { fail Refusal.already_filed }
