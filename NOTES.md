@@ -38,7 +38,7 @@ None.
 - A restatement counts toward its session's 12 MB as a whole report, with its rows, from one validation until the next.
 - There's no limit on what one session may hold for restatements. Over 12 MB it needs its committee's turn, and then it grows with the history, even if the quota would refuse the filing. So rule 8 rests on the operator providing for that, as README.md asks.
 - Periods are filed in order, so a period with no activity needs an empty report.
-- There are no due dates, and a period can be filed before it has ended.
+- There are no due dates, and a period can be filed from its first day in UTC, even before it has ended. Only `REPORT` looks at the date, so what's on file can be amended and restated whatever its dates.
 - A report that disagrees still counts in every total, and doesn't stop later periods from being filed.
 - An amendment that takes a later period's cash outside a balance's range is filed if restating is off, and the later report disagrees. That report can't be brought back into step until its cash is in range again.
 - A restatement that would open out of range gets `ERR closing_out_of_range`, even if it would close in range, since that's where the period before really closes.

@@ -56,7 +56,7 @@ Requests are lines of UTF-8. A reply is any number of lines and then `OK …`, o
 |-|-|
 | `LOGIN token` | Has to come first. |
 | `RULES` | Shows the rulebook. |
-| `REPORT period opening` | Opens a draft for the next period, with its opening balance. |
+| `REPORT period opening` | Opens a draft for the next period, with its opening balance. If nothing else refuses it, and the period starts after today's date in UTC, it gets `ERR not_begun`. |
 | `AMEND period` | Opens a draft that's a copy of that period's latest version. |
 | `SCHEDULE kind`, rows, `END` | Replaces one of the draft's schedules. One bad row refuses them all. |
 | `OPENING balance` | Changes the draft's opening balance. |
@@ -151,6 +151,7 @@ Proved:
 - **Where the old id remains (15).** The list that comes with a rename has each other period whose latest version has the old id, once and in order, with how many of its rows do, and has no other.
 - **The quota (16).** A validation asks the quota about the draft as validated, with its restatements. Against the same filings, a draft that's found to be within the quota is never refused for it, and one that isn't is never filed.
 - **Reaching every filing (17).** The server neither saves a rulebook nor serves until it has checked its tokens, and that check passes exactly when every committee with a filing has its name among them.
+- **Periods that haven't begun.** No original is opened for a period that starts after the clock's date in UTC, and only such a period gets `ERR not_begun`.
 
 Where the proofs stop:
 - They start from a request that has been read and parsed, and end before a reply is turned into text. So a refusal that comes sooner, such as `ERR bad_arguments`, `ERR bad_donor` or `ERR busy` partway through a schedule, is only tested. So is that each command calls the proved code with the right period, version or ids, and hands on what it gets unchanged.

@@ -20,6 +20,7 @@ pub table Refusal      | message: Str {
   draft_open           | "attest or discard the open report first"
   already_filed        | "that period has a report already, so amend it"
   earlier_missing      | "file the earlier periods first, even if they had no activity"
+  not_begun            | "that period hasn't begun yet, by the date in UTC"
   not_filed            | "there's no such filing"
   not_amendment        | "only an amendment can restate later reports"
   superseded           | "another session has filed for this period, so discard this draft"

@@ -173,10 +173,15 @@ fn Session.begin_report(edit self, period: Size, opening: Balance) -> Reply {
     last Clock.now returned now and (old @book).periods[opened].start <= time.date(now)
   }
 
+  claim if fails :not_begun {
+    last Clock.now returned now and time.date(now) < @book.periods[period].start
+  }
+
   if @open is not none { fail Refusal.draft_open }
   next_period = @history().current.size
   if period < next_period { fail Refusal.already_filed }
   if period > next_period { fail Refusal.earlier_missing }
+  if @book.periods[period].start > time.date(Clock.now()) { fail Refusal.not_begun }
   @open = Draft(period, opening)
   reply.balances(@draft().report)
 }

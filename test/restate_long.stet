@@ -46,9 +46,9 @@ fn restate_up_to_quota(edit desk: listener.Connection) {
   expect_reply(edit desk, "ATTEST 34 Lou", "OK filed disagreeing=3")
 }
 
-// Months are numbered from 0.
+// Months are numbered from 0, and all of them have begun.
 fn month_start(month: Int) -> time.Date {
-  time.Date.parse("{2026 + month / 12}-{(month % 12 + 1).zero_pad(2)}-01") else panic("it's a date")
+  time.Date.parse("{2024 + month / 12}-{(month % 12 + 1).zero_pad(2)}-01") else panic("it's a date")
 }
 
 fn monthly_rulebook() -> Text {
