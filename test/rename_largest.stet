@@ -28,5 +28,15 @@ fn main() {
     if ask(edit desk, "DRAFT").count(line => line.contains(longest)) != 3 * max_rows {
       panic("a row kept the old id")
     }
+
+    // Once that's filed, another period's rename has all of those rows to count.
+    _ = ask(edit desk, "VALIDATE")
+    _ = ask(edit desk, "ATTEST 0 Lou")
+    _ = ask(edit desk, "REPORT Q3 0")
+    send_rows(edit desk, 1, "contributions", _ => "{first_day(3)},{longest},1")
+    renamed = ask(edit desk, "RENAME {longest} a")
+    if renamed != ["REMAINS Q2 rows={3 * max_rows}", "OK renamed rows=1"] {
+      panic("the rename got {renamed}")
+    }
   }))
 }

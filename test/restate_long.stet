@@ -36,6 +36,12 @@ fn restate_up_to_quota(edit desk: listener.Connection) {
   }
 
   validate_restating(edit desk, "Q1", 34)
+  expect_reply(edit desk, "QUOTA", "OK used={33 * (100 + 3 * max_rows)} quota=2000000")
+  expect_reply(
+    edit desk,
+    "VALIDATE",
+    "OK over_quota errors=0 unexplained=0 closing=34.00 restated=3",
+  )
   desk.send("ATTEST 34 Lou\n")
   if not read_reply(edit desk)[0].starts_with("ERR over_quota ") {
     panic("the 34th wasn't refused")
