@@ -32,6 +32,7 @@ None.
 - Only the committee that filed a report may read it, since it lists donors who are under the threshold.
 - A draft belongs to its connection, and is lost when that ends. `DRAFT` prints the lines that would enter it again on a new one, apart from its explanations. They count as newly sent, so a filed row with no letter or digit in a text has to be corrected first.
 - A connection ends after 30 minutes of silence, 5 in the middle of a request or with a reply stuck unread, or 1 without a login.
+- A committee counts as reached if its name has any token, since the server can't tell whether a treasurer knows it. That includes one that's too long for a `LOGIN` line.
 - A committee can have 8 sessions open at once, and another login gets `BYE`.
 - How far a connection is read ahead is settled when its reply gets stuck. So one that was given 4 MB gets no more until it reads, even if the committee's other connections let go.
 - A committee with only small reports can still get `ERR busy`, if a long history makes a list large, such as `TOTALS` for some 80,000 donors, or an amendment that upsets 60,000 later findings.

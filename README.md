@@ -47,6 +47,8 @@ Allow 1 GB for each committee. Memory for what's on file, and for checking a lon
 
 The memory for restating a long history is the operator's to provide in the same way, with the explanations that are written for it. Five of the largest reports, which is all that the default quota allows, were filed together in 2 GB. But a validation isn't bounded by the quota. One took 2.3 GB, beyond what was on file, to restate 29 of the largest reports, and another 2.7 GB for 119 months of 20,000 donors with three new findings each.
 
+A higher quota is the operator's to provide for too. The default one holds about 100 MB of short gifts for each committee, or 350 MB of the largest reports, and that grows in proportion. It also lets more be restated at once: filing 48 of the largest reports together took 10 GB in all, and 29 s in which no other filing could be saved.
+
 A committee can have eight sessions open. Eight dead connections keep it out until one times out, which takes up to 30 minutes.
 
 ## The protocol
@@ -149,8 +151,8 @@ Proved:
 - **Explanations in restatements (12).** A restatement's warning has the explanation that you gave it in this draft, or else the one filed with that warning in that period, or else none.
 - **Renaming (13, 14).** A rename puts the new id wherever a row had the old one, counts those rows, and changes nothing else in the report, not even the rows' order. No row of the draft is left with the old id. With a draft open, it gets `ERR unknown_donor` exactly when no row has that id, and can otherwise be refused only as busy. A refused rename leaves the draft and its validation as they were.
 - **Where the old id remains (15).** The list that comes with a rename has each other period whose latest version has the old id, once and in order, with how many of its rows do, and has no other.
-- **The quota (16).** A validation asks the quota about the draft as validated, with its restatements. Against the same filings, a draft that's found to be within the quota is never refused for it, and one that isn't is never filed.
-- **Reaching every filing (17).** The server neither saves a rulebook nor serves until it has checked its tokens, and that check passes exactly when every committee with a filing has its name among them.
+- **The quota (16).** A validation asks the quota about the draft as validated, with its restatements. Against the same filings, a draft that's found to be within the quota is never refused for it, and one that isn't is never filed. Turning that answer into the word `ready` or `over_quota` is only tested.
+- **Reaching every filing (17).** The server neither saves a rulebook nor serves until it has checked its tokens, and that check passes exactly when every committee with a filing has its name among them. That the check is given what's in the store is only tested.
 - **Periods that haven't begun.** No original is opened for a period that starts after the clock's date in UTC, and only such a period gets `ERR not_begun`.
 
 Where the proofs stop:
@@ -164,9 +166,9 @@ Only tested:
 - That a report or an amendment with a receipt survives crashes and disk faults, that it's filed whole or not at all, restatements included, and that racing sessions can't both file, in simulation. The built server is also killed while it files 24 months together.
 - That no reply, refusal or quota depends on what another committee has filed. That assumes that the server has memory to spare. How long a reply takes can depend on others, and isn't tested.
 - Sharing the memory (8): which requests get `ERR busy`, that another committee can file beside eight stalled connections in 2 GB, and that those take under 512 MB. The sizes are measured, on Linux.
-- How much of the quota an amendment and its restatements use, that their receipts have different ids, that a refused rulebook or `TOKENS` ends the server with 2, and which committees it then names.
+- Reading `--quota`, how much of the quota an amendment and its restatements use, that their receipts have different ids, that a refused rulebook or `TOKENS` ends the server with 2, and which committees it then names.
 - That newly sent text needs a letter or digit, and that filed text with neither still opens.
 - Checking tokens, parsing, which schedule a request replaces, the order and numbering of findings, that none is listed twice, and the text of replies, including which donors `TOTALS` lists and marks.
 - The largest allowed report, renaming its donors, and restating a year of them, through the built server.
 
-The findings, totals, disagreements and restatements are also compared with a slow model, over random runs of filings, amendments and renames.
+The findings, totals, disagreements and restatements are also compared with a slow model, over random runs of filings, amendments and renames. So are the `REMAINS` lines, and what `VALIDATE`, `ATTEST` and `QUOTA` say of the quota.

@@ -1,4 +1,5 @@
 # Reviews
+The owner has decided all eleven points below. The program was changed for 1, 2, 6, 7 and 11, and `VALIDATE` now mentions the quota, as 3 asks. The rest stand as the program has them. README.md and NOTES.md say what holds today.
 
 ## 2027-01-07, after RENAME
 **No bug found.** Everything was tried on the built server.
