@@ -296,7 +296,6 @@ fn State.add_restatements(
 
   var receipts = List<Receipt>()
   for at, each in restated {
-    invariant (old self).lacks(committee, restated[..at])
     invariant every key: FilingKey {
       is_key_of(key, committee, restated[..at]) or @filings.row(key) == (old self).filings.row(key)
     }
