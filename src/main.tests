@@ -1,4 +1,5 @@
 // These tests run the real main on a simulated network, disk and clock.
+import io
 import json
 import tasks
 import server/scenarios {
@@ -251,6 +252,16 @@ test "a session has one draft at a time" {
   })
 }
 
+test "commands and schedule names ignore case, and period names don't" {
+  with_server(() => {
+    log_in("a")
+    expect_refused("a", ["report q1 0"], :unknown_period)
+    enter("a", ["report Q1 0"])
+    expect send("a", "schedule CONTRIBUTIONS\n2026-01-15,al,5\nend")
+      == "OK opening=0.00 raised=5.00 refunded=0.00 spent=0.00 closing=5.00"
+  })
+}
+
 test "a refused schedule gets one reply, changes nothing, and isn't run as commands" {
   with_server(() => {
     log_in("a")
@@ -306,6 +317,22 @@ test "validation separates errors, warnings and flags" {
     }
 
     expect send("a", "EXPLAIN 1").starts_with("ERR bad_explanation")
+  })
+}
+
+test "donors are judged at the end of the period, so a refund may be dated before its gift" {
+  with_server(() => {
+    log_in("a")
+    enter("a", [
+      "REPORT Q1 0",
+      schedule("contributions", ["2026-03-31,al,5000"]),
+      schedule("refunds", ["2026-01-02,al,4000"]),
+      schedule("disclosures", ["al,Al Ray,1 Main St,nurse"]),
+    ])
+    expect send("a", "VALIDATE") == """
+      FLAG crossed_threshold al given=5000.00
+      OK ready errors=0 unexplained=0 closing=1000.00
+      """
   })
 }
 
@@ -795,6 +822,27 @@ test "an amendment that removes a gift shows in the later refund, flags and tota
       DONOR bo given=0.00 refunded=20.00
       OK donors=2 cash=290.00
       """
+  })
+}
+
+test "an amendment can take a later period's cash out of range, which can't then be validated" {
+  with_server(() => {
+    log_in("a")
+    enter("a", ["REPORT Q1 0", "VALIDATE", "ATTEST 0 Pat"])
+    enter("a", ["REPORT Q2 0", schedule("contributions", ["2026-04-15,ann,0.01"])])
+    enter("a", ["VALIDATE", "ATTEST 0.01 Pat"])
+
+    furthest = "10000000000000000.00"
+    enter("a", ["AMEND Q1", "OPENING {furthest}"])
+    expect send("a", "VALIDATE") == "OK ready errors=0 unexplained=0 closing={furthest}"
+    expect effects_of_filing("a", furthest) == """
+      DISAGREES Q2 version=1
+      NOW Q2 wrong_opening stated=0.00 carried=10000000000000000.00
+      OK filed disagreeing=1
+      """
+    expect send("a", "TOTALS").ends_with("\nOK donors=1 cash=10000000000000000.01")
+    enter("a", ["AMEND Q2", "OPENING {furthest}"])
+    expect_refused("a", ["VALIDATE"], :closing_out_of_range)
   })
 }
 
@@ -1416,6 +1464,22 @@ test "joined ids keep the new one's explanation, or else the old one's, unless t
   })
 }
 
+test "once ids are joined, both their numbers stand for the one warning, until it's validated" {
+  with_server(() => {
+    log_in("a")
+    gifts = schedule("contributions", ["2026-01-15,di,300", "2026-01-16,ed,300"])
+    enter("a", ["REPORT Q1 0", gifts, "VALIDATE"])
+    enter("a", ["RENAME di ed", "EXPLAIN 2 first", "EXPLAIN 1 second"])
+    expect send("a", "VALIDATE") == """
+      FLAG crossed_threshold ed given=600.00
+      WARNING 1 undisclosed ed
+      EXPLAINED 1 second
+      OK ready errors=0 unexplained=0 closing=600.00
+      """
+    expect_refused("a", ["EXPLAIN 2 third"], :unknown_warning)
+  })
+}
+
 test "if both ids have an explanation, the new one's is kept just if it has a gift" {
   with_server(() => {
     log_in("a")
@@ -1712,6 +1776,21 @@ test "VALIDATE says when the quota would refuse a draft, and the operator can th
     restart_with_arguments("")
     log_in("d")
     expect send("d", "QUOTA") == "OK used=300 quota=2000000"
+  })
+}
+
+test "the quota is ATTEST's last refusal, and leaves the draft open" {
+  with_server(() => {
+    restart_with_arguments("--quota 0")
+    log_in("a")
+    enter("a", ["REPORT Q1 0", "VALIDATE", "ATTEST 0 Pat"])
+    enter("a", ["AMEND Q1", "OPENING -5"])
+    expect send("a", "VALIDATE").ends_with("\nOK over_quota errors=0 unexplained=1 closing=-5.00")
+    expect_refused("a", ["ATTEST -5 Lou"], :unexplained)
+    enter("a", ["EXPLAIN 1 a fee", "VALIDATE"])
+    expect_refused("a", ["ATTEST 0 Lou"], :wrong_closing)
+    expect_refused("a", ["ATTEST -5 Lou"], :over_quota)
+    expect send("a", "DRAFT").starts_with("AMEND Q1\nOPENING -5.00\n")
   })
 }
 
@@ -2102,5 +2181,30 @@ test "restatements that are large together need the turn, and keep it until they
     expect send("b", wide_disclosures(18_000)).starts_with("ERR busy")
     expect_restated("a", "1", whole_year[..3])
     enter("b", [wide_disclosures(18_000)])
+  })
+}
+
+// ## The data folder
+
+test "a missing data folder starts an empty desk, unless DATA_THERE is set" {
+  with_server(() => {
+    file_first("a")
+    send_sigterm()
+    expect run_command("DATA_THERE=1 {usual_arguments} --data elsewhere").exit_code == 2
+    expect not io.exists("elsewhere")
+
+    restart_with_arguments("--data elsewhere")
+    expect io.exists("elsewhere")
+    log_in("b")
+    expect send("b", "RECEIPTS") == "OK filings=0"
+  })
+}
+
+test "a second server can't open a data folder that's in use, and the first carries on" {
+  with_server(() => {
+    file_first("a")
+    receipts = send("a", "RECEIPTS")
+    expect run_command("--listen 127.0.0.1:8091 --rulebook rules.json").exit_code == 3
+    expect send("a", "RECEIPTS") == receipts and receipts.ends_with("\nOK filings=1")
   })
 }
