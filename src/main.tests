@@ -3,24 +3,18 @@ import io
 import json
 import tasks
 import server/scenarios {
-  checkpoint, close, move_clock, power_loss, run_command, send_sigterm, set_disk_fault, start,
-  stored_rows, wait, write_bytes, write_file,
+  checkpoint, close, move_clock, run_command, send_sigterm, set_disk_fault, wait, write_bytes,
 }
 import ./helpers { date, rulebook_json, sample_rulebook }
 import ./refusal { Refusal }
 import ./report { ScheduleKind }
 import ./rulebook { Period, Rulebook }
+import ./scenes/operator {
+  committees, cut_power_and_restart, refused_restart, restart, Setup, token_of, tokens_for,
+  with_server,
+}
 
 with scenarios
-
-// Some names, and so some tokens, begin with others.
-const committees: List<Text> = ["ames", "boyd", "am", "ames-2"]
-const tokens: Text = "TOKENS={committees.map(name => "{name}:token-for-tests-{name}").join(",")}"
-const server_settings: [Str] = [tokens, "--listen", "127.0.0.1:8090", "--rulebook", "rules.json"]
-
-fn with_server(scenario: fn()) {
-  scenarios.run(main, settings: server_settings, files: [("rules.json", rulebook_json)], scenario)
-}
 
 // Sends a request on the named connection, which stays open. Returns the reply, which is empty if
 // there wasn't one.
@@ -29,7 +23,7 @@ fn send(connection: Str, request: Str) -> Text {
 }
 
 fn log_in(connection: Str, committee: Str = "ames") {
-  expect send(connection, "LOGIN token-for-tests-{committee}") == "OK {committee}"
+  expect send(connection, "LOGIN {token_of(committee)}") == "OK {committee}"
 }
 
 test "a client that doesn't log in is cut off, and its later lines aren't run" {
@@ -84,59 +78,52 @@ test "with a report on file, the rulebook can gain a period, but its rules can't
   with_server(() => {
     log_in("early")
     enter("early", ["REPORT Q1 0", "VALIDATE", "ATTEST 0 Pat Quill"])
-    send_sigterm()
-    write_file("rules.json", rulebook_json.replace("200.00", "50.00"))
-    refused = run_command("--listen 127.0.0.1:8090 --rulebook rules.json")
-    expect refused.exit_code == 2 and refused.stderr.contains("only the periods after the last")
+    log = refused_restart(Setup { rulebook: rulebook_json.replace("200.00", "50.00") })
+    expect log.contains("only the periods after the last")
 
     runoff = `"2026-12-31" }, { "name": "runoff", "start": "2027-01-01", "end": "2027-01-31"`
-    write_file("rules.json", rulebook_json.replace(`"2026-12-31"`, runoff))
-    start([])
+    restart(Setup { rulebook: rulebook_json.replace(`"2026-12-31"`, runoff) })
     log_in("a")
     expect send("a", "RULES").contains("PERIOD runoff")
   })
 }
 
-fn with_periods(periods: [Period]) -> Rulebook { Rulebook { ..sample_rulebook(), periods } }
-
-fn restart_with(book: Rulebook, changed_settings: [Text] = []) {
-  send_sigterm()
-  write_file("rules.json", json.encode(book))
-  start(changed_settings)
+fn with_periods(periods: [Period]) -> Setup {
+  Setup { rulebook: json.encode(Rulebook { ..sample_rulebook(), periods }) }
 }
 
 test "a period can be corrected or removed until any committee has filed for it" {
   with_server(() => {
     [first, second, third, _] = sample_rulebook().periods else panic("there are four quarters")
-    restart_with(with_periods([first, second]))
+    restart(with_periods([first, second]))
     for name in ["ames", "boyd"] {
       log_in(name, name)
       enter(name, ["REPORT Q1 0", "VALIDATE", "ATTEST 0 Pat"])
     }
 
     enter("boyd", ["REPORT Q2 0", "VALIDATE", "ATTEST 0 Lou"])
-    restart_with(with_periods([first, second, Period { ..third, end: date("2062-09-30") }]))
-    restart_with(with_periods([first, second, third]))
+    restart(with_periods([first, second, Period { ..third, end: date("2062-09-30") }]))
+    restart(with_periods([first, second, third]))
     log_in("corrected")
     expect send("corrected", "RULES").contains("PERIOD Q3 2026-07-01 2026-09-30")
 
-    good = with_periods([first, second])
-    restart_with(good, ["TOKENS=ames:token-for-tests-ames,boyd:token-that-shuts-him-out"])
-    saved = stored_rows()
+    tokens = "ames:{token_of("ames")},boyd:token-that-shuts-him-out"
+    good = Setup { ..with_periods([first, second]), tokens }
+    restart(good)
+    higher_limit = Rulebook {
+      ..sample_rulebook(),
+      periods: [first, second],
+      contribution_limit: 2_000,
+    }
+
     for at, bad in [
       with_periods([first]),
       with_periods([first, Period { ..second, name: "spring" }]),
       with_periods([first, Period { ..second, end: date("2026-06-29") }]),
-      Rulebook { ..good, contribution_limit: 2_000 },
+      Setup { rulebook: json.encode(higher_limit) },
     ] {
-      send_sigterm()
-      write_file("rules.json", json.encode(bad))
-      refused = run_command("--listen 127.0.0.1:8090 --rulebook rules.json")
-      expect refused.exit_code == 2 and refused.stderr.contains("only the periods after the last")
-      expect stored_rows() == saved
-
-      write_file("rules.json", json.encode(good))
-      start([])
+      expect refused_restart(Setup { ..bad, tokens }).contains("only the periods after the last")
+      restart(good)
       log_in("{at}")
       expect send("{at}", "RULES").contains("PERIOD Q2 2026-04-01 2026-06-30\nOK")
     }
@@ -144,7 +131,7 @@ test "a period can be corrected or removed until any committee has filed for it"
 }
 
 // Scenes begin just after 09:00 UTC on 2027-03-01, so C starts tomorrow.
-fn around_today(last_day: Str) -> Rulebook {
+fn around_today(last_day: Str) -> Setup {
   with_periods([
     Period { name: "A", start: date("2027-02-01"), end: date("2027-02-28") },
     Period { name: "B", start: date("2027-03-01"), end: date("2027-03-01") },
@@ -154,7 +141,7 @@ fn around_today(last_day: Str) -> Rulebook {
 
 test "a period can't be filed until it has begun, so until then the operator can correct it" {
   with_server(() => {
-    restart_with(around_today("2027-03-31"))
+    restart(around_today("2027-03-31"))
     log_in("a")
     expect_refused("a", ["REPORT C 0"], :earlier_missing)
     enter("a", ["REPORT A 0", "VALIDATE", "ATTEST 0 Pat", "REPORT B 0", "VALIDATE", "ATTEST 0 Pat"])
@@ -164,7 +151,7 @@ test "a period can't be filed until it has begun, so until then the operator can
     enter("a", ["AMEND B"])
     expect_refused("a", ["REPORT C 0"], :draft_open)
 
-    restart_with(around_today("2027-04-30"))
+    restart(around_today("2027-04-30"))
     log_in("b")
     expect send("b", "RULES").contains("PERIOD C 2027-03-02 2027-04-30")
     move_clock(date("2027-03-02").start_of_day() - Moment.from_ms(checkpoint().at) - 1s)
@@ -178,10 +165,7 @@ test "a period can't be filed until it has begun, so until then the operator can
 const filed_ahead = embed "filed_ahead/"
 
 test "a period that was filed ahead already can be shown, amended and restated" {
-  scenarios.run(main, autostart: false, settings: server_settings, () => {
-    write_file("rules.json", rulebook_json.replace("2026-", "2030-"))
-    for (name, bytes) in filed_ahead { write_file("data/{name}", bytes) }
-    start([])
+  with_server(Setup { rulebook: rulebook_json.replace("2026-", "2030-") }, filed_ahead, () => {
     log_in("a")
     expect send("a", "SHOW Q2").starts_with("REPORT Q2 0.00\nRECEIPT Q2 version=1 ")
     enter("a", ["AMEND Q1", "OPENING 5", "RESTATE on", "VALIDATE"])
@@ -441,8 +425,7 @@ test "whatever fails, a report is filed whole or not at all, and one with a rece
     prepare_first("a")
     drafted = send("a", "DRAFT")
     reply = simulate(() => send("a", "ATTEST 250 Pat Quill"))
-    power_loss()
-    start([])
+    cut_power_and_restart()
 
     log_in("b")
     shown = send("b", "SHOW Q1")
@@ -478,8 +461,7 @@ test "a filing is shown just as it was sent, with every schedule and remark" {
     enter("a", ["VALIDATE"])
     receipt = send("a", "ATTEST -28 Zoë Quill").lines()[0]
     expect receipt.ends_with(" by=Zoë Quill")
-    power_loss()
-    start([])
+    cut_power_and_restart()
 
     log_in("b")
     expect send("b", "SHOW Q1") == """
@@ -568,8 +550,7 @@ test "an amendment replaces the original in the totals, and the original can sti
     expect send("a", "TOTALS") == "DONOR ann given=150.00 refunded=0.00\nOK donors=1 cash=250.00"
     enter("a", ["ATTEST 301 Pat Quill"])
 
-    power_loss()
-    start([])
+    cut_power_and_restart()
     log_in("b")
     expect send("b", "TOTALS")
       == "DONOR bo given=201.00 refunded=0.00 flagged\nOK donors=1 cash=301.00"
@@ -631,13 +612,10 @@ test "an amendment keeps each explanation with its own warning" {
 }
 
 // The server wrote this data folder before text needed a letter or digit.
-const old_data = embed "old_data/"
+const filed_without_letters = embed "filed_without_letters/"
 
 test "text on file with no letter or digit still opens, shows, and carries into an amendment" {
-  scenarios.run(main, autostart: false, settings: server_settings, () => {
-    write_file("rules.json", rulebook_json)
-    for (name, bytes) in old_data { write_file("data/{name}", bytes) }
-    start([])
+  with_server(data_folder: filed_without_letters, () => {
     log_in("a")
     expect send("a", "SHOW Q1") == """
       REPORT Q1 -5.00
@@ -889,8 +867,7 @@ test "whatever fails, an amendment counts wholly or not at all, and the original
     unamended = read_back("a")
     prepare_amendment("a")
     reply = simulate(() => send("a", "ATTEST 301 Pat Quill"))
-    power_loss()
-    start([])
+    cut_power_and_restart()
 
     log_in("b")
     expect send("b", "SHOW Q1 1") == original and send("b", "SHOW Q2") == second
@@ -938,8 +915,7 @@ test "an amendment that's attested again after a failure is filed once, and then
     wait(1m)
     retried = send("a", "ATTEST 301 Pat Quill")
     expect retried.starts_with("RECEIPT Q1 version=2 ")
-    power_loss()
-    start([])
+    cut_power_and_restart()
 
     log_in("b")
     expect send("b", "RECEIPTS").lines()[1..] == [retried.lines()[0], "OK filings=2"]
@@ -1035,11 +1011,7 @@ test "a bounced gift's whole effect is shown first, and then signed for once" {
     enter("a", ["EXPLAIN 2 still owed to the bank", "VALIDATE"])
     expect_restated("a", "455.00", whole_year)
 
-    if each(false, true) {
-      power_loss()
-      start([])
-    }
-
+    if each(false, true) { cut_power_and_restart() }
     log_in("b")
     expect send("b", "AUDIT") == "OK disagreeing=0"
     expect send("b", "TOTALS") == "DONOR ann given=200.00 refunded=0.00\nOK donors=1 cash=-20.00"
@@ -1268,8 +1240,7 @@ test "whatever fails, an amendment and its restatements are filed together or no
     originals = send("a", "RECEIPTS")
     prepare_restating("a")
     reply = simulate(() => send("a", "ATTEST 630 Lou"))
-    power_loss()
-    start([])
+    cut_power_and_restart()
 
     log_in("b")
     expect send("b", "AUDIT") == "OK disagreeing=0"
@@ -1430,11 +1401,7 @@ test "an amendment's filed explanation follows a rename, and the original keeps 
       """
     expect send("a", "ATTEST 250.00 Lou").starts_with("RECEIPT Q1 version=2 ")
 
-    if each(false, true) {
-      power_loss()
-      start([])
-    }
-
+    if each(false, true) { cut_power_and_restart() }
     log_in("b")
     expect send("b", "TOTALS")
       == "DONOR gill given=250.00 refunded=0.00 flagged\nOK donors=1 cash=250.00"
@@ -1689,12 +1656,6 @@ test "a rename gets the first refusal that applies, and leaves the validation in
 
 // ## The quota
 
-const usual_arguments = "--listen 127.0.0.1:8090 --rulebook rules.json"
-
-fn restart_with_arguments(more: Str) {
-  start("{usual_arguments} {more}".words().map(word => copy word))
-}
-
 test "QUOTA counts the committee's filed amendments, and no original or draft" {
   with_server(() => {
     file_first("a")
@@ -1706,24 +1667,23 @@ test "QUOTA counts the committee's filed amendments, and no original or draft" {
 
     enter("a", ["AMEND Q1", "SCHEDULE contributions\n{"2026-01-05,ann,1\n".repeat(150)}END"])
     enter("a", ["VALIDATE", "ATTEST 250 Pat"])
-    restart_with_arguments("--quota 7")
+    restart(Setup { flags: "--quota 7" })
     log_in("b")
     expect send("b", "QUOTA") == "OK used=250 quota=7"
   })
 }
 
 test "the operator sets the quota for one run, and lowering it removes nothing" {
-  with_server(() => {
-    restart_with_arguments("--quota 100")
+  with_server(Setup { flags: "--quota 100" }, () => {
     file_first("a")
     enter("a", ["AMEND Q1", "VALIDATE", "ATTEST 250 Pat", "AMEND Q1", "VALIDATE"])
     expect_refused("a", ["ATTEST 250 Pat"], :over_quota)
 
-    restart_with_arguments(each("--quota 101", "--quota 1000000000", ""))
+    restart(Setup { flags: each("--quota 101", "--quota 1000000000", "") })
     log_in("b")
     enter("b", ["AMEND Q1", "VALIDATE", "ATTEST 250 Pat"])
 
-    restart_with_arguments("--quota 0")
+    restart(Setup { flags: "--quota 0" })
     log_in("c")
     expect send("c", "RECEIPTS").ends_with("OK filings=3")
     enter("c", ["REPORT Q2 250", "VALIDATE", "ATTEST 250 Pat"])
@@ -1731,8 +1691,7 @@ test "the operator sets the quota for one run, and lowering it removes nothing" 
 }
 
 test "VALIDATE says when the quota would refuse a draft, and the operator can then raise it" {
-  with_server(() => {
-    restart_with_arguments("--quota 200")
+  with_server(Setup { flags: "--quota 200" }, () => {
     log_in("a")
     for period in ["Q1", "Q2"] {
       enter("a", ["REPORT {period} 0", "VALIDATE", "ATTEST 0 Pat"])
@@ -1758,7 +1717,7 @@ test "VALIDATE says when the quota would refuse a draft, and the operator can th
     expect send("a", "VALIDATE").ends_with("\nOK over_quota errors=1 unexplained=0 closing=0.00")
     expect_refused("a", ["ATTEST 0.00 Lou"], :has_errors)
 
-    restart_with_arguments("--quota 201")
+    restart(Setup { flags: "--quota 201" })
     log_in("b")
     enter("b", ["AMEND Q2", "OPENING 6"])
     expect send("b", "VALIDATE") == "OK ready errors=0 unexplained=0 closing=6.00"
@@ -1766,22 +1725,21 @@ test "VALIDATE says when the quota would refuse a draft, and the operator can th
     expect send("b", "QUOTA") == "OK used=300 quota=201"
     expect send("b", "AUDIT") == "OK disagreeing=0"
 
-    restart_with_arguments("--quota 0")
+    restart(Setup { flags: "--quota 0" })
     log_in("c")
     expect send("c", "RECEIPTS").ends_with("OK filings=5")
     enter("c", ["REPORT Q3 6"])
     expect send("c", "VALIDATE") == "OK ready errors=0 unexplained=0 closing=6.00"
     enter("c", ["ATTEST 6 Lou"])
 
-    restart_with_arguments("")
+    restart()
     log_in("d")
     expect send("d", "QUOTA") == "OK used=300 quota=2000000"
   })
 }
 
 test "the quota is ATTEST's last refusal, and leaves the draft open" {
-  with_server(() => {
-    restart_with_arguments("--quota 0")
+  with_server(Setup { flags: "--quota 0" }, () => {
     log_in("a")
     enter("a", ["REPORT Q1 0", "VALIDATE", "ATTEST 0 Pat"])
     enter("a", ["AMEND Q1", "OPENING -5"])
@@ -1805,9 +1763,8 @@ test "ATTEST files whatever VALIDATE calls ready, and only the quota makes it sa
   has_one_more: Bool,
   attempts: Attempts,
 ) {
-  with_server(() => {
-    quota = 50 * room + Int(has_one_more)
-    restart_with_arguments("--quota {quota}")
+  quota = 50 * room + Int(has_one_more)
+  with_server(Setup { flags: "--quota {quota}" }, () => {
     log_in("a")
 
     // Every report closes as it opens, so a new opening balance for Q1 upsets all the others.
@@ -1850,9 +1807,9 @@ test "ATTEST files whatever VALIDATE calls ready, and only the quota makes it sa
 
 test "a quota has to be a whole number from 0 to 1,000,000,000" {
   with_server(() => {
-    send_sigterm()
     for quota in ["-1", "lots", "1000000001", "1.5", "1e3", "2,000", "''", "", "9".repeat(30)] {
-      expect run_command("{usual_arguments} --quota {quota}").exit_code == 2
+      _ = refused_restart(Setup { flags: "--quota {quota}" })
+      restart()
     }
   })
 }
@@ -1943,7 +1900,7 @@ test "a committee has eight sessions at most, and gets each back however it ends
         :arrive(crowd, party) => {
           edit own = present.get_or_insert(crowd, [])
           names = List.filled_by(party, guest => "{at}-{guest}")
-          replies = tasks.map(names, name => send(name, "LOGIN token-for-tests-{crowd.name}"))
+          replies = tasks.map(names, name => send(name, "LOGIN {token_of(crowd.name)}"))
           expect replies.count(reply => reply == crowded) == max(own.size + party - max_sessions, 0)
           for guest, reply in replies {
             if reply == crowded { continue }
@@ -1985,42 +1942,32 @@ test "a token that's replaced stops working, and the new one reads the same fili
   with_server(() => {
     file_first("a")
     shown = send("a", "SHOW Q1")
-    send_sigterm()
-    start(["TOKENS=ames:token-that-replaces-it"])
+    restart(Setup { tokens: "ames:token-that-replaces-it" })
     expect send("old", "LOGIN token-for-tests-ames") == "BYE wrong token"
     expect send("new", "LOGIN token-that-replaces-it") == "OK ames"
     expect send("new", "SHOW Q1") == shown
   })
 }
 
-// Runs the server with tokens for just these names, which it has to refuse. Returns its log.
-fn refused_start(names: [Text]) -> Text {
-  refused = run_command("{new_tokens(names)} {usual_arguments}")
-  expect refused.exit_code == 2 and not refused.stderr.contains("replacement")
-  refused.stderr
-}
-
-fn new_tokens(names: [Text]) -> Text {
-  "TOKENS={names.map(name => "{name}:replacement-token-{name}").join(",")}"
-}
-
 test "the server names the committees whose filings no token reaches, and doesn't start" {
-  with_server(() => {
-    start([new_tokens(["ames", "bell", "cole"])])
+  with_server(Setup { tokens: tokens_for(["ames", "bell", "cole"]) }, () => {
     for name in ["ames", "bell"] {
-      enter(name, ["LOGIN replacement-token-{name}", "REPORT Q1 0", "VALIDATE", "ATTEST 0 Pat"])
+      log_in(name, name)
+      enter(name, ["REPORT Q1 0", "VALIDATE", "ATTEST 0 Pat"])
     }
 
-    send_sigterm()
-    saved = stored_rows()
-    write_file("rules.json", rulebook_json.replace("2026-12-31", "2026-12-30"))
-    log = refused_start(["Ames", "cole"])
+    // This rulebook would be saved, if the tokens weren't refused first.
+    corrected = rulebook_json.replace("2026-12-31", "2026-12-30")
+    log = refused_restart(Setup { rulebook: corrected, tokens: tokens_for(["Ames", "cole"]) })
     expect log.contains("ames") and log.contains("bell") and not log.contains("cole")
-    expect stored_rows() == saved
 
-    start(["TOKENS=ames:token-for-tests-ames,bell:token-for-tests-bell"])
+    restart(Setup {
+      rulebook: corrected,
+      tokens: "ames:replacement-token-ames,bell:replacement-token-bell",
+    })
+
     for name in ["ames", "bell"] {
-      log_in("{name} again", name)
+      expect send("{name} again", "LOGIN replacement-token-{name}") == "OK {name}"
       expect send("{name} again", "SHOW Q1").starts_with("REPORT Q1 0.00\nRECEIPT Q1 version=1 ")
     }
   })
@@ -2032,12 +1979,11 @@ data Standing { reports: RowCount, keeps_token: Bool }
 test "whoever has filed, the server runs just if each has a token under that exact name" (
   standings: [Standing; 4],
 ) {
-  with_server(() => {
-    names: List<Text> = ["ames", "Ames", "am", "ames-2"]
-    start([new_tokens(names)])
+  names: List<Text> = ["ames", "Ames", "am", "ames-2"]
+  with_server(Setup { tokens: tokens_for(names) }, () => {
     var kept: List<Text> = ["newcomer"], unreached = List<Text>()
     for at, name in names {
-      enter(name, ["LOGIN replacement-token-{name}"])
+      log_in(name, name)
       for period in 1..=standings[at].reports {
         enter(name, ["REPORT Q{period} 0", "VALIDATE", "ATTEST 0 Pat"])
       }
@@ -2049,12 +1995,12 @@ test "whoever has filed, the server runs just if each has a token under that exa
       }
     }
 
-    send_sigterm()
+    setup = Setup { tokens: tokens_for(kept) }
     if unreached.is_empty() {
-      start([new_tokens(kept)])
-      enter("newcomer", ["LOGIN replacement-token-newcomer"])
+      restart(setup)
+      log_in("newcomer", "newcomer")
     } else {
-      named = refused_start(kept).words().map(word => copy word).filter(word => names.has(word))
+      named = refused_restart(setup).words().map(word => copy word).filter(word => names.has(word))
       expect named.sorted() == unreached.sorted()
     }
   })
@@ -2189,11 +2135,10 @@ test "restatements that are large together need the turn, and keep it until they
 test "a missing data folder starts an empty desk, unless DATA_THERE is set" {
   with_server(() => {
     file_first("a")
-    send_sigterm()
-    expect run_command("DATA_THERE=1 {usual_arguments} --data elsewhere").exit_code == 2
+    _ = refused_restart(Setup { variables: "DATA_THERE=1", flags: "--data elsewhere" })
     expect not io.exists("elsewhere")
 
-    restart_with_arguments("--data elsewhere")
+    restart(Setup { flags: "--data elsewhere" })
     expect io.exists("elsewhere")
     log_in("b")
     expect send("b", "RECEIPTS") == "OK filings=0"
@@ -2204,7 +2149,7 @@ test "a second server can't open a data folder that's in use, and the first carr
   with_server(() => {
     file_first("a")
     receipts = send("a", "RECEIPTS")
-    expect run_command("--listen 127.0.0.1:8091 --rulebook rules.json").exit_code == 3
+    expect run_command(Setup { port: 8091 }.command_line()).exit_code == 3
     expect send("a", "RECEIPTS") == receipts and receipts.ends_with("\nOK filings=1")
   })
 }
