@@ -13,18 +13,9 @@ import ./scenes/operator {
   committees, cut_power_and_restart, refused_restart, restart, Setup, token_of, tokens_for,
   with_server,
 }
+import ./scenes/treasurer { enter, expect_refused, is_refusal, log_in, send }
 
 with scenarios
-
-// Sends a request on the named connection, which stays open. Returns the reply, which is empty if
-// there wasn't one.
-fn send(connection: Str, request: Str) -> Text {
-  write_bytes(connection, "{request}\n", 10s).bytes().utf8_lossy().trim_end()
-}
-
-fn log_in(connection: Str, committee: Str = "ames") {
-  expect send(connection, "LOGIN {token_of(committee)}") == "OK {committee}"
-}
 
 test "a client that doesn't log in is cut off, and its later lines aren't run" {
   with_server(() => {
@@ -51,8 +42,8 @@ test "a stranger may be silent for a minute, and a treasurer for longer" {
 test "a slip doesn't end a session, but QUIT does" {
   with_server(() => {
     log_in("a")
-    expect send("a", "RULSE").starts_with("ERR unknown_command")
-    expect send("a", "RULES please").starts_with("ERR bad_arguments")
+    expect_refused("a", ["RULSE"], :unknown_command)
+    expect_refused("a", ["RULES please"], :bad_arguments)
     expect write_bytes("a", [0xff, '\n'], 1s).bytes().starts_with("ERR not_text")
     reply = write_bytes("a", "quit\r\n", 1s)
     expect reply.bytes() == "OK goodbye, ames\n" and reply.is_closed()
@@ -145,7 +136,7 @@ test "a period can't be filed until it has begun, so until then the operator can
     log_in("a")
     expect_refused("a", ["REPORT C 0"], :earlier_missing)
     enter("a", ["REPORT A 0", "VALIDATE", "ATTEST 0 Pat", "REPORT B 0", "VALIDATE", "ATTEST 0 Pat"])
-    expect send("a", "REPORT C 0").starts_with("ERR not_begun ")
+    expect_refused("a", ["REPORT C 0"], :not_begun)
     expect_refused("a", ["DRAFT"], :no_draft)
     expect_refused("a", ["REPORT C"], :bad_balance)
     enter("a", ["AMEND B"])
@@ -155,7 +146,7 @@ test "a period can't be filed until it has begun, so until then the operator can
     log_in("b")
     expect send("b", "RULES").contains("PERIOD C 2027-03-02 2027-04-30")
     move_clock(date("2027-03-02").start_of_day() - Moment.from_ms(checkpoint().at) - 1s)
-    expect send("b", "REPORT C 0").starts_with("ERR not_begun ")
+    expect_refused("b", ["REPORT C 0"], :not_begun)
     wait(1s)
     enter("b", ["REPORT C 0", "VALIDATE", "ATTEST 0 Pat"])
   })
@@ -171,7 +162,7 @@ test "a period that was filed ahead already can be shown, amended and restated" 
     enter("a", ["AMEND Q1", "OPENING 5", "RESTATE on", "VALIDATE"])
     expect_restated("a", "5", whole_year[..2])
     expect_refused("a", ["REPORT Q1 0"], :already_filed)
-    expect send("a", "REPORT Q3 5").starts_with("ERR not_begun ")
+    expect_refused("a", ["REPORT Q3 5"], :not_begun)
   })
 }
 
@@ -191,13 +182,6 @@ test "an idle client is told of a shutdown, which doesn't wait for it" {
 
 fn schedule(kind: Str, lines: [Str]) -> Text {
   "SCHEDULE {kind}\n{lines.map(line => "{line}\n").join("")}END"
-}
-
-// Sends requests that all have to be accepted.
-fn enter(connection: Str, requests: [Str]) {
-  for request in requests {
-    expect send(connection, request).lines().last() is some(last) and last.starts_with("OK")
-  }
 }
 
 test "a report is entered schedule by schedule, and one that's sent again is replaced" {
@@ -227,11 +211,11 @@ test "a report is entered schedule by schedule, and one that's sent again is rep
 test "a session has one draft at a time" {
   with_server(() => {
     log_in("a")
-    expect send("a", schedule("refunds", [])).starts_with("ERR no_draft")
-    expect send("a", "REPORT Q9 0").starts_with("ERR unknown_period")
-    expect send("a", "REPORT Q1").starts_with("ERR bad_balance")
+    expect_refused("a", [schedule("refunds", [])], :no_draft)
+    expect_refused("a", ["REPORT Q9 0"], :unknown_period)
+    expect_refused("a", ["REPORT Q1"], :bad_balance)
     enter("a", ["REPORT Q1 0"])
-    expect send("a", "REPORT Q1 5").starts_with("ERR draft_open")
+    expect_refused("a", ["REPORT Q1 5"], :draft_open)
     enter("a", ["DISCARD", "REPORT Q1 5"])
   })
 }
@@ -297,10 +281,10 @@ test "validation separates errors, warnings and flags" {
       OK not_ready errors=1 unexplained=1 closing=270.00
       """
     for number in [0, 2, Int.min_value()] {
-      expect send("a", "EXPLAIN {number} why").starts_with("ERR unknown_warning")
+      expect_refused("a", ["EXPLAIN {number} why"], :unknown_warning)
     }
 
-    expect send("a", "EXPLAIN 1").starts_with("ERR bad_explanation")
+    expect_refused("a", ["EXPLAIN 1"], :bad_explanation)
   })
 }
 
@@ -361,12 +345,12 @@ test "attesting gives a receipt, after a validation that follows the last edit" 
   with_server(() => {
     prepare_first("a")
     enter("a", ["OPENING 0"])
-    expect send("a", "ATTEST 150 Pat Quill").starts_with("ERR not_validated")
+    expect_refused("a", ["ATTEST 150 Pat Quill"], :not_validated)
     enter("a", ["VALIDATE"])
     reply = send("a", "ATTEST 150 Pat Quill")
     receipt = reply.lines()[0]
     expect receipt.starts_with("RECEIPT Q1 version=1 id=") and receipt.ends_with("Z by=Pat Quill")
-    expect send("a", "ATTEST 150 Pat Quill").starts_with("ERR no_draft")
+    expect_refused("a", ["ATTEST 150 Pat Quill"], :no_draft)
     expect send("a", "RECEIPTS") == "{receipt}\nOK filings=1"
   })
 }
@@ -374,8 +358,8 @@ test "attesting gives a receipt, after a validation that follows the last edit" 
 test "periods are filed in order, and each is checked against those before it" {
   with_server(() => {
     file_first("a")
-    expect send("a", "REPORT Q1 0").starts_with("ERR already_filed")
-    expect send("a", "REPORT Q3 250").starts_with("ERR earlier_missing")
+    expect_refused("a", ["REPORT Q1 0"], :already_filed)
+    expect_refused("a", ["REPORT Q3 250"], :earlier_missing)
     enter("a", ["REPORT Q2 200", schedule("contributions", ["2026-04-05,ann,75"])])
     expect send("a", "VALIDATE") == """
       ERROR wrong_opening stated=200.00 carried=250.00
@@ -392,7 +376,7 @@ test "a committee sees nothing of another's, and doesn't make its validation sta
     enter("b", ["REPORT Q1 0", "VALIDATE"])
     file_first("a")
     expect send("b", "RECEIPTS") == "OK filings=0"
-    expect send("b", "SHOW Q1").starts_with("ERR not_filed")
+    expect_refused("b", ["SHOW Q1"], :not_filed)
     expect send("b", "TOTALS") == "OK donors=0"
     enter("b", ["ATTEST 0 Lou Marsh"])
   })
@@ -404,8 +388,8 @@ test "when several sessions attest one period at once, just one report is filed"
     replies =
       simulate(only: [], () => tasks.map(["a", "b", "c"], name => send(name, "ATTEST 250 {name}")))
     expect replies.count(reply => reply.starts_with("RECEIPT")) == 1
-    expect replies.count(reply => reply.starts_with("ERR stale_validation")) == 2
-    expect ["a", "b", "c"].count(name => send(name, "VALIDATE").starts_with("ERR superseded")) == 2
+    expect replies.count(reply => is_refusal(reply, :stale_validation)) == 2
+    expect ["a", "b", "c"].count(name => is_refusal(send(name, "VALIDATE"), :superseded)) == 2
   })
 }
 
@@ -413,7 +397,7 @@ test "a report that can't be saved stays open, and can be attested later" {
   with_server(() => {
     prepare_first("a")
     set_disk_fault(:full)
-    expect send("a", "ATTEST 250 Pat Quill").starts_with("ERR not_saved")
+    expect_refused("a", ["ATTEST 250 Pat Quill"], :not_saved)
     expect send("a", "RECEIPTS") == "OK filings=0"
     set_disk_fault(:ok)
     enter("a", ["ATTEST 250 Pat Quill"])
@@ -430,8 +414,8 @@ test "whatever fails, a report is filed whole or not at all, and one with a rece
     log_in("b")
     shown = send("b", "SHOW Q1")
     if reply.starts_with("RECEIPT") { expect shown.contains(reply.lines()[0]) }
-    if reply.starts_with("ERR not_saved") { expect shown.starts_with("ERR not_filed") }
-    if not shown.starts_with("ERR not_filed") {
+    if is_refusal(reply, :not_saved) { expect is_refusal(shown, :not_filed) }
+    if not is_refusal(shown, :not_filed) {
       expect shown.lines().filter(line => not line.starts_with("RECEIPT")) == drafted.lines()
     }
   })
@@ -485,14 +469,14 @@ test "a refused ATTEST files nothing, and leaves the draft as it was" {
     prepare_first("a")
     drafted = send("a", "DRAFT")
     too_long = "ATTEST 250 {"x".repeat(2_048)}"
-    (request, answer) = each(
-      ("ATTEST 250.01 Pat", "ERR wrong_closing"),
-      ("ATTEST Pat", "ERR bad_balance"),
-      ("ATTEST 250", "ERR bad_text"),
-      ("ATTEST 250 Pat\rOK", "ERR bad_text"),
-      (too_long[..], "ERR line_too_long"),
+    (request, why) = each(
+      ("ATTEST 250.01 Pat", Refusal.wrong_closing),
+      ("ATTEST Pat", Refusal.bad_balance),
+      ("ATTEST 250", Refusal.bad_text),
+      ("ATTEST 250 Pat\rOK", Refusal.bad_text),
+      (too_long[..], Refusal.line_too_long),
     )
-    expect send("a", request).starts_with(answer)
+    expect_refused("a", [request], why)
     expect send("a", "RECEIPTS") == "OK filings=0" and send("a", "DRAFT") == drafted
     enter("a", ["ATTEST 250 Pat"])
   })
@@ -502,15 +486,13 @@ test "text that says nothing can't explain, disclose or sign" {
   with_server(() => {
     log_in("a")
     enter("a", ["REPORT Q1 0", schedule("contributions", ["2026-01-15,ann,300"]), "VALIDATE"])
-    for text in ["\u{200b}", "."] {
-      expect send("a", "EXPLAIN 1 {text}").starts_with("ERR bad_explanation ")
-    }
+    for text in ["\u{200b}", "."] { expect_refused("a", ["EXPLAIN 1 {text}"], :bad_explanation) }
 
     refusal = send("a", schedule("disclosures", ["ann,Ann Lee,1 Main St,-"]))
     expect refusal.starts_with("ERR bad_text row 1: ") and refusal.contains("a letter or digit")
     enter("a", [schedule("disclosures", ["ann,李明,12,nurse"])])
     expect send("a", "VALIDATE").contains("OK ready")
-    expect send("a", "ATTEST 300.00 \u{200b}").starts_with("ERR bad_text ")
+    expect_refused("a", ["ATTEST 300.00 \u{200b}"], :bad_text)
     expect send("a", "ATTEST 300.00 李明").starts_with("RECEIPT Q1 version=1 ")
   })
 }
@@ -524,8 +506,8 @@ test "a closing balance that couldn't be attested isn't validated, at either end
     furthest = "{sign}10000000000000000.00"
     log_in("a")
     enter("a", ["REPORT Q1 {furthest}", "VALIDATE", cent])
-    expect send("a", "VALIDATE").starts_with("ERR closing_out_of_range ")
-    expect send("a", "ATTEST 0 Pat").starts_with("ERR not_validated")
+    expect_refused("a", ["VALIDATE"], :closing_out_of_range)
+    expect_refused("a", ["ATTEST 0 Pat"], :not_validated)
 
     enter("a", ["OPENING {sign}9999999999999999.99"])
     if sign == "-" { enter("a", ["VALIDATE", "EXPLAIN 1 A loan."]) }
@@ -557,16 +539,14 @@ test "an amendment replaces the original in the totals, and the original can sti
     expect send("b", "SHOW Q1 1") == original
     expect send("b", "SHOW Q1") == send("b", "SHOW Q1 2")
     expect send("b", "SHOW Q1").contains("WARNING 1 undisclosed bo\nEXPLAINED 1 Asked twice.\n")
-    for version in [-1, 0, 3] {
-      expect send("b", "SHOW Q1 {version}").starts_with("ERR not_filed")
-    }
+    for version in [-1, 0, 3] { expect_refused("b", ["SHOW Q1 {version}"], :not_filed) }
   })
 }
 
 test "an amendment keeps the original's explanations, but needs its own validation" {
   with_server(() => {
     log_in("a")
-    expect send("a", "AMEND Q1").starts_with("ERR not_filed")
+    expect_refused("a", ["AMEND Q1"], :not_filed)
     enter("a", [
       "REPORT Q1 -5",
       "VALIDATE",
@@ -575,8 +555,8 @@ test "an amendment keeps the original's explanations, but needs its own validati
       "ATTEST -5 Pat",
       "AMEND Q1",
     ])
-    expect send("a", "AMEND Q1").starts_with("ERR draft_open")
-    expect send("a", "ATTEST -5 Pat").starts_with("ERR not_validated")
+    expect_refused("a", ["AMEND Q1"], :draft_open)
+    expect_refused("a", ["ATTEST -5 Pat"], :not_validated)
     expect send("a", "VALIDATE").contains("EXPLAINED 1 A bank fee.\nOK ready")
   })
 }
@@ -706,7 +686,7 @@ test "an amendment by another session makes a validation stale" {
     enter("a", ["REPORT Q2 250", "VALIDATE"])
     log_in("b")
     enter("b", ["AMEND Q1", "OPENING 0", "VALIDATE", "ATTEST 150 Pat Quill"])
-    expect send("a", "ATTEST 250 Pat Quill").starts_with("ERR stale_validation")
+    expect_refused("a", ["ATTEST 250 Pat Quill"], :stale_validation)
     expect send("a", "VALIDATE").starts_with("ERROR wrong_opening stated=250.00 carried=150.00")
   })
 }
@@ -835,9 +815,9 @@ test "a report that's filed during an amendment is either refused or listed" {
       () => tasks.all(() => send("a", "ATTEST 250 Pat"), () => send("b", "ATTEST 150 Lou")),
     )
     if amended.starts_with("RECEIPT") {
-      expect second.starts_with("ERR stale_validation")
+      expect is_refusal(second, :stale_validation)
     } else {
-      expect amended.starts_with("ERR stale_validation")
+      expect is_refusal(amended, :stale_validation)
       expect effects_of_filing("b", "150").starts_with("DISAGREES Q2")
     }
   })
@@ -872,13 +852,13 @@ test "whatever fails, an amendment counts wholly or not at all, and the original
     log_in("b")
     expect send("b", "SHOW Q1 1") == original and send("b", "SHOW Q2") == second
     shown = send("b", "SHOW Q1 2")
-    if shown.starts_with("ERR not_filed") {
+    if is_refusal(shown, :not_filed) {
       expect not reply.starts_with("RECEIPT")
       expect read_back("b") == unamended
       return
     }
 
-    expect not reply.starts_with("ERR not_saved")
+    expect not is_refusal(reply, :not_saved)
     receipt = send("b", "RECEIPTS").lines()[1]
     expect receipt.starts_with("RECEIPT Q1 version=2 ")
     expect shown == """
@@ -909,8 +889,7 @@ test "an amendment that's attested again after a failure is filed once, and then
     prepare_amendment("a")
     is_full = each(true, false)
     set_disk_fault(if is_full { :full } else { :error })
-    expect send("a", "ATTEST 301 Pat Quill")
-      .starts_with(if is_full { "ERR not_saved" } else { "ERR unconfirmed" })
+    expect_refused("a", ["ATTEST 301 Pat Quill"], if is_full { :not_saved } else { :unconfirmed })
     set_disk_fault(:ok)
     wait(1m)
     retried = send("a", "ATTEST 301 Pat Quill")
@@ -930,7 +909,7 @@ test "when several sessions amend one period at once, just one amendment is file
     replies =
       simulate(only: [], () => tasks.map(["a", "b", "c"], name => send(name, "ATTEST 301 {name}")))
     [filed] = replies.filter(reply => reply.starts_with("RECEIPT")) else panic("got {replies}")
-    expect replies.count(reply => reply.starts_with("ERR stale_validation")) == 2
+    expect replies.count(reply => is_refusal(reply, :stale_validation)) == 2
     expect send("a", "RECEIPTS").lines()[1..] == [filed.lines()[0], "OK filings=2"]
   })
 }
@@ -1006,7 +985,7 @@ test "a bounced gift's whole effect is shown first, and then signed for once" {
 
     enter("a", ["EXPLAIN 1 a check bounced"])
     expect send("a", "VALIDATE").contains(" unexplained=1 ")
-    expect send("a", "ATTEST 455.00 Lou").starts_with("ERR unexplained ")
+    expect_refused("a", ["ATTEST 455.00 Lou"], :unexplained)
     expect send("a", "RECEIPTS").ends_with("OK filings=4")
     enter("a", ["EXPLAIN 2 still owed to the bank", "VALIDATE"])
     expect_restated("a", "455.00", whole_year)
@@ -1044,9 +1023,9 @@ test "a restatement keeps its period's explanations, unless it's given another" 
       """
 
     enter("a", ["EXPLAIN 2 she has moved"])
-    expect send("a", "ATTEST 630.00 Lou").starts_with("ERR not_validated ")
+    expect_refused("a", ["ATTEST 630.00 Lou"], :not_validated)
     enter("a", ["VALIDATE"])
-    expect send("a", "ATTEST 155.00 Lou").starts_with("ERR wrong_closing ")
+    expect_refused("a", ["ATTEST 155.00 Lou"], :wrong_closing)
     expect_restated("a", "630.00", whole_year)
     expect send("a", "SHOW Q2").contains("EXPLAINED 1 asked in April\n")
     expect send("a", "SHOW Q3").contains(
@@ -1104,9 +1083,9 @@ test "an error in a restatement stops the amendment, until restating is turned o
       OK not_ready errors=1 unexplained=0 closing=100.00 restated=1
       """
 
-    expect send("a", "ATTEST 100.00 Lou").starts_with("ERR has_errors ")
+    expect_refused("a", ["ATTEST 100.00 Lou"], :has_errors)
     expect send("a", "RESTATE off") == "OK restate=off"
-    expect send("a", "ATTEST 100.00 Lou").starts_with("ERR not_validated ")
+    expect_refused("a", ["ATTEST 100.00 Lou"], :not_validated)
     expect send("a", "VALIDATE") == "OK ready errors=0 unexplained=0 closing=100.00"
     expect send("a", "ATTEST 100.00 Lou").ends_with("\nOK filed disagreeing=1")
     expect send("a", "RECEIPTS").ends_with("OK filings=3")
@@ -1116,20 +1095,17 @@ test "an error in a restatement stops the amendment, until restating is turned o
 test "RESTATE needs an amendment and on or off, and a restatement has to close in range" {
   with_server(() => {
     log_in("a")
-    expect send("a", "RESTATE on").starts_with("ERR no_draft ")
+    expect_refused("a", ["RESTATE on"], :no_draft)
     enter("a", ["REPORT Q1 0"])
-    expect send("a", "RESTATE on").starts_with("ERR not_amendment ")
+    expect_refused("a", ["RESTATE on"], :not_amendment)
     enter("a", ["VALIDATE", "ATTEST 0 Pat"])
     enter("a", ["REPORT Q2 0", schedule("contributions", ["2026-04-15,ann,0.01"])])
     enter("a", ["VALIDATE", "ATTEST 0.01 Pat", "AMEND Q1"])
-    for request in ["RESTATE", "RESTATE yes", "RESTATE on off"] {
-      expect send("a", request).starts_with("ERR bad_arguments ")
-    }
-
+    expect_refused("a", ["RESTATE", "RESTATE yes", "RESTATE on off"], :bad_arguments)
     expect send("a", "restate ON") == "OK restate=on"
     expect send("a", "DRAFT").starts_with("AMEND Q1\nOPENING 0.00\nRESTATE on\n")
     enter("a", ["OPENING 10000000000000000.00"])
-    expect send("a", "VALIDATE").starts_with("ERR closing_out_of_range ")
+    expect_refused("a", ["VALIDATE"], :closing_out_of_range)
     enter("a", ["OPENING 9999999999999999.99"])
     expect send("a", "VALIDATE")
       .contains("RESTATED Q2 version=2 opening=9999999999999999.99 closing=10000000000000000.00\n")
@@ -1161,7 +1137,7 @@ test "only what disagrees is restated, and only those periods' drafts are supers
     }
 
     expect_restated("a", "530.00", whole_year[..3])
-    expect send("Q2", "VALIDATE").starts_with("ERR superseded ")
+    expect_refused("Q2", ["VALIDATE"], :superseded)
     expect send("Q4", "VALIDATE") == "OK ready errors=0 unexplained=0 closing=55.00"
     enter("Q4", ["RESTATE on"])
     expect send("Q4", "VALIDATE") == "OK ready errors=0 unexplained=0 closing=55.00 restated=0"
@@ -1180,7 +1156,7 @@ test "restating catches up with an earlier amendment, and with another session's
 
     log_in("b")
     enter("b", ["AMEND Q4", "OPENING 155", "VALIDATE", "ATTEST 155 Kim"])
-    expect send("a", "ATTEST 630.00 Lou").starts_with("ERR stale_validation ")
+    expect_refused("a", ["ATTEST 630.00 Lou"], :stale_validation)
     expect send("a", "VALIDATE").ends_with(" restated=2")
     expect_restated("a", "630.00", ["Q1 version=3", "Q2 version=2", "Q3 version=2"])
     expect send("a", "RECEIPTS").ends_with("OK filings=9")
@@ -1227,7 +1203,7 @@ test "when sessions restate and amend a later period at once, just one of them f
       )
     })
 
-    expect replies.count(reply => reply.starts_with("ERR stale_validation")) == 2
+    expect replies.count(reply => is_refusal(reply, :stale_validation)) == 2
     filings = if replies[2].starts_with("RECEIPT") { 5 } else { 8 }
     expect send("a", "RECEIPTS").ends_with("OK filings={filings}")
     expect send("a", "AUDIT") == "OK disagreeing=0"
@@ -1250,7 +1226,7 @@ test "whatever fails, an amendment and its restatements are filed together or no
       return
     }
 
-    expect not reply.starts_with("ERR not_saved")
+    expect not is_refusal(reply, :not_saved)
     expect receipts.ends_with("OK filings=8")
     for line in reply.lines() {
       if line.starts_with("RECEIPT") { expect receipts.contains(line) }
@@ -1274,7 +1250,7 @@ test "a rename joins two spellings, and needs another validation" {
     ])
     expect send("a", "VALIDATE") == "OK ready errors=0 unexplained=0 closing=270.00"
     expect send("a", "RENAME ann-le ann-lee") == "OK renamed rows=1"
-    expect send("a", "ATTEST 270.00 Lou").starts_with("ERR not_validated ")
+    expect_refused("a", ["ATTEST 270.00 Lou"], :not_validated)
     expect saved_draft("a") == """
       REPORT Q1 0.00
       SCHEDULE contributions
@@ -1344,7 +1320,7 @@ test "a rename in an amendment can upset a later report" {
     enter("a", ["REPORT Q2 150", gifts_of(["2026-04-15,ann-lee,100"])])
 
     // The old id is on file, but not in this draft.
-    expect send("a", "RENAME ann-le ann-lee").starts_with("ERR unknown_donor ")
+    expect_refused("a", ["RENAME ann-le ann-lee"], :unknown_donor)
     enter("a", ["VALIDATE", "ATTEST 250 Pat", "AMEND Q1", "RESTATE on", "RENAME ann-le ann-lee"])
     expect send("a", "VALIDATE") == """
       DISAGREES Q2 version=1
@@ -1631,12 +1607,6 @@ test "whatever is filed, and when, a rename lists just the other reports with th
   })
 }
 
-fn expect_refused(connection: Str, requests: [Str], why: Refusal) {
-  for request in requests {
-    expect send(connection, request) == "ERR {why.name} {why.message}"
-  }
-}
-
 test "a rename gets the first refusal that applies, and leaves the validation in force" {
   with_server(() => {
     log_in("a")
@@ -1793,10 +1763,11 @@ test "ATTEST files whatever VALIDATE calls ready, and only the quota makes it sa
       verdict = send("a", "VALIDATE").lines().last()?.words().get(1).map(word => copy word)
       answer = send("a", "ATTEST {opening} Pat")
       expect verdict == if fits { "ready" } else { "over_quota" }
-      expect answer.starts_with(if fits { "RECEIPT " } else { "ERR over_quota " })
       if fits {
+        expect answer.starts_with("RECEIPT ")
         (lines, openings, used) = (next_lines, next_openings, next_used)
       } else {
+        expect is_refusal(answer, :over_quota)
         enter("a", ["DISCARD"])
       }
 
@@ -1933,7 +1904,7 @@ test "a session can't change its committee" {
   with_server(() => {
     file_first("a")
     log_in("b", "boyd")
-    expect send("b", "LOGIN token-for-tests-ames").starts_with("ERR unknown_command")
+    expect_refused("b", ["LOGIN token-for-tests-ames"], :unknown_command)
     expect send("b", "RECEIPTS") == "OK filings=0"
   })
 }
@@ -2024,7 +1995,7 @@ test "a large request is refused until the committee's other session lets go, ho
   with_server(() => {
     take_turn("a", "Q1")
     prepare_first("b")
-    expect send("b", wide_disclosures(18_000)).starts_with("ERR busy")
+    expect_refused("b", [wide_disclosures(18_000)], :busy)
     match each(0..6) {
       0 => enter("a", ["DISCARD"])
       1 => enter("a", [wide_disclosures(1)])
@@ -2048,10 +2019,7 @@ test "a session that's refused keeps its draft and validation, and other committ
     enter("b", ["REPORT Q1 0", wide_disclosures(9_000), "VALIDATE", "ATTEST 0 Pat"])
     enter("b", ["AMEND Q1", "OPENING 5", "VALIDATE"])
     take_turn("a", "Q2")
-    for request in ["DRAFT", "SHOW Q1", wide_disclosures(9_001)] {
-      expect send("b", request) == "ERR busy {Refusal.busy.message}"
-    }
-
+    expect_refused("b", ["DRAFT", "SHOW Q1", wide_disclosures(9_001)], :busy)
     enter("b", ["TOTALS", "AUDIT", "RECEIPTS", "ATTEST 5 Pat"])
     log_in("c", "ames-2")
     enter("c", ["REPORT Q1 0", wide_disclosures(18_000)])
@@ -2069,7 +2037,7 @@ test "a session that's at the limit needs the turn for anything more" {
     enter("b", ["REPORT Q4 0", wide_disclosures(17_069), spent, "VALIDATE"])
     take_turn("a", "Q4")
     requests = ["VALIDATE", "TOTALS", "AUDIT", "RECEIPTS", "SHOW Q1", "EXPLAIN 1 x"]
-    for request in requests { expect send("b", request).starts_with("ERR busy") }
+    expect_refused("b", requests, :busy)
     enter("a", ["DISCARD"])
     enter("b", requests)
   })
@@ -2091,7 +2059,7 @@ test "a longer id needs the turn just if it takes the draft over the limit" {
     enter("a", [wide_disclosures(1)])
     enter("b", ["AMEND Q1"])
     expect send("b", "RENAME ann {"a".repeat(11)}") == "OK renamed rows=16900"
-    expect send("a", wide_disclosures(18_000)).starts_with("ERR busy")
+    expect_refused("a", [wide_disclosures(18_000)], :busy)
     enter("b", ["RENAME {"a".repeat(11)} ann"])
     enter("a", [wide_disclosures(18_000)])
   })
@@ -2103,7 +2071,7 @@ test "when several sessions send a large schedule at once, just one gets the tur
     for name in ["a", "b", "c"] { prepare_first(name) }
     replies = tasks.map(["a", "b", "c"], name => send(name, wide_disclosures(18_000)))
     expect replies.count(reply => reply.starts_with("OK")) == 1
-    expect replies.count(reply => reply.starts_with("ERR busy")) == 2
+    expect replies.count(reply => is_refusal(reply, :busy)) == 2
   })
 }
 
@@ -2120,11 +2088,11 @@ test "restatements that are large together need the turn, and keep it until they
     enter("a", ["AMEND Q1", "RESTATE on"])
     expect send("a", "VALIDATE").ends_with(" restated=0")
     enter("a", ["OPENING 1"])
-    expect send("a", "VALIDATE").starts_with("ERR busy")
+    expect_refused("a", ["VALIDATE"], :busy)
 
     enter("b", [wide_disclosures(1)])
     expect send("a", "VALIDATE").ends_with(" restated=2")
-    expect send("b", wide_disclosures(18_000)).starts_with("ERR busy")
+    expect_refused("b", [wide_disclosures(18_000)], :busy)
     expect_restated("a", "1", whole_year[..3])
     enter("b", [wide_disclosures(18_000)])
   })

@@ -1,0 +1,30 @@
+// What a treasurer does in a scene. Each connection has a name, and is opened when it's first used.
+import server/scenarios { write_bytes }
+import ../refusal { Refusal }
+import ./operator { token_of }
+
+// Returns the reply, which is empty if there wasn't one.
+pub fn send(connection: Str, request: Str) -> Text {
+  write_bytes(connection, "{request}\n", 10s).bytes().utf8_lossy().trim_end()
+}
+
+pub fn log_in(connection: Str, committee: Str = "ames") {
+  expect send(connection, "LOGIN {token_of(committee)}") == "OK {committee}"
+}
+
+// Sends requests that all have to be accepted.
+pub fn enter(connection: Str, requests: [Str]) {
+  for request in requests {
+    expect send(connection, request).lines().last() is some(last) and last.starts_with("OK")
+  }
+}
+
+// Sends requests that all have to get just this refusal.
+pub fn expect_refused(connection: Str, requests: [Str], why: Refusal) {
+  for request in requests {
+    expect send(connection, request) == "ERR {why.name} {why.message}"
+  }
+}
+
+// This is for the reply to a race or a fault, which can go either way and may be cut short.
+pub fn is_refusal(reply: Str, why: Refusal) -> Bool { reply.starts_with("ERR {why.name}") }
