@@ -13,7 +13,7 @@ import ./scenes/operator {
   committees, cut_power_and_restart, refused_restart, restart, Setup, token_of, tokens_for,
   with_server,
 }
-import ./scenes/treasurer { enter, expect_refused, is_refusal, log_in, send }
+import ./scenes/treasurer { enter, expect_refused, file_empty, is_refusal, log_in, schedule, send }
 
 with scenarios
 
@@ -68,7 +68,7 @@ test "the rules come from the supplied rulebook" {
 test "with a report on file, the rulebook can gain a period, but its rules can't change" {
   with_server(() => {
     log_in("early")
-    enter("early", ["REPORT Q1 0", "VALIDATE", "ATTEST 0 Pat Quill"])
+    file_empty("early", ["Q1"])
     log = refused_restart(Setup { rulebook: rulebook_json.replace("200.00", "50.00") })
     expect log.contains("only the periods after the last")
 
@@ -89,10 +89,10 @@ test "a period can be corrected or removed until any committee has filed for it"
     restart(with_periods([first, second]))
     for name in ["ames", "boyd"] {
       log_in(name, name)
-      enter(name, ["REPORT Q1 0", "VALIDATE", "ATTEST 0 Pat"])
+      file_empty(name, ["Q1"])
     }
 
-    enter("boyd", ["REPORT Q2 0", "VALIDATE", "ATTEST 0 Lou"])
+    file_empty("boyd", ["Q2"])
     restart(with_periods([first, second, Period { ..third, end: date("2062-09-30") }]))
     restart(with_periods([first, second, third]))
     log_in("corrected")
@@ -135,7 +135,7 @@ test "a period can't be filed until it has begun, so until then the operator can
     restart(around_today("2027-03-31"))
     log_in("a")
     expect_refused("a", ["REPORT C 0"], :earlier_missing)
-    enter("a", ["REPORT A 0", "VALIDATE", "ATTEST 0 Pat", "REPORT B 0", "VALIDATE", "ATTEST 0 Pat"])
+    file_empty("a", ["A", "B"])
     expect_refused("a", ["REPORT C 0"], :not_begun)
     expect_refused("a", ["DRAFT"], :no_draft)
     expect_refused("a", ["REPORT C"], :bad_balance)
@@ -148,7 +148,7 @@ test "a period can't be filed until it has begun, so until then the operator can
     move_clock(date("2027-03-02").start_of_day() - Moment.from_ms(checkpoint().at) - 1s)
     expect_refused("b", ["REPORT C 0"], :not_begun)
     wait(1s)
-    enter("b", ["REPORT C 0", "VALIDATE", "ATTEST 0 Pat"])
+    file_empty("b", ["C"])
   })
 }
 
@@ -179,10 +179,6 @@ test "an idle client is told of a shutdown, which doesn't wait for it" {
 }
 
 // ## Drafts
-
-fn schedule(kind: Str, lines: [Str]) -> Text {
-  "SCHEDULE {kind}\n{lines.map(line => "{line}\n").join("")}END"
-}
 
 test "a report is entered schedule by schedule, and one that's sent again is replaced" {
   with_server(() => {
@@ -654,7 +650,7 @@ fn make_entry(connection: Str, entry: Entry, mark: Int) {
       :disclosures => "ann,Ann Lee,{mark} Elm St,nurse"
     }
 
-    enter(connection, [schedule(kind.name, List.filled(rows, row[..]))])
+    enter(connection, [schedule(kind.name, [row], times: rows)])
   }
 }
 
@@ -694,7 +690,7 @@ test "an amendment by another session makes a validation stale" {
 // Ann's gift in Q3 takes her to 190.00.
 fn file_three_quarters(connection: Str) {
   file_first(connection)
-  enter(connection, ["REPORT Q2 250", "VALIDATE", "ATTEST 250 Pat Quill"])
+  file_empty(connection, ["Q2"], balance: 250)
   enter(connection, [
     "REPORT Q3 250",
     schedule("contributions", ["2026-07-05,ann,40"]),
@@ -786,7 +782,7 @@ test "an amendment that removes a gift shows in the later refund, flags and tota
 test "an amendment can take a later period's cash out of range, which can't then be validated" {
   with_server(() => {
     log_in("a")
-    enter("a", ["REPORT Q1 0", "VALIDATE", "ATTEST 0 Pat"])
+    file_empty("a", ["Q1"])
     enter("a", ["REPORT Q2 0", schedule("contributions", ["2026-04-15,ann,0.01"])])
     enter("a", ["VALIDATE", "ATTEST 0.01 Pat"])
 
@@ -842,7 +838,7 @@ fn read_back(connection: Str) -> List<Text> {
 test "whatever fails, an amendment counts wholly or not at all, and the original is kept" {
   with_server(() => {
     file_first("a")
-    enter("a", ["REPORT Q2 250", "VALIDATE", "ATTEST 250 Pat Quill"])
+    file_empty("a", ["Q2"], balance: 250)
     (original, second) = (send("a", "SHOW Q1"), send("a", "SHOW Q2"))
     unamended = read_back("a")
     prepare_amendment("a")
@@ -1239,14 +1235,14 @@ test "whatever fails, an amendment and its restatements are filed together or no
 
 // ## Renaming a donor
 
-fn gifts_of(lines: [Str]) -> Text { schedule("contributions", lines) }
-
 test "a rename joins two spellings, and needs another validation" {
   with_server(() => {
     log_in("a")
     enter("a", [
       "REPORT Q1 0",
-      gifts_of(["2026-01-15,ann-lee,150", "2026-02-15,ann-le,100", "2026-03-15,bo,20"]),
+      schedule("contributions", [
+        "2026-01-15,ann-lee,150", "2026-02-15,ann-le,100", "2026-03-15,bo,20",
+      ]),
     ])
     expect send("a", "VALIDATE") == "OK ready errors=0 unexplained=0 closing=270.00"
     expect send("a", "RENAME ann-le ann-lee") == "OK renamed rows=1"
@@ -1272,7 +1268,7 @@ test "a rename changes whole ids in every schedule, and no other text" {
     log_in("a")
     enter("a", [
       "REPORT Q1 0",
-      gifts_of(["2026-01-15,cy,300", "2026-01-16,cyd,10"]),
+      schedule("contributions", ["2026-01-15,cy,300", "2026-01-16,cyd,10"]),
       schedule("refunds", ["2026-02-01,cy,50"]),
       schedule("spending", ["2026-03-01,cy,40,cy"]),
       schedule("disclosures", ["cy,cy,1 Main St,nurse"]),
@@ -1316,8 +1312,13 @@ test "one row of any schedule is enough to rename, and rows that become alike ar
 test "a rename in an amendment can upset a later report" {
   with_server(() => {
     log_in("a")
-    enter("a", ["REPORT Q1 0", gifts_of(["2026-01-15,ann-le,150"]), "VALIDATE", "ATTEST 150 Pat"])
-    enter("a", ["REPORT Q2 150", gifts_of(["2026-04-15,ann-lee,100"])])
+    enter("a", [
+      "REPORT Q1 0",
+      schedule("contributions", ["2026-01-15,ann-le,150"]),
+      "VALIDATE",
+      "ATTEST 150 Pat",
+    ])
+    enter("a", ["REPORT Q2 150", schedule("contributions", ["2026-04-15,ann-lee,100"])])
 
     // The old id is on file, but not in this draft.
     expect_refused("a", ["RENAME ann-le ann-lee"], :unknown_donor)
@@ -1336,7 +1337,11 @@ test "a rename in an amendment can upset a later report" {
 test "explanations follow a renamed donor, and so do the numbers of their warnings" {
   with_server(() => {
     log_in("a")
-    enter("a", ["REPORT Q1 0", gifts_of(["2026-01-15,di,1200", "2026-01-16,ed,300"]), "VALIDATE"])
+    enter("a", [
+      "REPORT Q1 0",
+      schedule("contributions", ["2026-01-15,di,1200", "2026-01-16,ed,300"]),
+      "VALIDATE",
+    ])
 
     // It makes no difference how many of them are written before the rename.
     answers = [
@@ -1365,7 +1370,7 @@ test "explanations follow a renamed donor, and so do the numbers of their warnin
 test "an amendment's filed explanation follows a rename, and the original keeps the old id" {
   with_server(() => {
     log_in("a")
-    enter("a", ["REPORT Q1 0", gifts_of(["2026-01-15,gil,250"]), "VALIDATE"])
+    enter("a", ["REPORT Q1 0", schedule("contributions", ["2026-01-15,gil,250"]), "VALIDATE"])
     enter("a", ["EXPLAIN 1 asked in March", "VALIDATE", "ATTEST 250 Pat"])
     original = send("a", "SHOW Q1 1")
     enter("a", ["AMEND Q1", "RENAME gil gill"])
@@ -1390,7 +1395,7 @@ test "joined ids keep the new one's explanation, or else the old one's, unless t
     log_in("a")
     enter("a", [
       "REPORT Q1 0",
-      gifts_of(["2026-01-15,di,1200", "2026-01-16,dinah,300"]),
+      schedule("contributions", ["2026-01-15,di,1200", "2026-01-16,dinah,300"]),
       "VALIDATE",
     ])
     enter("a", ["EXPLAIN 1 for di", "EXPLAIN 2 a refund is on its way"])
@@ -1427,13 +1432,13 @@ test "if both ids have an explanation, the new one's is kept just if it has a gi
   with_server(() => {
     log_in("a")
     both = ["2026-01-15,di,300", "2026-01-16,ed,300"]
-    enter("a", ["REPORT Q1 0", gifts_of(both), "VALIDATE"])
+    enter("a", ["REPORT Q1 0", schedule("contributions", both), "VALIDATE"])
     enter("a", ["EXPLAIN 1 about di", "EXPLAIN 2 about ed"])
     (edits, given, kept) = each(
-      ("{gifts_of(both[..1])}\nRENAME di ed", 300, "di"),
-      ("{gifts_of(both[..1])}\nVALIDATE\nRENAME di ed", 300, "di"),
+      ("{schedule("contributions", both[..1])}\nRENAME di ed", 300, "di"),
+      ("{schedule("contributions", both[..1])}\nVALIDATE\nRENAME di ed", 300, "di"),
       ("RENAME di ed", 600, "ed"),
-      ("{gifts_of(["2026-01-16,edd,300"])}\nRENAME edd ed", 300, "ed"),
+      ("{schedule("contributions", ["2026-01-16,edd,300"])}\nRENAME edd ed", 300, "ed"),
     )
     enter("a", [edits])
     remarks = """
@@ -1451,10 +1456,10 @@ test "a refund or a disclosure isn't a gift, so the old id's explanation still w
   with_server(() => {
     log_in("a")
     gifts = ["2026-01-15,di,1200", "2026-01-16,ed,1200"]
-    enter("a", ["REPORT Q1 0", gifts_of(gifts), "VALIDATE"])
+    enter("a", ["REPORT Q1 0", schedule("contributions", gifts), "VALIDATE"])
     enter("a", ["EXPLAIN 2 about di", "EXPLAIN 4 about ed"])
     enter("a", [
-      gifts_of([gifts[0], "2026-01-17,di,5"]),
+      schedule("contributions", [gifts[0], "2026-01-17,di,5"]),
       schedule("refunds", ["2026-02-01,ed,5"]),
       schedule("disclosures", ["ed,Ed Ray,1 Main St,nurse"]),
       "RENAME di ed",
@@ -1467,7 +1472,11 @@ test "a refund or a disclosure isn't a gift, so the old id's explanation still w
 test "two donors' ids can be swapped, and each keeps their own explanation" {
   with_server(() => {
     log_in("a")
-    enter("a", ["REPORT Q1 0", gifts_of(["2026-01-15,di,300", "2026-01-16,ed,400"]), "VALIDATE"])
+    enter("a", [
+      "REPORT Q1 0",
+      schedule("contributions", ["2026-01-15,di,300", "2026-01-16,ed,400"]),
+      "VALIDATE",
+    ])
     enter("a", ["EXPLAIN 1 gave 300", "EXPLAIN 2 gave 400"])
     enter("a", ["RENAME di spare", "RENAME ed di", "RENAME spare ed"])
     expect send("a", "VALIDATE") == """
@@ -1485,8 +1494,16 @@ test "two donors' ids can be swapped, and each keeps their own explanation" {
 test "a restatement keeps its ids, and its explanations stay with the warnings they were for" {
   with_server(() => {
     log_in("a")
-    enter("a", ["REPORT Q1 0", gifts_of(["2026-01-15,gil,150"]), "VALIDATE", "ATTEST 150 Pat"])
-    enter("a", ["REPORT Q2 150", gifts_of(["2026-04-15,gil,300", "2026-04-16,gill,100"])])
+    enter("a", [
+      "REPORT Q1 0",
+      schedule("contributions", ["2026-01-15,gil,150"]),
+      "VALIDATE",
+      "ATTEST 150 Pat",
+    ])
+    enter("a", [
+      "REPORT Q2 150",
+      schedule("contributions", ["2026-04-15,gil,300", "2026-04-16,gill,100"]),
+    ])
     enter("a", ["VALIDATE", "EXPLAIN 1 as filed", "VALIDATE", "ATTEST 550 Pat"])
     enter("a", ["AMEND Q1", "RESTATE on", "OPENING 1", "VALIDATE"])
     requests = ["EXPLAIN 1 asked gil again", "RENAME gil gill"]
@@ -1507,29 +1524,29 @@ test "a restatement keeps its ids, and its explanations stay with the warnings t
 test "a rename says which of the committee's other reports still have the old id" {
   with_server(() => {
     log_in("b", "boyd")
-    enter("b", ["REPORT Q1 0", gifts_of(["2026-01-15,gil,1", "2026-01-16,gil,1"])])
+    enter("b", ["REPORT Q1 0", schedule("contributions", ["2026-01-15,gil,1", "2026-01-16,gil,1"])])
     enter("b", ["VALIDATE", "ATTEST 2 Kim"])
 
     log_in("a")
     enter("a", [
       "REPORT Q1 0",
-      gifts_of(["2026-01-15,gil,150"]),
+      schedule("contributions", ["2026-01-15,gil,150"]),
       "VALIDATE",
       "ATTEST 150 Pat",
       "REPORT Q2 150",
-      gifts_of(["2026-04-15,gil,100"]),
+      schedule("contributions", ["2026-04-15,gil,100"]),
       schedule("refunds", ["2026-05-01,gil,10"]),
       schedule("disclosures", ["gil,Gil Ray,1 Main St,nurse"]),
       "VALIDATE",
       "ATTEST 240 Pat",
       "REPORT Q3 240",
-      gifts_of(["2026-07-15,gilda,5"]),
+      schedule("contributions", ["2026-07-15,gilda,5"]),
       schedule("spending", ["2026-08-01,gil,5,gil"]),
       "VALIDATE",
       "ATTEST 240 Pat",
     ])
     second = send("a", "SHOW Q2")
-    enter("a", ["REPORT Q4 240", gifts_of(["2026-10-15,gil,20"])])
+    enter("a", ["REPORT Q4 240", schedule("contributions", ["2026-10-15,gil,20"])])
     expect send("a", "RENAME GIL gill") == "REMAINS Q1 rows=1\nREMAINS Q2 rows=3\nOK renamed rows=1"
 
     for restating in ["on", "off"] {
@@ -1565,11 +1582,12 @@ fn file_mentions(connection: Str, all: [Mentions], edit filed: List<Mentions>) {
   for each in all {
     quarter = open_quarter(connection, each.quarter, filed)
     day = sample_rulebook().periods[quarter].start
+    gifts = List.filled(each.gifts, "{day},gil,1") + ["{day},gilda,1"]
     enter(connection, [
-      "SCHEDULE contributions\n{"{day},gil,1\n".repeat(each.gifts)}{day},gilda,1\nEND",
-      "SCHEDULE refunds\n{"{day},gil,1\n".repeat(each.refunds)}END",
-      "SCHEDULE spending\n{day},gil,1,gil\nEND",
-      "SCHEDULE disclosures\n{"gil,Gil Ray,1 Main St,nurse\n".repeat(each.disclosures)}END",
+      schedule("contributions", gifts.map(row => row[..])),
+      schedule("refunds", ["{day},gil,1"], times: each.refunds),
+      schedule("spending", ["{day},gil,1,gil"]),
+      schedule("disclosures", ["gil,Gil Ray,1 Main St,nurse"], times: each.disclosures),
       "VALIDATE",
     ])
     net = filed[..quarter].sum(earlier => earlier.cash()) + each.cash()
@@ -1593,8 +1611,8 @@ test "whatever is filed, and when, a rename lists just the other reports with th
     for name in ["a", "b"] { log_in(name) }
     file_mentions("a", before, edit filed)
     own = open_quarter("a", edited, filed)
-    enter("a", ["SCHEDULE refunds\nEND", "SCHEDULE disclosures\nEND"])
-    enter("a", [gifts_of(["2026-01-15,gil,1"])])
+    enter("a", [schedule("refunds", []), schedule("disclosures", [])])
+    enter("a", [schedule("contributions", ["2026-01-15,gil,1"])])
     file_mentions("b", meanwhile, edit filed)
 
     var expected = ""
@@ -1616,7 +1634,7 @@ test "a rename gets the first refusal that applies, and leaves the validation in
     expect_refused("a", ["RENAME bo bob"], :no_draft)
 
     spent = schedule("spending", ["2026-03-01,dover,5,signs"])
-    enter("a", ["REPORT Q1 0", gifts_of(["2026-01-15,bo,20"]), spent, "VALIDATE"])
+    enter("a", ["REPORT Q1 0", schedule("contributions", ["2026-01-15,bo,20"]), spent, "VALIDATE"])
     expect_refused("a", ["RENAME b bob", "RENAME dover bob"], :unknown_donor)
     expect_refused("a", ["RENAME bo {"b".repeat(65)}"], :bad_donor)
     expect_refused("a", ["RENAME bo BO"], :bad_arguments)
@@ -1635,7 +1653,7 @@ test "QUOTA counts the committee's filed amendments, and no original or draft" {
     enter("a", ["ATTEST 250 Pat"])
     expect send("a", "QUOTA") == "OK used=100 quota=2000000"
 
-    enter("a", ["AMEND Q1", "SCHEDULE contributions\n{"2026-01-05,ann,1\n".repeat(150)}END"])
+    enter("a", ["AMEND Q1", schedule("contributions", ["2026-01-05,ann,1"], times: 150)])
     enter("a", ["VALIDATE", "ATTEST 250 Pat"])
     restart(Setup { flags: "--quota 7" })
     log_in("b")
@@ -1656,17 +1674,14 @@ test "the operator sets the quota for one run, and lowering it removes nothing" 
     restart(Setup { flags: "--quota 0" })
     log_in("c")
     expect send("c", "RECEIPTS").ends_with("OK filings=3")
-    enter("c", ["REPORT Q2 250", "VALIDATE", "ATTEST 250 Pat"])
+    file_empty("c", ["Q2"], balance: 250)
   })
 }
 
 test "VALIDATE says when the quota would refuse a draft, and the operator can then raise it" {
   with_server(Setup { flags: "--quota 200" }, () => {
     log_in("a")
-    for period in ["Q1", "Q2"] {
-      enter("a", ["REPORT {period} 0", "VALIDATE", "ATTEST 0 Pat"])
-    }
-
+    file_empty("a", ["Q1", "Q2"])
     expect send("a", "QUOTA") == "OK used=0 quota=200"
     enter("a", ["AMEND Q1", "OPENING 5", "VALIDATE", "ATTEST 5 Pat"])
     expect send("a", "QUOTA") == "OK used=100 quota=200"
@@ -1711,7 +1726,7 @@ test "VALIDATE says when the quota would refuse a draft, and the operator can th
 test "the quota is ATTEST's last refusal, and leaves the draft open" {
   with_server(Setup { flags: "--quota 0" }, () => {
     log_in("a")
-    enter("a", ["REPORT Q1 0", "VALIDATE", "ATTEST 0 Pat"])
+    file_empty("a", ["Q1"])
     enter("a", ["AMEND Q1", "OPENING -5"])
     expect send("a", "VALIDATE").ends_with("\nOK over_quota errors=0 unexplained=1 closing=-5.00")
     expect_refused("a", ["ATTEST -5 Lou"], :unexplained)
@@ -1739,15 +1754,12 @@ test "ATTEST files whatever VALIDATE calls ready, and only the quota makes it sa
 
     // Every report closes as it opens, so a new opening balance for Q1 upsets all the others.
     var lines = [100, 100, 100], openings = [0, 0, 0], used = 0
-    for period in 1..=3 {
-      enter("a", ["REPORT Q{period} 0", "VALIDATE", "ATTEST 0 Pat"])
-    }
-
+    file_empty("a", ["Q1", "Q2", "Q3"])
     for attempt in attempts {
       quarter = attempt.quarter % 3
       opening = if quarter == 0 { attempt.opening } else { openings[0] }
-      rows = "ann,Ann Lee,4 Elm St,nurse\n".repeat(50 * attempt.rows)
-      enter("a", ["AMEND Q{quarter + 1}", "OPENING {opening}", "SCHEDULE disclosures\n{rows}END"])
+      rows = schedule("disclosures", ["ann,Ann Lee,4 Elm St,nurse"], times: 50 * attempt.rows)
+      enter("a", ["AMEND Q{quarter + 1}", "OPENING {opening}", rows])
       if attempt.restates { enter("a", ["RESTATE on"]) }
 
       // They have to fit as if they were filed one at a time.
@@ -1924,7 +1936,7 @@ test "the server names the committees whose filings no token reaches, and doesn'
   with_server(Setup { tokens: tokens_for(["ames", "bell", "cole"]) }, () => {
     for name in ["ames", "bell"] {
       log_in(name, name)
-      enter(name, ["REPORT Q1 0", "VALIDATE", "ATTEST 0 Pat"])
+      file_empty(name, ["Q1"])
     }
 
     // This rulebook would be saved, if the tokens weren't refused first.
@@ -1955,9 +1967,7 @@ test "whoever has filed, the server runs just if each has a token under that exa
     var kept: List<Text> = ["newcomer"], unreached = List<Text>()
     for at, name in names {
       log_in(name, name)
-      for period in 1..=standings[at].reports {
-        enter(name, ["REPORT Q{period} 0", "VALIDATE", "ATTEST 0 Pat"])
-      }
+      for period in 1..=standings[at].reports { file_empty(name, ["Q{period}"]) }
 
       if standings[at].keeps_token {
         kept.push(name)
@@ -1982,7 +1992,7 @@ test "whoever has filed, the server runs just if each has a token under that exa
 // Its footprint is about 700 bytes for each row, so 18,000 rows need the committee's turn.
 fn wide_disclosures(count: Size) -> Text {
   text = "x".repeat(200)
-  "SCHEDULE disclosures\n{"ann,{text},{text},{text}\n".repeat(count)}END"
+  schedule("disclosures", ["ann,{text},{text},{text}"], times: count)
 }
 
 fn take_turn(connection: Str, period: Str) {
@@ -2079,7 +2089,7 @@ test "restatements that are large together need the turn, and keep it until they
   set_time_limit(120s)
   with_server(() => {
     log_in("a")
-    enter("a", ["REPORT Q1 0", "VALIDATE", "ATTEST 0 Pat"])
+    file_empty("a", ["Q1"])
     for period in ["Q2", "Q3"] {
       enter("a", ["REPORT {period} 0", wide_disclosures(9_000), "VALIDATE", "ATTEST 0 Pat"])
     }

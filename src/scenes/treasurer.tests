@@ -28,3 +28,15 @@ pub fn expect_refused(connection: Str, requests: [Str], why: Refusal) {
 
 // This is for the reply to a race or a fault, which can go either way and may be cut short.
 pub fn is_refusal(reply: Str, why: Refusal) -> Bool { reply.starts_with("ERR {why.name}") }
+
+// The request that sends these rows, that many times over.
+pub fn schedule(kind: Str, rows: [Str], times: Size = 1) -> Text {
+  "SCHEDULE {kind}\n{rows.map(row => "{row}\n").join("").repeat(times)}END"
+}
+
+// Files an original with no rows for each of the periods.
+pub fn file_empty(connection: Str, periods: [Str], balance: Int = 0) {
+  for period in periods {
+    enter(connection, ["REPORT {period} {balance}", "VALIDATE", "ATTEST {balance} Pat"])
+  }
+}
