@@ -9,11 +9,17 @@ import ./helpers { date, rulebook_json, sample_rulebook }
 import ./refusal { Refusal }
 import ./report { ScheduleKind }
 import ./rulebook { Period, Rulebook }
-import ./scenes/operator {
+import ./scenes/steps/operator {
   committees, cut_power_and_restart, refused_restart, restart, Setup, token_of, tokens_for,
   with_server,
 }
-import ./scenes/treasurer { enter, expect_refused, file_empty, is_refusal, log_in, schedule, send }
+import ./scenes/steps/samples {
+  Dollars, file_first, file_three_quarters, prepare_first, Quarter, RowCount, whole_year,
+}
+import ./scenes/steps/treasurer {
+  effects_of_filing, enter, expect_refused, expect_restated, file_empty, is_refusal, log_in,
+  saved_draft, schedule, send,
+}
 
 with scenarios
 
@@ -325,18 +331,6 @@ test "an explanation lasts as long as its warning stays the same" {
 
 // ## Filing
 
-// Leaves a report for Q1 ready to attest. It closes at 250.00, and Ann has given 150.00.
-fn prepare_first(connection: Str) {
-  log_in(connection)
-  gifts = ["2026-01-05,ann,75", "2026-02-05,ann,75"]
-  enter(connection, ["REPORT Q1 100", schedule("contributions", gifts), "VALIDATE"])
-}
-
-fn file_first(connection: Str) {
-  prepare_first(connection)
-  enter(connection, ["ATTEST 250 Pat Quill"])
-}
-
 test "attesting gives a receipt, after a validation that follows the last edit" {
   with_server(() => {
     prepare_first("a")
@@ -610,9 +604,6 @@ test "text on file with no letter or digit still opens, shows, and carries into 
   })
 }
 
-// What DRAFT prints, without its summary.
-fn saved_draft(connection: Str) -> Text { send(connection, "DRAFT").cut_last('\n').0 }
-
 test "an amendment that's entered again from DRAFT doesn't bring back what it removed" {
   with_server(() => {
     log_in("a")
@@ -634,9 +625,7 @@ test "an amendment that's entered again from DRAFT doesn't bring back what it re
   })
 }
 
-type Dollars = Int where 0 <= it <= 50
 data Edit { kind: ScheduleKind, rows: RowCount }
-type RowCount = Int where 0 <= it <= 2
 type Edits = List<Edit> where it.size <= 6
 data Entry { opening: Dollars, edits: Edits }
 
@@ -685,25 +674,6 @@ test "an amendment by another session makes a validation stale" {
     expect_refused("a", ["ATTEST 250 Pat Quill"], :stale_validation)
     expect send("a", "VALIDATE").starts_with("ERROR wrong_opening stated=250.00 carried=150.00")
   })
-}
-
-// Ann's gift in Q3 takes her to 190.00.
-fn file_three_quarters(connection: Str) {
-  file_first(connection)
-  file_empty(connection, ["Q2"], balance: 250)
-  enter(connection, [
-    "REPORT Q3 250",
-    schedule("contributions", ["2026-07-05,ann,40"]),
-    "VALIDATE",
-    "ATTEST 290 Pat Quill",
-  ])
-}
-
-// Files the open draft, and returns what follows its receipt.
-fn effects_of_filing(connection: Str, closing: Str) -> Text {
-  enter(connection, ["VALIDATE"])
-  (receipt, rest) = send(connection, "ATTEST {closing} Pat Quill").cut('\n')
-  rest else panic("refused: {receipt}")
 }
 
 test "an amendment lists the later reports that disagree, until each is amended in turn" {
@@ -939,19 +909,6 @@ fn file_year(connection: Str) {
     "ATTEST 55.00 Pat",
   ])
 }
-
-// Attests as Lou. The receipts have to be for these periods and versions, as in "Q1 version=2",
-// with one time and different ids.
-fn expect_restated(connection: Str, closing: Str, versions: [Str]) {
-  lines = send(connection, "ATTEST {closing} Lou").lines()
-  expect lines.last() == "OK filed disagreeing=0 restated={versions.size - 1}"
-  receipts = lines[..lines.size - 1].map(line => line.split(' ').list())
-  expect receipts.map(words => words[..3].join(" ")) == versions.map(each => "RECEIPT {each}")
-  expect Set.of(receipts.map(words => copy words[3])).size == versions.size
-  expect receipts.all(words => words[4] == receipts[0][4] and words[5] == "by=Lou")
-}
-
-const whole_year: [Str] = ["Q1 version=2", "Q2 version=2", "Q3 version=2", "Q4 version=2"]
 
 test "a bounced gift's whole effect is shown first, and then signed for once" {
   with_server(() => {
@@ -1559,8 +1516,6 @@ test "a rename says which of the committee's other reports still have the old id
     expect send("a", "SHOW Q2") == second
   })
 }
-
-type Quarter = Int where 0 <= it < 4
 
 // How many rows of each schedule name Gil. A report also has a gift from Gilda, and pays it to Gil.
 data Mentions { quarter: Quarter, gifts: RowCount, refunds: RowCount, disclosures: RowCount }

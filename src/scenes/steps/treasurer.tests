@@ -1,6 +1,6 @@
 // What a treasurer does in a scene. Each connection has a name, and is opened when it's first used.
 import server/scenarios { write_bytes }
-import ../refusal { Refusal }
+import ../../refusal { Refusal }
 import ./operator { token_of }
 
 // Returns the reply, which is empty if there wasn't one.
@@ -39,4 +39,25 @@ pub fn file_empty(connection: Str, periods: [Str], balance: Int = 0) {
   for period in periods {
     enter(connection, ["REPORT {period} {balance}", "VALIDATE", "ATTEST {balance} Pat"])
   }
+}
+
+// What DRAFT prints, without its summary.
+pub fn saved_draft(connection: Str) -> Text { send(connection, "DRAFT").cut_last('\n').0 }
+
+// Files the open draft, and returns what follows its receipt.
+pub fn effects_of_filing(connection: Str, closing: Str) -> Text {
+  enter(connection, ["VALIDATE"])
+  (receipt, rest) = send(connection, "ATTEST {closing} Pat Quill").cut('\n')
+  rest else panic("refused: {receipt}")
+}
+
+// Attests as Lou. The receipts have to be for these periods and versions, as in "Q1 version=2",
+// with one time and different ids.
+pub fn expect_restated(connection: Str, closing: Str, versions: [Str]) {
+  lines = send(connection, "ATTEST {closing} Lou").lines()
+  expect lines.last() == "OK filed disagreeing=0 restated={versions.size - 1}"
+  receipts = lines[..lines.size - 1].map(line => line.split(' ').list())
+  expect receipts.map(words => words[..3].join(" ")) == versions.map(each => "RECEIPT {each}")
+  expect Set.of(receipts.map(words => copy words[3])).size == versions.size
+  expect receipts.all(words => words[4] == receipts[0][4] and words[5] == "by=Lou")
 }

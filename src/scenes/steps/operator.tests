@@ -1,8 +1,8 @@
 // What an operator does in a scene. A scene runs the real main on a simulated network, disk and
 // clock.
 import server/scenarios { power_loss, run_command, send_sigterm, start, stored_rows, write_file }
-import ../helpers { rulebook_json }
-import ../main
+import ../../helpers { rulebook_json }
+import ../../main
 
 // Some names, and so some tokens, begin with others.
 pub const committees: List<Text> = ["ames", "boyd", "am", "ames-2"]
