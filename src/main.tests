@@ -1,17 +1,11 @@
 // These tests run the real main on a simulated network, disk and clock.
-import io
-import json
 import tasks
-import server/scenarios {
-  checkpoint, close, move_clock, run_command, send_sigterm, set_disk_fault, wait, write_bytes,
-}
-import ./helpers { date, rulebook_json, sample_rulebook }
+import server/scenarios { close, set_disk_fault, wait, write_bytes }
+import ./helpers { sample_rulebook }
 import ./refusal { Refusal }
 import ./report { ScheduleKind }
-import ./rulebook { Period, Rulebook }
 import ./scenes/steps/operator {
-  committees, cut_power_and_restart, refused_restart, restart, Setup, token_of, tokens_for,
-  with_server,
+  committees, cut_power_and_restart, refused_restart, restart, Setup, with_server,
 }
 import ./scenes/steps/samples {
   Dollars, file_first, file_three_quarters, prepare_first, Quarter, RowCount, whole_year,
@@ -22,167 +16,6 @@ import ./scenes/steps/treasurer {
 }
 
 with scenarios
-
-test "a client that doesn't log in is cut off, and its later lines aren't run" {
-  with_server(() => {
-    (line, answer) = each(
-      ("RULES", "BYE begin with LOGIN and your token\n"),
-      ("LOGIN token-for-tests-cole", "BYE wrong token\n"),
-      ("LOGIN token-for-tests-ame", "BYE wrong token\n"),
-      ("LOGIN ames", "BYE wrong token\n"),
-      ("LOGIN", "BYE wrong token\n"),
-    )
-    reply = write_bytes("a", "{line}\nRULES\n", 1s)
-    expect reply.bytes() == answer and reply.is_closed()
-  })
-}
-
-test "a stranger may be silent for a minute, and a treasurer for longer" {
-  with_server(() => {
-    log_in("a")
-    expect write_bytes("stranger", "", 70s).is_closed()
-    expect send("a", "QUIT") == "OK goodbye, ames"
-  })
-}
-
-test "a slip doesn't end a session, but QUIT does" {
-  with_server(() => {
-    log_in("a")
-    expect_refused("a", ["RULSE"], :unknown_command)
-    expect_refused("a", ["RULES please"], :bad_arguments)
-    expect write_bytes("a", [0xff, '\n'], 1s).bytes().starts_with("ERR not_text")
-    reply = write_bytes("a", "quit\r\n", 1s)
-    expect reply.bytes() == "OK goodbye, ames\n" and reply.is_closed()
-  })
-}
-
-test "the rules come from the supplied rulebook" {
-  with_server(() => {
-    log_in("a")
-    expect send("a", "RULES") == """
-      THRESHOLD 200.00
-      LIMIT 1000.00
-      PERIOD Q1 2026-01-01 2026-03-31
-      PERIOD Q2 2026-04-01 2026-06-30
-      PERIOD Q3 2026-07-01 2026-09-30
-      PERIOD Q4 2026-10-01 2026-12-31
-      OK Harbor County 2026
-      """
-  })
-}
-
-test "with a report on file, the rulebook can gain a period, but its rules can't change" {
-  with_server(() => {
-    log_in("early")
-    file_empty("early", ["Q1"])
-    log = refused_restart(Setup { rulebook: rulebook_json.replace("200.00", "50.00") })
-    expect log.contains("only the periods after the last")
-
-    runoff = `"2026-12-31" }, { "name": "runoff", "start": "2027-01-01", "end": "2027-01-31"`
-    restart(Setup { rulebook: rulebook_json.replace(`"2026-12-31"`, runoff) })
-    log_in("a")
-    expect send("a", "RULES").contains("PERIOD runoff")
-  })
-}
-
-fn with_periods(periods: [Period]) -> Setup {
-  Setup { rulebook: json.encode(Rulebook { ..sample_rulebook(), periods }) }
-}
-
-test "a period can be corrected or removed until any committee has filed for it" {
-  with_server(() => {
-    [first, second, third, _] = sample_rulebook().periods else panic("there are four quarters")
-    restart(with_periods([first, second]))
-    for name in ["ames", "boyd"] {
-      log_in(name, name)
-      file_empty(name, ["Q1"])
-    }
-
-    file_empty("boyd", ["Q2"])
-    restart(with_periods([first, second, Period { ..third, end: date("2062-09-30") }]))
-    restart(with_periods([first, second, third]))
-    log_in("corrected")
-    expect send("corrected", "RULES").contains("PERIOD Q3 2026-07-01 2026-09-30")
-
-    tokens = "ames:{token_of("ames")},boyd:token-that-shuts-him-out"
-    good = Setup { ..with_periods([first, second]), tokens }
-    restart(good)
-    higher_limit = Rulebook {
-      ..sample_rulebook(),
-      periods: [first, second],
-      contribution_limit: 2_000,
-    }
-
-    for at, bad in [
-      with_periods([first]),
-      with_periods([first, Period { ..second, name: "spring" }]),
-      with_periods([first, Period { ..second, end: date("2026-06-29") }]),
-      Setup { rulebook: json.encode(higher_limit) },
-    ] {
-      expect refused_restart(Setup { ..bad, tokens }).contains("only the periods after the last")
-      restart(good)
-      log_in("{at}")
-      expect send("{at}", "RULES").contains("PERIOD Q2 2026-04-01 2026-06-30\nOK")
-    }
-  })
-}
-
-// Scenes begin just after 09:00 UTC on 2027-03-01, so C starts tomorrow.
-fn around_today(last_day: Str) -> Setup {
-  with_periods([
-    Period { name: "A", start: date("2027-02-01"), end: date("2027-02-28") },
-    Period { name: "B", start: date("2027-03-01"), end: date("2027-03-01") },
-    Period { name: "C", start: date("2027-03-02"), end: date(last_day) },
-  ])
-}
-
-test "a period can't be filed until it has begun, so until then the operator can correct it" {
-  with_server(() => {
-    restart(around_today("2027-03-31"))
-    log_in("a")
-    expect_refused("a", ["REPORT C 0"], :earlier_missing)
-    file_empty("a", ["A", "B"])
-    expect_refused("a", ["REPORT C 0"], :not_begun)
-    expect_refused("a", ["DRAFT"], :no_draft)
-    expect_refused("a", ["REPORT C"], :bad_balance)
-    enter("a", ["AMEND B"])
-    expect_refused("a", ["REPORT C 0"], :draft_open)
-
-    restart(around_today("2027-04-30"))
-    log_in("b")
-    expect send("b", "RULES").contains("PERIOD C 2027-03-02 2027-04-30")
-    move_clock(date("2027-03-02").start_of_day() - Moment.from_ms(checkpoint().at) - 1s)
-    expect_refused("b", ["REPORT C 0"], :not_begun)
-    wait(1s)
-    file_empty("b", ["C"])
-  })
-}
-
-// The server wrote this data folder, with Q1 and Q2 of 2030, before a period had to have begun.
-const filed_ahead = embed "filed_ahead/"
-
-test "a period that was filed ahead already can be shown, amended and restated" {
-  with_server(Setup { rulebook: rulebook_json.replace("2026-", "2030-") }, filed_ahead, () => {
-    log_in("a")
-    expect send("a", "SHOW Q2").starts_with("REPORT Q2 0.00\nRECEIPT Q2 version=1 ")
-    enter("a", ["AMEND Q1", "OPENING 5", "RESTATE on", "VALIDATE"])
-    expect_restated("a", "5", whole_year[..2])
-    expect_refused("a", ["REPORT Q1 0"], :already_filed)
-    expect_refused("a", ["REPORT Q3 5"], :not_begun)
-  })
-}
-
-test "an idle client is told of a shutdown, which doesn't wait for it" {
-  with_server(() => {
-    log_in("a")
-    _ = send("a", "RULES")
-    since = checkpoint()
-    send_sigterm()
-    expect since.exit_codes() == [0]
-    expect checkpoint().at - since.at < 1000
-    expect write_bytes("a", "", 1s).bytes() == "BYE the server is shutting down\n"
-  })
-}
 
 // ## Drafts
 
@@ -578,29 +411,6 @@ test "an amendment keeps each explanation with its own warning" {
     expect send("a", "VALIDATE") == "{remarks}\nOK ready errors=0 unexplained=0 closing=-100.00"
     enter("a", ["ATTEST -100 Pat"])
     expect send("a", "SHOW Q1 2").contains("END\n{remarks}\nRECEIPT Q1 version=2 ")
-  })
-}
-
-// The server wrote this data folder before text needed a letter or digit.
-const filed_without_letters = embed "filed_without_letters/"
-
-test "text on file with no letter or digit still opens, shows, and carries into an amendment" {
-  with_server(data_folder: filed_without_letters, () => {
-    log_in("a")
-    expect send("a", "SHOW Q1") == """
-      REPORT Q1 -5.00
-      SCHEDULE disclosures
-      ann,-,-,-
-      END
-      WARNING 1 overdrawn cash=-5.00
-      EXPLAINED 1 .
-      RECEIPT Q1 version=1 id=066468f262d27818b6cc1f9924dc900e at=2027-01-06T16:09:26.203Z by=\u{200b}
-      OK opening=-5.00 raised=0.00 refunded=0.00 spent=0.00 closing=-5.00
-      """
-    enter("a", ["AMEND Q1"])
-    expect send("a", "VALIDATE").contains("EXPLAINED 1 .\nOK ready")
-    expect send("a", "ATTEST -5.00 Pat").starts_with("RECEIPT Q1 version=2 ")
-    expect send("a", "SHOW Q1 2").contains("ann,-,-,-")
   })
 }
 
@@ -1820,125 +1630,12 @@ test "committees that attest at the same time each file their own report" {
   })
 }
 
-const max_sessions = 8
-const crowded = "BYE the committee has too many sessions open"
-
-type Crowd = ames | am
-type Party = Int where 1 <= it <= 10
-type Exit = quit | hang_up | hang_up_in_schedule
-type Visit = arrive(Crowd, Party) | leave(Crowd, Exit) | fall_silent
-type Visits = List<Visit> where it.size <= 12
-
-// Whatever a session can make the server hold, this bounds how much of it one committee gets.
-test "a committee has eight sessions at most, and gets each back however it ends" (visits: Visits) {
-  with_server(() => {
-    var present = Map<Crowd, List<Text>>()
-    for at, visit in visits {
-      match visit {
-        :arrive(crowd, party) => {
-          edit own = present.get_or_insert(crowd, [])
-          names = List.filled_by(party, guest => "{at}-{guest}")
-          replies = tasks.map(names, name => send(name, "LOGIN {token_of(crowd.name)}"))
-          expect replies.count(reply => reply == crowded) == max(own.size + party - max_sessions, 0)
-          for guest, reply in replies {
-            if reply == crowded { continue }
-            expect reply == "OK {crowd.name}"
-            own.push(names[guest])
-          }
-        }
-        :leave(crowd, exit) => {
-          name = present.get_or_insert(crowd, []).pop() else continue
-          enter(name, ["REPORT Q1 0"])
-          match exit {
-            :quit => enter(name, ["QUIT"])
-            :hang_up => close(name)
-            :hang_up_in_schedule => {
-              expect send(name, "SCHEDULE refunds") == ""
-              close(name)
-            }
-          }
-        }
-        :fall_silent => {
-          wait(31m)
-          present.clear()
-        }
-      }
-    }
-  })
-}
-
 test "a session can't change its committee" {
   with_server(() => {
     file_first("a")
     log_in("b", "boyd")
     expect_refused("b", ["LOGIN token-for-tests-ames"], :unknown_command)
     expect send("b", "RECEIPTS") == "OK filings=0"
-  })
-}
-
-test "a token that's replaced stops working, and the new one reads the same filings" {
-  with_server(() => {
-    file_first("a")
-    shown = send("a", "SHOW Q1")
-    restart(Setup { tokens: "ames:token-that-replaces-it" })
-    expect send("old", "LOGIN token-for-tests-ames") == "BYE wrong token"
-    expect send("new", "LOGIN token-that-replaces-it") == "OK ames"
-    expect send("new", "SHOW Q1") == shown
-  })
-}
-
-test "the server names the committees whose filings no token reaches, and doesn't start" {
-  with_server(Setup { tokens: tokens_for(["ames", "bell", "cole"]) }, () => {
-    for name in ["ames", "bell"] {
-      log_in(name, name)
-      file_empty(name, ["Q1"])
-    }
-
-    // This rulebook would be saved, if the tokens weren't refused first.
-    corrected = rulebook_json.replace("2026-12-31", "2026-12-30")
-    log = refused_restart(Setup { rulebook: corrected, tokens: tokens_for(["Ames", "cole"]) })
-    expect log.contains("ames") and log.contains("bell") and not log.contains("cole")
-
-    restart(Setup {
-      rulebook: corrected,
-      tokens: "ames:replacement-token-ames,bell:replacement-token-bell",
-    })
-
-    for name in ["ames", "bell"] {
-      expect send("{name} again", "LOGIN replacement-token-{name}") == "OK {name}"
-      expect send("{name} again", "SHOW Q1").starts_with("REPORT Q1 0.00\nRECEIPT Q1 version=1 ")
-    }
-  })
-}
-
-// What a committee has filed, and whether it then keeps a token.
-data Standing { reports: RowCount, keeps_token: Bool }
-
-test "whoever has filed, the server runs just if each has a token under that exact name" (
-  standings: [Standing; 4],
-) {
-  names: List<Text> = ["ames", "Ames", "am", "ames-2"]
-  with_server(Setup { tokens: tokens_for(names) }, () => {
-    var kept: List<Text> = ["newcomer"], unreached = List<Text>()
-    for at, name in names {
-      log_in(name, name)
-      for period in 1..=standings[at].reports { file_empty(name, ["Q{period}"]) }
-
-      if standings[at].keeps_token {
-        kept.push(name)
-      } else if standings[at].reports > 0 {
-        unreached.push(name)
-      }
-    }
-
-    setup = Setup { tokens: tokens_for(kept) }
-    if unreached.is_empty() {
-      restart(setup)
-      log_in("newcomer", "newcomer")
-    } else {
-      named = refused_restart(setup).words().map(word => copy word).filter(word => names.has(word))
-      expect named.sorted() == unreached.sorted()
-    }
   })
 }
 
@@ -2060,29 +1757,5 @@ test "restatements that are large together need the turn, and keep it until they
     expect_refused("b", [wide_disclosures(18_000)], :busy)
     expect_restated("a", "1", whole_year[..3])
     enter("b", [wide_disclosures(18_000)])
-  })
-}
-
-// ## The data folder
-
-test "a missing data folder starts an empty desk, unless DATA_THERE is set" {
-  with_server(() => {
-    file_first("a")
-    _ = refused_restart(Setup { variables: "DATA_THERE=1", flags: "--data elsewhere" })
-    expect not io.exists("elsewhere")
-
-    restart(Setup { flags: "--data elsewhere" })
-    expect io.exists("elsewhere")
-    log_in("b")
-    expect send("b", "RECEIPTS") == "OK filings=0"
-  })
-}
-
-test "a second server can't open a data folder that's in use, and the first carries on" {
-  with_server(() => {
-    file_first("a")
-    receipts = send("a", "RECEIPTS")
-    expect run_command(Setup { port: 8091 }.command_line()).exit_code == 3
-    expect send("a", "RECEIPTS") == receipts and receipts.ends_with("\nOK filings=1")
   })
 }

@@ -1,8 +1,10 @@
 // What an operator does in a scene. A scene runs the real main on a simulated network, disk and
 // clock.
+import json
 import server/scenarios { power_loss, run_command, send_sigterm, start, stored_rows, write_file }
-import ../../helpers { rulebook_json }
+import ../../helpers { rulebook_json, sample_rulebook }
 import ../../main
+import ../../rulebook { Period, Rulebook }
 
 // Some names, and so some tokens, begin with others.
 pub const committees: List<Text> = ["ames", "boyd", "am", "ames-2"]
@@ -24,6 +26,11 @@ pub data Setup {
 
 pub fn Setup.command_line(self) -> Text {
   "{@variables} TOKENS={@tokens} --listen 127.0.0.1:{@port} --rulebook rules.json {@flags}"
+}
+
+// The usual setup, with other periods in its rulebook.
+pub fn with_periods(periods: [Period]) -> Setup {
+  Setup { rulebook: json.encode(Rulebook { ..sample_rulebook(), periods }) }
 }
 
 // The server starts with no filings, unless `data_folder` has the files of some.

@@ -1,0 +1,68 @@
+// Opening a data folder, including those that earlier versions wrote.
+import io
+import server/scenarios { run_command }
+import ../helpers { rulebook_json }
+import ./steps/operator { refused_restart, restart, Setup, with_server }
+import ./steps/samples { file_first, whole_year }
+import ./steps/treasurer { enter, expect_refused, expect_restated, log_in, send }
+
+with scenarios
+
+test "a missing data folder starts an empty desk, unless DATA_THERE is set" {
+  with_server(() => {
+    file_first("a")
+    _ = refused_restart(Setup { variables: "DATA_THERE=1", flags: "--data elsewhere" })
+    expect not io.exists("elsewhere")
+
+    restart(Setup { flags: "--data elsewhere" })
+    expect io.exists("elsewhere")
+    log_in("b")
+    expect send("b", "RECEIPTS") == "OK filings=0"
+  })
+}
+
+test "a second server can't open a data folder that's in use, and the first carries on" {
+  with_server(() => {
+    file_first("a")
+    receipts = send("a", "RECEIPTS")
+    expect run_command(Setup { port: 8091 }.command_line()).exit_code == 3
+    expect send("a", "RECEIPTS") == receipts and receipts.ends_with("\nOK filings=1")
+  })
+}
+
+// The server wrote this data folder before text needed a letter or digit.
+const filed_without_letters = embed "../filed_without_letters/"
+
+test "text on file with no letter or digit still opens, shows, and carries into an amendment" {
+  with_server(data_folder: filed_without_letters, () => {
+    log_in("a")
+    expect send("a", "SHOW Q1") == """
+      REPORT Q1 -5.00
+      SCHEDULE disclosures
+      ann,-,-,-
+      END
+      WARNING 1 overdrawn cash=-5.00
+      EXPLAINED 1 .
+      RECEIPT Q1 version=1 id=066468f262d27818b6cc1f9924dc900e at=2027-01-06T16:09:26.203Z by=\u{200b}
+      OK opening=-5.00 raised=0.00 refunded=0.00 spent=0.00 closing=-5.00
+      """
+    enter("a", ["AMEND Q1"])
+    expect send("a", "VALIDATE").contains("EXPLAINED 1 .\nOK ready")
+    expect send("a", "ATTEST -5.00 Pat").starts_with("RECEIPT Q1 version=2 ")
+    expect send("a", "SHOW Q1 2").contains("ann,-,-,-")
+  })
+}
+
+// The server wrote this data folder, with Q1 and Q2 of 2030, before a period had to have begun.
+const filed_ahead = embed "../filed_ahead/"
+
+test "a period that was filed ahead already can be shown, amended and restated" {
+  with_server(Setup { rulebook: rulebook_json.replace("2026-", "2030-") }, filed_ahead, () => {
+    log_in("a")
+    expect send("a", "SHOW Q2").starts_with("REPORT Q2 0.00\nRECEIPT Q2 version=1 ")
+    enter("a", ["AMEND Q1", "OPENING 5", "RESTATE on", "VALIDATE"])
+    expect_restated("a", "5", whole_year[..2])
+    expect_refused("a", ["REPORT Q1 0"], :already_filed)
+    expect_refused("a", ["REPORT Q3 5"], :not_begun)
+  })
+}
