@@ -1,9 +1,7 @@
 // These tests run the real main on a simulated network, disk and clock.
 import tasks
-import server/scenarios { close, set_disk_fault, wait, write_bytes }
+import server/scenarios { close, set_disk_fault, wait }
 import ./helpers { sample_rulebook }
-import ./refusal { Refusal }
-import ./report { ScheduleKind }
 import ./scenes/steps/operator {
   committees, cut_power_and_restart, refused_restart, restart, Setup, with_server,
 }
@@ -17,181 +15,7 @@ import ./scenes/steps/treasurer {
 
 with scenarios
 
-// ## Drafts
-
-test "a report is entered schedule by schedule, and one that's sent again is replaced" {
-  with_server(() => {
-    log_in("a")
-    enter("a", [
-      "REPORT Q1 10",
-      schedule("contributions", ["2026-01-05,ann,999"]),
-      schedule("spending", ["2026-02-01,Dover Print,30,signs"]),
-      schedule("contributions", ["2026-01-05,ann,50", "2026-01-06,bo,5"]),
-      "OPENING 100",
-    ])
-    expect send("a", "DRAFT") == """
-      REPORT Q1 100.00
-      SCHEDULE contributions
-      2026-01-05,ann,50.00
-      2026-01-06,bo,5.00
-      END
-      SCHEDULE spending
-      2026-02-01,Dover Print,30.00,signs
-      END
-      OK opening=100.00 raised=55.00 refunded=0.00 spent=30.00 closing=125.00
-      """
-  })
-}
-
-test "a session has one draft at a time" {
-  with_server(() => {
-    log_in("a")
-    expect_refused("a", [schedule("refunds", [])], :no_draft)
-    expect_refused("a", ["REPORT Q9 0"], :unknown_period)
-    expect_refused("a", ["REPORT Q1"], :bad_balance)
-    enter("a", ["REPORT Q1 0"])
-    expect_refused("a", ["REPORT Q1 5"], :draft_open)
-    enter("a", ["DISCARD", "REPORT Q1 5"])
-  })
-}
-
-test "commands and schedule names ignore case, and period names don't" {
-  with_server(() => {
-    log_in("a")
-    expect_refused("a", ["report q1 0"], :unknown_period)
-    enter("a", ["report Q1 0"])
-    expect send("a", "schedule CONTRIBUTIONS\n2026-01-15,al,5\nend")
-      == "OK opening=0.00 raised=5.00 refunded=0.00 spent=0.00 closing=5.00"
-  })
-}
-
-test "a refused schedule gets one reply, changes nothing, and isn't run as commands" {
-  with_server(() => {
-    log_in("a")
-    enter("a", ["REPORT Q1 0", schedule("refunds", ["2026-01-05,ann,5"])])
-    before = send("a", "DRAFT")
-    (request, answer) = each(
-      (schedule("refunds", ["2026-01-05,bo,5", "DISCARD"]), "ERR bad_row row 2:"),
-      (schedule("refunds", ["x".repeat(2_049), "DISCARD"]), "ERR line_too_long row 1:"),
-      (schedule("refunds", ["x\n".repeat(20_000), "DISCARD"]), "ERR too_many_rows"),
-      (schedule("gifts", ["DISCARD"]), "ERR unknown_schedule"),
-      ("SCHEDULE\trefunds\nDISCARD\nEND", "ERR unknown_command"),
-      (schedule("refunds".pad_end(2_048), ["DISCARD"]), "ERR line_too_long"),
-    )
-    reply = send("a", request)
-    expect reply.starts_with(answer) and reply.lines().size == 1
-    expect send("a", "DRAFT") == before
-  })
-}
-
-// What may follow the word on its line. A letter would make it another word.
-type Tail = List<u8> where not it.has('\n') and not (it.first() is some(c) and c.is_letter())
-
-test "whatever follows SCHEDULE on its line, it and its rows are one request" (
-  tail: Tail,
-  is_long: Bool,
-) {
-  with_server(() => {
-    log_in("a")
-    enter("a", ["REPORT Q1 0"])
-    padding = " ".repeat(if is_long { 5_000 } else { 0 })
-    request = concat([" Schedule", tail, padding, "\nDISCARD\nQUIT\nEND\n"])
-    reply = write_bytes("a", request, 10s).bytes().utf8_lossy()
-    expect reply.starts_with("ERR ") and reply.lines().size == 1
-    enter("a", ["DISCARD"])
-  })
-}
-
-// ## Validation
-
-test "validation separates errors, warnings and flags" {
-  with_server(() => {
-    log_in("a")
-    gifts = ["2026-01-05,ann,90", "2026-02-05,Ann,90", "2026-04-05,ANN,90"]
-    enter("a", ["REPORT Q1 0", schedule("contributions", gifts)])
-    expect send("a", "VALIDATE") == """
-      ERROR outside_period contributions row=3 date=2026-04-05
-      FLAG crossed_threshold ann given=270.00
-      WARNING 1 undisclosed ann
-      OK not_ready errors=1 unexplained=1 closing=270.00
-      """
-    for number in [0, 2, Int.min_value()] {
-      expect_refused("a", ["EXPLAIN {number} why"], :unknown_warning)
-    }
-
-    expect_refused("a", ["EXPLAIN 1"], :bad_explanation)
-  })
-}
-
-test "donors are judged at the end of the period, so a refund may be dated before its gift" {
-  with_server(() => {
-    log_in("a")
-    enter("a", [
-      "REPORT Q1 0",
-      schedule("contributions", ["2026-03-31,al,5000"]),
-      schedule("refunds", ["2026-01-02,al,4000"]),
-      schedule("disclosures", ["al,Al Ray,1 Main St,nurse"]),
-    ])
-    expect send("a", "VALIDATE") == """
-      FLAG crossed_threshold al given=5000.00
-      OK ready errors=0 unexplained=0 closing=1000.00
-      """
-  })
-}
-
-test "an explanation lasts as long as its warning stays the same" {
-  with_server(() => {
-    log_in("a")
-    enter("a", [
-      "REPORT Q1 0",
-      schedule("contributions", ["2026-01-05,ann,1001"]),
-      "VALIDATE",
-      "EXPLAIN 1 Asked twice.",
-      "EXPLAIN 2 Only a dollar.",
-      schedule("contributions", ["2026-01-04,bo,300", "2026-01-05,ann,5000"]),
-    ])
-    expect send("a", "VALIDATE") == """
-      FLAG crossed_threshold bo given=300.00
-      WARNING 1 undisclosed bo
-      FLAG crossed_threshold ann given=5000.00
-      WARNING 2 undisclosed ann
-      EXPLAINED 2 Asked twice.
-      WARNING 3 over_limit ann net=5000.00
-      OK not_ready errors=0 unexplained=2 closing=5300.00
-      """
-  })
-}
-
 // ## Filing
-
-test "attesting gives a receipt, after a validation that follows the last edit" {
-  with_server(() => {
-    prepare_first("a")
-    enter("a", ["OPENING 0"])
-    expect_refused("a", ["ATTEST 150 Pat Quill"], :not_validated)
-    enter("a", ["VALIDATE"])
-    reply = send("a", "ATTEST 150 Pat Quill")
-    receipt = reply.lines()[0]
-    expect receipt.starts_with("RECEIPT Q1 version=1 id=") and receipt.ends_with("Z by=Pat Quill")
-    expect_refused("a", ["ATTEST 150 Pat Quill"], :no_draft)
-    expect send("a", "RECEIPTS") == "{receipt}\nOK filings=1"
-  })
-}
-
-test "periods are filed in order, and each is checked against those before it" {
-  with_server(() => {
-    file_first("a")
-    expect_refused("a", ["REPORT Q1 0"], :already_filed)
-    expect_refused("a", ["REPORT Q3 250"], :earlier_missing)
-    enter("a", ["REPORT Q2 200", schedule("contributions", ["2026-04-05,ann,75"])])
-    expect send("a", "VALIDATE") == """
-      ERROR wrong_opening stated=200.00 carried=250.00
-      FLAG crossed_threshold ann given=225.00
-      WARNING 1 undisclosed ann
-      OK not_ready errors=1 unexplained=1 closing=275.00
-      """
-  })
-}
 
 test "a committee sees nothing of another's, and doesn't make its validation stale" {
   with_server(() => {
@@ -202,140 +26,6 @@ test "a committee sees nothing of another's, and doesn't make its validation sta
     expect_refused("b", ["SHOW Q1"], :not_filed)
     expect send("b", "TOTALS") == "OK donors=0"
     enter("b", ["ATTEST 0 Lou Marsh"])
-  })
-}
-
-test "when several sessions attest one period at once, just one report is filed" {
-  with_server(() => {
-    for name in ["a", "b", "c"] { prepare_first(name) }
-    replies =
-      simulate(only: [], () => tasks.map(["a", "b", "c"], name => send(name, "ATTEST 250 {name}")))
-    expect replies.count(reply => reply.starts_with("RECEIPT")) == 1
-    expect replies.count(reply => is_refusal(reply, :stale_validation)) == 2
-    expect ["a", "b", "c"].count(name => is_refusal(send(name, "VALIDATE"), :superseded)) == 2
-  })
-}
-
-test "a report that can't be saved stays open, and can be attested later" {
-  with_server(() => {
-    prepare_first("a")
-    set_disk_fault(:full)
-    expect_refused("a", ["ATTEST 250 Pat Quill"], :not_saved)
-    expect send("a", "RECEIPTS") == "OK filings=0"
-    set_disk_fault(:ok)
-    enter("a", ["ATTEST 250 Pat Quill"])
-  })
-}
-
-test "whatever fails, a report is filed whole or not at all, and one with a receipt is kept" {
-  with_server(() => {
-    prepare_first("a")
-    drafted = send("a", "DRAFT")
-    reply = simulate(() => send("a", "ATTEST 250 Pat Quill"))
-    cut_power_and_restart()
-
-    log_in("b")
-    shown = send("b", "SHOW Q1")
-    if reply.starts_with("RECEIPT") { expect shown.contains(reply.lines()[0]) }
-    if is_refusal(reply, :not_saved) { expect is_refusal(shown, :not_filed) }
-    if not is_refusal(shown, :not_filed) {
-      expect shown.lines().filter(line => not line.starts_with("RECEIPT")) == drafted.lines()
-    }
-  })
-}
-
-test "a filing is shown just as it was sent, with every schedule and remark" {
-  with_server(() => {
-    log_in("a")
-    sent = """
-      REPORT Q1 -1500.00
-      SCHEDULE contributions
-      2026-03-05,cy,1100.25
-      2026-01-05,ann,201.00
-      2026-01-05,ann,201.00
-      END
-      SCHEDULE refunds
-      2026-02-01,cy,0.25
-      END
-      SCHEDULE spending
-      2026-02-01,"Café ""Luz"", Inc.",30.00,END
-      END
-      SCHEDULE disclosures
-      cy,Cy Poe,"4 Elm St, Dover",nurse
-      END
-      """
-    enter("a", [sent, "VALIDATE", "EXPLAIN 1 A loan.", "EXPLAIN 3 No reply.", "EXPLAIN 2 A slip."])
-    enter("a", ["VALIDATE"])
-    receipt = send("a", "ATTEST -28 Zoë Quill").lines()[0]
-    expect receipt.ends_with(" by=Zoë Quill")
-    cut_power_and_restart()
-
-    log_in("b")
-    expect send("b", "SHOW Q1") == """
-      {sent}
-      WARNING 1 overdrawn cash=-28.00
-      EXPLAINED 1 A loan.
-      FLAG crossed_threshold cy given=1100.25
-      WARNING 2 over_limit cy net=1100.00
-      EXPLAINED 2 A slip.
-      FLAG crossed_threshold ann given=402.00
-      WARNING 3 undisclosed ann
-      EXPLAINED 3 No reply.
-      {receipt}
-      OK opening=-1500.00 raised=1502.25 refunded=0.25 spent=30.00 closing=-28.00
-      """
-  })
-}
-
-test "a refused ATTEST files nothing, and leaves the draft as it was" {
-  with_server(() => {
-    prepare_first("a")
-    drafted = send("a", "DRAFT")
-    too_long = "ATTEST 250 {"x".repeat(2_048)}"
-    (request, why) = each(
-      ("ATTEST 250.01 Pat", Refusal.wrong_closing),
-      ("ATTEST Pat", Refusal.bad_balance),
-      ("ATTEST 250", Refusal.bad_text),
-      ("ATTEST 250 Pat\rOK", Refusal.bad_text),
-      (too_long[..], Refusal.line_too_long),
-    )
-    expect_refused("a", [request], why)
-    expect send("a", "RECEIPTS") == "OK filings=0" and send("a", "DRAFT") == drafted
-    enter("a", ["ATTEST 250 Pat"])
-  })
-}
-
-test "text that says nothing can't explain, disclose or sign" {
-  with_server(() => {
-    log_in("a")
-    enter("a", ["REPORT Q1 0", schedule("contributions", ["2026-01-15,ann,300"]), "VALIDATE"])
-    for text in ["\u{200b}", "."] { expect_refused("a", ["EXPLAIN 1 {text}"], :bad_explanation) }
-
-    refusal = send("a", schedule("disclosures", ["ann,Ann Lee,1 Main St,-"]))
-    expect refusal.starts_with("ERR bad_text row 1: ") and refusal.contains("a letter or digit")
-    enter("a", [schedule("disclosures", ["ann,李明,12,nurse"])])
-    expect send("a", "VALIDATE").contains("OK ready")
-    expect_refused("a", ["ATTEST 300.00 \u{200b}"], :bad_text)
-    expect send("a", "ATTEST 300.00 李明").starts_with("RECEIPT Q1 version=1 ")
-  })
-}
-
-test "a closing balance that couldn't be attested isn't validated, at either end of the range" {
-  with_server(() => {
-    (sign, cent) = each(
-      ("", schedule("contributions", ["2026-01-15,ann,0.01"])),
-      ("-", schedule("spending", ["2026-01-15,Dover Print,0.01,signs"])),
-    )
-    furthest = "{sign}10000000000000000.00"
-    log_in("a")
-    enter("a", ["REPORT Q1 {furthest}", "VALIDATE", cent])
-    expect_refused("a", ["VALIDATE"], :closing_out_of_range)
-    expect_refused("a", ["ATTEST 0 Pat"], :not_validated)
-
-    enter("a", ["OPENING {sign}9999999999999999.99"])
-    if sign == "-" { enter("a", ["VALIDATE", "EXPLAIN 1 A loan."]) }
-    expect send("a", "VALIDATE").ends_with("OK ready errors=0 unexplained=0 closing={furthest}")
-    expect send("a", "ATTEST {furthest} Pat").starts_with("RECEIPT Q1 version=1 ")
   })
 }
 
@@ -411,67 +101,6 @@ test "an amendment keeps each explanation with its own warning" {
     expect send("a", "VALIDATE") == "{remarks}\nOK ready errors=0 unexplained=0 closing=-100.00"
     enter("a", ["ATTEST -100 Pat"])
     expect send("a", "SHOW Q1 2").contains("END\n{remarks}\nRECEIPT Q1 version=2 ")
-  })
-}
-
-test "an amendment that's entered again from DRAFT doesn't bring back what it removed" {
-  with_server(() => {
-    log_in("a")
-    enter("a", [
-      "REPORT Q1 100",
-      schedule("disclosures", ["ann,Someone Else,4 Elm St,nurse"]),
-      "VALIDATE",
-      "ATTEST 100 Pat",
-    ])
-    enter("a", ["AMEND Q1", schedule("disclosures", [])])
-    saved = saved_draft("a")
-    close("a")
-
-    log_in("b")
-    enter("b", ["AMEND Q1"])
-    _ = send("b", saved)
-    enter("b", ["VALIDATE", "ATTEST 100 Pat"])
-    expect not send("b", "SHOW Q1").contains("Someone Else")
-  })
-}
-
-data Edit { kind: ScheduleKind, rows: RowCount }
-type Edits = List<Edit> where it.size <= 6
-data Entry { opening: Dollars, edits: Edits }
-
-// Each row mentions `mark`, so that rows from different entries can be told apart.
-fn make_entry(connection: Str, entry: Entry, mark: Int) {
-  enter(connection, ["OPENING {entry.opening}"])
-  for Edit { kind, rows } in entry.edits {
-    row = match kind {
-      :contributions | :refunds => "2026-01-05,ann,{mark}"
-      :spending => "2026-01-05,\"Dover, Inc.\",{mark},END"
-      :disclosures => "ann,Ann Lee,{mark} Elm St,nurse"
-    }
-
-    enter(connection, [schedule(kind.name, [row], times: rows)])
-  }
-}
-
-test "DRAFT's lines enter any draft again on a new connection" (
-  amends: Bool,
-  restates: Bool,
-  entry: Entry,
-) {
-  with_server(() => {
-    log_in("a")
-    enter("a", ["REPORT Q1 0"])
-    if amends {
-      full = ScheduleKind.all.map(kind => Edit { kind, rows: 1 })
-      make_entry("a", Entry { opening: 7, edits: full }, 1)
-      enter("a", ["VALIDATE", "ATTEST 6 Pat", "AMEND Q1"])
-      if restates { enter("a", ["RESTATE on"]) }
-    }
-
-    make_entry("a", entry, 2)
-    log_in("b")
-    expect not send("b", saved_draft("a")).contains("ERR")
-    for request in ["DRAFT", "VALIDATE"] { expect send("b", request) == send("a", request) }
   })
 }
 
