@@ -22,7 +22,7 @@ pub spec fn agrees(book: Rulebook, earlier: [Report], filed: Filing) -> Bool {
   }
 }
 
-spec fn Disagreement.describes(self, book: Rulebook, earlier: [Report], filed: Filing) -> Bool {
+pub spec fn Disagreement.describes(self, book: Rulebook, earlier: [Report], filed: Filing) -> Bool {
   @period == filed.receipt.period and @version == filed.receipt.version and every found: Finding {
     is_due = is_due_now(found, book, earlier, filed)
     was_attested = has_finding(filed.remarks, found)
@@ -50,7 +50,8 @@ pub spec fn is_audit(
     and is_audit(listed[..listed.size - 1], book, earlier, between)
 }
 
-// Whether `listed` has an entry for a later period just if that period's report disagrees.
+// Whether `listed` has an entry for a later period just if that period's report disagrees, and that
+// entry describes it.
 pub spec fn has_upset_periods(
   listed: [Disagreement],
   book: Rulebook,
@@ -59,7 +60,12 @@ pub spec fn has_upset_periods(
 ) -> Bool {
   every at, filed in later {
     agrees(book, earlier + reports_of(later[..at]), filed)
-      == not listed.any(entry => entry.period == filed.receipt.period)
+        == not listed.any(entry => entry.period == filed.receipt.period)
+      and every entry in listed {
+        if entry.period == filed.receipt.period {
+          entry.describes(book, earlier + reports_of(later[..at]), filed)
+        }
+      }
   }
 }
 

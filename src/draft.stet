@@ -13,13 +13,15 @@ import ./review
 import ./rulebook { Rulebook }
 import ./turn { Turn }
 
+// What filing a draft does to the later reports that wouldn't agree with it.
+pub type Effect =
+  | upsets(List<Disagreement>)           // Restating is off, so they're left as they are.
+  | restates(List<Frozen<Restatement>>)  // Each gets a new version.
+
 pub data Validation {
   revision: Size,  // Of the history that the draft was checked against.
   remarks: List<Remark>,
-  later: List<Disagreement>,  // The later reports that won't agree once this one is filed.
-
-  // With restating on, there's one of these for each of `later`.
-  restated: List<Frozen<Restatement>>? = none,
+  effect: Effect,
 
   // What the draft was checked against, which only proofs keep.
   book: ProofOnly<Rulebook>,
@@ -34,14 +36,24 @@ pub spec fn Validation.is_true_of(self, period: Size, next: Report) -> Bool {
   }
 
   earlier = reports_of(current[..period])
-  audit.is_audit(@later, @book, earlier + [next], @filed.following(period))
-    and every found: Finding {
-      has_finding(@remarks, found) == due.is_due(found, @book, @book.periods[period], earlier, next)
-    }
+  (through, later) = (@filed.reports_through(period, next), @filed.following(period))
+  is_whole_effect = match @effect {
+    :upsets(listed) => audit.is_audit(listed, @book, through, later)
+    :restates(listed) => restatement.are_restatements(listed, @book, through, later)
+  }
+
+  is_whole_effect and every found: Finding {
+    has_finding(@remarks, found) == due.is_due(found, @book, @book.periods[period], earlier, next)
+  }
 }
 
 pub fn Validation.restatements(self) -> [Frozen<Restatement>] {
-  if @restated is some(all) { all } else { [] }
+  if @effect is :restates(all) { all } else { [] }
+}
+
+// The later reports that will disagree once the draft is filed.
+pub fn Validation.disagreements(self) -> [Disagreement] {
+  if @effect is :upsets(all) { all } else { [] }
 }
 
 // How many remarks pass the test, in the draft and its restatements together.
@@ -99,19 +111,8 @@ pub type Draft {
           == @explanations.get(Subject { period: @period, finding: remark.finding })
       }
   }
-  // Just if restating is on, it restates the later reports that would disagree, each with the
-  // explanations of its own period.
-  claim if @validation is some(last) {
-    (last.restated is not none) == @is_restating
-      and if last.restated is some(all) {
-        restatement.are_restatements(
-          all,
-          last.book,
-          last.filed.reports_through(@period, @report),
-          last.filed.following(@period),
-        )
-      }
-  }
+  // It restates just if restating is on, and each restatement has its own period's explanations.
+  claim if @validation is some(last) { (last.effect is :restates(_)) == @is_restating }
   claim if @validation is some(last) {
     every each in last.restatements() { each.is_explained_by(@explanations) }
   }
@@ -368,19 +369,16 @@ pub fn Draft.validate(
   if filed.version_of(@period) != @version - 1 { fail Refusal.superseded }
   if Balance.of(@report.closing()) is none { fail Refusal.closing_out_of_range }
 
-  // This reads the whole election, so other sessions mustn't have to wait for it.
-  var validation = cores.compute(() => @assess(book, filed)) else fail Refusal.busy
-  if @is_restating {
-    validation.restated = @restate(book, filed, validation.later, edit large_work) catch why {
-      // The draft may have a validation from before another session's filing.
-      if why is :closing_out_of_range { @validation = none }
-      fail why
-    }
+  validation = @assess(book, filed, edit large_work) catch why {
+    // The draft may have a validation from before another session's filing.
+    if why is :closing_out_of_range { @validation = none }
+    fail why
   }
 
   bytes = footprint.of_remarks(validation.remarks)
-    + footprint.of_disagreements(validation.later)
-    + validation.restatements().sum(each => footprint.of_remarks(each.remarks))
+    + validation.disagreements().sum(each => footprint.of_disagreement(each))
+    + validation.restatements()
+      .sum(each => footprint.of_disagreement(each.cause) + footprint.of_remarks(each.remarks))
   rows = footprint.of_restated_rows(validation.restatements())
 
   // The findings will be held twice, by the draft and by the reply.
@@ -394,10 +392,28 @@ pub fn Draft.validate(
   validation
 }
 
-fn Draft.assess(self, book: Rulebook, filed: History) -> Validation {
-  claim result.is_true_of(@period, @report) and result.restated is none
+fn Draft.assess(self, book: Rulebook, filed: History, edit large_work: Turn) -> Validation {
+  // This reads the whole election, so other sessions mustn't have to wait for it.
+  (remarks, upset) = cores.compute(() => @review(book, filed)) else fail Refusal.busy
+  effect: Effect = if @is_restating {
+    :restates(@restate(book, filed, upset, edit large_work))
+  } else {
+    :upsets(upset)
+  }
+
+  Validation {
+    revision: filed.revision,
+    remarks,
+    effect,
+    book: proof_only(book),
+    filed: proof_only(filed),
+  }
+}
+
+// Returns the draft's own remarks, and the later reports that wouldn't agree with it.
+fn Draft.review(self, book: Rulebook, filed: History) -> (List<Remark>, List<Disagreement>) {
   claim audit.is_audit(
-    result.later,
+    result.1,
     book,
     filed.reports_through(@period, @report),
     filed.following(@period),
@@ -411,14 +427,7 @@ fn Draft.assess(self, book: Rulebook, filed: History) -> Validation {
   })
 
   sums.add(@report)
-  later = audit.disagreements(book, sums, filed.after(@period))
-  Validation {
-    revision: filed.revision,
-    remarks,
-    later,
-    book: proof_only(book),
-    filed: proof_only(filed),
-  }
+  (remarks, audit.disagreements(book, sums, filed.after(@period)))
 }
 
 fn Draft.restate(

@@ -132,7 +132,7 @@ test "what was written for a restatement lasts until a validation doesn't find i
   expect draft.validate_against(empty_quarters()).count(remark => remark.is_unexplained()) == 0
 
   draft.set_restating(false)
-  expect draft.validate_against(empty_quarters()).restated is none
+  expect draft.validate_against(empty_quarters()).effect is :upsets(_)
   draft.set_restating(true)
   expect draft.validate_against(empty_quarters()).restated_explanations() == [none, none]
   expect draft.clearance(3, -5) fails :unexplained

@@ -31,9 +31,7 @@ pub fn of_remarks(remarks: [Remark]) -> Int {
 
 pub fn of_filing(filed: Filing) -> Int { of_report(filed.report) + of_remarks(filed.remarks) }
 
-pub fn of_disagreements(listed: [Disagreement]) -> Int {
-  per_line * listed.sum(each => each.added.size + each.gone.size)
-}
+pub fn of_disagreement(held: Disagreement) -> Int { per_line * (held.added.size + held.gone.size) }
 
 // A restatement's rows count from when it's validated, since attesting it has to copy them.
 pub fn of_restated_rows(restated: [Frozen<Restatement>]) -> Int {

@@ -64,9 +64,9 @@ pub fn renamed(book: Rulebook, rows: Int, remaining: [Mention]) -> Reply {
 pub fn validation(book: Rulebook, checked: Validation, of: Report, is_over_quota: Bool) -> Reply {
   var warnings = 0
   var lines = remark_lines(checked.remarks, edit warnings)
-  for at, each in checked.restatements() {
+  for each in checked.restatements() {
     name = book.periods[each.period()].name
-    lines += disagreement_lines(book, checked.later[at])
+    lines += disagreement_lines(book, each.cause)
     lines.push(
       "RESTATED {name} version={each.version} opening={each.opening} closing={each.closing()}"
     )
@@ -88,7 +88,7 @@ pub fn validation(book: Rulebook, checked: Validation, of: Report, is_over_quota
   }
 
   var summary = "{verdict} errors={errors} unexplained={unexplained} closing={of.closing()}"
-  if checked.restated is some(all) { summary.add(" restated={all.size}") }
+  if checked.effect is :restates(all) { summary.add(" restated={all.size}") }
   Reply { lines, summary }
 }
 

@@ -13,6 +13,7 @@ import ./totals { cents_given, cents_on_hand, cents_refunded, is_disclosed, Tota
 // The next version of a filing. It has no rows of its own, so it can't change any.
 pub data Restatement {
   replaces: Frozen<Filing>,
+  cause: Disagreement,  // How that filing would disagree if it were left as it is.
   version: Int,
   opening: Balance,
   remarks: List<Remark>,
@@ -24,10 +25,11 @@ pub fn Restatement.report(self) -> Report { Report { ..@replaces.report, opening
 
 pub fn Restatement.closing(self) -> Usd { @opening + @replaces.report.cash_flow() }
 
-// Whether it's the next version, opens with the cash that the `earlier` reports leave, and has the
-// findings that are now due.
+// Whether it says truly why it's needed, is the next version, opens with the cash that the
+// `earlier` reports leave, and has the findings that are now due.
 pub spec fn Restatement.follows(self, book: Rulebook, earlier: [Report]) -> Bool {
-  @version == @replaces.receipt.version + 1
+  @cause.describes(book, earlier, @replaces)
+    and @version == @replaces.receipt.version + 1
     and @opening.units == cents_on_hand(earlier)
     and money.is_balance(@opening.units + @replaces.report.cents_moved())
     and book.periods.get(@period()) is some(period)
@@ -129,8 +131,8 @@ pub fn restate_all(
       all_fit(book, earlier, later[..at]) and are_restatements(restated, book, earlier, later[..at])
     }
 
-    if upset.any(each => each.period == filing.receipt.period) {
-      restated.push(Frozen.of(restate(book, sums, filing, given)))
+    if upset.first_where(each => each.period == filing.receipt.period) is some(cause) {
+      restated.push(Frozen.of(restate(book, sums, filing, cause, given)))
     }
 
     // No total depends on a later report's opening balance, so the old version will do.
@@ -144,6 +146,7 @@ fn restate(
   book: Rulebook,
   earlier: Totals,
   replaces: Frozen<Filing>,
+  cause: Disagreement,
   given: Explanations,
 ) -> Restatement {
   claim if fits_after(earlier.counted, replaces.report) {
@@ -154,8 +157,10 @@ fn restate(
 
   claim if succeeds {
     result.replaces == replaces
-      and result.follows(book, earlier.counted)
       and result.is_explained_by(given)
+      and if cause.describes(book, earlier.counted, replaces) {
+        result.follows(book, earlier.counted)
+      }
   }
 
   carried = earlier.cash else panic("the amended report comes before this one")
@@ -170,7 +175,7 @@ fn restate(
     Remark { finding: found, explanation: given.get(about) else filed.get(about) }
   })
 
-  Restatement { replaces, version: replaces.receipt.version + 1, opening, remarks }
+  Restatement { replaces, cause, version: replaces.receipt.version + 1, opening, remarks }
 }
 
 // Whether `after` is what the `later` filings become, once `listed` have replaced some of them.

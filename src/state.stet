@@ -164,7 +164,7 @@ pub fn State.file(
       and stored.report == ready.report
       and stored.remarks == last.remarks
       and stored.receipt == result.receipt
-      and result.later == if last.restated is none { last.later } else { [] }
+      and result.later == if last.effect is :upsets(listed) { listed } else { [] }
   }
 
   claim if succeeds {
@@ -236,9 +236,7 @@ pub fn State.file(
   }
 
   @add(committee, Filing { receipt, report: ready.report, remarks: validation.remarks })
-  if validation.restated is none {
-    return Acceptance { receipt, later: validation.later, restated: none }
-  }
+  if validation.effect is :upsets(later) { return Acceptance { receipt, later, restated: none } }
 
   Acceptance {
     receipt,
