@@ -1,7 +1,6 @@
 // A report that a session is working on.
 import cores
 import ./audit { Disagreement }
-import ./due
 import ./finding { are_settled, Explanation, Explanations, Finding, has_finding, Remark, Subject }
 import ./footprint
 import ./history { Filing, History, reports_of }
@@ -12,76 +11,7 @@ import ./restatement { Restatement }
 import ./review
 import ./rulebook { Rulebook }
 import ./turn { Turn }
-
-// What filing a draft does to the later reports that wouldn't agree with it.
-pub type Effect =
-  | upsets(List<Disagreement>)           // Restating is off, so they're left as they are.
-  | restates(List<Frozen<Restatement>>)  // Each gets a new version.
-
-pub data Validation {
-  revision: Size,  // Of the history that the draft was checked against.
-  remarks: List<Remark>,
-  effect: Effect,
-
-  // What the draft was checked against, which only proofs keep.
-  book: ProofOnly<Rulebook>,
-  filed: ProofOnly<History>,
-}
-
-// Whether this is all that there is to say about filing `next` for that period.
-pub spec fn Validation.is_true_of(self, period: Size, next: Report) -> Bool {
-  current = @filed.current
-  if @revision != @filed.revision or period > current.size or period >= @book.periods.size {
-    return false
-  }
-
-  earlier = reports_of(current[..period])
-  (through, later) = (@filed.reports_through(period, next), @filed.following(period))
-  is_whole_effect = match @effect {
-    :upsets(listed) => audit.is_audit(listed, @book, through, later)
-    :restates(listed) => restatement.are_restatements(listed, @book, through, later)
-  }
-
-  is_whole_effect and every found: Finding {
-    has_finding(@remarks, found) == due.is_due(found, @book, @book.periods[period], earlier, next)
-  }
-}
-
-pub fn Validation.restatements(self) -> [Frozen<Restatement>] {
-  if @effect is :restates(all) { all } else { [] }
-}
-
-// The later reports that will disagree once the draft is filed.
-pub fn Validation.disagreements(self) -> [Disagreement] {
-  if @effect is :upsets(all) { all } else { [] }
-}
-
-// How many remarks pass the test, in the draft and its restatements together.
-pub fn Validation.count(self, test: fn(Remark) -> Bool) -> Int {
-  @remarks.count(test) + @restatements().sum(each => each.remarks.count(test))
-}
-
-pub fn Validation.any(self, test: fn(Remark) -> Bool) -> Bool {
-  @remarks.any(test) or @restatements().any(each => each.remarks.any(test))
-}
-
-// In these two, `period` is the draft's.
-spec fn Validation.finds(self, period: Size, about: Subject) -> Bool {
-  (about.period == period and has_finding(@remarks, about.finding)) or any each in @restatements() {
-    about.period == each.period() and has_finding(each.remarks, about.finding)
-  }
-}
-
-fn Validation.subjects(self, period: Size) -> List<Subject> {
-  claim every about: Subject { result.has(about) == @finds(period, about) }
-
-  var all = @remarks.map(remark => Subject { period, finding: remark.finding })
-  for each in @restatements() {
-    all += each.remarks.map(remark => Subject { period: each.period(), finding: remark.finding })
-  }
-
-  all
-}
+import ./validation { Validation }
 
 pub type Draft {
   pub readonly period: Size,      // Its position in the rulebook.
@@ -392,42 +322,16 @@ pub fn Draft.validate(
   validation
 }
 
+// Works out the validation, without recording it.
 fn Draft.assess(self, book: Rulebook, filed: History, edit large_work: Turn) -> Validation {
   // This reads the whole election, so other sessions mustn't have to wait for it.
-  (remarks, upset) = cores.compute(() => @review(book, filed)) else fail Refusal.busy
-  effect: Effect = if @is_restating {
-    :restates(@restate(book, filed, upset, edit large_work))
-  } else {
-    :upsets(upset)
+  var checked = cores.compute(() => Validation(book, filed, @period, @report, @explanations))
+    else fail Refusal.busy
+  if @is_restating {
+    checked.effect = :restates(@restate(book, filed, checked.disagreements(), edit large_work))
   }
 
-  Validation {
-    revision: filed.revision,
-    remarks,
-    effect,
-    book: proof_only(book),
-    filed: proof_only(filed),
-  }
-}
-
-// Returns the draft's own remarks, and the later reports that wouldn't agree with it.
-fn Draft.review(self, book: Rulebook, filed: History) -> (List<Remark>, List<Disagreement>) {
-  claim audit.is_audit(
-    result.1,
-    book,
-    filed.reports_through(@period, @report),
-    filed.following(@period),
-  )
-
-  var sums = filed.totals_before(@period)
-  found = review.findings(book, book.periods[@period], sums, @report)
-  remarks = found.map(each => Remark {
-    finding: each,
-    explanation: @explanations.get(Subject { period: @period, finding: each }),
-  })
-
-  sums.add(@report)
-  (remarks, audit.disagreements(book, sums, filed.after(@period)))
+  checked
 }
 
 fn Draft.restate(

@@ -107,14 +107,14 @@ fn restating_draft() -> Draft {
   draft
 }
 
-fn Validation.restated_explanations(self) -> List<Explanation?> {
-  @restatements().flat_map(each => each.remarks.map(remark => remark.explanation))
+fn restated_explanations(checked: Validation) -> List<Explanation?> {
+  checked.restatements().flat_map(each => each.remarks.map(remark => remark.explanation))
 }
 
 test "the same warning in several periods is explained separately in each" {
   checked = restating_draft().clearance(3, -5)
   expect checked.remarks == [Remark { finding: :overdrawn(-5), explanation: "Reason 1." }]
-  expect checked.restated_explanations() == [some("Reason 2."), some("Reason 3.")]
+  expect restated_explanations(checked) == [some("Reason 2."), some("Reason 3.")]
 }
 
 test "turning restating on or off is an edit, and only an amendment can" {
@@ -134,7 +134,7 @@ test "what was written for a restatement lasts until a validation doesn't find i
   draft.set_restating(false)
   expect draft.validate_against(empty_quarters()).effect is :upsets(_)
   draft.set_restating(true)
-  expect draft.validate_against(empty_quarters()).restated_explanations() == [none, none]
+  expect restated_explanations(draft.validate_against(empty_quarters())) == [none, none]
   expect draft.clearance(3, -5) fails :unexplained
 }
 

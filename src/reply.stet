@@ -1,13 +1,14 @@
 // The text of the server's replies.
 import tasks
 import ./audit { Disagreement }
-import ./draft { Draft, Validation }
+import ./draft { Draft }
 import ./finding { Finding, Remark }
 import ./history { Filing, Mention, Receipt }
 import ./report { Report, ScheduleKind }
 import ./rows
 import ./rulebook { Rulebook }
 import ./totals { Totals }
+import ./validation { Validation }
 
 // A reply is sent as its lines, and then a last one of "OK" and the summary.
 pub data Reply { lines: List<Text> = [], summary: Text }

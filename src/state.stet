@@ -4,7 +4,7 @@ part state_proofs
 import server/saved_state
 import server/store
 import ./audit { Disagreement }
-import ./draft { Draft, Validation }
+import ./draft { Draft }
 import ./finding { are_settled, Remark }
 import ./history { Filing, History, Receipt, reports_of }
 import ./money { Balance }

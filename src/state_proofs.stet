@@ -1,6 +1,8 @@
 // Proves what restating does to a committee's history, from what `State.file` claims of its rows.
 part of state
 
+import ./validation { Validation }
+
 // If a draft was validated against the latest filings, and is filed with restating on, then in the
 // history that's read `now`, no later report disagrees, and none has other rows.
 pub proof fn restating_does_no_harm(
