@@ -1,9 +1,10 @@
 // A report that a session is working on.
 import cores
 import ./audit { Disagreement }
-import ./finding { are_settled, Explanation, Explanations, Finding, has_finding, Remark, Subject }
+import ./explanations
+import ./finding { are_settled, Explanation, Explanations, Subject }
 import ./footprint
-import ./history { Filing, History, reports_of }
+import ./history { Filing, History }
 import ./money { Balance }
 import ./refusal { Refusal }
 import ./report { DonorId, Report, Schedule }
@@ -129,7 +130,7 @@ pub fn Draft.rename(edit self, from: DonorId, to: DonorId, edit large_work: Turn
   claim if succeeds {
     every about: Subject {
       @explanations.get(about)
-        == once_renamed(old @explanations, about, @period, from, to, had_gift)
+        == explanations.once_renamed(old @explanations, about, @period, from, to, had_gift)
     }
   }
 
@@ -153,69 +154,12 @@ pub fn Draft.rename(edit self, from: DonorId, to: DonorId, edit large_work: Turn
   @validation = none
 
   // Later periods' rows keep their ids, so their warnings and explanations do too.
-  move_explanations(edit @explanations, @period, from, to, to_has_gift)
+  explanations.follow_rename(edit @explanations, @period, from, to, to_has_gift)
   for edit warning in @warnings {
     if warning.renamed(@period, from, to) is some(renamed) { warning = renamed }
   }
 
   rows
-}
-
-// What has to answer `about`, once `from` is renamed in that period.
-spec fn once_renamed(
-  given: Explanations,
-  about: Subject,
-  period: Size,
-  from: DonorId,
-  to: DonorId,
-  to_has_gift: Bool,
-) -> Explanation? {
-  if about.period != period { return given.get(about) }
-  source: Finding = match about.finding {
-    :over_limit(donor, _) | :undisclosed(donor) if donor == from => return none
-    :over_limit(donor, net) if donor == to => :over_limit(from, net)
-    :undisclosed(donor) if donor == to => :undisclosed(from)
-    else => return given.get(about)
-  }
-
-  (own, moved) = (given.get(about), given.get(Subject { period, finding: source }))
-  if to_has_gift { own else moved } else { moved else own }
-}
-
-// Where both ids have one for a warning, `to` keeps its own only if it has a gift. Without one, its
-// own was written about gifts that have since gone.
-fn move_explanations(
-  edit all: Explanations,
-  period: Size,
-  from: DonorId,
-  to: DonorId,
-  to_has_gift: Bool,
-) {
-  proved require from != to
-  claim every about: Subject {
-    all.get(about) == once_renamed(old all, about, period, from, to, to_has_gift)
-  }
-
-  var moved = Explanations()
-  for about, given in all {
-    invariant every each: Subject {
-      moved.get(each)
-        == if each.renamed(period, to, from) is some(source)
-            and not (to_has_gift and all.has(each))
-            and not _rest.has(source) {
-              all.get(source)
-            } else {
-              none
-            }
-    }
-
-    if about.renamed(period, from, to) is some(renamed) and not (to_has_gift and all.has(renamed)) {
-      moved[renamed] = given
-    }
-  }
-
-  all.retain((about, _) => about.renamed(period, from, to) is none)
-  for about, given in moved { all[about] = given }
 }
 
 pub fn Draft.set_restating(edit self, is_on: Bool) {
@@ -316,8 +260,7 @@ pub fn Draft.validate(
   @validation_bytes = rows + bytes
   subjects = validation.subjects(@period)
   @warnings = subjects.filter(about => about.finding.severity() is :warning)
-  current = Set.of(subjects.filter(about => @explanations.has(about)))
-  @explanations.retain((about, _) => current.has(about))
+  explanations.keep_only(edit @explanations, subjects)
   @validation = validation
   validation
 }

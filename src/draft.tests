@@ -113,7 +113,7 @@ fn restated_explanations(checked: Validation) -> List<Explanation?> {
 
 test "the same warning in several periods is explained separately in each" {
   checked = restating_draft().clearance(3, -5)
-  expect checked.remarks == [Remark { finding: :overdrawn(-5), explanation: "Reason 1." }]
+  expect checked.remarks == [finding.Remark { finding: :overdrawn(-5), explanation: "Reason 1." }]
   expect restated_explanations(checked) == [some("Reason 2."), some("Reason 3.")]
 }
 
