@@ -3,7 +3,7 @@ import cores
 import ./audit { Disagreement }
 import ./explanations
 import ./finding { are_settled, Explanation, Explanations, Subject }
-import ./footprint
+import ./footprint { DraftBytes }
 import ./history { Filing, History }
 import ./money { Balance }
 import ./refusal { Refusal }
@@ -28,9 +28,8 @@ pub type Draft {
   warnings: List<Subject> = [],
   pub readonly validation: Validation? = none,
 
-  // These footprints are kept because a session needs them at every request.
-  pub readonly report_bytes: Int = 0,
-  validation_bytes: Int = 0,  // All of the last validation, and the explanations given since.
+  // This is kept up to date because a session needs it at every request.
+  pub readonly bytes: DraftBytes = DraftBytes {},
 }
   // A validation is always of the report as it stands, with the explanations that were given for
   // it.
@@ -82,12 +81,12 @@ pub fn Draft.amending(filed: Filing) -> Draft {
     version: filed.receipt.version + 1,
     report: filed.report,
     explanations: filed.explanations(),
-    report_bytes: footprint.of_report(filed.report),
-    validation_bytes: footprint.of_remarks(filed.remarks),
+    bytes: DraftBytes {
+      rows: footprint.of_report(filed.report),
+      findings: footprint.of_remarks(filed.remarks),
+    },
   }
 }
-
-pub fn Draft.held_bytes(self) -> Int { @report_bytes + @validation_bytes }
 
 // What would be filed along with it, if it were attested now.
 pub fn Draft.restatements(self) -> [Frozen<Restatement>] {
@@ -103,7 +102,7 @@ pub fn Draft.set_opening(edit self, opening: Balance) {
 
 pub fn Draft.set_schedule(edit self, take schedule: Schedule) {
   @report.set_schedule(schedule)
-  @report_bytes = footprint.of_report(@report)
+  @bytes.rows = footprint.of_report(@report)
   @validation = none
 }
 
@@ -146,11 +145,11 @@ pub fn Draft.rename(edit self, from: DonorId, to: DonorId, edit large_work: Turn
 
   rows = @report.count_rows_of(from)
   if rows == 0 { fail Refusal.unknown_donor }
-  footprint.make_room(@held_bytes() + rows * (to.size - from.size), edit large_work)
+  footprint.make_room(@bytes.total() + rows * (to.size - from.size), edit large_work)
 
   to_has_gift = @report.contributions.any(gift => gift.donor == to)
   @report.rename(from, to)
-  @report_bytes = footprint.of_report(@report)
+  @bytes.rows = footprint.of_report(@report)
   @validation = none
 
   // Later periods' rows keep their ids, so their warnings and explanations do too.
@@ -187,7 +186,7 @@ pub fn Draft.explain(edit self, number: Int, explanation: Explanation) {
 
   if number < 1 or number > @warnings.size { fail Refusal.unknown_warning }
   warning = @warnings[number - 1]
-  @validation_bytes += explanation.size - (@explanations.get(warning)?.size else 0)
+  @bytes.findings += explanation.size - (@explanations.get(warning)?.size else 0)
   @explanations[warning] = explanation
   @validation = none
 }
@@ -243,26 +242,22 @@ pub fn Draft.validate(
   if filed.version_of(@period) != @version - 1 { fail Refusal.superseded }
   if Balance.of(@report.closing()) is none { fail Refusal.closing_out_of_range }
 
-  validation = @assess(book, filed, edit large_work) catch why {
+  checked = @assess(book, filed, edit large_work) catch why {
     // The draft may have a validation from before another session's filing.
     if why is :closing_out_of_range { @validation = none }
     fail why
   }
 
-  bytes = footprint.of_remarks(validation.remarks)
-    + validation.disagreements().sum(each => footprint.of_disagreement(each))
-    + validation.restatements()
-      .sum(each => footprint.of_disagreement(each.cause) + footprint.of_remarks(each.remarks))
-  rows = footprint.of_restated_rows(validation.restatements())
-
   // The findings will be held twice, by the draft and by the reply.
-  footprint.make_room(@report_bytes + rows + 2 * bytes, edit large_work)
-  @validation_bytes = rows + bytes
-  subjects = validation.subjects(@period)
+  bytes = @bytes.validated(checked)
+  footprint.make_room(bytes.total() + bytes.findings, edit large_work)
+  @bytes = bytes
+
+  subjects = checked.subjects(@period)
   @warnings = subjects.filter(about => about.finding.severity() is :warning)
   explanations.keep_only(edit @explanations, subjects)
-  @validation = validation
-  validation
+  @validation = checked
+  checked
 }
 
 // Works out the validation, without recording it.
@@ -301,7 +296,7 @@ fn Draft.restate(
 
   // Restatements start out as large as what they replace, so room is made before they're built.
   replaced = upset.sum(each => footprint.of_filing(filed.current[each.period]))
-  footprint.make_room(@report_bytes + replaced, edit large_work)
+  footprint.make_room(@bytes.rows + replaced, edit large_work)
   cores.compute(() => {
     var sums = filed.totals_before(@period)
     sums.add(@report)

@@ -76,12 +76,12 @@ test "a validation that there's no room for leaves the last one in force" {
 
 test "findings and explanations count toward a draft's footprint for as long as it keeps them" {
   var draft = ready_draft()
-  expect draft.held_bytes() == 103 + 200 + "Asked twice.".size
+  expect draft.bytes.total() == 103 + 200 + "Asked twice.".size
   draft.explain(1, "Asked.")
   draft.set_schedule(:contributions([]))
-  expect draft.held_bytes() == 200 + "Asked.".size
+  expect draft.bytes.total() == 200 + "Asked.".size
   draft.validate_first()
-  expect draft.held_bytes() == 0
+  expect draft.bytes.total() == 0
 }
 
 // ## Restating
@@ -153,13 +153,13 @@ test "a restatement's rows, findings and explanations count toward a draft's foo
 
   // Each quarter has a warning, and the later two have two findings in their disagreements.
   findings = 3 * (100 + "Reason 1.".size) + 2 * 200
-  expect draft.held_bytes() == findings
+  expect draft.bytes.total() == findings
   disclosing = Report { opening: 0, disclosures: [disclosure("bo")] }
   filed.current[2] = filing(2, disclosing)
   _ = draft.validate_against(filed)
-  expect draft.held_bytes() == findings + footprint.of_report(disclosing)
+  expect draft.bytes.total() == findings + footprint.of_report(disclosing)
 
   draft.set_restating(false)
   _ = draft.validate_against(filed)
-  expect draft.held_bytes() == 100 + "Reason 1.".size + 2 * 200
+  expect draft.bytes.total() == 100 + "Reason 1.".size + 2 * 200
 }

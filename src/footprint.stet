@@ -5,8 +5,8 @@ import ./finding { Remark }
 import ./history { Filing }
 import ./refusal { Refusal }
 import ./report { Report }
-import ./restatement { Restatement }
 import ./turn { Turn }
+import ./validation { Validation }
 
 const per_line = 100  // For a row or a finding, apart from its ids, labels or explanation.
 
@@ -31,9 +31,26 @@ pub fn of_remarks(remarks: [Remark]) -> Int {
 
 pub fn of_filing(filed: Filing) -> Int { of_report(filed.report) + of_remarks(filed.remarks) }
 
-pub fn of_disagreement(held: Disagreement) -> Int { per_line * (held.added.size + held.gone.size) }
+fn of_disagreement(held: Disagreement) -> Int { per_line * (held.added.size + held.gone.size) }
 
-// A restatement's rows count from when it's validated, since attesting it has to copy them.
-pub fn of_restated_rows(restated: [Frozen<Restatement>]) -> Int {
-  restated.sum(each => of_report(each.replaces.report))
+// What a draft holds. An edit undoes a validation, but its part of this counts until the next one,
+// since the draft keeps its warnings and their explanations.
+pub data DraftBytes {
+  rows: Int = 0,           // The draft's own.
+  findings: Int = 0,       // Those last validated or filed, with every explanation that's kept.
+  restated_rows: Int = 0,  // They count from the validation, since attesting has to copy them.
+}
+
+pub fn DraftBytes.total(self) -> Int { @rows + @findings + @restated_rows }
+
+// What the draft will hold once it has this validation.
+pub fn DraftBytes.validated(self, checked: Validation) -> DraftBytes {
+  restated = checked.restatements()
+  DraftBytes {
+    rows: @rows,
+    findings: of_remarks(checked.remarks)
+      + checked.disagreements().sum(each => of_disagreement(each))
+      + restated.sum(each => of_disagreement(each.cause) + of_remarks(each.remarks)),
+    restated_rows: restated.sum(each => of_report(each.replaces.report)),
+  }
 }

@@ -102,7 +102,7 @@ pub fn Session.respond(edit self, take request: Request) -> Reply {
       Reply { summary: "explained" }
     }
     :draft => {
-      @make_room(@draft().report_bytes)
+      @make_room(@draft().bytes.rows)
       reply.drafted(@book, @draft())
     }
     :discard => {
@@ -134,7 +134,7 @@ pub fn Session.release_room(edit self) {
   if not footprint.is_large(@draft_bytes()) { @large_work.let_go() }
 }
 
-fn Session.draft_bytes(self) -> Int { @open?.held_bytes() else 0 }
+fn Session.draft_bytes(self) -> Int { @open?.bytes.total() else 0 }
 
 // Makes room for a reply whose size isn't known until it's built.
 fn Session.admit(edit self, take answer: Reply) -> Reply {
