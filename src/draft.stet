@@ -262,6 +262,23 @@ pub fn Draft.validate(
 
 // Works out the validation, without recording it.
 fn Draft.assess(self, book: Rulebook, filed: History, edit large_work: Turn) -> Validation {
+  spec fits = not @is_restating
+    or restatement.all_fit(book, filed.reports_through(@period, @report), filed.following(@period))
+  claim fails :busy or if fits { succeeds } else { fails :closing_out_of_range }
+  claim if succeeds {
+    result.is_review_of(book, filed, @period, @report, @explanations)
+  }
+
+  claim if succeeds {
+    result.remarks.map(remark => remark.finding)
+      == review.findings(book, book.periods[@period], filed.totals_before(@period), @report)
+  }
+
+  claim if succeeds {
+    (result.effect is :restates(_)) == @is_restating
+      and every each in result.restatements() { each.is_explained_by(@explanations) }
+  }
+
   // This reads the whole election, so other sessions mustn't have to wait for it.
   var checked = cores.compute(() => Validation(book, filed, @period, @report, @explanations))
     else fail Refusal.busy

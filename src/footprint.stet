@@ -18,6 +18,8 @@ pub fn is_large(bytes: Int) -> Bool { bytes > max_without_turn }
 
 // `bytes` is all that the session is about to hold.
 pub fn make_room(bytes: Int, edit large_work: Turn) {
+  claim succeeds or fails :busy
+
   if is_large(bytes) and not large_work.try_take() { fail Refusal.busy }
 }
 

@@ -31,7 +31,9 @@ pub fn Validation.new(
   next: Report,
   given: Explanations,
 ) -> Validation {
-  claim result.is_true_of(period, next) and result.effect is :upsets(_)
+  claim result.is_review_of(book, filed, period, next, given) and result.effect is :upsets(_)
+  claim result.remarks.map(remark => remark.finding)
+    == review.findings(book, book.periods[period], filed.totals_before(period), next)
 
   var sums = filed.totals_before(period)
   remarks = review.findings(book, book.periods[period], sums, next).map(found => Remark {
@@ -66,6 +68,24 @@ pub spec fn Validation.is_true_of(self, period: Size, next: Report) -> Bool {
   is_whole_effect and every found: Finding {
     has_finding(@remarks, found) == due.is_due(found, @book, @book.periods[period], earlier, next)
   }
+}
+
+// Whether it's true of `next` against just that rulebook and history, with the `given`
+// explanations.
+pub spec fn Validation.is_review_of(
+  self,
+  book: Rulebook,
+  filed: History,
+  period: Size,
+  next: Report,
+  given: Explanations,
+) -> Bool {
+  @book == book
+    and identical(@filed, filed)
+    and @is_true_of(period, next)
+    and every remark in @remarks {
+      remark.explanation == given.get(Subject { period, finding: remark.finding })
+    }
 }
 
 pub fn Validation.restatements(self) -> [Frozen<Restatement>] {
