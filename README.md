@@ -160,7 +160,7 @@ Where the proofs stop:
 - Which warning the number in `EXPLAIN` stands for is only tested, in any report and after a rename too. So rules 9 and 12 rest on tests for an explanation reaching the warning that you meant.
 - They take the store's and the token check's word for what those do, and say nothing of a request that panics or runs out of memory.
 - Picking the latest versions relies on the stored periods and versions having no gaps. That's proved of an empty store and kept by every change, but a data folder isn't checked for it when it's opened.
-- Keeping to one committee is proved for the five calls that a session makes today: `State.history`, `filing`, `receipts`, `amended_lines` and `file`. A new one needs its own line in `Session.respond`.
+- Keeping to one committee is proved for the five calls that a session makes today: `State.history`, `filing`, `receipts`, `quota_used` and `file`. A new one needs its own line in `Session.respond`.
 
 Only tested:
 - That a report or an amendment with a receipt survives crashes and disk faults, that it's filed whole or not at all, restatements included, and that racing sessions can't both file, in simulation. The built server is also killed while it files 24 months together.

@@ -1,4 +1,4 @@
-// filing-desk --listen HOST:PORT --rulebook FILE [--data DIR] [--quota LINES]
+// filing-desk --listen HOST:PORT --rulebook FILE [--data DIR] [--quota N]
 //
 // Receives campaign finance reports over TCP. README.md describes the protocol. The variable TOKENS
 // lists the committees, as in `name:token,name:token`.
@@ -11,8 +11,9 @@ import server/config
 import server/listener
 import server/rules
 import server/saved_state
+import ./quota { default_quota, Quota }
 import ./rulebook { Rulebook }
-import ./state { database, default_quota, Quota, State }
+import ./state { database, State }
 import ./talk
 
 data Options is cli.Cli {

@@ -2,9 +2,8 @@
 import ./finding { SentExplanation }
 import ./money { Balance }
 import ./refusal { Refusal }
-import ./report { DonorId, Schedule, ScheduleKind, SentLabel }
+import ./report { Attestation, DonorId, Schedule, ScheduleKind, SentLabel }
 import ./rows
-import ./state { Attestation }
 
 const letters = ascii_set_where(c => c is 'a'..='z' | 'A'..='Z')
 

@@ -36,6 +36,9 @@ pub data Report {
   disclosures: List<Disclosure> = [],
 }
 
+// What a treasurer states to file a report.
+pub data Attestation { closing: Balance, signer: Label }
+
 fn is_donor_id(text: Str) -> Bool {
   1 <= text.size <= 64 and text.bytes.all(c => c is 'a'..='z' | '0'..='9' | '-')
 }

@@ -10,11 +10,12 @@ import ./footprint
 import ./history { History, reports_of }
 import ./money { Balance }
 import ./protocol { Request }
+import ./quota { Quota }
 import ./refusal { Refusal }
 import ./reply { Reply }
-import ./report { DonorId }
+import ./report { Attestation, DonorId }
 import ./rulebook { Rulebook }
-import ./state { Acceptance, Attestation, database, Quota, State }
+import ./state { Acceptance, database, State }
 import ./totals { Totals }
 import ./turn { Turn }
 
@@ -50,14 +51,14 @@ pub fn Session.respond(edit self, take request: Request) -> Reply {
   claim before State.history(_, committee) { committee == own }
   claim before State.filing(_, committee, _, _) { committee == own }
   claim before State.receipts(_, committee) { committee == own }
-  claim before State.amended_lines(_, committee) { committee == own }
+  claim before State.quota_used(_, committee) { committee == own }
   claim before State.file(_, committee, _, _, _, _, _) { committee == own }
 
   // No other request opens an original, so what that one claims holds for them all.
   claim never uses Draft.new except [Session.begin_report]
 
   // Validating and attesting both ask this, and go by the same quota.
-  claim before State.is_over_quota(_, _, _, quota) { quota == quota_in_force }
+  claim before State.is_over_quota(_, _, _, _, limit) { limit == quota_in_force }
 
   // A draft is validated against the history that has just been read.
   claim before Draft.validate(_, book, filed) {
@@ -119,7 +120,7 @@ pub fn Session.respond(edit self, take request: Request) -> Reply {
     }
     :totals => @admit(survey(@book, @history(), totals_reply))
     :audit => @admit(survey(@book, @history(), audit_reply))
-    :quota => Reply { summary: "used={database.state().amended_lines(@committee)} quota={@quota}" }
+    :quota => Reply { summary: "used={database.state().quota_used(@committee)} quota={@quota}" }
     :quit => Reply { summary: "goodbye, {@committee}" }
   }
 }
@@ -217,7 +218,7 @@ fn Session.rename(edit self, from: DonorId, to: DonorId) -> Reply {
 fn Session.validate(edit self) -> Reply {
   // The reply has the quota's answer for the draft as it was just validated.
   claim before reply.validation(_, shown, _, is_over) {
-    last State.is_over_quota(_, _, asked, _) returned answer
+    last State.is_over_quota(_, _, asked, _, _) returned answer
       and asked.validation == shown
       and answer == is_over
   }
@@ -225,7 +226,7 @@ fn Session.validate(edit self) -> Reply {
   filed = @history()
   edit open = @open else fail Refusal.no_draft
   checked = open.validate(@book, filed, edit @large_work)
-  is_over_quota = database.state().is_over_quota(@committee, open, @quota)
+  is_over_quota = database.state().is_over_quota(@committee, open, checked, @quota)
   reply.validation(@book, checked, open.report, is_over_quota)
 }
 

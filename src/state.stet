@@ -5,21 +5,13 @@ import server/saved_state
 import server/store
 import ./audit { Disagreement }
 import ./draft { Draft }
-import ./finding { are_settled, Remark }
+import ./finding { are_settled }
 import ./history { Filing, History, Receipt, reports_of }
-import ./money { Balance }
+import ./quota { Quota }
 import ./refusal { Refusal }
-import ./report { Label, Report }
+import ./report { Attestation }
 import ./restatement { has_same_rows, Restatement }
 import ./rulebook { Rulebook }
-
-// The lines that a committee's amendments may hold. Nothing is ever removed, so without a quota one
-// committee could fill the store by amending.
-pub type Quota = Int where 0 <= it <= 1_000_000_000
-
-pub const default_quota: Quota = 2_000_000
-const min_lines_per_filing = 100
-const text_per_line = 100  // Bytes. An ordinary row has fewer, and the longest has 664.
 
 // The committee, the period and the version.
 type FilingKey = (Text, Int, Int)
@@ -127,8 +119,6 @@ pub fn State.committees(self) -> List<Text> {
   names
 }
 
-pub data Attestation { closing: Balance, signer: Label }
-
 pub data Acceptance {
   receipt: Receipt,
   later: List<Disagreement>,  // The later reports that now disagree.
@@ -144,7 +134,7 @@ pub fn State.file(
   by: Attestation,
   ids: [Text],
   now: Moment,
-  quota: Quota,
+  limit: Quota,
 ) -> Acceptance {
   spec key = (committee, ready.period, ready.version)
   spec restating = ready.restatements()
@@ -207,8 +197,13 @@ pub fn State.file(
   claim if (old self).is_in_order() { @is_in_order() }
 
   // The quota refuses only what a validation is told that it would, and lets none of that through.
-  claim if fails :over_quota { (old self).is_over_quota(committee, ready, quota) }
-  claim if succeeds { not (old self).is_over_quota(committee, ready, quota) }
+  claim if fails :over_quota {
+    ready.validation is some(last) and (old self).is_over_quota(committee, ready, last, limit)
+  }
+
+  claim if succeeds {
+    ready.validation is some(last) and not (old self).is_over_quota(committee, ready, last, limit)
+  }
 
   // A cleared draft that's next in line is accepted, unless it's an amendment over the quota.
   claim if ready.clearance((old self).revision(committee), by.closing) succeeds
@@ -217,15 +212,16 @@ pub fn State.file(
     succeeds
       or (ready.version > 1
         and fails :over_quota
-        and (old self).amended_lines(committee) + lines_before_last(ready) >= quota
-        and (restating.size > 0 or (old self).amended_lines(committee) >= quota))
+        and ready.validation is some(last)
+        and (old self).quota_used(committee) + quota.charge_before_last(ready.report, last) >= limit
+        and (restating.size > 0 or (old self).quota_used(committee) >= limit))
   }
 
-  validation = ready.clearance(@revision(committee), by.closing)
+  checked = ready.clearance(@revision(committee), by.closing)
   restatements = ready.restatements()
   @check_next(committee, ready.period, ready.version)
   for each in restatements { @check_next(committee, each.period(), each.version) }
-  if @is_over_quota(committee, ready, quota) { fail Refusal.over_quota }
+  if @is_over_quota(committee, ready, checked, limit) { fail Refusal.over_quota }
 
   receipt = Receipt {
     id: ids[0],
@@ -235,8 +231,8 @@ pub fn State.file(
     signer: by.signer,
   }
 
-  @add(committee, Filing { receipt, report: ready.report, remarks: validation.remarks })
-  if validation.effect is :upsets(later) { return Acceptance { receipt, later, restated: none } }
+  @add(committee, Filing { receipt, report: ready.report, remarks: checked.remarks })
+  if checked.effect is :upsets(later) { return Acceptance { receipt, later, restated: none } }
 
   Acceptance {
     receipt,
@@ -382,31 +378,21 @@ fn State.versions(self, committee: Str, period: Int) -> Int {
   @filings.count_under((committee, period))
 }
 
-// Whether the quota refuses a validated draft, with its restatements. An original has no quota.
-pub fn State.is_over_quota(self, committee: Str, ready: Draft, quota: Quota) -> Bool {
-  ready.version > 1 and @amended_lines(committee) + lines_before_last(ready) >= quota
+pub fn State.quota_used(self, committee: Str) -> Int {
+  quota.used_by(@filings.all().under(committee).values())
 }
 
-pub fn State.amended_lines(self, committee: Str) -> Int {
-  amendments = @filings.all().under(committee).values().filter(filed => filed.receipt.version > 1)
-  amendments.sum(filed => quota_lines(filed.report, filed.remarks))
-}
+// `checked` is the draft's validation. An original has no quota.
+pub fn State.is_over_quota(
+  self,
+  committee: Str,
+  ready: Draft,
+  checked: Validation,
+  limit: Quota,
+) -> Bool {
+  proved require ready.validation == checked
 
-// What an amendment and its restatements would add to the quota before the last of them was filed.
-// One at a time, that's the one that would be refused if any were.
-fn lines_before_last(ready: Draft) -> Int {
-  checked = ready.validation else panic("the draft has been validated")
-  restatements = checked.restatements()
-  if restatements.is_empty() { return 0 }
-  quota_lines(ready.report, checked.remarks) + restatements[..restatements.size - 1].sum(each => {
-    quota_lines(each.replaces.report, each.remarks)
-  })
-}
-
-fn quota_lines(rows: Report, remarks: [Remark]) -> Int {
-  lines = rows.row_count() + remarks.size
-  text_size = rows.text_size() + remarks.sum(remark => remark.explanation?.size else 0)
-  max(max(lines, text_size / text_per_line), min_lines_per_filing)
+  ready.version > 1 and quota.is_over(limit, @quota_used(committee), ready.report, checked)
 }
 
 // Whether this is the committee's filing for that period, and no amendment has replaced it.

@@ -5,6 +5,7 @@ import ./audit
 import ./finding { Finding }
 import ./helpers { disclosure, payment, sample_rulebook, transfer }
 import ./money { Usd }
+import ./quota { default_quota }
 import ./reply
 import ./report { Disclosure, Payment, Report, Transfer }
 import ./totals { Totals }
@@ -413,7 +414,7 @@ test "whatever an amendment holds, it uses a line of the quota for every 200 byt
   desk = desk_with_amendment(bulk)
   filed = desk.filing("ames", 0, 2) else panic("it was just filed")
   shown = reply.filing(sample_rulebook(), filed).lines.sum(line => line.size)
-  expect shown <= 200 * desk.amended_lines("ames")
+  expect shown <= 200 * desk.quota_used("ames")
 }
 
 test "an amendment whose texts are of an ordinary length uses just its rows and findings" {
@@ -427,7 +428,7 @@ test "an amendment whose texts are of an ordinary length uses just its rows and 
     explanation: :short,
   })
 
-  expect desk.amended_lines("ames") == 400 + 300
+  expect desk.quota_used("ames") == 400 + 300
 }
 
 test "a draft can't leave a gap in the periods or the versions, whatever it was checked against" {

@@ -7,11 +7,11 @@ import server/listener
 import server/slots
 import ./footprint
 import ./protocol
+import ./quota { Quota }
 import ./refusal { Refusal }
 import ./reply { Reply }
 import ./rows { BadRow }
 import ./session { Session }
-import ./state { Quota }
 import ./turn { Turn }
 
 const max_line_size = 2_048
