@@ -2,48 +2,11 @@
 import time
 import ./due
 import ./finding { Finding }
+import ./harm
 import ./money { Usd }
 import ./report { DonorId, Report, ScheduleKind }
 import ./rulebook { Period, Rulebook }
-import ./totals { cents_of, Tally, Totals }
-
-spec fn is_over_threshold(donor: DonorId, book: Rulebook, earlier: Totals, next: Report) -> Bool {
-  earlier.given.of(donor).units + cents_of(donor, next.contributions)
-    > book.disclosure_threshold.units
-}
-
-spec fn is_overpaid(donor: DonorId, earlier: Totals, next: Report) -> Bool {
-  earlier.refunded.of(donor).units + cents_of(donor, next.refunds)
-    > earlier.given.of(donor).units + cents_of(donor, next.contributions)
-}
-
-spec fn is_over_limit(donor: DonorId, book: Rulebook, earlier: Totals, next: Report) -> Bool {
-  earlier.given.of(donor).units
-      + cents_of(donor, next.contributions)
-      - earlier.refunded.of(donor).units
-      - cents_of(donor, next.refunds)
-    > book.contribution_limit.units
-}
-
-spec fn is_dated_in(period: Period, next: Report) -> Bool {
-  every row in next.contributions { period.start <= row.date <= period.end }
-    and every row in next.refunds { period.start <= row.date <= period.end }
-    and every row in next.spending { period.start <= row.date <= period.end }
-}
-
-// Whether nothing shows the report to be untrue.
-spec fn is_sound(period: Period, earlier: Totals, next: Report) -> Bool {
-  (earlier.cash is none or earlier.cash == next.opening)
-    and is_dated_in(period, next)
-    and every row in next.refunds { not is_overpaid(row.donor, earlier, next) }
-}
-
-spec fn flagged(found: Finding) -> DonorId? {
-  match found {
-    :crossed_threshold(donor, _) | :above_threshold(donor, _) => donor
-    else => none
-  }
-}
+import ./totals { Tally, Totals }
 
 pub fn findings(book: Rulebook, period: Period, earlier: Totals, next: Report) -> List<Finding> {
   // It finds all that README.md says it should, with the right amounts, and nothing else.
@@ -51,57 +14,17 @@ pub fn findings(book: Rulebook, period: Period, earlier: Totals, next: Report) -
     result.has(found) == due.is_due(found, book, period, earlier.counted, next)
   }
 
-  // Splitting a gift, within a report or across several, doesn't get a donor past the threshold.
-  claim every gift in next.contributions {
-    if is_over_threshold(gift.donor, book, earlier, next) {
-      any found in result { flagged(found) == gift.donor }
-    }
-  }
+  // That's enough to protect those who rely on it, which also checks what counts as due.
+  claim harm.is_avoided(result, book, period, earlier, next)
 
-  // Nobody who is at or under the threshold is flagged.
-  claim every found in result {
-    if flagged(found) is some(donor) { is_over_threshold(donor, book, earlier, next) }
-  }
-
-  // Cash can't appear or vanish between two reports without an error.
-  claim if earlier.cash is some(carried) and carried != next.opening {
-    any found in result { found.must_be_corrected() }
-  }
-
-  // Nor can a refund pay someone more than they gave.
-  claim every refund in next.refunds {
-    if is_overpaid(refund.donor, earlier, next) {
-      any found in result { found.must_be_corrected() }
-    }
-  }
-
-  // Nor can a row belong to another period.
-  claim if not is_dated_in(period, next) {
-    any found in result { found.must_be_corrected() }
-  }
-
-  // Nothing else is an error, so an honest report can always be filed.
-  claim if is_sound(period, earlier, next) {
-    every found in result { not found.must_be_corrected() }
-  }
-
-  // A committee can't be overdrawn, or keep more than the limit from a giver, without saying why.
-  claim if totals.cents_on_hand(earlier.counted + [next]) < 0 {
-    any found in result { found.must_be_explained() }
-  }
-
-  claim every gift in next.contributions {
-    if is_over_limit(gift.donor, book, earlier, next) {
-      any found in result { found.must_be_explained() }
-    }
-  }
-
-  about_cash(earlier, next)
+  all = about_cash(earlier, next)
     + misdated(period, :contributions, next.contributions.map(row => row.date))
     + misdated(period, :refunds, next.refunds.map(row => row.date))
     + misdated(period, :spending, next.spending.map(row => row.date))
     + excess_refunds(earlier, next)
     + about_givers(book, earlier, next)
+  proof harm.is_avoided_by_what_is_due(all, book, period, earlier, next)
+  all
 }
 
 fn about_cash(earlier: Totals, next: Report) -> List<Finding> {
@@ -129,9 +52,6 @@ fn misdated(period: Period, schedule: ScheduleKind, dates: [time.Date]) -> List<
         and not (period.start <= date <= period.end))
   }
 
-  claim every each in result { each is :outside_period(_, _, _) }
-  claim result.is_empty() == every date in dates { period.start <= date <= period.end }
-
   var found = List<Finding>()
   for at, date in dates {
     if date < period.start or date > period.end {
@@ -147,30 +67,23 @@ fn excess_refunds(earlier: Totals, next: Report) -> List<Finding> {
     result.has(each) == due.is_due_for_refund(each, earlier.counted, next)
   }
 
-  claim every refund in next.refunds {
-    if is_overpaid(refund.donor, earlier, next) { result.size > 0 }
-  }
-
-  claim every each in result { each is :excess_refund(_, _) }
-  claim if result.size > 0 {
-    any refund in next.refunds { is_overpaid(refund.donor, earlier, next) }
-  }
+  claim every refund in next.refunds { harm.excess_fits(refund.donor, earlier.counted + [next]) }
 
   gifts = Tally(next.contributions)
   refunds = Tally(next.refunds)
   var found = List<Finding>()
   for donor, refunded in refunds.sums {
-    invariant every done: DonorId {
-      if refunds.sums.has(done) and not _rest.has(done) and is_overpaid(done, earlier, next) {
-        found.size > 0
-      }
-    }
-
     invariant every each: Finding {
       found.has(each)
         == (due.is_due_for_refund(each, earlier.counted, next)
           and each is :excess_refund(done, _)
           and not _rest.has(done))
+    }
+
+    invariant every done: DonorId {
+      if refunds.sums.has(done) and not _rest.has(done) {
+        harm.excess_fits(done, earlier.counted + [next])
+      }
     }
 
     excess = earlier.refunded.of(donor) + refunded - earlier.given.of(donor) - gifts.of(donor)
@@ -189,22 +102,7 @@ fn about_givers(book: Rulebook, earlier: Totals, next: Report) -> List<Finding> 
     result.has(each) == due.is_due_for_gift(each, book, earlier.counted, next)
   }
 
-  claim every gift in next.contributions {
-    if is_over_threshold(gift.donor, book, earlier, next) {
-      any each in result { flagged(each) == gift.donor }
-    }
-  }
-
-  claim every each in result {
-    if flagged(each) is some(donor) { is_over_threshold(donor, book, earlier, next) }
-  }
-
-  claim every each in result { not each.must_be_corrected() }
-  claim every gift in next.contributions {
-    if is_over_limit(gift.donor, book, earlier, next) {
-      any each in result { each.must_be_explained() }
-    }
-  }
+  claim every gift in next.contributions { harm.gifts_fit(gift.donor, earlier.counted + [next]) }
 
   gifts = Tally(next.contributions)
   refunds = Tally(next.refunds)
@@ -219,16 +117,8 @@ fn about_givers(book: Rulebook, earlier: Totals, next: Report) -> List<Finding> 
     }
 
     invariant every done: DonorId {
-      if gifts.sums.has(done)
-          and not _rest.has(done)
-          and is_over_threshold(done, book, earlier, next) {
-        any each in found { flagged(each) == done }
-      }
-    }
-
-    invariant every done: DonorId {
-      if gifts.sums.has(done) and not _rest.has(done) and is_over_limit(done, book, earlier, next) {
-        any each in found { each.must_be_explained() }
+      if gifts.sums.has(done) and not _rest.has(done) {
+        harm.gifts_fit(done, earlier.counted + [next])
       }
     }
 
@@ -256,21 +146,13 @@ fn about_givers(book: Rulebook, earlier: Totals, next: Report) -> List<Finding> 
 spec fn donor_of(found: Finding) -> DonorId? {
   match found {
     :over_limit(donor, _) | :undisclosed(donor) => donor
-    else => flagged(found)
+    :crossed_threshold(donor, _) | :above_threshold(donor, _) => donor
+    else => none
   }
 }
 
 fn about_giver(book: Rulebook, standing: Standing) -> List<Finding> {
   spec is_over = standing.given > book.disclosure_threshold
-  claim if standing.given.units - standing.refunded.units > book.contribution_limit.units {
-    any each in result { each.must_be_explained() }
-  }
-
-  claim if is_over { result.size > 0 and flagged(result[0]) == standing.donor }
-  claim every each in result {
-    if flagged(each) is some(who) { who == standing.donor and is_over }
-  }
-
   claim every each: Finding {
     result.has(each)
       == (donor_of(each) == standing.donor and match each {
