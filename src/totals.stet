@@ -73,26 +73,9 @@ pub fn Totals.new() -> Totals { Totals {} }
 // amendment, and mustn't hide that amendment from the periods after it.
 pub fn Totals.cash_after(self, next: Report) -> Usd { (@cash else next.opening) + next.cash_flow() }
 
-// Adds the report for the next period.
+// Adds the report for the next period. The claims on Totals then say what each figure becomes.
 pub fn Totals.add(edit self, next: Report) {
   claim @counted == old @counted + [next]
-
-  // Each gift and each refund counts once, and toward its own donor alone.
-  claim every donor: DonorId {
-    @given.of(donor).units == (old @given).of(donor).units + cents_of(donor, next.contributions)
-  }
-
-  claim every donor: DonorId {
-    @refunded.of(donor).units == (old @refunded).of(donor).units + cents_of(donor, next.refunds)
-  }
-
-  // No cent of cash appears or goes missing.
-  claim @cash is some(cash)
-    and cash.units
-      == (old @cash else next.opening).units
-        + next.contributions.sum(gift => gift.amount.units)
-        - next.refunds.sum(refund => refund.amount.units)
-        - next.spending.sum(payment => payment.amount.units)
 
   @cash = @cash_after(next)
   @given.add(next.contributions)
