@@ -1,8 +1,7 @@
 // Tests the store's own rules. The helpers that file a report are for other modules' tests too.
-import ./helpers { disclosure, payment, sample_rulebook, transfer }
+import ./helpers { sample_rulebook }
 import ./quota { default_quota }
-import ./reply
-import ./report { Disclosure, Payment, Report }
+import ./report { Report }
 import ./turn { Turn }
 
 pub const nil = Report { opening: 0 }
@@ -47,6 +46,16 @@ pub fn submit(
   explain_and_file(edit desk, open, committee)
 }
 
+// Stores that many more versions of a quarter, each a copy of its latest. It's a quick way to use
+// up the quota, since filing each would count all those before it.
+pub fn repeat_latest(edit desk: State, quarter: Size, times: Size) {
+  latest = desk.filing("ames", quarter, none) else panic("that quarter has been filed")
+  for more in 1..=times {
+    receipt = Receipt { ..latest.receipt, version: latest.receipt.version + more }
+    desk.add("ames", Filing { ..latest.value, receipt })
+  }
+}
+
 fn validate(edit open: Draft, filed: History) -> Validation {
   var large_work = Turn("ames", :large_work)
   open.validate(sample_rulebook(), filed, edit large_work)
@@ -59,7 +68,7 @@ fn attest(edit desk: State, ready: Draft, committee: Str) -> Acceptance {
 }
 
 test "the store refuses a change that alters or removes a filing" {
-  var before = State {}
+  var before = empty_desk()
   _ = submit(edit before, 0, Report { opening: 5 })
 
   var after = copy before, tx = saved_state.fake_tx("", Moment.epoch())
@@ -76,7 +85,7 @@ test "the store refuses a change that alters or removes a filing" {
 }
 
 test "a rulebook can be corrected until the first filing" {
-  var desk = State {}
+  var desk = empty_desk()
   stricter = Rulebook { ..sample_rulebook(), disclosure_threshold: 50 }
   expect desk.adopt(stricter)
   expect desk.adopt(sample_rulebook())
@@ -84,117 +93,8 @@ test "a rulebook can be corrected until the first filing" {
   expect not desk.adopt(stricter)
 }
 
-test "a committee that has used up its room for amendments can still file its next report" {
-  var desk = State {}
-  _ = submit(edit desk, 0, nil)
-  _ = submit(edit desk, 0, Report {
-    opening: 0,
-    disclosures: List.filled(20_000, disclosure("ann")),
-  })
-
-  large = desk.filing("ames", 0, 2) else panic("it was just filed")
-  for version in 3..=100 { desk.filings.insert(("ames", 0, version), large) }
-
-  // That's 99 amendments of 20,000 lines, which leaves room for one more.
-  _ = submit(edit desk, 1, nil)
-  _ = submit(edit desk, 1, Report {
-    opening: 0,
-    disclosures: List.filled(20_000, disclosure("ann")),
-  })
-
-  expect submit(edit desk, 1, nil) fails :over_quota
-  expect submit(edit desk, 2, nil).receipt.version == 1
-}
-
-test "a small amendment counts as 100 lines, and only toward its own committee's quota" {
-  var desk = State {}
-  for _ in 0..2 { _ = submit(edit desk, 0, nil) }
-  small = desk.filing("ames", 0, 2) else panic("it was just filed")
-  for version in 3..=20_000 { desk.filings.insert(("ames", 0, version), small) }
-
-  _ = submit(edit desk, 1, nil)
-  _ = submit(edit desk, 1, nil)
-  expect submit(edit desk, 1, nil) fails :over_quota
-  for committee in ["am", "ames-2", "boyd"] {
-    for version in 1..=2 {
-      expect submit(edit desk, 0, nil, committee).receipt.version == version
-    }
-  }
-}
-
-type Width = short | middling | longest
-
-fn Width.text(self, most: Int) -> Text {
-  "x".repeat(match self {
-    :short => 1
-    :middling => most / 3
-    :longest => most
-  })
-}
-
-// Which schedules an amendment has, and how long its texts are. Each giver gets two warnings.
-data Bulk {
-  has_gifts: Bool,
-  has_refunds: Bool,
-  has_spending: Bool,
-  has_disclosures: Bool,
-  id: Width,
-  label: Width,
-  explanation: Width,
-}
-
-// Amends an empty report with 100 rows in each schedule that it has.
-fn desk_with_amendment(bulk: Bulk) -> State {
-  var desk = State {}, filled = Report { opening: 0 }
-  _ = submit(edit desk, 0, nil)
-  label = bulk.label.text(200)
-  for row in 0..100 {
-    id = "{bulk.id.text(61)}{row}"
-    if bulk.has_gifts { filled.contributions.push(transfer("a{id}", 2_000)) }
-    if bulk.has_gifts and bulk.has_refunds { filled.refunds.push(transfer("a{id}", 1)) }
-    if bulk.has_spending {
-      filled.spending.push(Payment { ..payment(1), payee: label, purpose: label })
-    }
-
-    if bulk.has_disclosures {
-      filled.disclosures.push(Disclosure {
-        donor: "b{id}",
-        name: label,
-        address: label,
-        occupation: label,
-      })
-    }
-  }
-
-  open = draft_of(desk, 0, filled)
-  _ = explain_and_file(edit desk, open, why: bulk.explanation.text(500))
-  desk
-}
-
-// SHOW prints all that a filing holds, so this also covers a column that's added later.
-test "whatever an amendment holds, it uses a line of the quota for every 200 bytes" (bulk: Bulk) {
-  desk = desk_with_amendment(bulk)
-  filed = desk.filing("ames", 0, 2) else panic("it was just filed")
-  shown = reply.filing(sample_rulebook(), filed).lines.sum(line => line.size)
-  expect shown <= 200 * desk.quota_used("ames")
-}
-
-test "an amendment whose texts are of an ordinary length uses just its rows and findings" {
-  desk = desk_with_amendment(Bulk {
-    has_gifts: true,
-    has_refunds: true,
-    has_spending: true,
-    has_disclosures: true,
-    id: :middling,
-    label: :middling,
-    explanation: :short,
-  })
-
-  expect desk.quota_used("ames") == 400 + 300
-}
-
 test "a draft can't leave a gap in the periods or the versions, whatever it was checked against" {
-  var desk = State {}, other = State {}
+  var desk = empty_desk(), other = empty_desk()
   for _ in 0..2 { _ = submit(edit other, 0, nil) }
   _ = submit(edit desk, 0, nil)
   _ = submit(edit desk, 1, nil)
@@ -210,26 +110,4 @@ test "a draft can't leave a gap in the periods or the versions, whatever it was 
   var third_period = Draft(2, 0)
   _ = validate(edit third_period, History { ..elsewhere, revision: 0 })
   expect attest(edit desk, third_period, "boyd") fails :earlier_missing
-}
-
-test "restatements are over the quota just if one of them would be when filed in turn" {
-  var desk = State {}
-  for quarter in 0..4 { _ = submit(edit desk, quarter, nil) }
-
-  // This leaves room for that many more amendments, and four are needed.
-  room = each(0..=5)
-  last = desk.filing("ames", 3, 1) else panic("it was just filed")
-  for version in 2..=20_001 - room {
-    desk.add("ames", Filing { ..last.value, receipt: Receipt { ..last.receipt, version } })
-  }
-
-  filings = desk.revision("ames")
-  var raised = draft_of(desk, 0, Report { opening: 1 })
-  raised.set_restating(true)
-  if room >= 4 {
-    expect explain_and_file(edit desk, raised).restated?.size == 3
-  } else {
-    expect explain_and_file(edit desk, raised) fails :over_quota
-    expect desk.revision("ames") == filings
-  }
 }
