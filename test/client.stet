@@ -7,20 +7,19 @@ import server/listener
 
 const quarterly: Str = embed "../demo/rulebook.json"
 
-pub const ames = "demo-token-not-a-secret"
+pub type Committee = ames | boyd | cole | dunn | eddy
 
-const tokens: Text = [
-  "ames:{ames}",
-  "boyd:token-for-tests-boyd",
-  "cole:token-for-tests-cole",
-  "dunn:token-for-tests-dunn",
-  "eddy:token-for-tests-eddy",
-].join(",")
+// Ames has the token that the demo logs in with.
+pub fn Committee.token(self) -> Text {
+  if self is :ames { "demo-token-not-a-secret" } else { "token-for-tests-{@name}" }
+}
+
+const tokens: Text = Committee.all.map(each => "{each.name}:{each.token()}").join(",")
 
 pub const max_rows = 20_000
 const max_sessions = 8
 
-pub fn server_port() -> net.Port { settings.port("PORT") else panic("PORT isn't set") }
+fn server_port() -> net.Port { settings.port("PORT") else panic("PORT isn't set") }
 
 pub fn run_server<E>(data: Str, play: fn(exec.Child) fails E) {
   server = start_server(data, quarterly)
@@ -72,15 +71,23 @@ pub fn ask(edit desk: listener.Connection, request: Str) -> List<Text> {
 // Dropping it closes the connection.
 pub unique type Treasurer { pub socket: net.Conn, pub desk: listener.Connection }
 
-pub fn log_in(token: Str) -> Treasurer {
+pub fn connect() -> Treasurer {
   socket = net.connect("127.0.0.1", server_port())
-  var desk = listener.wrap_outgoing(socket.id(), 60s)
-  _ = ask(edit desk, "LOGIN {token}")
+  desk = listener.wrap_outgoing(socket.id(), 60s)
   Treasurer { socket, desk }
 }
 
-pub fn alone<R: Owned, E>(token: Str, talk: fn(edit listener.Connection) -> R fails E) -> R {
-  var treasurer = log_in(token)
+pub fn log_in(committee: Committee) -> Treasurer {
+  var treasurer = connect()
+  _ = ask(edit treasurer.desk, "LOGIN {committee.token()}")
+  treasurer
+}
+
+pub fn alone<R: Owned, E>(
+  committee: Committee,
+  talk: fn(edit listener.Connection) -> R fails E,
+) -> R {
+  var treasurer = log_in(committee)
   outcome = talk(edit treasurer.desk)
   _ = ask(edit treasurer.desk, "QUIT")
   outcome
@@ -88,8 +95,25 @@ pub fn alone<R: Owned, E>(token: Str, talk: fn(edit listener.Connection) -> R fa
 
 pub fn all_sessions() -> List<Treasurer> {
   var crowd = List<Treasurer>()
-  for _ in 0..max_sessions { crowd.push(log_in(ames)) }
+  for _ in 0..max_sessions { crowd.push(log_in(:ames)) }
   crowd
+}
+
+// Files an original in which that many donors each give a dollar.
+pub fn file_gifts(
+  edit desk: listener.Connection,
+  period: Str,
+  day: Str,
+  opening: Int,
+  donors: Size,
+) {
+  _ = ask(edit desk, "REPORT {period} {opening}")
+  send_rows(edit desk, donors, "contributions", row => "{day},donor-{row},1.00")
+  _ = ask(edit desk, "VALIDATE")
+  [receipt, summary] = ask(edit desk, "ATTEST {opening + donors} Pat") else panic("no receipt")
+  if not receipt.starts_with("RECEIPT {period} version=1 ") or summary != "OK filed disagreeing=0" {
+    panic("ATTEST got {receipt}, and {summary}")
+  }
 }
 
 pub fn file_largest(edit desk: listener.Connection) { file_widest(edit desk, max_rows) }

@@ -2,9 +2,10 @@
 // to file all the same.
 import tasks
 import server/listener
-import ./client { all_sessions, alone, ames, ask, file_largest, log_in, read_reply, run_server }
+import ./client {
+  all_sessions, alone, ask, file_gifts, file_largest, first_day, log_in, read_reply, run_server,
+}
 
-const boyd = "token-for-tests-boyd"
 const amending: List<Text> = ["AMEND Q1", "VALIDATE", "DRAFT", "SHOW Q1"]
 
 fn main() {
@@ -14,29 +15,17 @@ fn main() {
   run_server("ordinary", _ => amend_an_ordinary_report())
 }
 
-fn file_gifts(edit desk: listener.Connection, count: Size) {
-  gifts = List.filled_by(count, row => "2026-01-01,donor-{row},10.00").join("\n")
-  for request in ["REPORT Q1 0", "SCHEDULE contributions\n{gifts}\nEND", "VALIDATE"] {
-    _ = ask(edit desk, request)
-  }
-
-  [receipt, summary] = ask(edit desk, "ATTEST {10 * count}.00 Lou") else panic("no receipt")
-  if not receipt.starts_with("RECEIPT Q1 version=1 ") or summary != "OK filed disagreeing=0" {
-    panic("ATTEST got {receipt}, and {summary}")
-  }
-}
-
 fn file_beside_unread_shows() {
-  alone(ames, file_largest)
-  var modest = log_in("token-for-tests-cole"), large = log_in(boyd), crowd = all_sessions()
+  alone(:ames, file_largest)
+  var modest = log_in(:cole), large = log_in(:boyd), crowd = all_sessions()
   for edit other in crowd { other.desk.send("SHOW Q1\n") }
   for edit other in crowd { _ = other.desk.peek(1) }  // The server has begun each reply.
 
-  file_gifts(edit modest.desk, 500)
+  file_gifts(edit modest.desk, "Q1", first_day(1), 0, 500)
   file_largest(edit large.desk)
 
   // Neither the crowd nor his own idle session stops Boyd from sending far ahead of his replies.
-  alone(boyd, desk => {
+  alone(:boyd, desk => {
     _ = ask(edit desk, "SHOW Q1\n{"x".repeat(60_000_000)}")
     if not read_reply(edit desk)[0].starts_with("ERR line_too_long ") { panic("a reply was lost") }
   })
@@ -46,8 +35,8 @@ fn file_beside_unread_shows() {
 }
 
 fn file_beside_amendments(reads_replies: Bool) {
-  alone(ames, file_largest)
-  whole = alone(ames, desk => {
+  alone(:ames, file_largest)
+  whole = alone(:ames, desk => {
     var replies = List<List<Text>>()
     for request in amending { replies.push(ask(edit desk, request)) }
     replies
@@ -59,12 +48,12 @@ fn file_beside_amendments(reads_replies: Bool) {
     () => if reads_replies {
       tasks.each(edit crowd, (_, other) => check_replies(edit other.desk, whole))
     },
-    () => alone(boyd, file_largest),
+    () => alone(:boyd, file_largest),
   )
 
   crowd.clear()
   _ = tasks.sleep(2s)  // A session that's in the middle of a request doesn't see the close at once.
-  alone(ames, desk => {
+  alone(:ames, desk => {
     for request in ["AMEND Q1", "VALIDATE"] { _ = ask(edit desk, request) }
     receipt = ask(edit desk, "ATTEST 0 Pat")[0]
     if not receipt.starts_with("RECEIPT Q1 version=2 ") { panic("the amendment got {receipt}") }
@@ -85,7 +74,7 @@ fn check_replies(edit desk: listener.Connection, whole: [List<Text>]) {
 }
 
 fn amend_an_ordinary_report() {
-  alone(ames, desk => file_gifts(edit desk, 2_000))
+  alone(:ames, desk => file_gifts(edit desk, "Q1", first_day(1), 0, 2_000))
   var crowd = all_sessions()
   for edit other in crowd {
     for request in amending { _ = ask(edit other.desk, request) }

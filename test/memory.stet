@@ -4,7 +4,7 @@ import exec
 import io
 import net
 import tasks
-import ./client { all_sessions, alone, ames, file_widest, max_rows, read_reply, run_server }
+import ./client { all_sessions, alone, file_widest, max_rows, read_reply, run_server }
 
 // README.md asks for 1 GB for each committee, and a server runs short at about half of its limit.
 const allowed_kb = 512 << 10
@@ -13,7 +13,7 @@ fn main() {
   // Eight middling reports may hold more than the one largest that's let in.
   for rows in [2_000, 4_000, max_rows] {
     data = "data-{rows}"
-    run_server(data, _ => alone(ames, desk => file_widest(edit desk, rows)))
+    run_server(data, _ => alone(:ames, desk => file_widest(edit desk, rows)))
     for request in ["SHOW Q1", "DRAFT", "VALIDATE", "TOTALS", "SCHEDULE spending"] {
       run_server(data, server => {
         used = peak_while_stalled(server, request)

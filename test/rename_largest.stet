@@ -1,10 +1,10 @@
 // Renames donors in the largest reports, through the built server.
 import ./client {
-  alone, ames, ask, expect_reply, file_widest, first_day, max_rows, run_server, send_rows,
+  alone, ask, expect_reply, file_widest, first_day, max_rows, run_server, send_rows,
 }
 
 fn main() {
-  run_server("renamed", _ => alone(ames, desk => {
+  run_server("renamed", _ => alone(:ames, desk => {
     // All 40,000 warnings are explained, and have to stay so.
     file_widest(edit desk, max_rows)
     _ = ask(edit desk, "AMEND Q1")

@@ -5,7 +5,7 @@ import tasks
 import time
 import server/listener
 import ./client {
-  alone, ames, ask, expect_reply, first_day, log_in, max_rows, read_reply, run_server, send_rows,
+  alone, ask, expect_reply, file_gifts, first_day, log_in, max_rows, read_reply, run_server,
   start_server, stop_server, validate_restating,
 }
 
@@ -13,21 +13,15 @@ const months = 24
 const attest_first_month = "ATTEST {max_rows + 1} Lou"
 
 fn main() {
-  run_server("quota", _ => alone(ames, restate_up_to_quota))
+  run_server("quota", _ => alone(:ames, restate_up_to_quota))
   restate_beside_boyd()
   restate_while_killed()
-}
-
-fn file_gifts(edit desk: listener.Connection, period: Str, day: Str, opening: Int) {
-  _ = ask(edit desk, "REPORT {period} {opening}")
-  send_rows(edit desk, max_rows, "contributions", row => "{day},d{row},1.00")
-  for request in ["VALIDATE", "ATTEST {opening + max_rows} Pat"] { _ = ask(edit desk, request) }
 }
 
 fn restate_up_to_quota(edit desk: listener.Connection) {
   for request in ["REPORT Q1 0", "VALIDATE", "ATTEST 0 Pat"] { _ = ask(edit desk, request) }
   for quarter in 2..=4 {
-    file_gifts(edit desk, "Q{quarter}", first_day(quarter), (quarter - 2) * max_rows)
+    file_gifts(edit desk, "Q{quarter}", first_day(quarter), (quarter - 2) * max_rows, max_rows)
   }
 
   for opening in 1..=33 {
@@ -69,15 +63,15 @@ fn monthly_rulebook() -> Text {
 
 fn file_months(edit desk: listener.Connection) {
   for month in 0..months {
-    file_gifts(edit desk, "M{month}", "{month_start(month)}", month * max_rows)
+    file_gifts(edit desk, "M{month}", "{month_start(month)}", month * max_rows, max_rows)
   }
 }
 
 fn restate_beside_boyd() {
   server = start_server("beside", monthly_rulebook())
-  alone("token-for-tests-boyd", boyd => {
+  alone(:boyd, boyd => {
     _ = ask(edit boyd, "REPORT M0 5")
-    alone(ames, desk => {
+    alone(:ames, desk => {
       file_months(edit desk)
       validate_restating(edit desk, "M0", 1)
       desk.send("{attest_first_month}\n")
@@ -94,9 +88,9 @@ fn restate_beside_boyd() {
 // Each kill comes later in the ATTEST than the one before, until one is too late to stop it.
 fn restate_while_killed() {
   var server = start_server("killed", monthly_rulebook()), delay = 0ms
-  alone(ames, file_months)
+  alone(:ames, file_months)
   loop {
-    var treasurer = log_in(ames)
+    var treasurer = log_in(:ames)
     validate_restating(edit treasurer.desk, "M0", 1)
     treasurer.desk.send("{attest_first_month}\n")
     treasurer.desk.flush()
@@ -104,7 +98,7 @@ fn restate_while_killed() {
     if exec.stop(server, :kill, 30s) is not :killed(_) { panic("the server wasn't killed") }
 
     server = start_server("killed", monthly_rulebook())
-    filings = alone(ames, desk => {
+    filings = alone(:ames, desk => {
       expect_reply(edit desk, "AUDIT", "OK disagreeing=0")
       ask(edit desk, "RECEIPTS").size - 1
     })

@@ -1,9 +1,10 @@
 // Runs the built server on real sockets, with the demo's session, a busy year that's sent all at
 // once, and the largest report that the limits allow, which has to be readable after a restart.
 // Last, one committee tries to use up the memory, by connecting and by amending, while others file.
-import net
 import server/listener
-import ./client { ask, file_largest, max_rows, read_reply, server_port }
+import ./client {
+  ask, Committee, connect, file_largest, log_in, max_rows, read_reply, run_server, Treasurer,
+}
 
 const demo: Str = embed "../demo/session.txt"
 
@@ -13,14 +14,14 @@ fn main() {
 
   var shown = List<Text>()
   with_server(desk => {
-    _ = ask(edit desk, "LOGIN token-for-tests-boyd")
+    _ = ask(edit desk, "LOGIN {Committee.boyd.token()}")
     file_largest(edit desk)
     shown = ask(edit desk, "SHOW Q1")
   })
 
   with_server(desk => {
     for request in [
-      "LOGIN token-for-tests-boyd",
+      "LOGIN {Committee.boyd.token()}",
       "AMEND Q1",
       "DRAFT",
       "VALIDATE",
@@ -39,10 +40,9 @@ fn main() {
 }
 
 fn with_server<E>(talk: fn(edit listener.Connection) fails E) {
-  client.run_server("data", _ => {
-    socket = net.connect("127.0.0.1", server_port())
-    var desk = listener.wrap_outgoing(socket.id(), 60s)
-    talk(edit desk)
+  run_server("data", _ => {
+    var treasurer = connect()
+    talk(edit treasurer.desk)
   })
 }
 
@@ -63,7 +63,7 @@ fn play_demo(edit desk: listener.Connection) {
 
 // Like README.md's command for the demo, this sends every request before it reads any reply.
 fn play_busy_year(edit desk: listener.Connection) {
-  var session = "LOGIN token-for-tests-cole\n", cash = 0
+  var session = "LOGIN {Committee.cole.token()}\n", cash = 0
   for at, month in ["01", "04", "07", "10"] {
     session.add("REPORT Q{at + 1} {cash}\nSCHEDULE contributions\n")
     for row in 0..max_rows { session.add("2026-{month}-01,donor-{row},250\n") }
@@ -84,35 +84,33 @@ fn play_busy_year(edit desk: listener.Connection) {
 
 // Boyd opens his largest report on one connection after another, and Dunn still has to get hers in.
 fn file_in_a_crowd(edit desk: listener.Connection) {
-  var sockets = List<net.Conn>()
+  var crowd = List<Treasurer>()
   for _ in 0..100 {
-    socket = net.connect("127.0.0.1", server_port())
-    var other = listener.wrap_outgoing(socket.id(), 60s)
-    sockets.push(socket)
-    other.send("LOGIN token-for-tests-boyd\nAMEND Q1\n")
+    var other = connect()
+    other.desk.send("LOGIN {Committee.boyd.token()}\nAMEND Q1\n")
     {
-      for _ in 0..2 { _ = other.read_line(2_048) }
+      for _ in 0..2 { _ = other.desk.read_line(2_048) }
     } catch _ {}  // It doesn't matter here how the server turns him away.
+
+    crowd.push(other)
   }
 
-  _ = ask(edit desk, "LOGIN token-for-tests-dunn")
+  _ = ask(edit desk, "LOGIN {Committee.dunn.token()}")
   file_largest(edit desk)
-  sockets.clear()
+  crowd.clear()
 }
 
 // Boyd amends his largest report until he's refused, and Eddy still has to get his in.
 fn file_after_amendments(edit desk: listener.Connection) {
-  socket = net.connect("127.0.0.1", server_port())
-  var other = listener.wrap_outgoing(socket.id(), 60s)
-  _ = ask(edit other, "LOGIN token-for-tests-boyd")
+  var boyd = log_in(:boyd)
   loop {
-    for request in ["AMEND Q1", "VALIDATE"] { _ = ask(edit other, request) }
-    other.send("ATTEST 0 Lou\n")
-    answer = read_reply(edit other)[0]
+    for request in ["AMEND Q1", "VALIDATE"] { _ = ask(edit boyd.desk, request) }
+    boyd.desk.send("ATTEST 0 Lou\n")
+    answer = read_reply(edit boyd.desk)[0]
     if answer.starts_with("ERR over_quota") { break }
     if not answer.starts_with("RECEIPT") { panic("an amendment got {answer}") }
   }
 
-  _ = ask(edit desk, "LOGIN token-for-tests-eddy")
+  _ = ask(edit desk, "LOGIN {Committee.eddy.token()}")
   file_largest(edit desk)
 }
