@@ -34,7 +34,7 @@ pub spec fn Disagreement.describes(self, book: Rulebook, earlier: [Report], file
 // Whether `listed` describes each of the `later` filings that doesn't agree, once and in order, and
 // has nothing else.
 pub spec fn is_audit(
-  listed: [Disagreement],
+  listed: [Frozen<Disagreement>],
   book: Rulebook,
   earlier: [Report],
   later: [Frozen<Filing>],
@@ -53,7 +53,7 @@ pub spec fn is_audit(
 // Whether `listed` has an entry for a later period just if that period's report disagrees, and that
 // entry describes it.
 pub spec fn has_upset_periods(
-  listed: [Disagreement],
+  listed: [Frozen<Disagreement>],
   book: Rulebook,
   earlier: [Report],
   later: [Frozen<Filing>],
@@ -70,7 +70,7 @@ pub spec fn has_upset_periods(
 }
 
 pub proof fn lists_each_upset_period(
-  listed: [Disagreement],
+  listed: [Frozen<Disagreement>],
   book: Rulebook,
   earlier: [Report],
   later: [Frozen<Filing>],
@@ -94,10 +94,10 @@ pub fn disagreements(
   book: Rulebook,
   take sums: Totals,
   later: [Frozen<Filing>],
-) -> List<Disagreement> {
+) -> List<Frozen<Disagreement>> {
   claim is_audit(result, book, old sums.counted, later)
 
-  var found = List<Disagreement>()
+  var found = List<Frozen<Disagreement>>()
   for at, filing in later {
     invariant sums.counted == old sums.counted + reports_of(later[..at])
     invariant is_audit(found, book, old sums.counted, later[..at])
@@ -116,7 +116,7 @@ pub fn disagreements(
       book, sums.counted, filing,
     )
     if not added.is_empty() or not gone.is_empty() {
-      found.push(Disagreement { period, version: filing.receipt.version, added, gone })
+      found.push(Frozen.of(Disagreement { period, version: filing.receipt.version, added, gone }))
     }
 
     sums.add(filing.report)

@@ -293,7 +293,7 @@ fn Draft.restate(
   self,
   book: Rulebook,
   filed: History,
-  upset: [Disagreement],
+  upset: [Frozen<Disagreement>],
   edit large_work: Turn,
 ) -> List<Frozen<Restatement>> {
   spec earlier = filed.reports_through(@period, @report)

@@ -118,13 +118,18 @@ fn expect_totals(filed: History, expected: Model) {
 }
 
 // ATTEST lists the later reports that disagree, and AUDIT lists them all.
-fn expect_disagreements(filed: History, later: [Disagreement], expected: Model, edited: Size) {
+fn expect_disagreements(
+  filed: History,
+  later: [Frozen<Disagreement>],
+  expected: Model,
+  edited: Size,
+) {
   changes = expected.changes()
   expect as_changes(later) == changes.filter(change => change.period > edited)
   expect as_changes(audit.disagreements(sample_rulebook(), Totals(), filed.current)) == changes
 }
 
-fn as_changes(listed: [Disagreement]) -> List<Change> {
+fn as_changes(listed: [Frozen<Disagreement>]) -> List<Change> {
   listed.map(each => Change {
     period: each.period,
     version: each.version,

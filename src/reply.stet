@@ -96,7 +96,7 @@ pub fn validation(book: Rulebook, checked: Validation, of: Report, is_over_quota
 pub fn attested(
   book: Rulebook,
   receipt: Receipt,
-  later: [Disagreement],
+  later: [Frozen<Disagreement>],
   restated: List<Receipt>?,
 ) -> Reply {
   var listed = audited(book, later)
@@ -110,7 +110,7 @@ pub fn attested(
   listed
 }
 
-pub fn audited(book: Rulebook, reports: [Disagreement]) -> Reply {
+pub fn audited(book: Rulebook, reports: [Frozen<Disagreement>]) -> Reply {
   Reply {
     lines: reports.flat_map(each => disagreement_lines(book, each)),
     summary: "disagreeing={reports.size}",

@@ -13,7 +13,7 @@ import ./totals { cents_given, cents_on_hand, cents_refunded, is_disclosed, Tota
 // The next version of a filing. It has no rows of its own, so it can't change any.
 pub data Restatement {
   replaces: Frozen<Filing>,
-  cause: Disagreement,  // How that filing would disagree if it were left as it is.
+  cause: Frozen<Disagreement>,  // How that filing would disagree if it were left as it is.
   version: Int,
   opening: Balance,
   remarks: List<Remark>,
@@ -102,7 +102,7 @@ pub fn restate_all(
   book: Rulebook,
   take sums: Totals,
   later: [Frozen<Filing>],
-  upset: [Disagreement],
+  upset: [Frozen<Disagreement>],
   given: Explanations,
 ) -> List<Frozen<Restatement>> {
   spec earlier = old sums.counted
@@ -146,7 +146,7 @@ fn restate(
   book: Rulebook,
   earlier: Totals,
   replaces: Frozen<Filing>,
-  cause: Disagreement,
+  cause: Frozen<Disagreement>,
   given: Explanations,
 ) -> Restatement {
   claim if fits_after(earlier.counted, replaces.report) {

@@ -121,8 +121,8 @@ pub fn State.committees(self) -> List<Text> {
 
 pub data Acceptance {
   receipt: Receipt,
-  later: List<Disagreement>,  // The later reports that now disagree.
-  restated: List<Receipt>?,   // It's none if restating was off.
+  later: List<Frozen<Disagreement>>,  // The later reports that now disagree.
+  restated: List<Receipt>?,           // It's none if restating was off.
 }
 
 // This is the only way to add a filing. It checks the draft in the change that saves it, so two

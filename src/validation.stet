@@ -10,7 +10,7 @@ import ./rulebook { Rulebook }
 
 // What filing a draft does to the later reports that wouldn't agree with it.
 pub type Effect =
-  | upsets(List<Disagreement>)           // Restating is off, so they're left as they are.
+  | upsets(List<Frozen<Disagreement>>)   // Restating is off, so they're left as they are.
   | restates(List<Frozen<Restatement>>)  // Each gets a new version.
 
 pub data Validation {
@@ -93,7 +93,7 @@ pub fn Validation.restatements(self) -> [Frozen<Restatement>] {
 }
 
 // The later reports that will disagree once the draft is filed.
-pub fn Validation.disagreements(self) -> [Disagreement] {
+pub fn Validation.disagreements(self) -> [Frozen<Disagreement>] {
   if @effect is :upsets(all) { all } else { [] }
 }
 
