@@ -1,10 +1,10 @@
 // Opening a data folder, including those that earlier versions wrote.
 import io
-import server/scenarios { run_command }
+import server/scenarios { checkpoint, kill, run_command, send_sigterm, write_file }
 import ../helpers { rulebook_json }
 import ./steps/operator { refused_restart, restart, Setup, with_server }
-import ./steps/samples { file_first, whole_year }
-import ./steps/treasurer { enter, expect_refused, expect_restated, log_in, send }
+import ./steps/samples { file_first, file_three_quarters, whole_year }
+import ./steps/treasurer { enter, expect_refused, expect_restated, file_empty, log_in, send }
 
 with scenarios
 
@@ -64,5 +64,49 @@ test "a period that was filed ahead already can be shown, amended and restated" 
     expect_restated("a", "5", whole_year[..2])
     expect_refused("a", ["REPORT Q1 0"], :already_filed)
     expect_refused("a", ["REPORT Q3 5"], :not_begun)
+  })
+}
+
+test "a copy of a stopped server's folder has every filing made until then" {
+  with_server(() => {
+    file_first("a")
+    shown = send("a", "SHOW Q1")
+    send_sigterm()
+    for name in io.list_names("data") { write_file("restored/{name}", io.read("data/{name}")) }
+
+    restart()
+    log_in("b")
+    file_empty("b", ["Q2"], balance: 250)
+    restart(Setup { variables: "DATA_THERE=1", flags: "--data restored" })
+    log_in("c")
+    expect send("c", "SHOW Q1") == shown and send("c", "RECEIPTS").ends_with("\nOK filings=1")
+  })
+}
+
+// The log ends with a marker and padding, so this cuts it just before the last filing's signer.
+fn cut_log_short() {
+  log = io.read("data/state.1")
+  signer = log.find_last_bytes("Pat Quill") else panic("the log has filings")
+  write_file("data/state.1", log[..signer])
+}
+
+test "a log that has lost its end after a crash opens without that filing, and only logs it" {
+  with_server(() => {
+    file_three_quarters("a")
+    kill()
+    cut_log_short()
+    since = checkpoint()
+    restart(Setup { variables: "DATA_THERE=1" })
+    log_in("b")
+    expect send("b", "RECEIPTS").ends_with("\nOK filings=2") and since.was_logged("state.torn")
+  })
+}
+
+test "a log that has lost its end after a clean stop makes the server exit with 4" {
+  with_server(() => {
+    file_three_quarters("a")
+    send_sigterm()
+    cut_log_short()
+    expect run_command(Setup {}.command_line()).exit_code == 4
   })
 }
