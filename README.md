@@ -272,7 +272,7 @@ The server makes no backups, and says so in its log at each start. To make one, 
 cp -a data backup
 ```
 
-Keep the rulebook and the committees' names with the copy, since the server won't open it with others. To restore it, stop the server, put the copy in place, and start with `DATA_THERE=1`. Whatever was filed after the backup is lost.
+Keep the rulebook and the committees' names with the copy, since the server checks both against the filings. To restore it, stop the server, put the copy in place, and start with `DATA_THERE=1`. Whatever was filed after the backup is lost.
 
 ```bash
 mv data data.damaged
@@ -313,16 +313,16 @@ The compiler proves the rules about findings, totals, amendments and what gets f
   - A rename moves those of the draft's own warnings about that donor to the same warnings about the new id. If the new id has one already, that's kept just if the new id had a gift in the draft.
 - **Restating (10).** With restating on, a validation restates each later report that would disagree, once and in order, and no other. Each has the next version number, the cash that's carried in, and just the findings that are due. The validation is refused if the draft's closing balance, or a restatement's opening or closing one, is out of range. Otherwise it's refused only if another session has filed for that period, or as busy. Once they're filed, no later report disagrees, and no later report's rows have changed. That last proof assumes that the validation saw the latest filings, which is what the check under Attesting is for.
 - **Filing restatements (11).** Each is stored as it was validated, with its returned receipt, which has the amendment's signer and time. Nothing else is stored, and a refused draft stores nothing. But `ERR unconfirmed` isn't such a refusal: the reports may have been saved.
-- **Explanations in restatements (12).** A restatement's warning has the explanation that you gave it in this draft, or else the one filed with that warning in that period, or else none.
-- **Renaming (13, 14).** A rename puts the new id wherever a row had the old one, counts those rows, and changes nothing else in the report, not even the rows' order. No row of the draft is left with the old id. With a draft open, it gets `ERR unknown_donor` exactly when no row has that id, and can otherwise be refused only as busy. A refused rename leaves the draft and its validation as they were.
-- **Where the old id remains (15).** The list that comes with a rename has each other period whose latest version has the old id, once and in order, with how many of its rows do, and has no other.
-- **The quota (16).** A validation asks the quota about the draft as validated, with its restatements. Against the same filings, a draft that's found to be within the quota is never refused for it, and one that isn't is never filed. Turning that answer into the word `ready` or `over_quota` is only tested.
-- **Reaching every filing (17).** The server neither saves a rulebook nor serves until it has checked its tokens, and that check passes exactly when every committee with a filing has its name among them. That the check is given what's in the store is only tested.
+- **Explanations in restatements (9).** A restatement's warning has the explanation that you gave it in this draft, or else the one filed with that warning in that period, or else none.
+- **Renaming (12, 13).** A rename puts the new id wherever a row had the old one, counts those rows, and changes nothing else in the report, not even the rows' order. No row of the draft is left with the old id. With a draft open, it gets `ERR unknown_donor` exactly when no row has that id, and can otherwise be refused only as busy. A refused rename leaves the draft and its validation as they were.
+- **Where the old id remains (14).** The list that comes with a rename has each other period whose latest version has the old id, once and in order, with how many of its rows do, and has no other.
+- **The quota (15).** A validation asks the quota about the draft as validated, with its restatements. Against the same filings, a draft that's found to be within the quota is never refused for it, and one that isn't is never filed. Turning that answer into the word `ready` or `over_quota` is only tested.
+- **Reaching every filing (16).** The server neither saves a rulebook nor serves until it has checked its tokens, and that check passes exactly when every committee with a filing has its name among them. That the check is given what's in the store is only tested.
 - **Periods that haven't begun.** No original is opened for a period that starts after the clock's date in UTC, and only such a period gets `ERR not_begun`.
 
 ### Where the proofs stop
 - The proofs start from a request that has been read and parsed, and end before a reply is turned into text. So a refusal that comes sooner, such as `ERR bad_arguments`, `ERR bad_donor` or `ERR busy` partway through a schedule, is only tested. So is that each command calls the proved code with the right period, version or ids, and hands on what it gets unchanged.
-- Which warning the number in `EXPLAIN` stands for is only tested, in any report and after a rename too. So rules 9 and 12 rest on tests for an explanation reaching the warning that you meant.
+- Which warning the number in `EXPLAIN` stands for is only tested, in any report and after a rename too. So rule 9 rests on tests for an explanation reaching the warning that you meant.
 - They take the store's and the token check's word for what those do, and say nothing of a request that panics or runs out of memory.
 - Picking the latest versions relies on the stored periods and versions having no gaps. That's proved of an empty store and kept by every change, but a data folder isn't checked for it when it's opened.
 - Keeping to one committee is proved for the five calls that a session makes today: `State.history`, `filing`, `receipts`, `quota_used` and `file`. A new one needs its own line in `Session.respond`.
