@@ -67,6 +67,7 @@ fn excess_refunds(earlier: Totals, next: Report) -> List<Finding> {
     result.has(each) == due.is_due_for_refund(each, earlier.counted, next)
   }
 
+  // It would panic on a total that no finding could hold, and not pass over it.
   claim every refund in next.refunds { harm.excess_fits(refund.donor, earlier.counted + [next]) }
 
   gifts = Tally(next.contributions)
@@ -102,6 +103,7 @@ fn about_givers(book: Rulebook, earlier: Totals, next: Report) -> List<Finding> 
     result.has(each) == due.is_due_for_gift(each, book, earlier.counted, next)
   }
 
+  // It would panic on a total that no finding could hold, and not pass over it.
   claim every gift in next.contributions { harm.gifts_fit(gift.donor, earlier.counted + [next]) }
 
   gifts = Tally(next.contributions)
